@@ -1,0 +1,32 @@
+// Places in the harbor. They're in whole thousandths of a foot, so that rules about them are exact.
+
+pub const foot = 1_000
+
+// Measured from the middle of the boat, at the waterline. It also serves for a direction or a
+// force.
+pub data Point { ahead: Int = 0, starboard: Int = 0, up: Int = 0 }
+
+pub fn feet(length: Int) -> F64 { F64(length) / F64(foot) }
+
+pub fn from_feet(length: F64) -> Int { (length * F64(foot)).round().to_int_clamped() }
+
+// A box whose sides are square to the boat. Its limits are in whole feet.
+pub data Block { aft: i16, fore: i16, port: i16, starboard: i16, bottom: i16, top: i16 }
+
+pub fn Block.contains(self, point: Point) -> Bool {
+  Int(@aft) * foot <= point.ahead <= Int(@fore) * foot
+    and Int(@port) * foot <= point.starboard <= Int(@starboard) * foot
+    and Int(@bottom) * foot <= point.up <= Int(@top) * foot
+}
+
+test "a block contains its faces, and nothing beyond them" {
+  block = Block { aft: 1, fore: 2, port: 3, starboard: 4, bottom: 5, top: 6 }
+  low = Point { ahead: 1_000, starboard: 3_000, up: 5_000 }
+  high = Point { ahead: 2_000, starboard: 4_000, up: 6_000 }
+  expect block.contains(low) and block.contains(high)
+
+  (corner, outward) = each((low, -1), (high, 1))
+  expect not block.contains(Point { ..corner, ahead: corner.ahead + outward })
+  expect not block.contains(Point { ..corner, starboard: corner.starboard + outward })
+  expect not block.contains(Point { ..corner, up: corner.up + outward })
+}

@@ -1,0 +1,101 @@
+// Flies a jet through the air until it meets something. The pictures draw these very points, so
+// there's no second calculation of a hit that could disagree with them.
+import ./jet { Jet }
+import ./space { Block, Point, feet, from_feet }
+
+const gravity = 32.17
+
+// The air slows a stream by a factor of e over this many feet for each inch of bore, so a thick
+// stream keeps its speed for longer than a thin one does.
+const carry_per_inch = 85.0
+
+// What there is to hit. With nothing in it, it's open water.
+pub data Range { target: Block? = none, obstacles: List<Block> = [] }
+
+pub type Landing = target | obstacle | water
+
+pub fn Range.is_on_target(self, point: Point) -> Bool {
+  @target is some(block) and block.contains(point)
+}
+
+fn Range.what_is_at(self, point: Point) -> Landing? {
+  if @is_on_target(point) { return :target }
+  if @obstacles.any(block => block.contains(point)) { return :obstacle }
+  if point.up <= 0 { :water } else { none }
+}
+
+// The points are a foot apart.
+pub type Stream {
+  pub readonly jet: Jet,
+  pub readonly points: List<Point>,
+  pub readonly landing: Landing,
+}
+  // It starts at its monitor, and sets off the way that the jet points.
+  claim @points.size >= 2 and @points[0] == jet.origin(@jet.outlet)
+  claim @points[1] == moved(jet.origin(@jet.outlet), @jet.direction)
+
+pub fn Stream.end(self) -> Point { @points[@points.size - 1] }
+
+// How many feet it covers over the water.
+pub fn Stream.reach(self) -> Int {
+  (start, end) = (@points[0], @end())
+  feet(end.ahead - start.ahead)
+    .hypot(feet(end.starboard - start.starboard))
+    .round()
+    .to_int_clamped()
+}
+
+pub fn fly(source: Jet, range: Range) -> Stream {
+  claim identical(result.jet, source)
+
+  // It's a hit if the stream ends in the target, and not otherwise.
+  claim (result.landing == :target) == range.is_on_target(result.end())
+
+  // On its way it doesn't pass through the target, an obstacle or the sea.
+  claim every i in 1..result.points.size - 1 { range.what_is_at(result.points[i]) is none }
+
+  start = jet.origin(source.outlet)
+  var points: List<Point> = [start, moved(start, source.direction)]
+  var velocity = launch_velocity(source)
+  loop {
+    here = points[points.size - 1]
+    if range.what_is_at(here) is some(landing) { return Stream { jet: source, points, landing } }
+    velocity = velocity.after_a_foot(carry_per_inch * source.tip.inches)
+    points.push(moved(here, velocity.step()))
+  }
+}
+
+fn moved(point: Point, step: Point) -> Point {
+  Point {
+    ahead: point.ahead + step.ahead,
+    starboard: point.starboard + step.starboard,
+    up: point.up + step.up,
+  }
+}
+
+// In feet a second.
+data Velocity { ahead: F64 = 0.0, starboard: F64 = 0.0, up: F64 = 0.0 }
+Velocity is vector
+
+fn launch_velocity(source: Jet) -> Velocity {
+  way = source.direction
+  Velocity { ahead: feet(way.ahead), starboard: feet(way.starboard), up: feet(way.up) }
+    * source.feet_per_second
+}
+
+fn Velocity.speed(self) -> F64 {
+  (@ahead * @ahead + @starboard * @starboard + @up * @up).sqrt()
+}
+
+fn Velocity.after_a_foot(self, carry: F64) -> Velocity {
+  self * (1.0 - 1.0 / carry) - Velocity { up: gravity / @speed() }
+}
+
+fn Velocity.step(self) -> Point {
+  unit = self / @speed()
+  Point {
+    ahead: from_feet(unit.ahead),
+    starboard: from_feet(unit.starboard),
+    up: from_feet(unit.up),
+  }
+}
