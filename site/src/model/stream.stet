@@ -1,6 +1,7 @@
 // Flies a jet through the air until it meets something. The pictures draw these very points, so
 // there's no second calculation of a hit that could disagree with them.
 import ./jet { Jet }
+import ./rig { Rig }
 import ./space { Block, Point, feet, from_feet }
 
 const gravity = 32.17
@@ -45,7 +46,21 @@ pub fn Stream.reach(self) -> Int {
     .to_int_clamped()
 }
 
-pub fn fly(source: Jet, range: Range) -> Stream {
+// One stream for each outlet that's open, with the bow's first.
+pub fn all(rig: Rig, range: Range = Range {}) -> List<Stream> {
+  claim every stream in result { rig.monitor(stream.jet.outlet).is_open }
+  claim result.size == Int(rig.bow.is_open) + Int(rig.stern.is_open)
+  claim every stream in result {
+    (stream.landing == :target) == range.is_on_target(stream.end())
+  }
+
+  var streams = List<Stream>()
+  if jet.from_outlet(rig, :bow) is some(bow) { streams.push(fly(bow, range)) }
+  if jet.from_outlet(rig, :stern) is some(stern) { streams.push(fly(stern, range)) }
+  streams
+}
+
+fn fly(source: Jet, range: Range) -> Stream {
   claim identical(result.jet, source)
 
   // It's a hit if the stream ends in the target, and not otherwise.

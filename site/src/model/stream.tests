@@ -1,4 +1,4 @@
-import ./rig { Monitor, Outlet, Rig, Tip }
+import ./rig { Monitor, Outlet, Tip }
 
 fn from_bow(bow: Monitor, range: Range = Range {}) -> Stream {
   fly(jet.from_outlet(Rig { bow }, :bow) else panic("the bow is open"), range)

@@ -1,0 +1,85 @@
+// How the streams push and turn the boat.
+import ./space { Point, foot }
+import ./stream { Stream }
+
+// The force that a stream puts on its monitor, in thousandths of a pound.
+pub fn force(stream: Stream) -> Point {
+  spec tip = stream.points[0]
+  spec next = stream.points[1]
+
+  // It's the first step of the drawn stream, reversed, times a reaction that's always positive.
+  claim result.ahead == (tip.ahead - next.ahead) * stream.jet.reaction
+  claim result.starboard == (tip.starboard - next.starboard) * stream.jet.reaction
+  claim result.up == (tip.up - next.up) * stream.jet.reaction
+
+  // So the boat is never pulled along after its water.
+  claim result.ahead * (next.ahead - tip.ahead) <= 0
+  claim result.starboard * (next.starboard - tip.starboard) <= 0
+
+  (way, pounds) = (stream.jet.direction, stream.jet.reaction)
+  Point { ahead: -way.ahead * pounds, starboard: -way.starboard * pounds, up: -way.up * pounds }
+}
+
+// How hard a stream turns the bow to starboard, in thousandths of a pound-foot.
+fn moment(stream: Stream) -> Int {
+  // The end of the boat that the stream comes from swings away from it.
+  claim if stream.points[1].starboard < 0 {
+    if stream.jet.outlet == :bow { result > 0 } else { result < 0 }
+  }
+
+  claim if stream.points[1].starboard > 0 {
+    if stream.jet.outlet == :bow { result < 0 } else { result > 0 }
+  }
+
+  claim if stream.points[1].starboard == 0 { result == 0 }
+
+  stream.jet.outlet.feet_ahead * force(stream).starboard
+}
+
+// What the streams do to the boat between them, in pounds and pound-feet. The hull's buoyancy takes
+// the part that presses down.
+pub data Shove { ahead: F64 = 0.0, starboard: F64 = 0.0, turn: F64 = 0.0 }
+
+pub fn shove(streams: [Stream]) -> Shove {
+  Shove {
+    ahead: F64(streams.sum(stream => force(stream).ahead)) / F64(foot),
+    starboard: F64(streams.sum(stream => force(stream).starboard)) / F64(foot),
+    turn: F64(streams.sum(moment)) / F64(foot),
+  }
+}
+
+pub fn Shove.pounds(self) -> Int { @ahead.hypot(@starboard).round().to_int_clamped() }
+
+// Rounded to a hundred, since the model is no finer than that.
+pub fn Shove.pound_feet(self) -> Int { ((@turn.abs() / 100.0).round() * 100.0).to_int_clamped() }
+
+// Where the boat is, in feet from where she was let go, and how far she has turned to starboard.
+pub data Pose { ahead: F64 = 0.0, starboard: F64 = 0.0, radians: F64 = 0.0 }
+Pose is vector
+
+// These suit a boat of some fifty tons, with the water that she drags along. They're in slugs, feet
+// and seconds.
+const mass = 4_000.0
+const turning_inertia = 2_000_000.0
+const damping = 0.12
+
+// Where a steady shove takes the boat if nobody holds her. The monitors turn with her.
+pub fn Shove.drift(self, seconds: F64) -> Pose {
+  steps = 100
+  step = seconds / F64(steps)
+  var pose = Pose {}, speed = Pose {}
+  for _ in 0..steps {
+    (sine, cosine) = (pose.radians.sin(), pose.radians.cos())
+    acceleration = Pose {
+      ahead: (@ahead * cosine - @starboard * sine) / mass,
+      starboard: (@ahead * sine + @starboard * cosine) / mass,
+      radians: @turn / turning_inertia,
+    }
+
+    gain = (acceleration - speed * damping) * step
+    pose = pose + (speed + gain / 2.0) * step
+    speed = speed + gain
+  }
+
+  pose
+}
