@@ -1,0 +1,6 @@
+header { position: relative; height: 100svh; min-height: 30rem; }
+header > svg { position: absolute; inset: 0; width: 100%; height: 100%; }
+div { position: relative; display: grid; gap: 1.1rem; justify-items: start; padding: 9svh 7vw 0; }
+h1 { font-size: clamp(3rem, min(8vw, 13svh), 7.5rem); line-height: 0.98; letter-spacing: -0.02em; }
+em { color: var(--water); }
+h1 + p { max-width: 27rem; font-size: 1.2rem; line-height: 1.5; }
