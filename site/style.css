@@ -31,6 +31,18 @@ p { margin: 0; }
   text-transform: uppercase;
 }
 
+strong { color: var(--water); }
+strong.cost { color: var(--loss); white-space: nowrap; }
+
+/* Text in a picture is scaled with it, so a small picture needs larger labels. */
+.picture { --label: 19px; display: block; width: 100%; height: 100%; user-select: none; animation: appear 0.5s; }
+
+@media (max-width: 600px), (max-height: 520px) {
+  .picture { --label: 28px; }
+}
+
+@keyframes appear { from { opacity: 0; } }
+
 @media (prefers-reduced-motion: reduce) {
   * { animation: none !important; transition: none !important; }
 }

@@ -1,3 +1,4 @@
+import icons { Icon }
 import ../model/rig { Monitor, Rig }
 import ../model/stream
 import ../pictures/backdrop { Backdrop }
@@ -28,6 +29,9 @@ pub view Cover() {
       <p>
         "Follow the pressure from a fireboat’s pump to its nozzle, and find out which tip really throws the farthest."
       </p>
+      <a class="button primary" href="#chapter-pump">
+        "Follow the water" <Icon name={icons.arrow_down}/>
+      </a>
     </div>
   </header>
 }

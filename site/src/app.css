@@ -1,0 +1,18 @@
+.story { display: grid; grid-template-columns: clamp(19rem, 36vw, 36rem) minmax(0, 1fr); }
+.chapters { grid-area: 1 / 1; }
+
+#stage {
+  position: sticky;
+  top: 0;
+  z-index: 2;
+  grid-area: 1 / 2;
+  display: grid;
+  grid-template: minmax(0, 1fr) auto / minmax(0, 1fr);
+  height: 100svh;
+  background: #0d1b30;
+}
+
+@media (max-width: 860px) and (orientation: portrait) {
+  .story { display: block; }
+  #stage { height: 50svh; box-shadow: 0 6px 16px #0008; }
+}

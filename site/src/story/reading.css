@@ -1,0 +1,30 @@
+section {
+  display: flex;
+  flex-direction: column;
+  justify-content: center;
+  gap: 0.95rem;
+  min-height: 88svh;
+  padding: 2rem clamp(1.25rem, 3vw, 3.5rem);
+  opacity: 0.55;
+  transition: opacity 0.4s;
+}
+
+section:first-of-type, section:last-of-type { min-height: 100svh; }
+section.current { opacity: 1; }
+section > :global(p:not([class])) { color: #d5dce6; font-size: 1.06rem; line-height: 1.58; }
+h2 { margin-top: -0.4rem; font-size: 2.1rem; line-height: 1.1; }
+
+nav { position: absolute; z-index: 1; top: 0.9rem; right: 0.4rem; display: grid; }
+a { display: grid; place-items: center; width: 1.5rem; height: 1.5rem; }
+a::before { content: ""; width: 6px; height: 6px; border-radius: 50%; background: #fff6; transition: scale 0.3s; }
+a:hover::before, a[aria-current="true"]::before { background: var(--brass); scale: 1.7; }
+
+@media (max-width: 860px) and (orientation: portrait) {
+  section { justify-content: start; min-height: 62svh; padding-top: 1.25rem; scroll-margin-top: 50svh; }
+  section:first-of-type, section:last-of-type { min-height: 62svh; }
+}
+
+@media (max-width: 860px), (max-height: 520px) {
+  h2 { font-size: 1.6rem; }
+  nav { display: none; }
+}

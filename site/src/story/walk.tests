@@ -1,0 +1,29 @@
+import test_tabs { css }
+import ../helpers { figures, open_at, pressures, scroll_to }
+
+with test_tabs
+
+test "the pressure bar shrinks at every loss as the reader scrolls, and grows on the way back" {
+  tab = open_at("pump")
+  expect pressures(tab) == ["Valve shut 200 psi"] and figures(tab) == ["Pump flow 0 gpm"]
+  expect tab.count(css("#stage .plume")) == 0
+
+  for (chapter, psi) in [
+    ("flow", 174), ("pipe", 160), ("climb", 154), ("bends", 142), ("flow", 174),
+  ] {
+    scroll_to(tab, chapter)
+    expect tab.texts(css(".pressure strong")) == ["{psi} psi"]
+    expect tab.texts(css(".tag.current")) == ["{psi} psi"]
+    expect tab.attribute(css(".track .left"), "style") == "width: {psi / 2}%;"
+    expect figures(tab) == ["Pump flow 1,415 gpm"] and tab.count(css("#stage .plume")) == 1
+  }
+
+  expect pressures(tab) == ["Leaving the pump 174 psi Pump −26"]
+}
+
+test "the text, the gauges and the bar tell the same story" {
+  tab = open_at("nozzle")
+  expect pressures(tab) == ["At the tip 142 psi Pump −26 Main −14 Climb −6 Bends −12"]
+  expect tab.texts(css(".cost")) == ["26 psi", "14 psi", "6 psi", "12 psi"]
+  expect tab.texts(css(".tag")) == ["174 psi", "160 psi", "154 psi", "142 psi", "99 mph"]
+}
