@@ -34,6 +34,12 @@ p { margin: 0; }
 strong { color: var(--water); }
 strong.cost { color: var(--loss); white-space: nowrap; }
 
+.hint { color: var(--soft-ink); font-size: 0.9rem; }
+
+/* A finding keeps its height as its words change, so that the controls near it stay put. */
+.finding[role="status"] { min-height: 3lh; }
+.finding { padding-left: 0.9rem; border-left: 3px solid var(--brass); line-height: 1.5; align-content: center; }
+
 /* Text in a picture is scaled with it, so a small picture needs larger labels. */
 .picture { --label: 19px; display: block; width: 100%; height: 100%; user-select: none; animation: appear 0.5s; }
 

@@ -1,6 +1,7 @@
 import ./pictures/backdrop { Paints }
 import ./story/cover { Cover }
 import ./story/reading
+import ./story/tips
 import ./story/walk
 
 view Page() {
@@ -13,7 +14,9 @@ view Page() {
         <walk.Scene/>
       </div>
       <div class="chapters">
+        <tips.Question/>
         <walk.Chapters/>
+        <tips.Chapters/>
       </div>
     </div>
   </main>

@@ -23,7 +23,9 @@ pub fn pump_pressure(throttle: Throttle, flow: Gpm) -> Int {
 
 fn main_loss(flow: Gpm) -> Int { main_resistance * flow * flow }
 
-fn climb_loss(outlet: Outlet) -> Int { outlet.feet_up * pressure_per_foot }
+// This is in whole psi, so that the rounded gauges on either side of it always differ by the same
+// amount.
+fn climb_loss(outlet: Outlet) -> Int { whole_psi(outlet.feet_up * pressure_per_foot) * psi }
 
 // The whole gallons that an outlet passes when there's this pressure at the tee, where the main
 // divides.

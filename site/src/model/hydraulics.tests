@@ -2,7 +2,7 @@ import ./rig { Monitor, Tip }
 
 test "one outlet flows what the textbook's formulas give" {
   (tip, throttle) = (Tip.all[each(0..7)], each(50, 75, 100))
-  driving_psi = 200.0 * (F64(throttle) / 100.0).powi(2) - 0.433 * 14.0
+  driving_psi = 200.0 * (F64(throttle) / 100.0).powi(2) - 6.0
   psi_per_gpm_squared = 26e-6 + 1.0 / (29.7 * tip.inches * tip.inches).powi(2)
   expected = (driving_psi / psi_per_gpm_squared).sqrt()
 

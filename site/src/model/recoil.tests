@@ -15,10 +15,10 @@ test "a bow stream to port turns her to starboard, on a lever of 24 feet" {
 
 test "two streams to one side only push her, and to opposite sides they only turn her" {
   same = shove_of(Rig { bow: Monitor { swing: -90 }, stern: Monitor { swing: -90 } })
-  expect same.pounds() == 948 and same.pound_feet() == 200
+  expect same.pounds() == 949 and same.pound_feet() == 200
 
   opposite = shove_of(Rig { bow: Monitor { swing: -90 }, stern: Monitor { swing: 90 } })
-  expect opposite.pounds() == 10 and opposite.pound_feet() == 22_800
+  expect opposite.pounds() == 9 and opposite.pound_feet() == 22_800
 }
 
 test "a straight drift follows the formula for a damped mass" {

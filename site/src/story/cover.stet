@@ -29,7 +29,7 @@ pub view Cover() {
       <p>
         "Follow the pressure from a fireboat’s pump to its nozzle, and find out which tip really throws the farthest."
       </p>
-      <a class="button primary" href="#chapter-pump">
+      <a class="button primary" href="#chapter-guess">
         "Follow the water" <Icon name={icons.arrow_down}/>
       </a>
     </div>

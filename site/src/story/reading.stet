@@ -2,12 +2,15 @@
 import page
 
 pub table Chapter | topic: Str    | title: Str {
+  guess           | "A question"  | "Which tip throws the farthest?"
   pump            | "The pump"    | "You start with 200 psi"
   flow            | "The pump"    | "Open the valve, and it sags"
   pipe            | "The pipe"    | "The main takes its cut"
   climb           | "The pipe"    | "Every foot up has a price"
   bends           | "The monitor" | "Water hates corners"
   nozzle          | "The nozzle"  | "What’s left becomes speed"
+  tips            | "The plume"   | "Now swap the tip"
+  answer          | "The answer"  | "More water, less reach"
 }
 
 pub var chapter = Chapter.all[0]
@@ -35,7 +38,6 @@ pub view Section(of: Chapter, children: view()) {
     id="chapter-{of.name}"
     class.current={@chapter == of}
     aria-label={of.title}
-    on.click={@chapter = of}
     on.input={@chapter = of}
   >
     <p class="eyebrow">"{Int(of) + 1} · {of.topic}"</p>

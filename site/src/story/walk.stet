@@ -3,13 +3,16 @@ import ../model/budget { Station }
 import ../model/hydraulics
 import ../model/jet
 import ../model/rig { Monitor, Rig }
+import ../model/trials
+import ../pictures/lanes { Lanes }
 import ../pictures/pressure_bar { PressureBar }
 import ../pictures/side_view { Shot, SideView, Tag }
 import ../pictures/sketch { Spot }
 import ./reading { Chapter, Section }
 import ./stage { Figure, Figures, Instruments }
+import ./tips
 
-live flowing = Rig {}
+live flowing = Rig { bow: Monitor { tip: tips.fitted } }
 live gauges = hydraulics.gauges(@flowing, :bow) else panic("the bow is open")
 live bow_jet = jet.from_outlet(@flowing, :bow) else panic("the bow is open")
 live miles_an_hour = (@bow_jet.feet_per_second * 3600.0 / 5280.0).round().to_int_clamped()
@@ -81,20 +84,22 @@ pub view Chapters() {
 }
 
 table shot_for(chapter: Chapter) -> Shot {
-  :pump   => Shot { x: -12.0, y: -1.0, zoom: 40.0 }
-  :flow   => Shot { x: -11.0, y: -2.0, zoom: 32.0 }
-  :pipe   => Shot { x: 3.0, y: -7.0, zoom: 18.5 }
-  :climb  => Shot { x: 24.0, y: -7.5, zoom: 28.0 }
-  :bends  => Shot { x: 24.5, y: -12.8, zoom: 56.0 }
-  :nozzle => Shot { x: 33.0, y: -16.5, zoom: 32.0 }
+  :guess           => Shot { x: 1.0, y: -10.0, zoom: 11.0 }
+  :pump            => Shot { x: -12.0, y: -1.0, zoom: 40.0 }
+  :flow            => Shot { x: -11.0, y: -2.0, zoom: 32.0 }
+  :pipe            => Shot { x: 3.0, y: -7.0, zoom: 18.5 }
+  :climb           => Shot { x: 24.0, y: -7.5, zoom: 28.0 }
+  :bends           => Shot { x: 24.5, y: -12.8, zoom: 56.0 }
+  :nozzle          => Shot { x: 33.0, y: -16.5, zoom: 32.0 }
+  :tips or :answer => Shot { x: 108.0, y: -6.0, zoom: 3.2 }
 }
 
 table station_for(chapter: Chapter) -> Station {
-  :pump  => :shutoff
-  :flow  => :pump
-  :pipe  => :tee
-  :climb => :riser
-  else   => :tip
+  :guess or :pump => :shutoff
+  :flow           => :pump
+  :pipe           => :tee
+  :climb          => :riser
+  else            => :tip
 }
 
 // Where a station's gauge is on the boat, and which way its label lies.
@@ -107,19 +112,28 @@ table gauge_place(station: Station) -> (Spot, Spot) {
 
 pub view Scene() {
   live station = station_for(reading.chapter)
+  live is_outside = reading.chapter is :tips | :answer
   live shot = shot_for(reading.chapter)
   live shown = Rig { bow: Monitor { ..@flowing.bow, is_open: @station != :shutoff } }
 
   <SideView
     rig={@shown}
     shot={@shot}
+    is_cut_open={not @is_outside and reading.chapter != :guess}
     focus={if reading.chapter == :nozzle { none } else { @station }}
     label="The fireboat from the side, with her pump, pipes and bow monitor"
   >
-    <GaugeTags reached={@station} zoom={@shot.zoom}/>
+    if @is_outside {
+      <Lanes trials={tips.revealed} fitted={tips.fitted} zoom={@shot.zoom}/>
+    } else if reading.chapter != :guess {
+      <GaugeTags reached={@station} zoom={@shot.zoom}/>
+    }
   </SideView>
   <Figures>
     <Figure label="Pump flow" amount={hydraulics.flows(@shown).pump} unit="gpm"/>
+    if @is_outside {
+      <Figure label="Reach" amount={trials.of(tips.fitted).stream.reach()} unit="ft"/>
+    }
   </Figures>
   <Instruments>
     <PressureBar label={@station.label} gauges={@gauges} reached={@station}/>

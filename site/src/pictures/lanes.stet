@@ -1,0 +1,22 @@
+import ../model/rig { Tip }
+import ../model/trials { Trial }
+import ./sketch { from_side, points }
+
+// Compares tips, over the side view. Each has a faint arc, and a lane in the water that's as long
+// as its reach and as thick as its flow.
+pub view Lanes(trials: [Trial], fitted: Tip, zoom: F64) {
+  <g transform="scale({1.0 / zoom})">
+    for trial in trials {
+      line = trial.stream.points.map(point => from_side(point) * zoom)
+      (start, end) = (line[0].x, line[line.size - 1].x)
+      y = 52.0 + 38.0 * F64(Int(trial.tip))
+      <g class="lane" class.fitted={trial.tip == fitted}>
+        <polyline class="arc" points="{points(line)} {end},{y}"/>
+        <line x1={start} x2={end} y1={y} y2={y} stroke-width={F64(trial.gpm) / 90.0}/>
+        <text x={start - 204.0} y={y}>{trial.tip.label()}</text>
+        <text x={start - 12.0} y={y} text-anchor="end">"{trial.gpm.with_commas()} gpm"</text>
+        <text x={end + 10.0} y={y}>"{trial.stream.reach()} ft"</text>
+      </g>
+    }
+  </g>
+}

@@ -1,0 +1,23 @@
+.tips { display: grid; grid-template-columns: repeat(7, minmax(0, 1fr)); gap: 4px; }
+
+.tips label {
+  position: relative;
+  display: flex;
+  flex-direction: column;
+  align-items: center;
+  gap: 0.1rem;
+  padding: 0.35rem 0 0.25rem;
+  border: 1px solid var(--line);
+  border-radius: 8px;
+  background: var(--panel);
+  color: var(--soft-ink);
+  font-size: 0.85rem;
+}
+
+.tips label:hover { border-color: var(--soft-ink); }
+.tips label:has(:checked) { border-color: var(--brass); background: #3a3423; color: var(--brass); }
+.tips label:has(:focus-visible) { outline: 2px solid var(--water); outline-offset: 1px; }
+.tips input { position: absolute; inset: 0; width: 100%; height: 100%; margin: 0; border-radius: 0; opacity: 0; cursor: pointer; }
+.tips svg { width: min(var(--tip-size, 2.3rem), 90%); }
+.tips circle { fill: var(--night); stroke: currentColor; stroke-width: 3; }
+.tips :checked + svg circle { fill: var(--water); }

@@ -1,0 +1,23 @@
+import page
+import ../model/rig { Tip }
+
+// Each tip is shown end on, with its bore to scale.
+pub view TipPicker(label: Str, chosen: Tip?, on.pick: Tip) {
+  var group = page.uuid()
+
+  <div class="tips" role="radiogroup" aria-label={label}>
+    for tip in Tip.all {
+      <label>
+        <input
+          type="radio"
+          name="tips-{@group}"
+          aria-label="{label}: {tip.bore} inch"
+          checked={chosen == tip}
+          on.change={on.pick(tip)}
+        />
+        <svg viewBox="-20 -20 40 40" aria-hidden="true"><circle r={tip.inches * 4.0 + 1.5}/></svg>
+        {tip.label()}
+      </label>
+    }
+  </div>
+}
