@@ -32,6 +32,7 @@ p { margin: 0; }
 }
 
 strong { color: var(--water); }
+strong.brass { color: var(--brass); }
 strong.cost { color: var(--loss); white-space: nowrap; }
 
 .hint { color: var(--soft-ink); font-size: 0.9rem; }

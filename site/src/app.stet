@@ -1,5 +1,6 @@
 import ./pictures/backdrop { Paints }
 import ./story/cover { Cover }
+import ./story/curves
 import ./story/reading
 import ./story/tips
 import ./story/walk
@@ -11,12 +12,16 @@ view Page() {
     <div class="story">
       <div id="stage">
         <reading.Contents/>
-        <walk.Scene/>
+        match reading.chapter {
+          :curves => <curves.Scene/>
+          else => <walk.Scene/>
+        }
       </div>
       <div class="chapters">
         <tips.Question/>
         <walk.Chapters/>
         <tips.Chapters/>
+        <curves.Lesson/>
       </div>
     </div>
   </main>

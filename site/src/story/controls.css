@@ -21,3 +21,7 @@
 .tips svg { width: min(var(--tip-size, 2.3rem), 90%); }
 .tips circle { fill: var(--night); stroke: currentColor; stroke-width: 3; }
 .tips :checked + svg circle { fill: var(--water); }
+
+.slider { display: grid; grid-template-columns: 4.2rem minmax(0, 1fr) 6.6rem; align-items: center; gap: 0.5rem; color: var(--soft-ink); font-size: 0.88rem; }
+.slider :global(input) { width: 100%; height: 1.6rem; min-height: 0; margin: 0; }
+.slider b { color: var(--ink); font-variant-numeric: tabular-nums; text-align: right; white-space: nowrap; }

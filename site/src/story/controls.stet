@@ -21,3 +21,8 @@ pub view TipPicker(label: Str, chosen: Tip?, on.pick: Tip) {
     }
   </div>
 }
+
+// Puts a name and a reading on either side of a range input.
+pub view Slider(label: Str, reading: Str, children: view()) {
+  <label class="slider"><span>{label}</span> children() <b>{reading}</b></label>
+}

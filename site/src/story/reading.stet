@@ -11,6 +11,7 @@ pub table Chapter | topic: Str    | title: Str {
   nozzle          | "The nozzle"  | "What’s left becomes speed"
   tips            | "The plume"   | "Now swap the tip"
   answer          | "The answer"  | "More water, less reach"
+  curves          | "The balance" | "Where pump meets plumbing"
 }
 
 pub var chapter = Chapter.all[0]

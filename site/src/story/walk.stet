@@ -84,14 +84,14 @@ pub view Chapters() {
 }
 
 table shot_for(chapter: Chapter) -> Shot {
-  :guess           => Shot { x: 1.0, y: -10.0, zoom: 11.0 }
-  :pump            => Shot { x: -12.0, y: -1.0, zoom: 40.0 }
-  :flow            => Shot { x: -11.0, y: -2.0, zoom: 32.0 }
-  :pipe            => Shot { x: 3.0, y: -7.0, zoom: 18.5 }
-  :climb           => Shot { x: 24.0, y: -7.5, zoom: 28.0 }
-  :bends           => Shot { x: 24.5, y: -12.8, zoom: 56.0 }
-  :nozzle          => Shot { x: 33.0, y: -16.5, zoom: 32.0 }
-  :tips or :answer => Shot { x: 108.0, y: -6.0, zoom: 3.2 }
+  :guess  => Shot { x: 1.0, y: -10.0, zoom: 11.0 }
+  :pump   => Shot { x: -12.0, y: -1.0, zoom: 40.0 }
+  :flow   => Shot { x: -11.0, y: -2.0, zoom: 32.0 }
+  :pipe   => Shot { x: 3.0, y: -7.0, zoom: 18.5 }
+  :climb  => Shot { x: 24.0, y: -7.5, zoom: 28.0 }
+  :bends  => Shot { x: 24.5, y: -12.8, zoom: 56.0 }
+  :nozzle => Shot { x: 33.0, y: -16.5, zoom: 32.0 }
+  else    => Shot { x: 108.0, y: -6.0, zoom: 3.2 }
 }
 
 table station_for(chapter: Chapter) -> Station {

@@ -1,0 +1,28 @@
+import test_tabs { BrowserTab, css }
+import ../helpers { drawn, figures, number, open_at, pressures }
+
+with test_tabs
+
+// The chart's origin is at (120, 620), a gallon is 0.2 across, and a psi is 2.2 up.
+fn expect_crossing(tab: BrowserTab, gpm: Int, psi: Int) {
+  (x, y) = (number(tab, ".crossing", "cx"), number(tab, ".crossing", "cy"))
+  expect ((x - 120.0) / 0.2).round() == F64(gpm) and ((620.0 - y) / 2.2).round() == F64(psi)
+  expect tab.texts(css(".summary")) == ["{gpm.with_commas()} gpm at {psi} psi"]
+  expect figures(tab)[0] == "Pump flow {gpm.with_commas()} gpm"
+  for curve in [".gives", ".needs.fitted polyline"] {
+    expect drawn(tab, curve).any(spot => (spot.0 - x).hypot(spot.1 - y) < 5.0)
+  }
+}
+
+test "the marked point is on both curves, whatever the tip and the throttle" {
+  tab = open_at("curves")
+  expect_crossing(tab, 1_415, 174)
+  tab.click("Charted tip: 3 inch")
+  expect_crossing(tab, 2_202, 137)
+  expect figures(tab)[1] == "Reach 177 ft"
+
+  // At half speed, the flow is √((50 - 6) ÷ 0.00004).
+  tab.type("Throttle", "50")
+  expect_crossing(tab, 1_048, 36)
+  expect pressures(tab) == ["At the tip 15 psi Pump −14 Main −8 Climb −6 Bends −7"]
+}
