@@ -2,6 +2,7 @@ import ./pictures/backdrop { Paints }
 import ./story/cover { Cover }
 import ./story/curves
 import ./story/reading
+import ./story/sharing
 import ./story/tips
 import ./story/walk
 
@@ -14,6 +15,7 @@ view Page() {
         <reading.Contents/>
         match reading.chapter {
           :curves => <curves.Scene/>
+          :sharing => <sharing.Scene/>
           else => <walk.Scene/>
         }
       </div>
@@ -22,6 +24,7 @@ view Page() {
         <walk.Chapters/>
         <tips.Chapters/>
         <curves.Lesson/>
+        <sharing.Lesson/>
       </div>
     </div>
   </main>

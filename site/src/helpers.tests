@@ -28,3 +28,8 @@ pub fn drawn(tab: BrowserTab, selector: Str) -> List<(F64, F64)> {
 pub fn number(tab: BrowserTab, selector: Str, attribute: Str) -> F64 {
   tab.attribute(css(selector), attribute)?.to_float() else panic("the attribute isn't a number")
 }
+
+// Several chapters have controls of the same name, so this finds the one in the current chapter.
+pub fn control(label: Str) -> Text { css("section.current [aria-label='{label}']") }
+
+pub fn finding(tab: BrowserTab) -> Text { tab.texts(css("section.current .finding")).join(" ") }

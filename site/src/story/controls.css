@@ -22,6 +22,13 @@
 .tips circle { fill: var(--night); stroke: currentColor; stroke-width: 3; }
 .tips :checked + svg circle { fill: var(--water); }
 
-.slider { display: grid; grid-template-columns: 4.2rem minmax(0, 1fr) 6.6rem; align-items: center; gap: 0.5rem; color: var(--soft-ink); font-size: 0.88rem; }
-.slider :global(input) { width: 100%; height: 1.6rem; min-height: 0; margin: 0; }
-.slider b { color: var(--ink); font-variant-numeric: tabular-nums; text-align: right; white-space: nowrap; }
+.slider { display: flex; align-items: center; gap: 0.5rem; color: var(--soft-ink); font-size: 0.88rem; }
+.slider span { width: 3.4rem; }
+.slider :global(input) { flex: 1; width: 0; height: 1.6rem; min-height: 0; margin: 0; }
+.slider b { width: 6.4rem; color: var(--ink); font-variant-numeric: tabular-nums; text-align: right; white-space: nowrap; }
+
+.monitor { --tip-size: 1.3rem; display: grid; gap: 0.3rem; padding: 0.5rem 0.75rem 0.6rem; border: 1px solid var(--line); border-radius: 12px; }
+.monitor .tips label { gap: 0; padding: 0.2rem 0 0.05rem; }
+.valve { display: flex; align-items: center; gap: 0.6rem; width: 100%; min-height: 1.7rem; color: var(--soft-ink); font-size: 0.88rem; cursor: pointer; }
+.valve b { margin-right: auto; color: var(--ink); font-size: 1rem; }
+.shut .valve b { color: var(--soft-ink); }

@@ -1,5 +1,5 @@
 import page
-import ../model/rig { Tip }
+import ../model/rig { Monitor, Outlet, Tip }
 
 // Each tip is shown end on, with its bore to scale.
 pub view TipPicker(label: Str, chosen: Tip?, on.pick: Tip) {
@@ -25,4 +25,25 @@ pub view TipPicker(label: Str, chosen: Tip?, on.pick: Tip) {
 // Puts a name and a reading on either side of a range input.
 pub view Slider(label: Str, reading: Str, children: view()) {
   <label class="slider"><span>{label}</span> children() <b>{reading}</b></label>
+}
+
+pub view MonitorControls(outlet: Outlet, edit monitor: Monitor) {
+  <div
+    class="monitor"
+    class.shut={not @monitor.is_open}
+    role="group"
+    aria-label="{outlet.label} monitor"
+  >
+    <label class="valve">
+      <b>"{outlet.label} monitor"</b>
+      if @monitor.is_open { "Open" } else { "Shut" }
+      <input
+        type="checkbox"
+        role="switch"
+        aria-label="{outlet.label} valve"
+        checked={edit @monitor.is_open}
+      />
+    </label>
+    <TipPicker label="{outlet.label} tip" chosen={@monitor.tip} on.pick={@monitor.tip = value}/>
+  </div>
 }

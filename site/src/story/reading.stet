@@ -1,17 +1,18 @@
 // Follows which chapter the reader has scrolled to.
 import page
 
-pub table Chapter | topic: Str    | title: Str {
-  guess           | "A question"  | "Which tip throws the farthest?"
-  pump            | "The pump"    | "You start with 200 psi"
-  flow            | "The pump"    | "Open the valve, and it sags"
-  pipe            | "The pipe"    | "The main takes its cut"
-  climb           | "The pipe"    | "Every foot up has a price"
-  bends           | "The monitor" | "Water hates corners"
-  nozzle          | "The nozzle"  | "What’s left becomes speed"
-  tips            | "The plume"   | "Now swap the tip"
-  answer          | "The answer"  | "More water, less reach"
-  curves          | "The balance" | "Where pump meets plumbing"
+pub table Chapter | topic: Str        | title: Str {
+  guess           | "A question"      | "Which tip throws the farthest?"
+  pump            | "The pump"        | "You start with 200 psi"
+  flow            | "The pump"        | "Open the valve, and it sags"
+  pipe            | "The pipe"        | "The main takes its cut"
+  climb           | "The pipe"        | "Every foot up has a price"
+  bends           | "The monitor"     | "Water hates corners"
+  nozzle          | "The nozzle"      | "What’s left becomes speed"
+  tips            | "The plume"       | "Now swap the tip"
+  answer          | "The answer"      | "More water, less reach"
+  curves          | "The balance"     | "Where pump meets plumbing"
+  sharing         | "A second outlet" | "One pump, two mouths"
 }
 
 pub var chapter = Chapter.all[0]

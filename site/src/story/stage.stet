@@ -1,4 +1,7 @@
 // The furniture that goes around each picture on the stage.
+import ../model/hydraulics
+import ../model/rig { Outlet, Rig }
+import ../pictures/pressure_bar { PressureBar }
 
 pub view Figures(children: view()) {
   <dl class="figures">children()</dl>
@@ -13,4 +16,23 @@ pub view Figure(label: Str, amount: Int, unit: Str) {
 
 pub view Instruments(children: view()) {
   <div class="instruments">children()</div>
+}
+
+// The outlets' flows, laid out as a sum that comes to the pump's.
+pub view FlowSum(rig: Rig) {
+  live flows = hydraulics.flows(rig)
+
+  <dl class="figures sum">
+    <Figure label="Bow" amount={@flows.bow} unit="gpm"/>
+    <Figure label="Stern" amount={@flows.stern} unit="gpm"/>
+    <Figure label="Pump flow" amount={@flows.pump} unit="gpm"/>
+  </dl>
+}
+
+pub view OutletBars(rig: Rig) {
+  <Instruments>
+    for outlet in Outlet.all {
+      <PressureBar label="{outlet.label} tip" gauges={hydraulics.gauges(rig, outlet)}/>
+    }
+  </Instruments>
 }

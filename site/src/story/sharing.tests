@@ -1,0 +1,33 @@
+import test_tabs { css }
+import ../helpers { control, drawn, figures, open_at, pressures }
+
+with test_tabs
+
+test "opening the stern raises the pump's flow, and weakens the bow" {
+  tab = open_at("sharing")
+  expect figures(tab) == ["Bow 1,415 gpm", "Stern 0 gpm", "Pump flow 1,415 gpm"]
+  tab.click(control("Stern valve"))
+  tab.click(control("Stern tip: 3 inch"))
+  expect figures(tab) == ["Bow 898 gpm", "Stern 1,669 gpm", "Pump flow 2,567 gpm"]
+  expect tab.texts(css(".pressure p")) == ["Bow tip 57 psi", "Stern tip 39 psi"]
+
+  // The exact reaches are 137.8 and 122.7 feet, and a stream runs on to the end of its last step.
+  expect tab.texts(css(".tag")) == ["138 ft", "124 ft"]
+  expect drawn(tab, "#stage [data-outlet=stern] .core").last()?.0.round() == -24.0 - 124.0
+  expect helpers.finding(tab)
+    == "With the stern open, the pump moves 1,152 gpm more. But the bow loses 517 gpm, and 72 feet of reach."
+}
+
+test "a shut outlet has no flow and no stream, whatever its tip" {
+  tab = open_at("sharing")
+  tab.click(control("Bow valve"))
+  tab.click(control("Bow tip: 4 inch"))
+  expect figures(tab) == ["Bow 0 gpm", "Stern 0 gpm", "Pump flow 0 gpm"]
+  expect pressures(tab) == ["Bow tip shut", "Stern tip shut"]
+  expect tab.count(css("#stage .plume")) == 0
+  expect helpers.finding(tab).starts_with("Both valves are shut")
+
+  tab.click(control("Stern valve"))
+  expect figures(tab) == ["Bow 0 gpm", "Stern 1,401 gpm", "Pump flow 1,401 gpm"]
+  expect tab.attribute(css("#stage .plume"), "data-outlet") == "stern"
+}
