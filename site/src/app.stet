@@ -1,6 +1,7 @@
 import ./pictures/backdrop { Paints }
 import ./story/cover { Cover }
 import ./story/curves
+import ./story/kickback
 import ./story/reading
 import ./story/sharing
 import ./story/tips
@@ -16,6 +17,7 @@ view Page() {
         match reading.chapter {
           :curves => <curves.Scene/>
           :sharing => <sharing.Scene/>
+          :recoil => <kickback.Scene/>
           else => <walk.Scene/>
         }
       </div>
@@ -25,6 +27,7 @@ view Page() {
         <tips.Chapters/>
         <curves.Lesson/>
         <sharing.Lesson/>
+        <kickback.Lesson/>
       </div>
     </div>
   </main>

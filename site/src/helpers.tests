@@ -33,3 +33,5 @@ pub fn number(tab: BrowserTab, selector: Str, attribute: Str) -> F64 {
 pub fn control(label: Str) -> Text { css("section.current [aria-label='{label}']") }
 
 pub fn finding(tab: BrowserTab) -> Text { tab.texts(css("section.current .finding")).join(" ") }
+
+pub fn report(tab: BrowserTab) -> Text { tab.texts(css(".report p")).join(" ") }

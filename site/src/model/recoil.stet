@@ -53,6 +53,11 @@ pub fn Shove.pounds(self) -> Int { @ahead.hypot(@starboard).round().to_int_clamp
 // Rounded to a hundred, since the model is no finer than that.
 pub fn Shove.pound_feet(self) -> Int { ((@turn.abs() / 100.0).round() * 100.0).to_int_clamped() }
 
+// The way that her bow turns.
+pub fn Shove.side(self) -> Str {
+  if @turn > 0.0 { "starboard" } else { "port" }
+}
+
 // Where the boat is, in feet from where she was let go, and how far she has turned to starboard.
 pub data Pose { ahead: F64 = 0.0, starboard: F64 = 0.0, radians: F64 = 0.0 }
 Pose is vector

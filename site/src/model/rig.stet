@@ -48,7 +48,7 @@ pub data Rig {
   stern: Monitor = Monitor { is_open: false },
 }
 
-pub fn Rig.monitor(self, outlet: Outlet) -> Monitor {
+pub fn Rig.monitor(self, outlet: Outlet) -> edit Monitor {
   match outlet {
     :bow => @bow
     :stern => @stern

@@ -11,6 +11,12 @@ pub Spot is vector
 
 pub fn Spot.length(self) -> F64 { @x.hypot(@y) }
 
+// Turns clockwise about the origin.
+pub fn Spot.turned(self, radians: F64) -> Spot {
+  (sine, cosine) = (radians.sin(), radians.cos())
+  Spot { x: @x * cosine - @y * sine, y: @x * sine + @y * cosine }
+}
+
 // For the `points` of a polyline or a polygon.
 pub fn points(spots: [Spot]) -> Text {
   spots.map(spot => "{spot.x.to_fixed(2)},{spot.y.to_fixed(2)}").join(" ")

@@ -1,5 +1,5 @@
 import page
-import ../model/rig { Monitor, Outlet, Tip }
+import ../model/rig { Monitor, Outlet, Swing, Tip }
 
 // Each tip is shown end on, with its bore to scale.
 pub view TipPicker(label: Str, chosen: Tip?, on.pick: Tip) {
@@ -27,7 +27,7 @@ pub view Slider(label: Str, reading: Str, children: view()) {
   <label class="slider"><span>{label}</span> children() <b>{reading}</b></label>
 }
 
-pub view MonitorControls(outlet: Outlet, edit monitor: Monitor) {
+pub view MonitorControls(outlet: Outlet, edit monitor: Monitor, can_aim: Bool = false) {
   <div
     class="monitor"
     class.shut={not @monitor.is_open}
@@ -45,5 +45,36 @@ pub view MonitorControls(outlet: Outlet, edit monitor: Monitor) {
       />
     </label>
     <TipPicker label="{outlet.label} tip" chosen={@monitor.tip} on.pick={@monitor.tip = value}/>
+    if can_aim { <AimSliders outlet={outlet} monitor={edit @monitor}/> }
   </div>
 }
+
+view AimSliders(outlet: Outlet, edit monitor: Monitor) {
+  <Slider label="Swing" reading={bearing(outlet, @monitor.swing)}>
+    <input
+      type="range"
+      aria-label="{outlet.label} swing"
+      aria-valuetext={bearing(outlet, @monitor.swing)}
+      min={-rig.max_swing}
+      max={rig.max_swing}
+      value={edit @monitor.swing}
+    />
+  </Slider>
+  <Slider label="Tilt" reading="{@monitor.elevation}° up">
+    <input
+      type="range"
+      aria-label="{outlet.label} tilt"
+      min={rig.min_elevation}
+      max={rig.max_elevation}
+      value={edit @monitor.elevation}
+    />
+  </Slider>
+}
+
+fn bearing(outlet: Outlet, swing: Swing) -> Text {
+  if swing < 0 { return "{-swing}° port" }
+  if swing > 0 { return "{swing}° starboard" }
+  if outlet == :bow { "dead ahead" } else { "dead astern" }
+}
+
+expect bearing(:stern, -20) == "20° port" and bearing(:bow, 5) == "5° starboard"

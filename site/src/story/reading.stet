@@ -13,6 +13,7 @@ pub table Chapter | topic: Str        | title: Str {
   answer          | "The answer"      | "More water, less reach"
   curves          | "The balance"     | "Where pump meets plumbing"
   sharing         | "A second outlet" | "One pump, two mouths"
+  recoil          | "Recoil"          | "The water pushes back"
 }
 
 pub var chapter = Chapter.all[0]
