@@ -10,6 +10,15 @@ pub fn feet(length: Int) -> F64 { F64(length) / F64(foot) }
 
 pub fn from_feet(length: F64) -> Int { (length * F64(foot)).round().to_int_clamped() }
 
+pub fn Point.distance_to(self, other: Point) -> Int {
+  from_feet(@level_feet_to(other).hypot(feet(other.up - @up)))
+}
+
+// The distance as it would be measured on a chart.
+pub fn Point.level_feet_to(self, other: Point) -> F64 {
+  feet(other.ahead - @ahead).hypot(feet(other.starboard - @starboard))
+}
+
 // A box whose sides are square to the boat. Its limits are in whole feet.
 pub data Block { aft: i16, fore: i16, port: i16, starboard: i16, bottom: i16, top: i16 }
 
@@ -18,6 +27,16 @@ pub fn Block.contains(self, point: Point) -> Bool {
     and Int(@port) * foot <= point.starboard <= Int(@starboard) * foot
     and Int(@bottom) * foot <= point.up <= Int(@top) * foot
 }
+
+pub fn Block.center(self) -> Point {
+  Point {
+    ahead: midway(@aft, @fore),
+    starboard: midway(@port, @starboard),
+    up: midway(@bottom, @top),
+  }
+}
+
+fn midway(low: Int, high: Int) -> Int { (low + high) * foot / 2 }
 
 test "a block contains its faces, and nothing beyond them" {
   block = Block { aft: 1, fore: 2, port: 3, starboard: 4, bottom: 5, top: 6 }

@@ -38,13 +38,7 @@ pub type Stream {
 pub fn Stream.end(self) -> Point { @points[@points.size - 1] }
 
 // How many feet it covers over the water.
-pub fn Stream.reach(self) -> Int {
-  (start, end) = (@points[0], @end())
-  feet(end.ahead - start.ahead)
-    .hypot(feet(end.starboard - start.starboard))
-    .round()
-    .to_int_clamped()
-}
+pub fn Stream.reach(self) -> Int { @points[0].level_feet_to(@end()).round().to_int_clamped() }
 
 // One stream for each outlet that's open, with the bow's first.
 pub fn all(rig: Rig, range: Range = Range {}) -> List<Stream> {

@@ -1,0 +1,85 @@
+// The practice targets on the pier, and what it takes to put each one out.
+import ./hydraulics
+import ./recoil
+import ./rig { Monitor, Rig }
+import ./space { Block }
+import ./stream { Range }
+
+// A drill may ask for a least flow on the target, and may limit the turn in pound-feet.
+pub table Drill | least_gpm: Int | most_turn: Int? {
+  first_water   | 0              | none
+  long_shot     | 0              | none
+  big_fire      | 2_000          | none
+  over_the_top  | 0              | none
+  hold_steady   | 1_000          | 1_000
+}
+
+pub const pier = Block { aft: -400, fore: 232, port: -114, starboard: -75, bottom: 0, top: 6 }
+pub const containers = Block { aft: 98, fore: 136, port: -93, starboard: -77, bottom: 6, top: 42 }
+
+pub fn Drill.target(self) -> Block {
+  match self {
+    :first_water => target_at(52, -80)
+    :long_shot => target_at(200, -80)
+    :big_fire => target_at(148, -80)
+    :over_the_top => target_at(146, -96)
+    :hold_steady => target_at(110, -80)
+  }
+}
+
+fn target_at(aft: i16, starboard: i16) -> Block {
+  Block {
+    aft,
+    fore: aft + 14,
+    port: starboard - 12,
+    starboard,
+    bottom: pier.top,
+    top: pier.top + 14,
+  }
+}
+
+pub fn Drill.range(self) -> Range {
+  Range {
+    target: @target(),
+    obstacles: if self == :over_the_top { [pier, containers] } else { [pier] },
+  }
+}
+
+// Each drill starts from the mistake that it's there to cure.
+pub fn Drill.starting_rig(self) -> Rig {
+  bow = match self {
+    :first_water => Monitor { swing: -12, elevation: 20 }
+    :long_shot => Monitor { tip: :four, swing: -25, elevation: 35 }
+    :big_fire => Monitor { swing: -33, elevation: 15 }
+    :over_the_top => Monitor { swing: -38, elevation: 16 }
+    :hold_steady => Monitor { swing: -43, elevation: 10 }
+  }
+
+  Rig { bow, stern: Monitor { is_open: false, swing: -100 } }
+}
+
+pub type Verdict = miss | too_little | turning | dousing
+
+// How much water is landing on the target.
+pub fn Drill.gpm_on_target(self, rig: Rig) -> Int {
+  flows = hydraulics.flows(rig)
+  stream.all(rig, @range())
+    .sum(flying => if flying.landing == :target { flows.through(flying.jet.outlet) } else { 0 })
+}
+
+pub fn Drill.judge(self, rig: Rig) -> Verdict {
+  spec is_reached = any flying in stream.all(rig, @range()) { @target().contains(flying.end()) }
+
+  // It counts as a hit just when a stream's last point is in the target.
+  claim (result != :miss) == is_reached
+  claim if result == :dousing { @gpm_on_target(rig) >= @least_gpm }
+
+  // No fire goes out with the valves shut, or on more water than the pump is moving.
+  claim if result == :dousing { hydraulics.flows(rig).pump >= max(@least_gpm, 1) }
+
+  streams = stream.all(rig, @range())
+  if not streams.any(flying => flying.landing == :target) { return :miss }
+  if @gpm_on_target(rig) < @least_gpm { return :too_little }
+  if @most_turn is some(limit) and recoil.shove(streams).pound_feet() > limit { return :turning }
+  :dousing
+}

@@ -1,0 +1,42 @@
+import ./aiming
+import ./rig { Tip }
+
+fn aimed(drill: Drill, tip: Tip) -> Rig {
+  Rig { bow: aiming.laid_on(Rig { bow: Monitor { tip } }, :bow, drill.target().center()) }
+}
+
+fn winning_tips(drill: Drill) -> List<Tip> {
+  Tip.all.filter(tip => drill.judge(aimed(drill, tip)) == :dousing)
+}
+
+test "each drill starts with its own mistake" {
+  expect Drill.all.map(drill => drill.judge(drill.starting_rig()))
+    == [:miss, :miss, :too_little, :miss, :turning]
+}
+
+test "pointing at the target wins only with the right tip" {
+  expect winning_tips(:first_water).has(:two)
+  expect winning_tips(:long_shot) == [:two, :two_and_a_half]
+  expect winning_tips(:big_fire) == [:three]
+  expect winning_tips(:over_the_top).is_empty()
+  expect winning_tips(:hold_steady).is_empty()
+}
+
+test "a lob clears the containers" {
+  expect Drill.over_the_top.judge(Rig { bow: Monitor { swing: -38, elevation: 58 } }) == :dousing
+}
+
+test "the stern cancels the turn from the same side, and doubles it from the other" {
+  bow = Monitor { swing: -43, elevation: 17 }
+  expect Drill.hold_steady.judge(Rig { bow, stern: Monitor { swing: -50 } }) == :dousing
+  expect Drill.hold_steady.judge(Rig { bow, stern: Monitor { swing: 50 } }) == :turning
+}
+
+test "only the water that lands on the target counts, from either outlet" {
+  var both = Rig { stern: Monitor {} }
+  center = Drill.first_water.target().center()
+  both.bow = aiming.laid_on(both, :bow, center)
+  expect Drill.first_water.gpm_on_target(both) == 1_114
+  both.stern = aiming.laid_on(both, :stern, center)
+  expect Drill.first_water.gpm_on_target(both) == 2_219
+}
