@@ -2,6 +2,7 @@ import ./pictures/backdrop { Paints }
 import ./story/cover { Cover }
 import ./story/curves
 import ./story/kickback
+import ./story/practice
 import ./story/reading
 import ./story/sharing
 import ./story/tips
@@ -18,6 +19,7 @@ view Page() {
           :curves => <curves.Scene/>
           :sharing => <sharing.Scene/>
           :recoil => <kickback.Scene/>
+          :drills => <practice.Scene/>
           else => <walk.Scene/>
         }
       </div>
@@ -28,6 +30,7 @@ view Page() {
         <curves.Lesson/>
         <sharing.Lesson/>
         <kickback.Lesson/>
+        <practice.Lesson/>
       </div>
     </div>
   </main>

@@ -19,11 +19,11 @@ pub const containers = Block { aft: 98, fore: 136, port: -93, starboard: -77, bo
 
 pub fn Drill.target(self) -> Block {
   match self {
-    :first_water => target_at(52, -80)
+    :first_water => target_at(100, -80)
     :long_shot => target_at(200, -80)
     :big_fire => target_at(148, -80)
     :over_the_top => target_at(146, -96)
-    :hold_steady => target_at(110, -80)
+    :hold_steady => target_at(52, -80)
   }
 }
 
@@ -52,7 +52,7 @@ pub fn Drill.starting_rig(self) -> Rig {
     :long_shot => Monitor { tip: :four, swing: -25, elevation: 35 }
     :big_fire => Monitor { swing: -33, elevation: 15 }
     :over_the_top => Monitor { swing: -38, elevation: 16 }
-    :hold_steady => Monitor { swing: -43, elevation: 10 }
+    :hold_steady => Monitor { swing: -68, elevation: 6 }
   }
 
   Rig { bow, stern: Monitor { is_open: false, swing: -100 } }

@@ -27,16 +27,18 @@ test "a lob clears the containers" {
 }
 
 test "the stern cancels the turn from the same side, and doubles it from the other" {
-  bow = Monitor { swing: -43, elevation: 17 }
-  expect Drill.hold_steady.judge(Rig { bow, stern: Monitor { swing: -50 } }) == :dousing
-  expect Drill.hold_steady.judge(Rig { bow, stern: Monitor { swing: 50 } }) == :turning
+  bow = Monitor { swing: -68, elevation: 10 }
+  expect Drill.hold_steady.judge(Rig { bow, stern: Monitor { swing: -70, elevation: 10 } })
+    == :dousing
+  expect Drill.hold_steady.judge(Rig { bow, stern: Monitor { swing: 70, elevation: 10 } })
+    == :turning
 }
 
 test "only the water that lands on the target counts, from either outlet" {
   var both = Rig { stern: Monitor {} }
-  center = Drill.first_water.target().center()
+  center = Drill.hold_steady.target().center()
   both.bow = aiming.laid_on(both, :bow, center)
-  expect Drill.first_water.gpm_on_target(both) == 1_114
+  expect Drill.hold_steady.gpm_on_target(both) == 1_114
   both.stern = aiming.laid_on(both, :stern, center)
-  expect Drill.first_water.gpm_on_target(both) == 2_219
+  expect Drill.hold_steady.gpm_on_target(both) == 2_219
 }

@@ -1,0 +1,131 @@
+// The drill ground: the boat, her streams, and a target on the pier.
+import ../model/drill { Drill }
+import ../model/jet
+import ../model/rig { Outlet, Rig }
+import ../model/space { Block, Point, foot }
+import ../model/stream { Stream }
+import ./aimable { Aimable, Drag, Line }
+import ./backdrop { Backdrop }
+import ./perspective { Prism, Solid, at, project, scale_at, standing_on }
+import ./pier { Containers, Fire, Pier, Target }
+import ./plume { Plume, Splash }
+import ./sketch { points }
+
+pub view Harbor(exercise: Drill, fire: Fire, rig: Rig, streams: [Stream], on.aim: Drag) {
+  live lines =
+    streams.map(flying => Line { outlet: flying.jet.outlet, spots: flying.points.map(project) })
+
+  <Aimable
+    label="The fireboat off a pier, on which there’s a practice target"
+    lines={@lines}
+    on.aim={on.aim(value)}
+  >
+    <g transform="translate(0 {perspective.horizon})"><Backdrop/></g>
+    <Shadows streams={streams}/>
+    <Pier/>
+    <Shadows streams={streams} deck={drill.pier}/>
+
+    // A stream that lands beyond the target is drawn behind it, so that a miss can't look like a
+    // hit.
+    for flying in streams key flying.jet.outlet {
+      if lands_beyond(flying, exercise.target()) { <Water of={flying}/> }
+    }
+    <Target key={exercise} block={exercise.target()} fire={fire}/>
+    if exercise.range().obstacles.has(drill.containers) { <Containers/> }
+    <Boat rig={rig}/>
+    for flying in streams key flying.jet.outlet {
+      if not lands_beyond(flying, exercise.target()) { <Water of={flying}/> }
+    }
+  </Aimable>
+}
+
+fn lands_beyond(flying: Stream, target: Block) -> Bool {
+  flying.end().starboard < Int(target.port) * foot
+}
+
+// Shadows show where the streams are passing. They fall on the deck if there is one, or on the sea.
+view Shadows(streams: [Stream], deck: Block? = none) {
+  for flying in streams key flying.jet.outlet {
+    below = flying.points.map(point => Point { ..point, up: Int(deck?.top else 0) * foot })
+    cast = below.filter(point => deck?.contains(point) else true)
+    <polyline class="shadow" points={points(cast.map(project))}/>
+  }
+}
+
+view Water(of: Stream) {
+  live scale = min(scale_at(of.end()), 6.0)
+
+  <Plume
+    data-outlet={of.jet.outlet.name}
+    line={of.points.map(project)}
+    tip={of.jet.tip}
+    foot={@scale}
+  />
+  <Splash at={project(of.end())} tip={of.jet.tip} foot={@scale * 0.8}/>
+}
+
+const hull = [
+  (-35.0, 7.0), (-32.0, 9.0), (10.0, 9.0), (21.0, 7.8), (30.0, 4.6), (37.0, 0.0), (30.0, -4.6),
+  (21.0, -7.8), (10.0, -9.0), (-32.0, -9.0), (-35.0, -7.0),
+]
+
+view Boat(rig: Rig) {
+  <polygon
+    class="wash"
+    points={points(hull.map(corner => project(at(corner.0 * 1.05, corner.1 * 1.25, 0.0))))}
+  />
+  <Prism outline={hull} bottom={0.0} top={5.5} color="#ee4438"/>
+  <polygon
+    fill="#59616f"
+    points={points(hull.map(corner => project(at(corner.0 * 0.96, corner.1 * 0.82, 5.5))))}
+  />
+  <Cannon rig={rig} outlet={:bow}/>
+  <Solid
+    block={Block { aft: -17, fore: 14, port: -5, starboard: 5, bottom: 5, top: 12 }}
+    color="#fff4e6"
+  />
+  <Solid
+    block={Block { aft: -6, fore: 10, port: -4, starboard: 4, bottom: 12, top: 18 }}
+    color="#fff4e6"
+  />
+  <Solid
+    block={Block { aft: -7, fore: 11, port: -5, starboard: 5, bottom: 18, top: 19 }}
+    color="#ee4438"
+  />
+  <Solid
+    block={Block { aft: -14, fore: -10, port: -2, starboard: 2, bottom: 12, top: 17 }}
+    color="#ee4438"
+  />
+  for ahead in [-3, 2, 7] {
+    <path
+      fill="#ffbe55"
+      transform={standing_on(at(F64(ahead), 4.0, 15.0))}
+      d="M-2-1.2L2-1.6V1.2L-2 1.6Z"
+    />
+  }
+  for ahead in -13..=11 by 6 {
+    <circle fill="#ffbe55" transform={standing_on(at(F64(ahead), 5.0, 9.0))} r="0.9"/>
+  }
+  <g transform={standing_on(at(2.0, 0.0, 19.0))}>
+    <path class="mast" d="M0 0V-10M-3-6H3"/>
+    <circle cy="-10" r="3.4" fill="url(#glow)"/>
+  </g>
+  <Cannon rig={rig} outlet={:stern}/>
+}
+
+view Cannon(rig: Rig, outlet: Outlet) {
+  pivot = jet.origin(outlet)
+  way = jet.direction(rig.monitor(outlet), outlet)
+  mouth = Point {
+    ahead: pivot.ahead + 4 * way.ahead,
+    starboard: 4 * way.starboard,
+    up: pivot.up + 4 * way.up,
+  }
+
+  <polyline
+    class="cannon"
+    stroke="#b9c4d0"
+    points={points([project(Point { ..pivot, up: 6 * foot }), project(pivot)])}
+  />
+  <polyline class="cannon" stroke="#f2bd5b" points={points([project(pivot), project(mouth)])}/>
+}
