@@ -48,7 +48,7 @@ pub fn Drill.range(self) -> Range {
 // Each drill starts from the mistake that it's there to cure.
 pub fn Drill.starting_rig(self) -> Rig {
   bow = match self {
-    :first_water => Monitor { swing: -12, elevation: 20 }
+    :first_water => Monitor { elevation: 6 }
     :long_shot => Monitor { tip: :four, swing: -25, elevation: 35 }
     :big_fire => Monitor { swing: -33, elevation: 15 }
     :over_the_top => Monitor { swing: -38, elevation: 16 }

@@ -1,19 +1,49 @@
 // The last chapter, in which the reader aims at targets on a pier.
+import icons { Icon }
+import widgets/tabs
 import ../model/aiming
 import ../model/drill { Drill }
+import ../model/recoil
 import ../model/stream
 import ../pictures/aimable { Drag }
 import ../pictures/harbor { Harbor }
 import ../pictures/perspective
+import ../pictures/pier { Fire }
+import ./coaching { briefing }
 import ./controls { MonitorControls }
 import ./reading { Section }
-import ./stage { FlowSum }
+import ./stage { FlowSum, Instruments, OutletBars }
+
+const time_to_hold = 2s
 
 var exercise = Drill.first_water
 var setup = Drill.first_water.starting_rig()
+var is_out = false
+var passed = Set<Drill>()
 
 live streams = stream.all(@setup, @exercise.range())
-live verdict = @exercise.judge(@setup)
+live is_dousing = @exercise.judge(@setup) == :dousing
+live fire: Fire = if @is_out { :out } else if @is_dousing { :dying } else { :burning }
+live remaining = Drill.all.filter(other => not @passed.has(other))
+
+live next_drill: Drill? =
+  @remaining.min_by(other => (Int(other) - Int(@exercise)).floor_mod(Drill.all.size))
+
+task put_out {
+  run while @is_dousing
+  restart on @exercise
+
+  await sleep(time_to_hold)
+  @is_out = true
+  @passed.add(@exercise)
+}
+
+fn begin(chosen: Drill) {
+  @exercise = chosen
+  @setup = chosen.starting_rig()
+  @is_out = false
+  reading.turn_to(:drills)
+}
 
 fn aim(drag: Drag) {
   place = perspective.place_under(drag.to, @exercise.target().center().up)
@@ -23,18 +53,61 @@ fn aim(drag: Drag) {
 
 pub view Lesson() {
   <Section of={:drills}>
+    <tabs.Tabs
+      id="drills"
+      aria-label="Drills"
+      items={Drill.all}
+      selected={@exercise}
+      on.select={begin(value)}
+    >
+      view label(item) {
+        <span class="number" class.done={@passed.has(item)}>
+          if @passed.has(item) {
+            <Icon name={icons.check}/> <span class="sr-only">"Passed"</span>
+          } else {
+            <Icon name={icons.flame}/>
+          }
+          <span class="sr-only">"Drill"</span>
+          "{Int(item) + 1}"
+        </span>
+      }
+    </tabs.Tabs>
+    <tabs.Panel id="drills">
+      <p class="order"><b>"{briefing(@exercise).name}. "</b> {briefing(@exercise).order}</p>
+    </tabs.Panel>
     <MonitorControls outlet={:bow} monitor={edit @setup.bow} can_aim={true}/>
     <MonitorControls outlet={:stern} monitor={edit @setup.stern} can_aim={true}/>
   </Section>
 }
 
 pub view Scene() {
-  <Harbor
-    exercise={@exercise}
-    fire={if @verdict == :dousing { :dying } else { :burning }}
-    rig={@setup}
-    streams={@streams}
-    on.aim={aim(value)}
-  />
+  <Harbor exercise={@exercise} fire={@fire} rig={@setup} streams={@streams} on.aim={aim(value)}/>
   <FlowSum rig={@setup}/>
+  <Instruments>
+    <Report/>
+    <div class="bars"><OutletBars rig={@setup}/></div>
+  </Instruments>
+}
+
+view Report() {
+  live shove = recoil.shove(@streams)
+
+  <div class="report">
+    <div>
+      <p role="status" class.done={@is_out}>
+        if @is_out {
+          "Fire out. {briefing(@exercise).moral}"
+          if @next_drill is none { " That’s all five!" }
+        } else {
+          {coaching.remark(@exercise, @setup)}
+        }
+      </p>
+      <small>
+        "Recoil: {@shove.pounds().with_commas()} lb of push, {@shove.pound_feet().with_commas()} lb·ft of turn"
+      </small>
+    </div>
+    if @is_out and @next_drill is some(next) {
+      <button class="primary" on.click={begin(next)}>"Next drill"</button>
+    }
+  </div>
 }

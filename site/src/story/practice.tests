@@ -1,5 +1,5 @@
-import test_tabs { BrowserTab, css }
-import ../helpers { drawn, open_at }
+import test_tabs { BrowserTab, css, wait }
+import ../helpers { control, drawn, figures, open_at, pressures, report }
 
 with test_tabs
 
@@ -25,4 +25,90 @@ test "a press on the target lays the stream on it" {
   expect not is_drawn_on_target(tab) and tab.count(css(".fire-burning")) == 1
   press_on(tab, :first_water)
   expect is_drawn_on_target(tab) and tab.count(css(".fire-dying")) == 1
+}
+
+test "the fire goes out after two unbroken seconds, and not before" {
+  tab = open_at("drills")
+  expect report(tab) == "Wide. Swing the bow monitor toward port."
+  press_on(tab, :first_water)
+  wait(1500ms)
+  tab.click(control("Bow valve"))
+  wait(3s)
+  expect report(tab) == "No water. Open a valve."
+
+  // With nothing open, there's no stream to take hold of.
+  press_on(tab, :long_shot)
+  tab.click(control("Bow valve"))
+  wait(1500ms)
+  expect report(tab) == "A hit, with 1,415 gpm. Hold it there!"
+  wait(600ms)
+  expect report(tab).starts_with("Fire out.") and tab.count(css(".fire-out")) == 1
+}
+
+test "the biggest tip falls short of the far target, however well it's aimed" {
+  tab = open_at("drills")
+  choose(tab, 2)
+  press_on(tab, :long_shot)
+  wait(3s)
+
+  // The target is 202 feet away, and the tip's best is 112.9, plus the rest of its last step.
+  expect report(tab) == "Short by 88 feet." and not is_drawn_on_target(tab)
+  expect tab.count(css(".fire-burning")) == 1
+}
+
+test "a stream that sails over the target is a miss" {
+  tab = open_at("drills")
+  press_on(tab, :first_water)
+  tab.type(control("Bow tilt"), "30")
+  expect report(tab) == "Over by 90 feet." and not is_drawn_on_target(tab)
+}
+
+test "leaving a drill in the middle of a hold passes nothing" {
+  tab = open_at("drills")
+  press_on(tab, :first_water)
+  wait(1500ms)
+  choose(tab, 3)
+  wait(3s)
+  expect report(tab) == "A hit, but 1,415 gpm isn’t enough." and tab.count(css(".done")) == 0
+}
+
+test "all five drills can be passed, and then played again" {
+  tab = open_at("drills")
+  press_on(tab, :first_water)
+  move_on(tab)
+
+  tab.click(control("Bow tip: 2 inch"))
+  move_on(tab)
+
+  tab.click(control("Bow tip: 3 inch"))
+  press_on(tab, :big_fire)
+  move_on(tab)
+
+  expect report(tab).starts_with("Blocked.")
+  tab.type(control("Bow tilt"), "58")
+  move_on(tab)
+
+  // The push is 891 lb × cos 6°, and the turn is that × sin 68° × 24 feet.
+  expect report(tab).starts_with("A hit, but she’s swinging to starboard.")
+  expect tab.texts(css(".report small")) == ["Recoil: 886 lb of push, 19,700 lb·ft of turn"]
+  tab.click(control("Stern valve"))
+  for (label, degrees) in [("Bow tilt", 10), ("Stern tilt", 10), ("Stern swing", -70)] {
+    tab.type(control(label), "{degrees}")
+  }
+
+  wait(2100ms)
+  expect figures(tab) == ["Bow 1,114 gpm", "Stern 1,105 gpm", "Pump flow 2,219 gpm"]
+  expect pressures(tab) == ["Bow tip 88 psi", "Stern tip 87 psi"]
+  expect report(tab).ends_with("That’s all five!") and tab.count(css("[role=tab] .done")) == 5
+
+  choose(tab, 1)
+  expect tab.count(css(".fire-burning")) == 1 and tab.count(css("[role=tab] .done")) == 5
+}
+
+fn choose(tab: BrowserTab, number: Int) { tab.click(css("[role=tab]:nth-of-type({number})")) }
+
+fn move_on(tab: BrowserTab) {
+  expect is_drawn_on_target(tab)
+  wait(2100ms)
+  tab.click("Next drill")
 }

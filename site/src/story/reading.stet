@@ -37,12 +37,14 @@ fn reading_line() -> F64 {
 fn top_of(chapter: Chapter) -> F64 { page.rect("#chapter-{chapter.name}")?.y else F64.infinity() }
 
 // Using a chapter's controls also turns to it, so that their effect is always on the stage.
+pub fn turn_to(chosen: Chapter) { @chapter = chosen }
+
 pub view Section(of: Chapter, children: view()) {
   <section
     id="chapter-{of.name}"
     class.current={@chapter == of}
     aria-label={of.title}
-    on.input={@chapter = of}
+    on.input={turn_to(of)}
   >
     <p class="eyebrow">"{Int(of) + 1} · {of.topic}"</p>
     <h2>{of.title}</h2>

@@ -6,7 +6,7 @@ import ../pictures/side_view { Shot, SideView, Tag }
 import ../pictures/sketch { Spot, from_side }
 import ./controls { MonitorControls }
 import ./reading { Section }
-import ./stage { FlowSum, OutletBars }
+import ./stage { FlowSum, Instruments, OutletBars }
 
 const shot = Shot { x: 0.0, y: -42.0, zoom: 2.0 }
 
@@ -60,5 +60,5 @@ pub view Scene() {
     }
   </SideView>
   <FlowSum rig={@setup}/>
-  <OutletBars rig={@setup}/>
+  <Instruments><OutletBars rig={@setup}/></Instruments>
 }

@@ -30,9 +30,7 @@ pub view FlowSum(rig: Rig) {
 }
 
 pub view OutletBars(rig: Rig) {
-  <Instruments>
-    for outlet in Outlet.all {
-      <PressureBar label="{outlet.label} tip" gauges={hydraulics.gauges(rig, outlet)}/>
-    }
-  </Instruments>
+  for outlet in Outlet.all {
+    <PressureBar label="{outlet.label} tip" gauges={hydraulics.gauges(rig, outlet)}/>
+  }
 }

@@ -1,0 +1,14 @@
+.order { min-height: 3lh; line-height: 1.5; }
+.order b { color: var(--brass); }
+.done { color: var(--good); }
+.number { display: inline-flex; align-items: center; gap: 0.2rem; }
+.report { min-height: 3.1em; }
+.report p { font-weight: 700; }
+.report small { color: var(--soft-ink); font-size: 0.85em; }
+.bars { display: grid; grid-template-columns: 1fr 1fr; gap: 1.5em; font-size: 0.8em; }
+.bars :global(ul) { display: none; }
+
+@media (max-width: 600px), (max-height: 520px) {
+  .bars { display: none; }
+  .report { min-height: 4.1em; }
+}
