@@ -10,7 +10,6 @@
   --ink: #f1ece4;
   --soft-ink: #a9b8cc;
   --water: #5ccdf5;
-  --stern-water: #b4a5ff;
   --brass: #f2bd5b;
   --loss: #ff8a6b;
   --good: #74e0a5;
@@ -19,7 +18,7 @@
 }
 
 body { background: var(--night); }
-main { color: var(--ink); background: var(--night); }
+main { --background: var(--night); --border: var(--line); color: var(--ink); background: var(--night); }
 h1, h2, h3 { margin: 0; font-family: var(--font-heading); font-weight: 400; }
 p { margin: 0; }
 

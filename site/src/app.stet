@@ -5,6 +5,7 @@ import ./story/kickback
 import ./story/practice
 import ./story/reading
 import ./story/sharing
+import ./story/summary { Summary }
 import ./story/tips
 import ./story/walk
 
@@ -33,5 +34,6 @@ view Page() {
         <practice.Lesson/>
       </div>
     </div>
+    <Summary/>
   </main>
 }

@@ -1,9 +1,50 @@
-import test_tabs { css, open_tab }
+import test_tabs { css, open_tab, wait }
 
 with test_tabs
 
-test "the cover shows the boat throwing two streams" {
+test "the cover shows the boat throwing two streams, and leads into the story" {
   tab = open_tab("/")
   expect tab.texts(css("h1")) == ["From Pump to Plume"]
   expect tab.count(css("header .plume")) == 2
+  tab.click("Follow the water")
+  expect tab.bounding_box(css("#stage")).y.abs() < 1.0
+}
+
+test "each link in the contents turns to its chapter" {
+  tab = open_tab("/")
+  for chapter in reading.Chapter.all {
+    tab.click(css("nav [href='#chapter-{chapter.name}']"))
+    wait(100ms)
+    expect tab.texts(css("section.current h2")) == [chapter.title]
+  }
+}
+
+test "a link to a chapter opens the page there" {
+  tab = open_tab("/#chapter-recoil")
+  wait(100ms)
+  expect tab.is_visible("Let her go")
+}
+
+test "the pocket card lists every tip" {
+  tab = open_tab("/")
+  rows = tab.texts(css("footer tbody tr"))
+  expect rows.size == 7
+  expect rows[2] == "2\u{2033} 1,415 142 210 891" and rows[6] == "4\u{2033} 2,524 28 110 710"
+}
+
+test "on a phone, each chapter starts below the stage, and nothing spills sideways" {
+  tab = open_tab("/")
+  tab.resize(360, 740)
+  for chapter in reading.Chapter.all {
+    tab.scroll_by(css("main"), 0.0, tab.bounding_box(css("#chapter-{chapter.name}")).y - 370.0)
+    wait(100ms)
+    expect tab.texts(css("section.current h2")) == [chapter.title]
+    expect not tab.bounding_box(css("section.current h2")).overlaps(tab.bounding_box(css("#stage")))
+    expect not tab.overflows_horizontally(css("html"))
+  }
+}
+
+test "random use breaks nothing" {
+  set_time_limit(120s)
+  open_tab("/#chapter-drills").run_random_steps(60)
 }

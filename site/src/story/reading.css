@@ -9,7 +9,8 @@ section {
   transition: opacity 0.4s;
 }
 
-section:first-of-type, section:last-of-type { min-height: 100svh; }
+section:first-of-type { min-height: 100svh; }
+section:last-of-type { min-height: 130svh; padding-bottom: 32svh; }
 section.current { opacity: 1; }
 section > :global(p:not([class])) { color: #d5dce6; font-size: 1.06rem; line-height: 1.58; }
 h2 { margin-top: -0.4rem; font-size: 2.1rem; line-height: 1.1; }
@@ -21,7 +22,7 @@ a:hover::before, a[aria-current="true"]::before { background: var(--brass); scal
 
 @media (max-width: 860px) and (orientation: portrait) {
   section { justify-content: start; min-height: 62svh; padding-top: 1.25rem; scroll-margin-top: 50svh; }
-  section:first-of-type, section:last-of-type { min-height: 62svh; }
+  section:first-of-type, section:last-of-type { min-height: 62svh; padding-bottom: 2rem; }
 }
 
 @media (max-width: 860px), (max-height: 520px) {

@@ -91,7 +91,7 @@ table shot_for(chapter: Chapter) -> Shot {
   :climb  => Shot { x: 24.0, y: -7.5, zoom: 28.0 }
   :bends  => Shot { x: 24.5, y: -12.8, zoom: 56.0 }
   :nozzle => Shot { x: 33.0, y: -16.5, zoom: 32.0 }
-  else    => Shot { x: 108.0, y: -6.0, zoom: 3.2 }
+  else    => Shot { x: 111.0, y: -6.0, zoom: 3.2 }
 }
 
 table station_for(chapter: Chapter) -> Station {
