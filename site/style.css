@@ -18,7 +18,7 @@
 }
 
 body { background: var(--night); }
-main { --background: var(--night); --border: var(--line); color: var(--ink); background: var(--night); }
+main { --border: var(--line); color: var(--ink); background: var(--night); }
 h1, h2, h3 { margin: 0; font-family: var(--font-heading); font-weight: 400; }
 p { margin: 0; }
 

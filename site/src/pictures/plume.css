@@ -19,7 +19,7 @@ polyline { fill: none; stroke: #f4fdff; stroke-linecap: round; stroke-linejoin: 
   animation: billow 1s ease-out infinite;
 }
 
-@keyframes fly { to { stroke-dashoffset: -24; } }
+@keyframes fly { from { stroke-dashoffset: 0; } to { stroke-dashoffset: -24; } }
 
 @keyframes billow {
   from { opacity: 0.85; transform: scale(0.4); }

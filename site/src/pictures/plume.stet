@@ -16,6 +16,7 @@ pub view Plume(line: [Spot], tip: Tip, foot: F64 = 1.0, ...g) {
       <polyline
         class="drops drops-{strand % 3}"
         points={points(alongside(line, along => stray * along))}
+        stroke-dashoffset={24.0 * scatter(strand, 2)}
         pathLength={line.size}
         stroke-width={min((0.2 + 0.35 * scatter(strand, 1)) * foot, @bore)}
         style.animation-delay="{-scatter(strand, 2)}s"

@@ -6,7 +6,7 @@ import ../pictures/boat { Hull, Waterworks }
 
 const salute = Rig {
   bow: Monitor { elevation: 70 },
-  stern: Monitor { tip: :two_and_a_half, elevation: 22 },
+  stern: Monitor { tip: :two_and_a_half, elevation: 15 },
 }
 
 pub view Cover() {

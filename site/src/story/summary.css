@@ -6,6 +6,7 @@ div p { margin-bottom: 0.8rem; color: #c3cfdf; line-height: 1.55; }
 .lessons div { padding-top: 1rem; border-top: 2px solid var(--brass); }
 .reference { display: grid; grid-template-columns: repeat(3, minmax(0, 1fr)); gap: 2.5rem 3rem; }
 .reference > :first-child { grid-column: 1 / -2; }
+.reference :global(:is(table, thead, tbody, tr, th, td, div)) { background: none; }
 .formula { color: var(--water); font-family: var(--font-heading); font-size: 1.2rem; }
 
 @media (max-width: 860px) {
