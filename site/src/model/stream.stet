@@ -33,7 +33,9 @@ pub type Stream {
 }
   // It starts at its monitor, and sets off the way that the jet points.
   claim @points.size >= 2 and @points[0] == jet.origin(@jet.outlet)
-  claim @points[1] == moved(jet.origin(@jet.outlet), @jet.direction)
+  claim @points[1].ahead - @points[0].ahead == @jet.direction.ahead
+  claim @points[1].starboard - @points[0].starboard == @jet.direction.starboard
+  claim @points[1].up - @points[0].up == @jet.direction.up
 
 pub fn Stream.end(self) -> Point { @points[@points.size - 1] }
 
