@@ -71,3 +71,16 @@ test "a boat that's let go ends up in her outline, and can be brought back" {
   tab.click("Bring her back")
   expect boat(tab) == at_rest
 }
+
+test "the outline lies away from the stream" {
+  // The stream goes ahead and to port, which is to the right and up.
+  transform = open_at("recoil").attribute(css("path.ghost"), "transform") else ""
+  numbers = transform
+    .replace("(", " ")
+    .replace(")", " ")
+    .split(' ')
+    .list()
+    .filter_map(word => word.to_float())
+  [x, y, degrees, _] = numbers else panic("the transform has another form")
+  expect x < 480.0 and y > 380.0 and degrees.round() == 31.0
+}

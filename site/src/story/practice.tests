@@ -112,3 +112,18 @@ fn move_on(tab: BrowserTab) {
   wait(2100ms)
   tab.click("Next drill")
 }
+
+test "the stern's stream can be dragged without disturbing the bow's" {
+  tab = open_at("drills")
+  choose(tab, 5)
+  tab.type(control("Bow swing"), "0")
+  tab.click(control("Stern valve"))
+  (x, y) = drawn(tab, "#stage [data-outlet=stern] .core").last() else panic("a stream has points")
+  tab.point_at(css(".aimable"), x, y)
+  tab.pointer_down()
+  target = perspective.project(Drill.hold_steady.target().center())
+  tab.point_at(css(".aimable"), target.x, target.y)
+  tab.pointer_up()
+  expect tab.value(control("Bow swing")) == "0" and tab.value(control("Stern swing")) == "-134"
+  expect report(tab).starts_with("A hit, but she’s swinging to port.")
+}

@@ -1,4 +1,4 @@
-import test_tabs { css }
+import test_tabs { becomes_true, css }
 import ../helpers { control, drawn, figures, open_at, pressures }
 
 with test_tabs
@@ -30,4 +30,12 @@ test "a shut outlet has no flow and no stream, whatever its tip" {
   tab.click(control("Stern valve"))
   expect figures(tab) == ["Bow 0 gpm", "Stern 1,401 gpm", "Pump flow 1,401 gpm"]
   expect tab.attribute(css("#stage .plume"), "data-outlet") == "stern"
+}
+
+test "a control brings its own picture to the stage, even if the next chapter has begun" {
+  tab = open_at("sharing")
+  tab.scroll_by(css("main"), 0.0, 330.0)
+  expect becomes_true(1s, () => tab.is_visible("Let her go"))
+  tab.click(css("#chapter-sharing [aria-label='Stern valve']"))
+  expect figures(tab) == ["Bow 1,114 gpm", "Stern 1,105 gpm", "Pump flow 2,219 gpm"]
 }

@@ -27,3 +27,10 @@ test "the text, the gauges and the bar tell the same story" {
   expect tab.texts(css(".cost")) == ["26 psi", "14 psi", "6 psi", "12 psi"]
   expect tab.texts(css(".tag")) == ["174 psi", "160 psi", "154 psi", "142 psi", "99 mph"]
 }
+
+test "each loss is drawn to scale" {
+  tab = open_at("nozzle")
+  for (station, percent) in [("pump", 13), ("tee", 7), ("riser", 3), ("tip", 6)] {
+    expect tab.attribute(css(".lost.to-{station}"), "style") == "width: {percent}%;"
+  }
+}
