@@ -38,14 +38,36 @@ strong.cost { color: var(--loss); white-space: nowrap; }
 
 /* A finding keeps its height as its words change, so that the controls near it stay put. */
 .finding[role="status"] { min-height: 3lh; }
-.finding { padding-left: 0.9rem; border-left: 3px solid var(--brass); line-height: 1.5; align-content: center; }
 
-.report { display: flex; align-items: center; justify-content: space-between; gap: 1rem; min-height: 2lh; font-size: max(1.08em, 0.8rem); line-height: 1.35; }
+.finding {
+  padding-left: 0.9rem;
+  border-left: 3px solid var(--brass);
+  line-height: 1.5;
+  align-content: center;
+}
+
+.report {
+  display: flex;
+  align-items: center;
+  justify-content: space-between;
+  gap: 1rem;
+  min-height: 2lh;
+  font-size: max(1.08em, 0.8rem);
+  line-height: 1.35;
+}
+
 .report button { flex: none; }
 .aimable { cursor: crosshair; touch-action: none; }
 
 /* Text in a picture is scaled with it, so a small picture needs larger labels. */
-.picture { --label: 19px; display: block; width: 100%; height: 100%; user-select: none; animation: appear 0.5s; }
+.picture {
+  --label: 19px;
+  display: block;
+  width: 100%;
+  height: 100%;
+  user-select: none;
+  animation: appear 0.5s;
+}
 
 @media (max-width: 600px), (max-height: 520px) {
   .picture { --label: 28px; }

@@ -11,4 +11,11 @@
 .rigging { fill: none; stroke: #d9d5d6; stroke-width: 0.22; stroke-linecap: round; }
 .rail { fill: none; stroke: #1b2233; stroke-width: 0.7; stroke-linecap: round; }
 .standpipe { fill: none; stroke: #b9c4d0; stroke-width: 1.24; }
-.name { fill: #fff3e6; font-size: 2.6px; font-weight: 700; letter-spacing: 0.5px; text-anchor: middle; }
+
+.name {
+  fill: #fff3e6;
+  font-size: 2.6px;
+  font-weight: 700;
+  letter-spacing: 0.5px;
+  text-anchor: middle;
+}

@@ -3,7 +3,14 @@ text { fill: var(--soft-ink); font-size: var(--label); text-anchor: middle; }
 line { stroke: var(--line); }
 polyline { fill: none; stroke-linecap: round; stroke-linejoin: round; }
 .gives { stroke: var(--water); stroke-width: 5; }
-.needs polyline { stroke: var(--brass); stroke-width: 1.5; opacity: 0.25; transition: opacity 0.3s; }
+
+.needs polyline {
+  stroke: var(--brass);
+  stroke-width: 1.5;
+  opacity: 0.25;
+  transition: opacity 0.3s;
+}
+
 .needs text { display: none; }
 .fitted polyline { stroke-width: 5; opacity: 1; }
 .fitted text { display: block; fill: var(--brass); font-weight: 700; }

@@ -20,7 +20,14 @@ text:not([text-anchor]) { text-anchor: middle; }
 .halo.on { opacity: 0.7; }
 .casing { fill: #1d78a8; stroke: #b9c4d0; stroke-width: 0.35; }
 .hub { fill: var(--brass); }
-.impeller { stroke: var(--brass); stroke-width: 0.24; stroke-linecap: round; animation: whirl 0.9s linear infinite; }
+
+.impeller {
+  stroke: var(--brass);
+  stroke-width: 0.24;
+  stroke-linecap: round;
+  animation: whirl 0.9s linear infinite;
+}
+
 .valve { fill: none; stroke: #ff6a55; stroke-width: 0.24; }
 .valve.open { stroke: var(--good); }
 

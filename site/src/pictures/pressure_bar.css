@@ -1,13 +1,44 @@
-.pressure { display: flex; flex-wrap: wrap; align-items: baseline; justify-content: space-between; gap: 0.25rem 1rem; }
+.pressure {
+  display: flex;
+  flex-wrap: wrap;
+  align-items: baseline;
+  justify-content: space-between;
+  gap: 0.25rem 1rem;
+}
+
 p { color: var(--soft-ink); }
-strong { margin-left: 0.3rem; color: var(--water); font-size: 1.45em; font-variant-numeric: tabular-nums; }
+
+strong {
+  margin-left: 0.3rem;
+  color: var(--water);
+  font-size: 1.45em;
+  font-variant-numeric: tabular-nums;
+}
+
 strong.shut { color: var(--soft-ink); }
 
 /* The losses eat the bar from its right end, so their names are listed from the right too. */
-ul { display: flex; flex-direction: row-reverse; gap: 1em; margin: 0 0 0 auto; padding: 0; list-style: none; }
+
+ul {
+  display: flex;
+  flex-direction: row-reverse;
+  gap: 1em;
+  margin: 0 0 0 auto;
+  padding: 0;
+  list-style: none;
+}
+
 li { margin: 0; color: var(--tone); font-size: 0.9em; white-space: nowrap; }
 
-.track { display: flex; width: 100%; height: 1.35em; overflow: hidden; border-radius: 5px; background: var(--night); }
+.track {
+  display: flex;
+  width: 100%;
+  height: 1.35em;
+  overflow: hidden;
+  border-radius: 5px;
+  background: var(--night);
+}
+
 .track div { flex: none; transition: width 0.7s ease; }
 .left { background: linear-gradient(#8fe0fc, #35b1e4); }
 

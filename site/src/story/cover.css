@@ -1,4 +1,10 @@
-header { position: relative; height: 100svh; min-height: max(32rem, 44vw); content-visibility: auto; }
+header {
+  position: relative;
+  height: 100svh;
+  min-height: max(32rem, 44vw);
+  content-visibility: auto;
+}
+
 header > svg { position: absolute; inset: 0; width: 100%; height: 100%; }
 div { position: relative; display: grid; gap: 1.1rem; justify-items: start; padding: 9svh 7vw 0; }
 h1 { font-size: clamp(3rem, min(8vw, 13svh), 7.5rem); line-height: 0.98; letter-spacing: -0.02em; }

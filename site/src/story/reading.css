@@ -17,11 +17,26 @@ h2 { margin-top: -0.4rem; font-size: 2.1rem; line-height: 1.1; }
 
 nav { position: absolute; z-index: 1; top: 0.9rem; right: 0.4rem; display: grid; }
 a { display: grid; place-items: center; width: 1.5rem; height: 1.5rem; }
-a::before { content: ""; width: 6px; height: 6px; border-radius: 50%; background: #fff6; transition: scale 0.3s; }
+
+a::before {
+  content: "";
+  width: 6px;
+  height: 6px;
+  border-radius: 50%;
+  background: #fff6;
+  transition: scale 0.3s;
+}
+
 a:hover::before, a[aria-current="true"]::before { background: var(--brass); scale: 1.7; }
 
 @media (max-width: 860px) and (orientation: portrait) {
-  section { justify-content: start; min-height: 62svh; padding-top: 1.25rem; scroll-margin-top: 50svh; }
+  section {
+    justify-content: start;
+    min-height: 62svh;
+    padding-top: 1.25rem;
+    scroll-margin-top: 50svh;
+  }
+
   section:first-of-type, section:last-of-type { min-height: 62svh; padding-bottom: 2rem; }
 }
 

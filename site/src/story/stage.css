@@ -12,10 +12,26 @@
 }
 
 dt { color: #c3cfdf; font-size: max(0.8em, 0.68rem); font-weight: 400; }
-dd { margin: 0; font-size: 2em; font-weight: 700; font-variant-numeric: tabular-nums; line-height: 1.15; white-space: nowrap; }
+
+dd {
+  margin: 0;
+  font-size: 2em;
+  font-weight: 700;
+  font-variant-numeric: tabular-nums;
+  line-height: 1.15;
+  white-space: nowrap;
+}
+
 small { color: #c3cfdf; font-size: 0.52em; font-weight: 400; }
 .sum { gap: 2.6em; }
-.sum dd::before { position: absolute; margin-left: -0.95em; color: var(--soft-ink); font-weight: 400; }
+
+.sum dd::before {
+  position: absolute;
+  margin-left: -0.95em;
+  color: var(--soft-ink);
+  font-weight: 400;
+}
+
 .sum div:nth-child(2) dd::before { content: "+"; }
 .sum div:nth-child(3) dd::before { content: "="; }
 .instruments { display: grid; gap: 0.6em; padding: 1em 1.75em 1.4em; background: var(--panel); }
