@@ -19,7 +19,7 @@ The proofs are about the model, for calls that return. No proof covers a view, s
 
 **Outlet flows in whole gallons a minute add up to the pump's flow, and a closed outlet carries none.** Both are proved for every setting, and so is that an open outlet always carries some.
 
-**A hit counts only when the drawn stream reaches the target.** A stream is a list of points, and the pictures draw that list. It's proved that a drill counts a hit exactly when a stream's last point is in the target, and that no point on its way is in the target, an obstacle or the sea. It's also proved that a hit only douses a fire if the pump is moving at least the water that the drill asks for. What "in the target" means, the picture, and the two seconds that a stream has to be held are only tested.
+**A hit counts only when the drawn stream reaches the target.** A stream is a list of points, and the pictures draw that list. It's proved that a drill counts a hit exactly when a stream's last point is in the target, and that no point on its way is in the target, an obstacle or the sea. It's also proved that a hit only douses a fire if the pump is moving at least the water that the drill asks for. Deciding which of those a point is in, the picture, and the two seconds that a stream has to be held are only tested.
 
 **Recoil always acts opposite to the stream.** It's proved that each stream's recoil is its first step, reversed and multiplied by a positive force, and that it turns its own end of the boat away from the water. The size of the force, the total of two streams, the arrows and the drift are only tested.
 
