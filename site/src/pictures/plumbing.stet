@@ -30,7 +30,7 @@ pub view Plumbing(flows: Flows, focus: Station?) {
   <text x="-18.3" y="3.4" text-anchor="end">"Sea intake"</text>
   <text x="-2" y="3.5">"Engine"</text>
   <text x="11" y="2.7">"Fire main"</text>
-  <text x="8" y="-1.35">"Branch to the stern"</text>
+  <text x="13" y="-1.2">"Branch to the stern"</text>
 }
 
 view Pipe(route: Str, is_flowing: Bool) {

@@ -15,7 +15,16 @@ section.current { opacity: 1; }
 section > :global(p:not([class])) { color: #d5dce6; font-size: 1.06rem; line-height: 1.58; }
 h2 { margin-top: -0.4rem; font-size: 2.1rem; line-height: 1.1; }
 
-nav { position: absolute; z-index: 1; top: 0.9rem; right: 0.4rem; display: grid; }
+nav {
+  position: absolute;
+  z-index: 1;
+  top: 1rem;
+  right: 0.6rem;
+  display: grid;
+  border-radius: 1rem;
+  background: #0a1524a6;
+}
+
 a { display: grid; place-items: center; width: 1.5rem; height: 1.5rem; }
 
 a::before {
