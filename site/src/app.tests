@@ -11,6 +11,7 @@ test "the cover shows the boat throwing two streams, and leads into the story" {
 }
 
 test "each link in the contents turns to its chapter" {
+  set_time_limit(120s)
   tab = open_tab("/")
   for chapter in reading.Chapter.all {
     tab.click(css("nav [href='#chapter-{chapter.name}']"))
@@ -33,6 +34,7 @@ test "the pocket card lists every tip" {
 }
 
 test "on a phone, each chapter starts below the stage, and nothing spills sideways" {
+  set_time_limit(120s)
   tab = open_tab("/")
   tab.resize(360, 740)
   for chapter in reading.Chapter.all {

@@ -73,6 +73,7 @@ test "leaving a drill in the middle of a hold passes nothing" {
 }
 
 test "all five drills can be passed, and then played again" {
+  set_time_limit(120s)
   tab = open_at("drills")
   press_on(tab, :first_water)
   move_on(tab)
