@@ -25,6 +25,24 @@ fn Range.what_is_at(self, point: Point) -> Landing? {
   if point.up <= 0 { :water } else { none }
 }
 
+spec fn is_in_target(point: Point, range: Range) -> Bool {
+  range.target is some(block) and block.contains(point)
+}
+
+spec fn is_in_open_air(point: Point, range: Range) -> Bool {
+  point.up > 0
+    and not is_in_target(point, range)
+    and every block in range.obstacles { not block.contains(point) }
+}
+
+// It stops at the first thing that it meets, and no sooner. It's a hit if that's the target.
+spec fn stops_at_first_thing(stream: Stream, range: Range) -> Bool {
+  last = stream.points.size - 1
+  (every i in 1..last { is_in_open_air(stream.points[i], range) })
+    and not is_in_open_air(stream.points[last], range)
+    and (stream.landing == :target) == is_in_target(stream.points[last], range)
+}
+
 // The points are a foot apart.
 pub type Stream {
   pub readonly jet: Jet,
@@ -50,6 +68,10 @@ pub fn all(rig: Rig, range: Range = Range {}) -> List<Stream> {
     (stream.landing == :target) == range.is_on_target(stream.end())
   }
 
+  claim if rig.bow.is_open { result[0].jet.outlet == :bow }
+  claim if rig.stern.is_open { result[result.size - 1].jet.outlet == :stern }
+  claim every stream in result { stops_at_first_thing(stream, range) }
+
   var streams = List<Stream>()
   if jet.from_outlet(rig, :bow) is some(bow) { streams.push(fly(bow, range)) }
   if jet.from_outlet(rig, :stern) is some(stern) { streams.push(fly(stern, range)) }
@@ -63,7 +85,7 @@ fn fly(source: Jet, range: Range) -> Stream {
   claim (result.landing == :target) == range.is_on_target(result.end())
 
   // On its way it doesn't pass through the target, an obstacle or the sea.
-  claim every i in 1..result.points.size - 1 { range.what_is_at(result.points[i]) is none }
+  claim stops_at_first_thing(result, range)
 
   start = jet.origin(source.outlet)
   var points: List<Point> = [start, moved(start, source.direction)]
