@@ -72,6 +72,12 @@ pub fn all(rig: Rig, range: Range = Range {}) -> List<Stream> {
   claim if rig.stern.is_open { result[result.size - 1].jet.outlet == :stern }
   claim every stream in result { stops_at_first_thing(stream, range) }
 
+  // Its first step is the way that the reader has swung and tilted its own monitor.
+  claim every stream in result {
+    monitor = if stream.jet.outlet == :bow { rig.bow } else { rig.stern }
+    jet.is_aimed_as(stream.jet.direction, monitor, stream.jet.outlet)
+  }
+
   var streams = List<Stream>()
   if jet.from_outlet(rig, :bow) is some(bow) { streams.push(fly(bow, range)) }
   if jet.from_outlet(rig, :stern) is some(stern) { streams.push(fly(stern, range)) }
