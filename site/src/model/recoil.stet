@@ -15,6 +15,11 @@ pub fn force(stream: Stream) -> Point {
   // So the boat is never pulled along after its water.
   claim result.ahead * (next.ahead - tip.ahead) <= 0
   claim result.starboard * (next.starboard - tip.starboard) <= 0
+  claim every i in 1..stream.points.size {
+    (from, to) = (stream.points[i - 1], stream.points[i])
+    result.ahead * (to.ahead - from.ahead) <= 0
+      and result.starboard * (to.starboard - from.starboard) <= 0
+  }
 
   (way, pounds) = (stream.jet.direction, stream.jet.reaction)
   Point { ahead: -way.ahead * pounds, starboard: -way.starboard * pounds, up: -way.up * pounds }

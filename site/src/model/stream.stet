@@ -1,8 +1,8 @@
 // Flies a jet through the air until it meets something. The pictures draw these very points, so
 // there's no second calculation of a hit that could disagree with them.
-import ./jet { Jet }
+import ./jet { Direction, Jet }
 import ./rig { Rig }
-import ./space { Block, Point, feet, from_feet }
+import ./space { Block, Point, feet, foot, from_feet }
 
 const gravity = 32.17
 
@@ -43,6 +43,15 @@ spec fn stops_at_first_thing(stream: Stream, range: Range) -> Bool {
     and (stream.landing == :target) == is_in_target(stream.points[last], range)
 }
 
+// Seen from above, a step doesn't turn back from the first one, and strays from its line by no more
+// than rounding to a thousandth of a foot can.
+spec fn keeps_bearing(ahead: Int, starboard: Int, first: Point) -> Bool {
+  stray = ahead * first.starboard - starboard * first.ahead
+  ahead * first.ahead >= 0
+    and starboard * first.starboard >= 0
+    and 2 * stray.abs() <= first.ahead.abs() + first.starboard.abs()
+}
+
 // The points are a foot apart.
 pub type Stream {
   pub readonly jet: Jet,
@@ -54,6 +63,11 @@ pub type Stream {
   claim @points[1].ahead - @points[0].ahead == @jet.direction.ahead
   claim @points[1].starboard - @points[0].starboard == @jet.direction.starboard
   claim @points[1].up - @points[0].up == @jet.direction.up
+  // The rest of it follows that first step.
+  claim every i in 1..@points.size {
+    (from, to) = (@points[i - 1], @points[i])
+    keeps_bearing(to.ahead - from.ahead, to.starboard - from.starboard, @jet.direction)
+  }
 
 pub fn Stream.end(self) -> Point { @points[@points.size - 1] }
 
@@ -94,13 +108,14 @@ fn fly(source: Jet, range: Range) -> Stream {
   claim stops_at_first_thing(result, range)
 
   start = jet.origin(source.outlet)
+  first_level = level_feet(source.direction)
   var points: List<Point> = [start, moved(start, source.direction)]
   var velocity = launch_velocity(source)
   loop {
     here = points[points.size - 1]
     if range.what_is_at(here) is some(landing) { return Stream { jet: source, points, landing } }
     velocity = velocity.after_a_foot(carry_per_inch * source.tip.inches)
-    points.push(moved(here, velocity.step()))
+    points.push(moved(here, velocity.step(source.direction, first_level)))
   }
 }
 
@@ -112,29 +127,60 @@ fn moved(point: Point, step: Point) -> Point {
   }
 }
 
-// In feet a second.
-data Velocity { ahead: F64 = 0.0, starboard: F64 = 0.0, up: F64 = 0.0 }
+// In feet a second. With no wind, a stream stays in the upright plane that it starts in.
+data Velocity { level: F64 = 0.0, up: F64 = 0.0 }
 Velocity is vector
 
 fn launch_velocity(source: Jet) -> Velocity {
   way = source.direction
-  Velocity { ahead: feet(way.ahead), starboard: feet(way.starboard), up: feet(way.up) }
-    * source.feet_per_second
+  Velocity { level: level_feet(way), up: feet(way.up) } * source.feet_per_second
 }
 
-fn Velocity.speed(self) -> F64 {
-  (@ahead * @ahead + @starboard * @starboard + @up * @up).sqrt()
-}
+fn level_feet(way: Direction) -> F64 { feet(way.ahead).hypot(feet(way.starboard)) }
+
+fn Velocity.speed(self) -> F64 { (@level * @level + @up * @up).sqrt() }
 
 fn Velocity.after_a_foot(self, carry: F64) -> Velocity {
   self * (1.0 - 1.0 / carry) - Velocity { up: gravity / @speed() }
 }
 
-fn Velocity.step(self) -> Point {
-  unit = self / @speed()
+// How much farther a step goes over the water than the first one did, in parts of `same_length`.
+// The steepest stream needs almost four times. The range keeps a browser's arithmetic in 32 bits.
+const stretch_bits = 18
+const same_length = 1 << stretch_bits
+type Stretch = Int where 0 <= it <= 8 * same_length
+
+// The next foot of a stream whose first step went `first_level` feet over the water.
+fn Velocity.step(self, first: Direction, first_level: F64) -> Point {
+  claim keeps_bearing(result.ahead, result.starboard, first)
+
+  speed = @speed()
+  stretch =
+    (@level / (speed * first_level) * F64(same_length) + 0.5).to_int_clamped(0, 8 * same_length)
+  proof stretching_keeps_bearing(first, stretch)
   Point {
-    ahead: from_feet(unit.ahead),
-    starboard: from_feet(unit.starboard),
-    up: from_feet(unit.up),
+    ahead: stretched(first.ahead, stretch),
+    starboard: stretched(first.starboard, stretch),
+    up: from_feet(@up / speed),
   }
+}
+
+fn stretched(length: Int, stretch: Stretch) -> Int {
+  require -foot <= length <= foot
+
+  (length * stretch + same_length / 2) >> stretch_bits
+}
+
+proof fn stretching_keeps_bearing(way: Direction, stretch: Stretch) {
+  spec ahead = stretched(way.ahead, stretch)
+  spec starboard = stretched(way.starboard, stretch)
+  claim keeps_bearing(ahead, starboard, way)
+
+  // All that it strays is what the two roundings leave over.
+  spec ahead_error = ahead * same_length - way.ahead * stretch
+  spec starboard_error = starboard * same_length - way.starboard * stretch
+  prove 2 * (ahead_error * way.starboard).abs() <= same_length * way.starboard.abs()
+  prove 2 * (starboard_error * way.ahead).abs() <= same_length * way.ahead.abs()
+  prove same_length * (ahead * way.starboard - starboard * way.ahead)
+    == ahead_error * way.starboard - starboard_error * way.ahead
 }

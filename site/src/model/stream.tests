@@ -1,3 +1,4 @@
+import ./hydraulics
 import ./rig { Monitor, Outlet, Tip }
 
 fn from_bow(bow: Monitor, range: Range = Range {}) -> Stream {
@@ -38,5 +39,55 @@ test "every stream comes down, in steps of a foot" (rig: Rig, outlet: Outlet) {
     (from, to) = (points[i - 1], points[i])
     level = feet(to.ahead - from.ahead).hypot(feet(to.starboard - from.starboard))
     expect level.hypot(feet(to.up - from.up)).is_near(1.0, 0.002)
+  }
+}
+
+test "a stream only ever bends downward" (rig: Rig) {
+  for flying in all(rig) {
+    heights = flying.points.map(point => point.up)
+    for i in 2..heights.size {
+      expect heights[i] - heights[i - 1] <= heights[i - 1] - heights[i - 2]
+    }
+  }
+}
+
+// Where one drop is after each foot of its flight, as feet out and feet up from the tip. It goes by
+// time and not by distance, and shares no code with `fly`.
+fn plain_flight(monitor: Monitor, gpm: Int, length: Int) -> List<(F64, F64)> {
+  (inches, tilt, tick) = (monitor.tip.inches, F64(monitor.elevation).to_radians(), 0.0005)
+  launch = 0.4105 * F64(gpm) / (inches * inches)
+  var out = 0.0, up = 0.0, flown = 0.0
+  var out_speed = launch * tilt.cos(), up_speed = launch * tilt.sin()
+  var places = List<(F64, F64)>()
+  while places.size < length {
+    if flown >= F64(places.size) { places.push((out, up)) }
+    speed = out_speed.hypot(up_speed)
+    drag = speed / (85.0 * inches)
+    out_speed -= drag * out_speed * tick
+    up_speed -= (drag * up_speed + 32.17) * tick
+    out += out_speed * tick
+    up += up_speed * tick
+    flown += speed * tick
+  }
+
+  places
+}
+
+// Steps of a foot cut the corner at the top of a weak lob, which costs a little over two feet.
+test "each point is near where a plain flight from the reader's settings puts it" (rig: Rig) {
+  flows = hydraulics.flows(rig)
+  for flying in all(rig) {
+    (monitor, gpm, outward, height) = match flying.jet.outlet {
+      :bow => (rig.bow, flows.bow, 1.0, 14.0)
+      :stern => (rig.stern, flows.stern, -1.0, 10.0)
+    }
+
+    swing = F64(monitor.swing).to_radians()
+    for i, (out, up) in plain_flight(monitor, gpm, flying.points.size) {
+      point = flying.points[i]
+      ahead = feet(point.ahead) - outward * (24.0 + out * swing.cos())
+      starboard = feet(point.starboard) - out * swing.sin()
+      expect ahead.hypot(starboard).hypot(feet(point.up) - height - up) < 2.5
+    }
   }
 }
