@@ -41,26 +41,48 @@ fn moment(stream: Stream) -> Int {
   stream.jet.outlet.feet_ahead * force(stream).starboard
 }
 
-// What the streams do to the boat between them, in pounds and pound-feet. The hull's buoyancy takes
-// the part that presses down.
-pub data Shove { ahead: F64 = 0.0, starboard: F64 = 0.0, turn: F64 = 0.0 }
+// What the streams do to the boat between them, in thousandths of a pound and of a pound-foot. The
+// hull's buoyancy takes the part that presses down.
+pub data Shove { ahead: Int = 0, starboard: Int = 0, turn: Int = 0 }
+
+pub fn from_thousandths(amount: Int) -> F64 { F64(amount) / 1_000.0 }
+
+// How hard the streams turn her bow to starboard, going by how each is drawn: its lever, times how
+// far its first step goes to port, times its force.
+pub spec fn drawn_turn(streams: [Stream]) -> Int {
+  streams.sum(
+    stream => stream.points[0].ahead / foot * -stream.points[1].starboard * stream.jet.reaction
+  )
+}
 
 pub fn shove(streams: [Stream]) -> Shove {
+  // The arrows, the figures and the drift all come from this. No stream is left out or reversed.
+  claim result.ahead == streams.sum(stream => -stream.jet.direction.ahead * stream.jet.reaction)
+  claim result.starboard
+    == streams.sum(stream => -stream.jet.direction.starboard * stream.jet.reaction)
+  claim result.turn == drawn_turn(streams)
+
   Shove {
-    ahead: F64(streams.sum(stream => force(stream).ahead)) / F64(foot),
-    starboard: F64(streams.sum(stream => force(stream).starboard)) / F64(foot),
-    turn: F64(streams.sum(moment)) / F64(foot),
+    ahead: streams.sum(stream => force(stream).ahead),
+    starboard: streams.sum(stream => force(stream).starboard),
+    turn: streams.sum(moment),
   }
 }
 
-pub fn Shove.pounds(self) -> Int { @ahead.hypot(@starboard).round().to_int_clamped() }
+pub fn Shove.pounds(self) -> Int {
+  from_thousandths(@ahead).hypot(from_thousandths(@starboard)).round().to_int_clamped()
+}
 
 // Rounded to a hundred, since the model is no finer than that.
-pub fn Shove.pound_feet(self) -> Int { ((@turn.abs() / 100.0).round() * 100.0).to_int_clamped() }
+pub fn Shove.pound_feet(self) -> Int {
+  claim result % 100 == 0 and (result - 50) * 1_000 <= @turn.abs() < (result + 50) * 1_000
+
+  (@turn.abs() + 50_000) / 100_000 * 100
+}
 
 // The way that her bow turns.
 pub fn Shove.side(self) -> Str {
-  if @turn > 0.0 { "starboard" } else { "port" }
+  if @turn > 0 { "starboard" } else { "port" }
 }
 
 // Where the boat is, in feet from where she was let go, and how far she has turned to starboard.
@@ -75,15 +97,16 @@ const damping = 0.12
 
 // Where a steady shove takes the boat if nobody holds her. The monitors turn with her.
 pub fn Shove.drift(self, seconds: F64) -> Pose {
+  (ahead, starboard) = (from_thousandths(@ahead), from_thousandths(@starboard))
   steps = 100
   step = seconds / F64(steps)
   var pose = Pose {}, speed = Pose {}
   for _ in 0..steps {
     (sine, cosine) = (pose.radians.sin(), pose.radians.cos())
     acceleration = Pose {
-      ahead: (@ahead * cosine - @starboard * sine) / mass,
-      starboard: (@ahead * sine + @starboard * cosine) / mass,
-      radians: @turn / turning_inertia,
+      ahead: (ahead * cosine - starboard * sine) / mass,
+      starboard: (ahead * sine + starboard * cosine) / mass,
+      radians: from_thousandths(@turn) / turning_inertia,
     }
 
     gain = (acceleration - speed * damping) * step

@@ -5,12 +5,16 @@ fn shove_of(rig: Rig) -> Shove { shove(stream.all(rig)) }
 // The reaction is 1.57 × 2² × 141.9 = 891 lb, and at 30° the level part of that is 772 lb.
 test "a stream dead ahead pushes the boat astern, and doesn't turn her" {
   found = shove_of(Rig {})
-  expect found.ahead.round() == -772.0 and found.starboard == 0.0 and found.pound_feet() == 0
+  expect from_thousandths(found.ahead).round() == -772.0
+    and found.starboard == 0
+    and found.pound_feet() == 0
 }
 
 test "a bow stream to port turns her to starboard, on a lever of 24 feet" {
   found = shove_of(Rig { bow: Monitor { swing: -90 } })
-  expect found.starboard.round() == 772.0 and found.turn > 0.0 and found.pound_feet() == 18_500
+  expect from_thousandths(found.starboard).round() == 772.0
+    and found.turn > 0
+    and found.pound_feet() == 18_500
 }
 
 test "two streams to one side only push her, and to opposite sides they only turn her" {
@@ -23,10 +27,10 @@ test "two streams to one side only push her, and to opposite sides they only tur
 
 test "a straight drift follows the formula for a damped mass" {
   // x = F / (m d) × (t − (1 − e^(−d t)) / d)
-  expect Shove { ahead: -800.0 }.drift(15.0).ahead.is_near(-13.41, 0.15)
+  expect Shove { ahead: -800_000 }.drift(15.0).ahead.is_near(-13.41, 0.15)
 }
 
 test "a boat that turns as she's pushed follows a curve" {
-  pose = Shove { starboard: 772.0, turn: 18_500.0 }.drift(15.0)
+  pose = Shove { starboard: 772_000, turn: 18_500_000 }.drift(15.0)
   expect pose.starboard > 10.0 and pose.ahead < 0.0 and pose.radians.is_near(0.62, 0.01)
 }

@@ -1,5 +1,5 @@
 // The boat from above, with her bow to the right, and the forces on her.
-import ../model/recoil { Pose }
+import ../model/recoil { Pose, from_thousandths }
 import ../model/rig { Outlet, Rig }
 import ../model/space { Point, feet, from_feet }
 import ../model/stream { Stream }
@@ -47,7 +47,7 @@ pub view Overhead(rig: Rig, streams: [Stream], pose: Pose, ghost: Pose, on.aim: 
           <RecoilArrow of={flying}/>
         </g>
       }
-      <TurnArrow turn={recoil.shove(streams).turn}/>
+      <TurnArrow turn={from_thousandths(recoil.shove(streams).turn)}/>
     </g>
   </Aimable>
 }
@@ -83,7 +83,8 @@ view Deck(rig: Rig) {
 view RecoilArrow(of: Stream) {
   live push = recoil.shove([of])
   live tail = from_above(of.points[0])
-  live shaft = Spot { x: @push.ahead, y: @push.starboard } * 0.22
+  live shaft =
+    Spot { x: from_thousandths(@push.ahead), y: from_thousandths(@push.starboard) } * 0.22
   live head = @tail + @shaft
   live label = @head + Spot { y: if @shaft.y < 0.0 { -44.0 } else { 60.0 } }
 
