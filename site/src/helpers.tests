@@ -32,6 +32,11 @@ pub fn number(tab: BrowserTab, selector: Str, attribute: Str) -> F64 {
 // Several chapters have controls of the same name, so this finds the one in the current chapter.
 pub fn control(label: Str) -> Text { css("section.current [aria-label='{label}']") }
 
+pub fn aim_by_sliders(tab: BrowserTab, monitor: Str, swing: Int, tilt: Int) {
+  tab.type(control("{monitor} swing"), "{swing}")
+  tab.type(control("{monitor} tilt"), "{tilt}")
+}
+
 pub fn finding(tab: BrowserTab) -> Text { tab.texts(css("section.current .finding")).join(" ") }
 
 pub fn report(tab: BrowserTab) -> Text { tab.texts(css(".report p")).join(" ") }

@@ -1,9 +1,9 @@
 // The practice targets on the pier, and what it takes to put each one out.
-import ./hydraulics
+import ./hydraulics { Flows }
 import ./recoil
 import ./rig { Monitor, Rig }
 import ./space { Block }
-import ./stream { Range }
+import ./stream { Range, Stream }
 
 // A drill may ask for a least flow on the target, and may limit the turn in pound-feet.
 pub table Drill | least_gpm: Int | most_turn: Int? {
@@ -60,8 +60,19 @@ pub fn Drill.starting_rig(self) -> Rig {
 
 pub type Verdict = miss | too_little | turning | dousing
 
+spec fn gpm_ending_in(target: Block, streams: [Stream], flows: Flows) -> Int {
+  from_bow = any flying in streams { flying.jet.outlet == :bow and target.contains(flying.end()) }
+  from_stern = any flying in streams {
+    flying.jet.outlet == :stern and target.contains(flying.end())
+  }
+
+  Int(from_bow) * flows.bow + Int(from_stern) * flows.stern
+}
+
 // How much water is landing on the target.
 pub fn Drill.gpm_on_target(self, rig: Rig) -> Int {
+  claim result == gpm_ending_in(@target(), stream.all(rig, @range()), hydraulics.flows(rig))
+
   flows = hydraulics.flows(rig)
   stream.all(rig, @range())
     .sum(flying => if flying.landing == :target { flows.through(flying.jet.outlet) } else { 0 })
@@ -69,13 +80,24 @@ pub fn Drill.gpm_on_target(self, rig: Rig) -> Int {
 
 pub fn Drill.judge(self, rig: Rig) -> Verdict {
   spec is_reached = any flying in stream.all(rig, @range()) { @target().contains(flying.end()) }
+  spec has_enough = @gpm_on_target(rig) >= @least_gpm
+
+  // The turn is judged as the reader sees it, to the nearest hundred pound-feet.
+  spec turn = recoil.drawn_turn(stream.all(rig, @range())).abs()
+  spec is_steady = if @most_turn is some(most) { turn < (most + 50) * 1_000 } else { true }
 
   // It counts as a hit just when a stream's last point is in the target.
   claim (result != :miss) == is_reached
-  claim if result == :dousing { @gpm_on_target(rig) >= @least_gpm }
+
+  // It douses the fire when all of the drill's terms are met, and only then.
+  claim (result == :dousing) == (is_reached and has_enough and is_steady)
+  claim (result == :too_little) == (is_reached and not has_enough)
 
   // No fire goes out with the valves shut, or on more water than the pump is moving.
   claim if result == :dousing { hydraulics.flows(rig).pump >= max(@least_gpm, 1) }
+
+  // Whatever the table says, nobody is told that she's steady while she swings.
+  claim if self == :hold_steady and result == :dousing { turn < 1_050_000 }
 
   streams = stream.all(rig, @range())
   if not streams.any(flying => flying.landing == :target) { return :miss }

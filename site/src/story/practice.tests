@@ -1,5 +1,5 @@
 import test_tabs { BrowserTab, css, wait }
-import ../helpers { control, drawn, figures, open_at, pressures, report }
+import ../helpers { aim_by_sliders, control, drawn, figures, open_at, pressures, report }
 
 with test_tabs
 
@@ -70,6 +70,33 @@ test "leaving a drill in the middle of a hold passes nothing" {
   choose(tab, 3)
   wait(3s)
   expect report(tab) == "A hit, but 1,415 gpm isn’t enough." and tab.count(css(".done")) == 0
+}
+
+test "holding her steady allows the turn that the order gives, and no more" {
+  tab = open_at("drills")
+  choose(tab, 5)
+  expect tab.has_text(css(".order"), "Land 1,000 gpm on the target, with no more than 1,000 lb·ft")
+  tab.click(control("Stern valve"))
+  aim_by_sliders(tab, "Stern", -59, 10)
+  aim_by_sliders(tab, "Bow", -68, 10)
+  wait(3s)
+  expect tab.has_text(css(".report small"), " 1,100 lb·ft") and tab.count(css(".fire-burning")) == 1
+  expect report(tab).starts_with("A hit, but she’s swinging to starboard.")
+
+  tab.type(control("Stern swing"), "-60")
+  wait(2100ms)
+  expect tab.has_text(css(".report small"), " 1,000 lb·ft") and tab.count(css(".fire-out")) == 1
+}
+
+test "a stream may move about the target during a hold, and the fire stays out afterward" {
+  tab = open_at("drills")
+  aim_by_sliders(tab, "Bow", -46, 8)
+  wait(1900ms)
+  tab.type(control("Bow swing"), "-45")
+  expect tab.count(css(".fire-dying")) == 1
+  wait(200ms)
+  tab.click(control("Bow valve"))
+  expect tab.count(css(".fire-out")) == 1 and tab.count(css("[role=tab] .done")) == 1
 }
 
 test "all five drills can be passed, and then played again" {
