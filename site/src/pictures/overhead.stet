@@ -71,7 +71,10 @@ view Deck(rig: Rig) {
     <ellipse class="funnel" cx="-11.5" rx="2.5" ry="1.8"/>
     <circle class="cabin" r="0.9"/>
     for outlet in Outlet.all {
-      <g transform="translate({outlet.feet_ahead} 0) scale({outlet.feet_ahead.sign()} 1) rotate({rig.monitor(outlet).swing})">
+      <g
+        data-barrel={outlet.name}
+        transform="translate({outlet.feet_ahead} 0) scale({outlet.feet_ahead.sign()} 1) rotate({rig.monitor(outlet).swing})"
+      >
         <circle class="cannon" r="2"/>
         <path class="cannon" d="M0-1L6-.5V.5L0 1Z"/>
       </g>

@@ -1,5 +1,6 @@
 import test_tabs { BrowserTab, css, wait }
 import ../helpers { control, drawn, figures, number, open_at, report }
+import ../shapes { Place, Ray, commands, corners, middle_of, stream_ray, transformed }
 
 with test_tabs
 
@@ -38,6 +39,96 @@ test "each drawn arrow is opposite to its drawn stream" {
       expect (pushed - thrown).cos() < -0.9999
     }
   }
+}
+
+// From the middle of an arrowhead's shortest side to the corner that faces it.
+fn arrowhead(tab: BrowserTab, selector: Str) -> Ray {
+  three = corners(tab, selector).map(corner => transformed(tab, selector, corner))
+  base_size = [0, 1, 2].map(i => three[(i + 1) % 3].distance_to(three[(i + 2) % 3]))
+  tip = base_size.find_where(size => base_size.all(other => size <= other))
+    else panic("one is shortest")
+  Ray { from: middle_of([three[(tip + 1) % 3], three[(tip + 2) % 3]]), to: three[tip] }
+}
+
+// From a monitor's pivot to the middle of its barrel.
+fn barrel(tab: BrowserTab, outlet: Str) -> Ray {
+  group = "#stage [data-barrel={outlet}]"
+  ends = [Place { x: 0.0, y: 0.0 }, middle_of(corners(tab, "{group} path"))].map(
+    place => transformed(tab, "g:has(> .deck)", transformed(tab, group, place))
+  )
+  Ray { from: ends[0], to: ends[1] }
+}
+
+test "a barrel and its stream point where the slider says, and the arrowhead points back" {
+  set_time_limit(120s)
+  tab = open_at("recoil")
+  tab.click(control("Stern valve"))
+  for (label, outlet) in [("Bow swing", "bow"), ("Stern swing", "stern")] {
+    for swing in [-135, -20, 0, 100] {
+      tab.type(control(label), "{swing}")
+
+      // The bow is to the right, and starboard is down.
+      bearing = F64(if outlet == "bow" { swing } else { 180 - swing })
+      (water, gun) = (stream_ray(tab, outlet, 40), barrel(tab, outlet))
+      expect water.degrees_off(bearing) < 0.2 and gun.degrees_off(bearing) < 0.2
+      expect gun.from.distance_to(water.from) < 0.1
+
+      arrow = "[data-outlet={outlet}] .recoil"
+      [x1, y1, x2, y2] = ["x1", "y1", "x2", "y2"].map(name => number(tab, "{arrow} line", name))
+        else panic("there are four")
+      head = arrowhead(tab, "{arrow} .head")
+      expect head.degrees_off(bearing + 180.0) < 0.2
+      expect water.from.distance_to(Place { x: x1, y: y1 }) < 0.1
+      expect head.from.distance_to(Place { x: x2, y: y2 }) < 3.0
+    }
+  }
+}
+
+test "each arrow is as long as its own stream's push" {
+  tab = open_at("recoil")
+  tab.click(control("Stern valve"))
+  tab.type(control("Stern tilt"), "60")
+
+  // These are 1.57 × 2² × 88 psi × cos 30°, and 1.57 × 2² × 86.6 psi × cos 60°.
+  for (outlet, pounds) in [("bow", 479), ("stern", 272)] {
+    arrow = "[data-outlet={outlet}] .recoil"
+    end = Place { x: number(tab, "{arrow} line", "x2"), y: number(tab, "{arrow} line", "y2") }
+    expect tab.texts(css(arrow)) == ["{pounds} lb"]
+    expect (stream_ray(tab, outlet, 1).from.distance_to(end) / 0.22).round() == F64(pounds)
+  }
+}
+
+test "the turn's arrow swings the bow away from its own stream, and toward the stern's" {
+  set_time_limit(120s)
+  tab = open_at("recoil")
+  for (label, away) in [("Bow", -1), ("Stern", 1)] {
+    for swing in [-90, 20] {
+      tab.type(control("{label} swing"), "{swing}")
+      clockwise = F64(away * swing.sign())
+      expect figures(tab)[1]
+        .starts_with(if clockwise > 0.0 { "Turn to starboard" } else { "Turn to port" })
+
+      [(_, start), (_, arc)] = commands(tab, ".turn .arc") else panic("the arc has another form")
+      spoke = Ray { from: Place { x: 0.0, y: 0.0 }, to: Place { x: arc[5], y: arc[6] } }
+      expect start.map(amount => amount.round()) == [230.0, 0.0]
+        and spoke.degrees() * clockwise > 0.0
+      expect (arc[4] == 1.0) == (clockwise > 0.0)
+
+      head = arrowhead(tab, ".turn .head")
+      expect head.from.distance_to(spoke.to) < 3.0
+      expect head.degrees_off(spoke.degrees() + 90.0 * clockwise) < 0.2
+    }
+
+    tab.click(control("Bow valve"))
+    tab.click(control("Stern valve"))
+  }
+}
+
+test "port is labeled above the boat, and starboard below" {
+  tab = open_at("recoil")
+  deck = tab.bounding_box(css(".deck")).y
+  expect tab.bounding_box(css(".side", text: "PORT")).y < deck
+  expect tab.bounding_box(css(".side", text: "STARBOARD")).y > deck
 }
 
 test "a drag keeps hold of the nearest stream, until it's let go" {

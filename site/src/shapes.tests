@@ -1,0 +1,78 @@
+// Reads shapes back from a picture's markup. None of this shares code with the pictures.
+import test_tabs { BrowserTab, css }
+import ./helpers { drawn }
+
+pub data Place { x: F64, y: F64 }
+
+pub fn Place.distance_to(self, other: Place) -> F64 { (other.x - @x).hypot(other.y - @y) }
+
+// Something that starts at one place and points at another.
+pub data Ray { from: Place, to: Place }
+
+// Clockwise from the picture's right.
+pub fn Ray.degrees(self) -> F64 { (@to.y - @from.y).atan2(@to.x - @from.x).to_degrees() }
+
+pub fn Ray.degrees_off(self, degrees: F64) -> F64 {
+  ((@degrees() - degrees + 180.0).floor_mod(360.0) - 180.0).abs()
+}
+
+// From where a stream starts to where it is after so many steps.
+pub fn stream_ray(tab: BrowserTab, outlet: Str, steps: Int) -> Ray {
+  line = drawn(tab, "#stage [data-outlet={outlet}] .core").map(((x, y)) => Place { x, y })
+  Ray { from: line[0], to: line[steps] }
+}
+
+// Where the `transform` of an element puts a place.
+pub fn transformed(tab: BrowserTab, selector: Str, place: Place) -> Place {
+  transform = tab.attribute(css(selector), "transform") else panic("there's no transform")
+  var x = place.x, y = place.y
+  for step in transform.split(')').list().reversed() {
+    (name, some(arguments)) = step.cut('(') else continue
+    amounts = numbers_in(arguments)
+    (x, y) = match name.trim() {
+      "translate" => (x + amounts[0], y + amounts[1])
+      "scale" => (x * amounts[0], y * amounts[amounts.size - 1])
+      "rotate" => {
+        (radius, radians) = (x.hypot(y), y.atan2(x) + amounts[0].to_radians())
+        (radius * radians.cos(), radius * radians.sin())
+      }
+      else => panic("the transform has another form")
+    }
+  }
+
+  Place { x, y }
+}
+
+// Each command of a path, with its numbers.
+pub fn commands(tab: BrowserTab, selector: Str) -> List<(Text, List<F64>)> {
+  var path = tab.attribute(css(selector), "d") else panic("it isn't a path")
+  for letter in ["M", "L", "H", "V", "A", "Z"] { path = path.replace(letter, "|{letter}") }
+  path.split('|')
+    .list()[1..]
+    .map(part => (Text(part[..1]), numbers_in(part[1..].replace("-", " -"))))
+}
+
+// The corners of a path of straight lines, before any transform.
+pub fn corners(tab: BrowserTab, selector: Str) -> List<Place> {
+  var found = List<Place>()
+  for (letter, amounts) in commands(tab, selector) {
+    found.push(match letter {
+      "M" | "L" => Place { x: amounts[0], y: amounts[1] }
+      "H" => Place { ..found[found.size - 1], x: amounts[0] }
+      "V" => Place { ..found[found.size - 1], y: amounts[0] }
+      "Z" => continue
+      else => panic("the path isn't straight")
+    })
+  }
+
+  found
+}
+
+pub fn middle_of(places: [Place]) -> Place {
+  count = F64(places.size)
+  Place { x: places.sum(place => place.x) / count, y: places.sum(place => place.y) / count }
+}
+
+fn numbers_in(text: Str) -> List<F64> {
+  text.words().list().map(word => word.to_float() else panic("it isn't a number"))
+}
