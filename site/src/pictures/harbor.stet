@@ -40,7 +40,15 @@ pub view Harbor(exercise: Drill, fire: Fire, rig: Rig, streams: [Stream], on.aim
 }
 
 fn lands_beyond(flying: Stream, target: Block) -> Bool {
-  flying.end().starboard < Int(target.port) * foot
+  end = flying.end()
+  if end.starboard < Int(target.port) * foot { return true }
+
+  // The target also hides the deck under it, and a wedge of the deck past its forward end.
+  corner = Point { ahead: Int(target.fore) * foot, starboard: Int(target.starboard) * foot }
+  flying.landing != :target
+    and end.starboard <= corner.starboard
+    and end.ahead >= Int(target.aft) * foot
+    and project(end).x <= project(corner).x
 }
 
 // Shadows show where the streams are passing. They fall on the deck if there is one, or on the sea.

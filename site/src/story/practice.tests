@@ -63,6 +63,36 @@ test "a stream that sails over the target is a miss" {
   expect report(tab) == "Over by 90 feet." and not is_drawn_on_target(tab)
 }
 
+// Of two shapes in a picture, the later one is painted over the earlier.
+fn is_in_front(tab: BrowserTab, outlet: Str = "bow") -> Bool {
+  expect tab.count(css("#stage [data-outlet={outlet}]")) == 1
+  tab.count(css("#stage g:has(> .target) ~ [data-outlet={outlet}]")) == 1
+}
+
+test "a hit is drawn in front of the target, and a stream that lands beyond it is drawn behind" {
+  tab = open_at("drills")
+  choose(tab, 5)
+  tab.click(control("Stern valve"))
+  aim_by_sliders(tab, "Bow", -68, 10)
+  aim_by_sliders(tab, "Stern", -134, 35)
+  expect report(tab).starts_with("A hit")
+    and is_in_front(tab)
+    and not is_in_front(tab, outlet: "stern")
+
+  tab.type(control("Bow tilt"), "35")
+  tab.type(control("Stern tilt"), "17")
+  expect report(tab).starts_with("A hit")
+    and not is_in_front(tab)
+    and is_in_front(tab, outlet: "stern")
+}
+
+test "a lob that comes down behind the target's far end is hidden by it" {
+  tab = open_at("drills")
+  tab.click(control("Bow tip: 1 inch"))
+  aim_by_sliders(tab, "Bow", -44, 51)
+  expect report(tab).starts_with("Wide") and is_drawn_on_target(tab) and not is_in_front(tab)
+}
+
 test "leaving a drill in the middle of a hold passes nothing" {
   tab = open_at("drills")
   press_on(tab, :first_water)
@@ -136,7 +166,7 @@ test "all five drills can be passed, and then played again" {
 fn choose(tab: BrowserTab, number: Int) { tab.click(css("[role=tab]:nth-of-type({number})")) }
 
 fn move_on(tab: BrowserTab) {
-  expect is_drawn_on_target(tab)
+  expect is_drawn_on_target(tab) and is_in_front(tab)
   wait(2100ms)
   tab.click("Next drill")
 }

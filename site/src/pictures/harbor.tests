@@ -1,0 +1,41 @@
+import ../model/aiming
+import ../model/rig { Monitor, Tip }
+
+// The camera sees a target's top, its aft end and its starboard side, so its outline has six
+// corners.
+fn is_drawn_within(point: Point, target: Block) -> Bool {
+  Block { aft, fore, port, starboard, bottom, top } = target
+  outline = [
+    (aft, port, top), (fore, port, top), (fore, starboard, top),
+    (fore, starboard, bottom), (aft, starboard, bottom), (aft, port, bottom),
+  ].map(((ahead, across, up)) => project(at(F64(ahead), F64(across), F64(up))) - project(point))
+
+  for i, from in outline {
+    to = outline[(i + 1) % outline.size]
+    if from.x * to.y - from.y * to.x < -1e-6 { return false }
+  }
+
+  true
+}
+
+test "a stream is seen to end on the target just when it's a hit" {
+  set_time_limit(120s)
+  (exercise, outlet) = (Drill.all[each(0..5)], each(Outlet.bow, Outlet.stern))
+  target = exercise.target()
+  toward = aiming.swing_toward(outlet, target.center())
+  for tip in Tip.all {
+    for swing in max(toward - 5, -135)..=toward + 5 {
+      for elevation in 0..=75 {
+        var alone = Rig { bow: Monitor { is_open: false } }
+        alone.monitor(outlet) = Monitor { tip, swing, elevation }
+        flying = stream.all(alone, exercise.range())[0]
+
+        // The containers hide a sliver of their target, and what lands on them is seen on them.
+        if exercise == :over_the_top and drill.containers.contains(flying.end()) { continue }
+        is_seen_on_target =
+          is_drawn_within(flying.end(), target) and not lands_beyond(flying, target)
+        expect is_seen_on_target == (flying.landing == :target)
+      }
+    }
+  }
+}
