@@ -7,9 +7,14 @@ import ./stream
 // No tip gains any reach above this, so a steeper stream is a lob, which is left to the slider.
 const steepest_direct = 40
 
-pub fn swing_toward(outlet: Outlet, place: Point) -> Swing {
+// The swing that would point at a place, if a monitor could go all the way around.
+pub fn bearing_of(outlet: Outlet, place: Point) -> Int {
   outward = feet(place.ahead - jet.origin(outlet).ahead) * F64(outlet.feet_ahead.sign())
-  feet(place.starboard).atan2(outward).to_degrees().round().to_int_clamped(-max_swing, max_swing)
+  feet(place.starboard).atan2(outward).to_degrees().round().to_int_clamped()
+}
+
+pub fn swing_toward(outlet: Outlet, place: Point) -> Swing {
+  bearing_of(outlet, place).clamp(-max_swing, max_swing)
 }
 
 // The monitor swung and tilted so that its stream passes as near to a place as it can.

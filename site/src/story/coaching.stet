@@ -2,7 +2,7 @@
 import ../model/aiming
 import ../model/drill { Drill }
 import ../model/recoil
-import ../model/rig { Rig }
+import ../model/rig { Rig, max_swing }
 import ../model/stream { Stream }
 
 pub data Briefing { name: Text, order: Text, moral: Text }
@@ -53,7 +53,12 @@ fn why_missed(exercise: Drill, rig: Rig) -> Text {
     else return "No water. Open a valve."
 
   outlet = nearest.jet.outlet
-  error = aiming.swing_toward(outlet, center) - rig.monitor(outlet).swing
+  bearing = aiming.bearing_of(outlet, center)
+  if bearing.abs() > max_swing {
+    return "Wide. The {outlet.name} monitor can’t swing that far."
+  }
+
+  error = bearing - rig.monitor(outlet).swing
   shortfall = nearest.points[0].level_feet_to(center).round().to_int_clamped() - nearest.reach()
   if error.abs() > 2 or (error != 0 and shortfall.abs() < 10) {
     return "Wide. Swing the {outlet.name} monitor toward {if error < 0 { "port" } else { "starboard" }}."

@@ -1,0 +1,64 @@
+import ../model/rig { Monitor, Outlet, Tip }
+import ../model/space { feet }
+
+fn alone(outlet: Outlet, monitor: Monitor) -> Rig {
+  var rig = Rig { bow: Monitor { is_open: false } }
+  rig.monitor(outlet) = monitor
+  rig
+}
+
+// The first target bears 46° to port of the bow monitor, and the last 134° to port of the stern's.
+test remark {
+  :first_water, alone(:bow, Monitor { swing: -60 })                   => "Wide. Swing the bow monitor toward starboard."
+  :first_water, alone(:bow, Monitor { swing: -30 })                   => "Wide. Swing the bow monitor toward port."
+  :hold_steady, alone(:stern, Monitor { swing: -100 })                => "Wide. Swing the stern monitor toward port."
+  :first_water, alone(:stern, Monitor { swing: -135, elevation: 61 }) => "Wide. The stern monitor can’t swing that far."
+}
+
+test "with two streams, the coach speaks of the one that lands nearer" {
+  stern = Monitor { swing: -120 }
+  expect remark(:hold_steady, Rig { bow: Monitor { swing: 90 }, stern })
+    == "Wide. Swing the stern monitor toward port."
+  expect remark(:hold_steady, Rig { bow: Monitor { swing: -75, elevation: 10 }, stern })
+    == "Wide. Swing the bow monitor toward starboard."
+}
+
+test "what the coach says of a miss is true of where the stream came down" {
+  set_time_limit(120s)
+  (exercise, outlet) = (Drill.all[each(0..5)], each(Outlet.bow, Outlet.stern))
+  for tip in [Tip.one, :two, :four] {
+    for swing in -135..=135 {
+      for elevation in [4, 16, 27, 61] {
+        expect_true_remark(exercise, alone(outlet, Monitor { tip, swing, elevation }))
+      }
+    }
+  }
+}
+
+fn expect_true_remark(exercise: Drill, rig: Rig) {
+  flying = stream.all(rig, exercise.range())[0]
+  (tip, end, center) = (flying.points[0], flying.end(), exercise.target().center())
+
+  // Each is a distance, and the reading of a Swing slider that would point there.
+  outward = if flying.jet.outlet == :bow { 1.0 } else { -1.0 }
+  [(thrown, bearing), (needed, wanted)] = [end, center].map(place => {
+    (along, across) = (outward * feet(place.ahead - tip.ahead), feet(place.starboard))
+    (along.hypot(across), across.atan2(along).to_degrees())
+  }) else panic("there are two")
+
+  said = remark(exercise, rig)
+  expect said.starts_with("A hit") == exercise.target().contains(end)
+  match said.words().list() {
+    ["A", ..] => return
+    ["Wide.", "Swing", _, _, _, _, "port."] => expect bearing > wanted and bearing > -134.5
+    ["Wide.", "Swing", _, _, _, _, "starboard."] => expect bearing < wanted
+    ["Wide.", _, _, _, "can’t", ..] => expect wanted < -135.0
+    ["Blocked.", ..] => expect exercise == :over_the_top and drill.containers.contains(end)
+    [word, "by", figure, "feet."] => {
+      gap = figure.to_float() else panic("it isn't a number")
+      expect gap.is_near(if word == "Short" { needed - thrown } else { thrown - needed }, 1.0)
+      expect gap > 1.0 and (bearing - wanted).abs() < 3.0
+    }
+    else => panic("the coach said something new")
+  }
+}
