@@ -22,6 +22,12 @@ pub fn stream_ray(tab: BrowserTab, outlet: Str, steps: Int) -> Ray {
   Ray { from: line[0], to: line[steps] }
 }
 
+// How far the only splash on the stage is from the end of the only stream.
+pub fn splash_error(tab: BrowserTab) -> F64 {
+  (x, y) = drawn(tab, "#stage .core").last() else panic("a stream has points")
+  transformed(tab, "#stage .splash", Place { x: 0.0, y: 0.0 }).distance_to(Place { x, y })
+}
+
 // Where the `transform` of an element puts a place.
 pub fn transformed(tab: BrowserTab, selector: Str, place: Place) -> Place {
   transform = tab.attribute(css(selector), "transform") else panic("there's no transform")

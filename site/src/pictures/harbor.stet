@@ -135,5 +135,10 @@ view Cannon(rig: Rig, outlet: Outlet) {
     stroke="#b9c4d0"
     points={points([project(Point { ..pivot, up: 6 * foot }), project(pivot)])}
   />
-  <polyline class="cannon" stroke="#f2bd5b" points={points([project(pivot), project(mouth)])}/>
+  <polyline
+    class="cannon"
+    data-barrel={outlet.name}
+    stroke="#f2bd5b"
+    points={points([project(pivot), project(mouth)])}
+  />
 }

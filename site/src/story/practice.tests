@@ -1,5 +1,6 @@
 import test_tabs { BrowserTab, css, wait }
 import ../helpers { aim_by_sliders, control, drawn, figures, open_at, pressures, report }
+import ../shapes { Place, Ray, splash_error, stream_ray }
 
 with test_tabs
 
@@ -93,6 +94,45 @@ test "a lob that comes down behind the target's far end is hidden by it" {
   expect report(tab).starts_with("Wide") and is_drawn_on_target(tab) and not is_in_front(tab)
 }
 
+test "each barrel points along its stream, which ends in its splash" {
+  tab = open_at("drills")
+  for (label, outlet) in [("Bow", "bow"), ("Stern", "stern")] {
+    for (swing, tilt) in [(-46, 8), (30, 60)] {
+      aim_by_sliders(tab, label, swing, tilt)
+      ends = drawn(tab, "#stage [data-barrel={outlet}]").map(((x, y)) => Place { x, y })
+      water = stream_ray(tab, outlet, 1)
+      expect water.from == ends[0]
+        and water.degrees_off(Ray { from: ends[0], to: ends[1] }.degrees()) < 0.5
+      expect splash_error(tab) < 0.01
+    }
+
+    tab.click(control("Bow valve"))
+    tab.click(control("Stern valve"))
+  }
+}
+
+test "each target is drawn where it's judged, and the containers only where they're in the way" {
+  tab = open_at("drills")
+  picture = tab.bounding_box(css(".aimable"))
+  scale = min(picture.width / 1000.0, picture.height / 720.0)
+  for which in Drill.all {
+    choose(tab, Int(which) + 1)
+    expect (tab.count(css(".rib")) > 0) == (which == :over_the_top)
+
+    block = which.target()
+    far = perspective.project(perspective.at(F64(block.fore), F64(block.port), F64(block.top)))
+    near =
+      perspective.project(perspective.at(F64(block.aft), F64(block.starboard), F64(block.bottom)))
+    left = perspective.project(perspective.at(F64(block.aft), F64(block.port), 0.0))
+    right = perspective.project(perspective.at(F64(block.fore), F64(block.starboard), 0.0))
+    shown = tab.bounding_box(css(".target"))
+    expect shown.x.is_near(picture.x + picture.width / 2.0 + (left.x - 500.0) * scale, 0.5)
+    expect shown.y.is_near(picture.y + picture.height / 2.0 + (far.y - 360.0) * scale, 0.5)
+    expect shown.width.is_near((right.x - left.x) * scale, 0.5)
+    expect shown.height.is_near((near.y - far.y) * scale, 0.5)
+  }
+}
+
 test "leaving a drill in the middle of a hold passes nothing" {
   tab = open_at("drills")
   press_on(tab, :first_water)
@@ -138,6 +178,7 @@ test "all five drills can be passed, and then played again" {
   tab.click(control("Bow tip: 2 inch"))
   move_on(tab)
 
+  expect tab.has_text(css(".order"), "less than 2,000 gallons a minute")
   tab.click(control("Bow tip: 3 inch"))
   press_on(tab, :big_fire)
   move_on(tab)
