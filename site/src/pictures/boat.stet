@@ -42,7 +42,10 @@ pub view Waterworks(rig: Rig, streams: [Stream]) {
 view Cannon(outlet: Outlet, monitor: Monitor) {
   live mouth = monitor.tip.inches * 0.1
 
-  <g transform="translate({outlet.feet_ahead} {-outlet.feet_up}) scale({outlet.feet_ahead.sign()} 1)">
+  <g
+    data-barrel={outlet.name}
+    transform="translate({outlet.feet_ahead} {-outlet.feet_up}) scale({outlet.feet_ahead.sign()} 1)"
+  >
     <path class="standpipe" d="M0 {outlet.feet_up - 5}V3.4C0 2.2-1.7 2.6-1.7 1.2Q-1.7 0 0 0"/>
     <rect class="brass" x="-1" y="3.5" width="2" height="0.45" rx="0.15"/>
     <g transform="rotate({-monitor.elevation})">

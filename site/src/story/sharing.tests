@@ -1,5 +1,6 @@
 import test_tabs { becomes_true, css }
 import ../helpers { control, drawn, figures, open_at, pressures }
+import ../shapes { Place, Ray, corners, middle_of, splash_error, stream_ray, transformed }
 
 with test_tabs
 
@@ -30,6 +31,22 @@ test "a shut outlet has no flow and no stream, whatever its tip" {
   tab.click(control("Stern valve"))
   expect figures(tab) == ["Bow 0 gpm", "Stern 1,401 gpm", "Pump flow 1,401 gpm"]
   expect tab.attribute(css("#stage .plume"), "data-outlet") == "stern"
+}
+
+test "from the side, each barrel points along its stream, which ends in its splash" {
+  tab = open_at("sharing")
+  for (outlet, bearing) in [("bow", -30.0), ("stern", -150.0)] {
+    mount = "#stage [data-barrel={outlet}]"
+    ends = [Place { x: 0.0, y: 0.0 }, middle_of(corners(tab, "{mount} path.steel"))].map(
+      place => transformed(tab, mount, transformed(tab, "{mount} > g", place))
+    )
+    (water, gun) = (stream_ray(tab, outlet, 1), Ray { from: ends[0], to: ends[1] })
+    expect water.degrees_off(bearing) < 0.5 and gun.degrees_off(bearing) < 0.5
+    expect gun.from == water.from and splash_error(tab) < 0.01
+
+    tab.click(control("Bow valve"))
+    tab.click(control("Stern valve"))
+  }
 }
 
 test "a control brings its own picture to the stage, even if the next chapter has begun" {

@@ -1,4 +1,4 @@
-import test_tabs { css }
+import test_tabs { css, wait }
 import ../helpers { figures, open_at, pressures, scroll_to }
 
 with test_tabs
@@ -33,4 +33,19 @@ test "each loss is drawn to scale" {
   for (station, percent) in [("pump", 13), ("tee", 7), ("riser", 3), ("tip", 6)] {
     expect tab.attribute(css(".lost.to-{station}"), "style") == "width: {percent}%;"
   }
+}
+
+test "the cutaway shows no water moving toward a shut valve" {
+  tab = open_at("pump")
+  expect tab.count(css("#stage .flowing")) == 0 and tab.count(css("#stage .valve.open")) == 0
+
+  // Of the five pipes, only the branch to the stern stays still. It's the one that runs farthest
+  // aft.
+  scroll_to(tab, "flow")
+  wait(2s)
+  still = tab.bounding_box(css("#stage .inside:not(.flowing)"))
+  moving = tab.bounding_boxes(css("#stage .flowing"))
+  expect moving.size == 4 and moving.all(pipe => pipe.x > still.x)
+  expect tab.count(css("#stage path.current")) == 4
+  expect tab.attribute(css("#stage .valve.open"), "transform") == "translate(24 -8.2)"
 }
