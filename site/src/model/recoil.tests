@@ -34,3 +34,15 @@ test "a boat that turns as she's pushed follows a curve" {
   pose = Shove { starboard: 772_000, turn: 18_500_000 }.drift(15.0)
   expect pose.starboard > 10.0 and pose.ahead < 0.0 and pose.radians.is_near(0.62, 0.01)
 }
+
+test "the push turns with the boat" {
+  // She's pushed astern as her bow swings to starboard, so she backs off to port.
+  expect Shove { ahead: -772_000, turn: 18_500_000 }.drift(15.0).starboard < -1.0
+}
+
+test "a boat with one stream never drifts after her water" (bow: Monitor, stern: Monitor) {
+  streams = stream.all(Rig { bow, stern: Monitor { ..stern, is_open: not bow.is_open } })
+  (tip, end) = (streams[0].points[0], streams[0].end())
+  pose = shove(streams).drift(each(1.0, 15.0))
+  expect pose.ahead * F64(end.ahead - tip.ahead) + pose.starboard * F64(end.starboard) < 0.0
+}

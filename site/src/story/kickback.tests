@@ -157,6 +157,12 @@ test "a boat that's let go ends up in her outline, and can be brought back" {
   tab.click("Let her go")
   wait(2s)
   expect boat(tab) != at_rest and not outline.starts_with(boat(tab))
+
+  // By the formula for a damped mass, 8 seconds take her 4.6 feet, which is drawn as 21. The
+  // picture can be two frames behind that.
+  origin = Place { x: 0.0, y: 0.0 }
+  slide = Ray { from: Place { x: 480.0, y: 380.0 }, to: transformed(tab, ".boat", origin) }
+  expect slide.degrees_off(120.0) < 3.0 and 12.0 < slide.from.distance_to(slide.to) < 22.0
   wait(3s)
   expect outline.starts_with(boat(tab))
   tab.click("Bring her back")
