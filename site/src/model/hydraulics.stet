@@ -80,6 +80,23 @@ pub fn Flows.through(self, outlet: Outlet) -> Gpm {
   }
 }
 
+// What the pump has left at the tee while it moves so many gallons.
+spec fn supplied(throttle: Throttle, gpm: Int) -> Int {
+  shutoff_pressure(throttle) - (pump_resistance + main_resistance) * gpm * gpm
+}
+
+// What it takes at the tee to send so many gallons through an outlet.
+spec fn required(rig: Rig, outlet: Outlet, gpm: Int) -> Int {
+  climb_loss(outlet) + (outlet.resistance + rig.monitor(outlet).tip.resistance) * gpm * gpm
+}
+
+// The pump can drive an open outlet's flow, and couldn't if each open one took another gallon.
+spec fn is_balanced(rig: Rig, outlet: Outlet, own: Int, total: Int) -> Bool {
+  open_count = Int(rig.bow.is_open) + Int(rig.stern.is_open)
+  supplied(rig.throttle, total) >= required(rig, outlet, own)
+    and supplied(rig.throttle, total + open_count) < required(rig, outlet, own + 1)
+}
+
 pub fn flows(rig: Rig) -> Flows {
   // A closed outlet carries no water, and an open one always carries some.
   claim (result.bow == 0) == not rig.bow.is_open
@@ -87,10 +104,32 @@ pub fn flows(rig: Rig) -> Flows {
 
   // The pump is never asked for more than it can deliver.
   claim pump_pressure(rig.throttle, result.pump) >= main_loss(result.pump)
+  claim if rig.bow.is_open { is_balanced(rig, :bow, result.bow, result.pump) }
+  claim if rig.stern.is_open { is_balanced(rig, :stern, result.stern, result.pump) }
 
   at_tee = balance(rig)
   (bow, stern) = (outlet_flow(rig, :bow, at_tee), outlet_flow(rig, :stern, at_tee))
+  proof flow_is_rounded_down(rig, :bow, at_tee)
+  proof flow_is_rounded_down(rig, :stern, at_tee)
+  spec next = demand(rig, min(at_tee + 1, 200 * psi)).flow
+  spec more = bow + stern + Int(rig.bow.is_open) + Int(rig.stern.is_open)
+  proof supply_falls(rig.throttle, next, more)
+  prove supplied(rig.throttle, bow + stern) >= at_tee
+  prove supplied(rig.throttle, next) <= at_tee
   Flows { pump: bow + stern, bow, stern }
+}
+
+proof fn flow_is_rounded_down(rig: Rig, outlet: Outlet, at_tee: Pressure) {
+  spec is_open = rig.monitor(outlet).is_open
+  spec gpm = outlet_flow(rig, outlet, at_tee)
+  claim if gpm > 0 { required(rig, outlet, gpm) <= at_tee }
+  claim if is_open { at_tee < required(rig, outlet, gpm + 1) }
+  claim if at_tee < 200 * psi { outlet_flow(rig, outlet, at_tee + 1) <= gpm + Int(is_open) }
+}
+
+proof fn supply_falls(throttle: Throttle, less: Int, more: Int) {
+  require 0 <= less <= more
+  claim supplied(throttle, more) <= supplied(throttle, less)
 }
 
 // What a gauge would read at each point between the pump and one tip.
