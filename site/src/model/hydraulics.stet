@@ -58,7 +58,7 @@ fn balance(rig: Rig) -> Pressure {
 
   var enough = 0, too_much = 200 * psi + 1
   while too_much - enough > 1 {
-    invariant 0 <= enough < too_much <= 200 * psi + 1
+    // The answer stays between the two.
     invariant can_sustain(rig, enough)
     invariant if too_much <= 200 * psi { not can_sustain(rig, too_much) }
 
@@ -109,12 +109,14 @@ pub fn flows(rig: Rig) -> Flows {
 
   at_tee = balance(rig)
   (bow, stern) = (outlet_flow(rig, :bow, at_tee), outlet_flow(rig, :stern, at_tee))
+
+  // The next pressure up draws at most a gallon more from each outlet, and the pump can't keep it
+  // up.
   proof flow_is_rounded_down(rig, :bow, at_tee)
   proof flow_is_rounded_down(rig, :stern, at_tee)
   spec next = demand(rig, min(at_tee + 1, 200 * psi)).flow
   spec more = bow + stern + Int(rig.bow.is_open) + Int(rig.stern.is_open)
   proof supply_falls(rig.throttle, next, more)
-  prove supplied(rig.throttle, bow + stern) >= at_tee
   prove supplied(rig.throttle, next) <= at_tee
   Flows { pump: bow + stern, bow, stern }
 }

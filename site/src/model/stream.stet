@@ -176,11 +176,12 @@ proof fn stretching_keeps_bearing(way: Direction, stretch: Stretch) {
   spec starboard = stretched(way.starboard, stretch)
   claim keeps_bearing(ahead, starboard, way)
 
-  // All that it strays is what the two roundings leave over.
   spec ahead_error = ahead * same_length - way.ahead * stretch
   spec starboard_error = starboard * same_length - way.starboard * stretch
   prove 2 * (ahead_error * way.starboard).abs() <= same_length * way.starboard.abs()
   prove 2 * (starboard_error * way.ahead).abs() <= same_length * way.ahead.abs()
+
+  // All that it strays is what the two roundings leave over.
   prove same_length * (ahead * way.starboard - starboard * way.ahead)
     == ahead_error * way.starboard - starboard_error * way.ahead
 }
