@@ -15,23 +15,43 @@ In site/src, model/ has the rules, with no vars or views. pictures/ draws them, 
 
 ## The rules
 
-The proofs are about the model, for calls that return. No proof covers a view, so **all that the page shows is only tested,** by reading back its figures and drawings.
+The proofs are about the model, for calls that return, and that every stream comes down is only tested. No proof covers a view, so **all that the page shows is only tested,** by reading back its figures and drawings.
 
-**Outlet flows in whole gallons a minute add up to the pump's flow, and a closed outlet carries none.** Both are proved for every setting, and so is that an open outlet always carries some.
+**Outlet flows in whole gallons a minute add up to the pump's flow, and a closed outlet carries none.**
+- Proved: both, for every setting, and that an open outlet always carries some.
+- Only tested: the figures, and that no stream or moving water is drawn for a shut valve.
 
-**A hit counts only when the drawn stream reaches the target.** A stream is a list of points, and the pictures draw that list. It's proved that a drill counts a hit exactly when a stream's last point is in the target, and that no point on its way is in the target, an obstacle or the sea. It's also proved that a hit only douses a fire if the pump is moving at least the water that the drill asks for. Deciding which of those a point is in, the picture, and the two seconds that a stream has to be held are only tested.
+**The flow is where the pump's output meets the plumbing's resistance.**
+- Proved: the pump has the pressure to drive each open outlet's flow, and wouldn't if each took one more gallon.
+- Only tested: that the pump's pressure, the climb and the resistances are the right size, against the fire service's formula.
 
-**Recoil always acts opposite to the stream.** It's proved that each stream's recoil is its first step, reversed and multiplied by a positive force, and that it turns its own end of the boat away from the water. The size of the force, the total of two streams, the arrows and the drift are only tested.
+**The pressure falls at every loss.**
+- Proved: before rounding, each gauge reads less than the one before it. The bar's rounded losses are never negative, and with the remainder they add up to what the pump started with.
+- Only tested: the size of each loss, and that in the scrolling chapters each is at least one whole psi, for every tip.
 
-**The pressure falls at every loss.** It's proved that each gauge reads less than the one before it, and that the bar's rounded losses and remainder add up to what the pump started with. That each loss in the scrolling chapters is at least one whole psi is tested, for every tip.
+**A stream goes where it's aimed.** A stream is a list of points, and the pictures draw that list.
+- Proved: each open outlet has one stream, and a shut one has none. Its first step goes to the side and the end that its monitor is swung to, and rises just if that's tilted. The step is what a table of sines gives for those two angles, to a thousandth of a foot. Seen from above, no later step turns back, or leaves the first one's line by more than rounding.
+- Only tested: that the table holds the true sines, that each step is a foot long, and how a stream rises and falls, which decides every reach. Each point is compared with a separate, plain flight, and has to be within 2½ feet of it. Each picture's barrels are read back against its streams.
 
-**The flow is where the pump's output meets the plumbing's resistance.** It's proved that the search ends at a pressure that the pump can keep up, and that it can't keep up the next one above. That the two curves match the fire service's formulas is only tested, as is every reach.
+**A hit counts only when the drawn stream reaches the target.**
+- Proved: a stream ends at its first point that's in the target, an obstacle or the sea, and no sooner. A drill counts a hit exactly when a stream's last point is in the target. This is about the points, and not the foot of line between two of them.
+- Only tested: whether a point is in a box, that the target is drawn where it's judged, and that a hit is drawn in front of it while a miss behind it is hidden. So is that the coach's advice is true of where a stream came down.
+
+**A fire goes out just when its drill's terms are met.**
+- Proved: a drill judges that the fire is being doused exactly when there's a hit, the streams that end in the target carry the water that it asks for, and the turn is within any limit that it sets. "Hold her steady" never allows a turn that reads above 1,000 lb·ft.
+- Only tested: that the fire goes out after two unbroken seconds of that, what the orders say, and that each drill can be passed.
+
+**Recoil always acts opposite to the stream.**
+- Proved: each stream's recoil is its first step, reversed and multiplied by a positive force. Seen from above, it never pulls along any step of the stream, and it turns its own end of the boat away from the water. The boat's push and turn are the totals over the streams, and the turn is rounded to the nearest hundred pound-feet.
+- Only tested: the size of the force, the push in whole pounds, the drift, the words for the turn's side, and the arrows, with their heads and the turn's arc.
 
 ## What was decided
 
 - The boat is invented. Her pump makes 200 psi against shut valves, and drag is a simple rule by which thin streams slow sooner. It's a lesson, and not a pump chart.
 - Each outlet's flow is rounded down to a whole gallon a minute.
-- A stream's points are a foot apart, so a reach can be a foot or so long, and a stream that only nicks a corner of the target may count as a miss. The spray around it is decoration, and never counts.
+- A stream's points are a foot apart, so a reach can be a foot or so long, and a stream that only nicks a corner of the target may count as a miss. In the same way, one that only nicks a corner of the containers may get past them. The spray around it is decoration, and never counts.
+- The turn is judged as it's shown, to the nearest hundred, so 1,049 lb·ft counts as 1,000.
+- The stern can swing far enough only for the last target. For the others, the coach says that it can't.
 - "Push" is the level part of the recoil. The pocket card gives the whole force along the barrel.
 - Each experiment keeps its own settings, except that swapping the tip also retells the chapters before it. Choosing a drill starts it afresh, and the boat is held in place for the drills.
 - Nothing is saved, so a reload starts over.
