@@ -42,3 +42,14 @@ test "only the water that lands on the target counts, from either outlet" {
   both.stern = aiming.laid_on(both, :stern, center)
   expect Drill.hold_steady.gpm_on_target(both) == 2_219
 }
+
+test "a stream that clips an edge of the containers doesn't get through to the fire" {
+  (swing, elevation) = each((-38, 55), (-36, 36))
+  expect Drill.over_the_top.judge(Rig { bow: Monitor { tip: :three, swing, elevation } }) == :miss
+}
+
+test "a stream that clips an edge of the target, or strikes its very foot, is a hit" {
+  (swing, elevation) = each((-48, 65), (-45, 4))
+  bow = Monitor { tip: :one_and_a_half, swing, elevation }
+  expect Drill.first_water.judge(Rig { bow }) == :dousing
+}
