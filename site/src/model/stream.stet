@@ -43,6 +43,32 @@ spec fn stops_at_first_thing(stream: Stream, range: Range) -> Bool {
     and (stream.landing == :target) == is_in_target(stream.points[last], range)
 }
 
+// A place along a step, in thousandths of the way.
+const whole_step = 1_000
+
+// How deep rounding alone can put a line in something, in thousandths of a foot.
+const skin = 3
+
+spec fn is_between(low: Int, high: Int, from: Int, to: Int, part: Int) -> Bool {
+  place = from * whole_step + (to - from) * part
+  (low * foot + skin) * whole_step < place < (high * foot - skin) * whole_step
+}
+
+spec fn is_inside(block: Block, from: Point, to: Point, part: Int) -> Bool {
+  is_between(block.aft, block.fore, from.ahead, to.ahead, part)
+    and is_between(block.port, block.starboard, from.starboard, to.starboard, part)
+    and is_between(block.bottom, block.top, from.up, to.up, part)
+}
+
+// The line that's drawn between two points never goes into the target, an obstacle or the sea.
+spec fn goes_through_nothing(from: Point, to: Point, range: Range) -> Bool {
+  every part in 0..=whole_step {
+    from.up * whole_step + (to.up - from.up) * part >= -skin * whole_step
+      and not (range.target is some(target) and is_inside(target, from, to, part))
+      and every block in range.obstacles { not is_inside(block, from, to, part) }
+  }
+}
+
 // Seen from above, a step doesn't turn back from the first one, and strays from its line by no more
 // than rounding to a thousandth of a foot can.
 spec fn keeps_bearing(ahead: Int, starboard: Int, first: Point) -> Bool {
@@ -85,6 +111,13 @@ pub fn all(rig: Rig, range: Range = Range {}) -> List<Stream> {
   claim if rig.bow.is_open { result[0].jet.outlet == :bow }
   claim if rig.stern.is_open { result[result.size - 1].jet.outlet == :stern }
   claim every stream in result { stops_at_first_thing(stream, range) }
+
+  // This leaves out the first step, which is still inside the barrel.
+  claim every stream in result {
+    every i in 2..stream.points.size {
+      goes_through_nothing(stream.points[i - 1], stream.points[i], range)
+    }
+  }
 
   // Its first step is the way that the reader has swung and tilted its own monitor.
   claim every stream in result {
