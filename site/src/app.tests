@@ -30,7 +30,7 @@ test "the pocket card lists every tip" {
   tab = open_tab("/")
   rows = tab.texts(css("footer tbody tr"))
   expect rows.size == 7
-  expect rows[2] == "2\u{2033} 1,415 142 210 891" and rows[6] == "4\u{2033} 2,524 28 110 710"
+  expect rows[2] == "2\u{2033} 1,415 142 210 891" and rows[6] == "4\u{2033} 2,524 28 109 710"
 }
 
 test "on a phone, each chapter starts below the stage, and nothing spills sideways" {

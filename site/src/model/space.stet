@@ -28,6 +28,17 @@ pub fn Block.contains(self, point: Point) -> Bool {
     and Int(@bottom) * foot <= point.up <= Int(@top) * foot
 }
 
+// How far a point is outside it, along the axis where that's farthest. It's zero on a face, and
+// negative within.
+pub fn Block.gap_to(self, point: Point) -> Int {
+  level = max(gap(@aft, @fore, point.ahead), gap(@port, @starboard, point.starboard))
+  max(level, gap(@bottom, @top, point.up))
+}
+
+fn gap(low: i16, high: i16, place: Int) -> Int {
+  max(Int(low) * foot - place, place - Int(high) * foot)
+}
+
 pub fn Block.center(self) -> Point {
   Point {
     ahead: midway(@aft, @fore),

@@ -45,6 +45,7 @@ spec fn stops_at_first_thing(stream: Stream, range: Range) -> Bool {
 
 // A place along a step, in thousandths of the way.
 const whole_step = 1_000
+type Part = Int where 0 <= it <= whole_step
 
 // How deep rounding alone can put a line in something, in thousandths of a foot.
 const skin = 3
@@ -60,25 +61,33 @@ spec fn is_inside(block: Block, from: Point, to: Point, part: Int) -> Bool {
     and is_between(block.bottom, block.top, from.up, to.up, part)
 }
 
+spec fn is_clear(from: Point, to: Point, part: Int, range: Range) -> Bool {
+  from.up * whole_step + (to.up - from.up) * part >= -skin * whole_step
+    and not (range.target is some(target) and is_inside(target, from, to, part))
+    and every block in range.obstacles { not is_inside(block, from, to, part) }
+}
+
 // The line that's drawn between two points never goes into the target, an obstacle or the sea.
 spec fn goes_through_nothing(from: Point, to: Point, range: Range) -> Bool {
-  every part in 0..=whole_step {
-    from.up * whole_step + (to.up - from.up) * part >= -skin * whole_step
-      and not (range.target is some(target) and is_inside(target, from, to, part))
-      and every block in range.obstacles { not is_inside(block, from, to, part) }
-  }
+  opaque
+  every part in 0..=whole_step { is_clear(from, to, part, range) }
 }
 
 // Seen from above, a step doesn't turn back from the first one, and strays from its line by no more
-// than rounding to a thousandth of a foot can.
-spec fn keeps_bearing(ahead: Int, starboard: Int, first: Point) -> Bool {
+// than so many roundings to a thousandth of a foot can.
+spec fn keeps_bearing(ahead: Int, starboard: Int, first: Point, roundings: Int) -> Bool {
   stray = ahead * first.starboard - starboard * first.ahead
   ahead * first.ahead >= 0
     and starboard * first.starboard >= 0
-    and 2 * stray.abs() <= first.ahead.abs() + first.starboard.abs()
+    and 2 * stray.abs() <= roundings * (first.ahead.abs() + first.starboard.abs())
 }
 
-// The points are a foot apart.
+spec fn holds_course(from: Point, to: Point, first: Point, roundings: Int) -> Bool {
+  opaque
+  keeps_bearing(to.ahead - from.ahead, to.starboard - from.starboard, first, roundings)
+}
+
+// The points are a foot apart, except that the last step is cut short where it meets something.
 pub type Stream {
   pub readonly jet: Jet,
   pub readonly points: List<Point>,
@@ -91,8 +100,8 @@ pub type Stream {
   claim @points[1].up - @points[0].up == @jet.direction.up
   // The rest of it follows that first step.
   claim every i in 1..@points.size {
-    (from, to) = (@points[i - 1], @points[i])
-    keeps_bearing(to.ahead - from.ahead, to.starboard - from.starboard, @jet.direction)
+    roundings = if i == @points.size - 1 { 2 } else { 1 }
+    holds_course(@points[i - 1], @points[i], @jet.direction, roundings)
   }
 
 pub fn Stream.end(self) -> Point { @points[@points.size - 1] }
@@ -139,25 +148,90 @@ fn fly(source: Jet, range: Range) -> Stream {
 
   // On its way it doesn't pass through the target, an obstacle or the sea.
   claim stops_at_first_thing(result, range)
+  claim every i in 2..result.points.size {
+    goes_through_nothing(result.points[i - 1], result.points[i], range)
+  }
 
   start = jet.origin(source.outlet)
   first_level = level_feet(source.direction)
-  var points: List<Point> = [start, moved(start, source.direction)]
+  var points: List<Point> = [start, partway(start, source.direction, whole_step)]
   var velocity = launch_velocity(source)
   loop {
+    // Only a step that has met something is cut short, and so rounded twice.
+    spec last = points.size - 1
+
+    invariant every i in 1..last { holds_course(points[i - 1], points[i], source.direction, 1) }
+    invariant holds_course(points[last - 1], points[last], source.direction, 2)
+    invariant if is_in_open_air(points[last], range) {
+      holds_course(points[last - 1], points[last], source.direction, 1)
+    }
+
     here = points[points.size - 1]
     if range.what_is_at(here) is some(landing) { return Stream { jet: source, points, landing } }
     velocity = velocity.after_a_foot(carry_per_inch * source.tip.inches)
-    points.push(moved(here, velocity.step(source.direction, first_level)))
+    step = velocity.step(source.direction, first_level)
+    free = range.free_part(here, step)
+    proof cutting_keeps_bearing(step, free, source.direction)
+    proof free_part_goes_through_nothing(range, here, step, free)
+    points.push(partway(here, step, free))
   }
 }
 
-fn moved(point: Point, step: Point) -> Point {
-  Point {
-    ahead: point.ahead + step.ahead,
-    starboard: point.starboard + step.starboard,
-    up: point.up + step.up,
+spec fn is_free(from: Point, step: Direction, part: Part, range: Range) -> Bool {
+  opaque
+  is_in_open_air(partway(from, step, part), range)
+}
+
+// How far along a step the water first meets something, or the whole step if it meets nothing.
+fn Range.free_part(self, from: Point, step: Direction) -> Part {
+  claim every part in 0..result { is_free(from, step, part, self) }
+  claim result == whole_step or not is_free(from, step, result, self)
+
+  // One part moves a point by at most one unit each way, so it's safe to skip as many parts as
+  // there's room for. Most steps are nowhere near anything, and take one try.
+  var tried = 0
+  while tried < whole_step {
+    invariant every part in 0..min(tried, whole_step) { is_free(from, step, part, self) }
+
+    room = @room_around(partway(from, step, tried))
+    if room <= 0 { return tried }
+    prove every part in tried..min(tried + room, whole_step) {
+      is_free(from, step, part, self)
+    } by {
+      skipped_part_is_free(self, from, step, tried, part)
+    }
+
+    tried += room
   }
+
+  whole_step
+}
+
+// The gap to the nearest thing.
+fn Range.room_around(self, point: Point) -> Int {
+  claim (result > 0) == is_in_open_air(point, self)
+  claim result <= point.up
+  claim if @target is some(block) { result <= block.gap_to(point) }
+  claim every block in @obstacles { result <= block.gap_to(point) }
+
+  var room = point.up
+  if @target is some(block) { room = min(room, block.gap_to(point)) }
+  for block in @obstacles { room = min(room, block.gap_to(point)) }
+  room
+}
+
+fn partway(from: Point, step: Direction, part: Part) -> Point {
+  Point {
+    ahead: from.ahead + cut(step.ahead, part),
+    starboard: from.starboard + cut(step.starboard, part),
+    up: from.up + cut(step.up, part),
+  }
+}
+
+fn cut(length: Int, part: Part) -> Int {
+  require -foot <= length <= foot
+
+  (length * part + whole_step / 2).floor_div(whole_step)
 }
 
 // In feet a second. With no wind, a stream stays in the upright plane that it starts in.
@@ -184,8 +258,8 @@ const same_length = 1 << stretch_bits
 type Stretch = Int where 0 <= it <= 8 * same_length
 
 // The next foot of a stream whose first step went `first_level` feet over the water.
-fn Velocity.step(self, first: Direction, first_level: F64) -> Point {
-  claim keeps_bearing(result.ahead, result.starboard, first)
+fn Velocity.step(self, first: Direction, first_level: F64) -> Direction {
+  claim keeps_bearing(result.ahead, result.starboard, first, roundings: 1)
 
   speed = @speed()
   stretch =
@@ -207,7 +281,7 @@ fn stretched(length: Int, stretch: Stretch) -> Int {
 proof fn stretching_keeps_bearing(way: Direction, stretch: Stretch) {
   spec ahead = stretched(way.ahead, stretch)
   spec starboard = stretched(way.starboard, stretch)
-  claim keeps_bearing(ahead, starboard, way)
+  claim keeps_bearing(ahead, starboard, way, roundings: 1)
 
   spec ahead_error = ahead * same_length - way.ahead * stretch
   spec starboard_error = starboard * same_length - way.starboard * stretch
@@ -217,4 +291,81 @@ proof fn stretching_keeps_bearing(way: Direction, stretch: Stretch) {
   // All that it strays is what the two roundings leave over.
   prove same_length * (ahead * way.starboard - starboard * way.ahead)
     == ahead_error * way.starboard - starboard_error * way.ahead
+}
+
+proof fn cutting_keeps_bearing(step: Direction, part: Part, first: Direction) {
+  require keeps_bearing(step.ahead, step.starboard, first, roundings: 1)
+
+  spec ahead = cut(step.ahead, part)
+  spec starboard = cut(step.starboard, part)
+  claim keeps_bearing(ahead, starboard, first, roundings: 2)
+
+  spec ahead_error = ahead * whole_step - step.ahead * part
+  spec starboard_error = starboard * whole_step - step.starboard * part
+  spec stray = step.ahead * first.starboard - step.starboard * first.ahead
+  product_is_bounded(ahead_error, whole_step / 2, first.starboard)
+  product_is_bounded(starboard_error, whole_step / 2, first.ahead)
+  product_is_bounded(part, whole_step, stray)
+
+  // It strays by its share of what the whole step did, and by what its own roundings leave over.
+  prove whole_step * (ahead * first.starboard - starboard * first.ahead)
+    == stray * part + ahead_error * first.starboard - starboard_error * first.ahead
+}
+
+proof fn product_is_bounded(factor: Int, bound: Int, other: Int) {
+  require factor.abs() <= bound
+  claim (factor * other).abs() <= bound * other.abs()
+}
+
+proof fn skipped_part_is_free(range: Range, from: Point, step: Direction, tried: Part, part: Part) {
+  require tried <= part < tried + range.room_around(partway(from, step, tried))
+  claim is_free(from, step, part, range)
+
+  cut_grows_slowly(step.ahead, tried, part)
+  cut_grows_slowly(step.starboard, tried, part)
+  cut_grows_slowly(step.up, tried, part)
+}
+
+proof fn cut_grows_slowly(length: Int, less: Part, more: Part) {
+  require -foot <= length <= foot and less <= more
+  claim (cut(length, more) - cut(length, less)).abs() <= more - less
+
+  product_is_bounded(length, foot, more - less)
+}
+
+proof fn free_part_goes_through_nothing(range: Range, from: Point, step: Direction, free: Part) {
+  require free > 0 and every part in 0..free { is_free(from, step, part, range) }
+  claim goes_through_nothing(from, partway(from, step, free), range)
+
+  // Each place on the line is within rounding of one that was tried, and found to be open air.
+  prove every part in 0..=whole_step { is_clear(from, partway(from, step, free), part, range) } by {
+    place_is_clear(range, from, step, free, part)
+  }
+}
+
+spec fn tried_near(part: Int, free: Int) -> Int { (free - 1) * part / whole_step }
+
+proof fn place_is_clear(range: Range, from: Point, step: Direction, free: Part, part: Part) {
+  require free > 0 and every tried in 0..free { is_free(from, step, tried, range) }
+  claim is_clear(from, partway(from, step, free), part, range)
+
+  cuts_are_near(step.ahead, free, part)
+  cuts_are_near(step.starboard, free, part)
+  cuts_are_near(step.up, free, part)
+  prove is_free(from, step, tried_near(part, free), range)
+}
+
+proof fn cuts_are_near(length: Int, free: Part, part: Part) {
+  require -foot <= length <= foot and free > 0
+
+  spec tried = tried_near(part, free)
+  claim 0 <= tried < free
+  claim (cut(length, free) * part - cut(length, tried) * whole_step).abs() <= skin * whole_step
+
+  spec error = cut(length, free) * whole_step - length * free
+  spec lag = free * part - tried * whole_step
+  prove 0 <= lag <= 2 * whole_step
+  prove 2 * (error * part).abs() <= whole_step * whole_step
+  prove (length * lag).abs() <= 2 * foot * whole_step
+  prove whole_step * (cut(length, free) * part - length * tried) == error * part + length * lag
 }

@@ -43,7 +43,7 @@ fn lands_beyond(flying: Stream, target: Block) -> Bool {
   end = flying.end()
   if end.starboard < Int(target.port) * foot { return true }
 
-  // The target also hides the deck under it, and a wedge of the deck past its forward end.
+  // The target also hides a wedge of the deck past its forward end.
   corner = Point { ahead: Int(target.fore) * foot, starboard: Int(target.starboard) * foot }
   flying.landing != :target
     and end.starboard <= corner.starboard

@@ -52,7 +52,7 @@ test "the biggest tip falls short of the far target, however well it's aimed" {
   press_on(tab, :long_shot)
   wait(3s)
 
-  // The target is 202 feet away, and the tip's best is 112.9, plus the rest of its last step.
+  // The target is 202 feet away, and the tip's best is 112.9.
   expect report(tab) == "Short by 88 feet." and not is_drawn_on_target(tab)
   expect tab.count(css(".fire-burning")) == 1
 }

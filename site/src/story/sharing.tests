@@ -12,9 +12,9 @@ test "opening the stern raises the pump's flow, and weakens the bow" {
   expect figures(tab) == ["Bow 898 gpm", "Stern 1,669 gpm", "Pump flow 2,567 gpm"]
   expect tab.texts(css(".pressure p")) == ["Bow tip 57 psi", "Stern tip 39 psi"]
 
-  // The exact reaches are 137.8 and 122.7 feet, and a stream runs on to the end of its last step.
-  expect tab.texts(css(".tag")) == ["138 ft", "124 ft"]
-  expect drawn(tab, "#stage [data-outlet=stern] .core").last()?.0.round() == -24.0 - 124.0
+  // The exact reaches are 137.8 and 122.7 feet.
+  expect tab.texts(css(".tag")) == ["138 ft", "123 ft"]
+  expect drawn(tab, "#stage [data-outlet=stern] .core").last()?.0.round() == -24.0 - 123.0
   expect helpers.finding(tab)
     == "With the stern open, the pump moves 1,152 gpm more. But the bow loses 517 gpm, and 72 feet of reach."
 }

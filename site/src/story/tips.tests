@@ -7,23 +7,23 @@ test "the widest tip gives more water and less reach, and is drawn that way" {
   tab = open_at("tips")
   expect figures(tab) == ["Pump flow 1,415 gpm", "Reach 210 ft"]
   tab.click("Tip: 4 inch")
-  expect figures(tab) == ["Pump flow 2,524 gpm", "Reach 110 ft"]
+  expect figures(tab) == ["Pump flow 2,524 gpm", "Reach 109 ft"]
   expect pressures(tab) == ["At the tip 28 psi Pump −83 Main −45 Climb −6 Bends −38"]
   expect tab.is_visible(
-    "The 4-inch tip delivers 1,109 gpm more than the 2-inch, and lands 100 feet short of it."
+    "The 4-inch tip delivers 1,109 gpm more than the 2-inch, and lands 101 feet short of it."
   )
 
   line = drawn(tab, "#stage .core")
-  expect line[0] == (24.0, -14.0) and line[line.size - 1].0.round() == 24.0 + 110.0
+  expect line[0] == (24.0, -14.0) and line[line.size - 1].0.round() == 24.0 + 109.0
   lane = number(tab, ".fitted line", "x2") - number(tab, ".fitted line", "x1")
-  expect (lane / 3.2).round() == 110.0
+  expect (lane / 3.2).round() == 109.0
 }
 
 test "only the tips that were tried are compared, until the answer" {
   tab = open_at("tips")
   for bore in ["1", "4", "1"] { tab.click("Tip: {bore} inch") }
   expect tab.texts(css(".lane text")).chunks(3).map(row => row.join(" "))
-    == ["1\u{2033} 409 gpm 151 ft", "2\u{2033} 1,415 gpm 210 ft", "4\u{2033} 2,524 gpm 110 ft"]
+    == ["1\u{2033} 409 gpm 151 ft", "2\u{2033} 1,415 gpm 210 ft", "4\u{2033} 2,524 gpm 109 ft"]
   expect tab.has_text(css(".finding"), "1,006 gpm less than the 2-inch, and lands 59 feet short")
   scroll_to(tab, "answer")
   expect tab.count(css(".lane")) == 7
@@ -42,7 +42,7 @@ test "the answer speaks to the latest guess, or to none" {
   answer = "The 2-inch tip throws the farthest, at 210 feet."
   expect tab.is_visible(answer)
   tab.click("Your guess: 4 inch")
-  expect tab.is_visible("{answer} Your pick, the 4-inch, reaches 110.")
+  expect tab.is_visible("{answer} Your pick, the 4-inch, reaches 109.")
   tab.click("Your guess: 2 inch")
   expect tab.is_visible("You called it. {answer}")
 }
