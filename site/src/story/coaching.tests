@@ -15,6 +15,15 @@ test remark {
   :first_water, alone(:stern, Monitor { swing: -135, elevation: 61 }) => "Wide. The stern monitor can’t swing that far."
 }
 
+test "a stream that only needs tilting isn't called wide" {
+  expect remark(:hold_steady, alone(:bow, Monitor { swing: -71, elevation: 5 }))
+    .starts_with("A hit")
+  expect remark(:hold_steady, alone(:bow, Monitor { swing: -71, elevation: 30 }))
+    .starts_with("Over")
+  expect remark(:long_shot, alone(:bow, Monitor { swing: -26, elevation: 28 })).starts_with("A hit")
+  expect remark(:long_shot, alone(:bow, Monitor { swing: -26, elevation: 23 })).starts_with("Short")
+}
+
 test "with two streams, the coach speaks of the one that lands nearer" {
   stern = Monitor { swing: -120 }
   expect remark(:hold_steady, Rig { bow: Monitor { swing: 90 }, stern })
