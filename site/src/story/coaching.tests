@@ -1,5 +1,5 @@
 import ../model/rig { Monitor, Outlet, Tip }
-import ../model/space { feet }
+import ../model/space { Block, Point, feet, foot }
 
 fn alone(outlet: Outlet, monitor: Monitor) -> Rig {
   var rig = Rig { bow: Monitor { is_open: false } }
@@ -44,24 +44,36 @@ test "what the coach says of a miss is true of where the stream came down" {
   }
 }
 
+// How far a place is from a stream's monitor, and the reading of a Swing slider that would point
+// there.
+fn sighting(flying: Stream, place: Point) -> (F64, F64) {
+  outward = if flying.jet.outlet == :bow { 1.0 } else { -1.0 }
+  (along, across) = (outward * feet(place.ahead - flying.points[0].ahead), feet(place.starboard))
+  (along.hypot(across), across.atan2(along).to_degrees())
+}
+
 fn expect_true_remark(exercise: Drill, rig: Rig) {
   flying = stream.all(rig, exercise.range())[0]
-  (tip, end, center) = (flying.points[0], flying.end(), exercise.target().center())
+  (end, center) = (flying.end(), exercise.target().center())
 
-  // Each is a distance, and the reading of a Swing slider that would point there.
-  outward = if flying.jet.outlet == :bow { 1.0 } else { -1.0 }
-  [(thrown, bearing), (needed, wanted)] = [end, center].map(place => {
-    (along, across) = (outward * feet(place.ahead - tip.ahead), feet(place.starboard))
-    (along.hypot(across), across.atan2(along).to_degrees())
-  }) else panic("there are two")
+  (thrown, bearing) = sighting(flying, end)
+  (needed, wanted) = sighting(flying, center)
+
+  // The target fills the bearings between those of its corners.
+  Block { aft, fore, port, starboard, .. } = exercise.target()
+  [leftmost, _, _, rightmost] = [(aft, port), (aft, starboard), (fore, port), (fore, starboard)]
+      .map(((ahead, across)) => Point { ahead: Int(ahead) * foot, starboard: Int(across) * foot })
+      .map(corner => sighting(flying, corner).1)
+      .sorted()
+    else panic("there are four")
 
   said = remark(exercise, rig)
   expect said.starts_with("A hit") == exercise.target().contains(end)
   match said.words().list() {
     ["A", ..] => return
-    ["Wide.", "Swing", _, _, _, _, "port."] => expect bearing > wanted and bearing > -134.5
-    ["Wide.", "Swing", _, _, _, _, "starboard."] => expect bearing < wanted
-    ["Wide.", _, _, _, "can’t", ..] => expect wanted < -135.0
+    ["Wide.", "Swing", _, _, _, _, "port."] => expect bearing > rightmost and bearing > -134.5
+    ["Wide.", "Swing", _, _, _, _, "starboard."] => expect bearing < leftmost
+    ["Wide.", _, _, _, "can’t", ..] => expect rightmost < -135.0
     ["Blocked.", ..] => expect exercise == :over_the_top and drill.containers.contains(end)
     [word, "by", figure, "feet."] => {
       gap = figure.to_float() else panic("it isn't a number")
