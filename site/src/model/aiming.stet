@@ -1,8 +1,8 @@
 // Turns a place that the reader points at into a monitor's settings.
 import ./jet
 import ./rig { Elevation, Monitor, Outlet, Rig, Swing, max_swing }
-import ./space { Point, feet }
-import ./stream
+import ./space { Block, Point, feet }
+import ./stream { Stream }
 
 // No tip gains any reach above this, so a steeper stream is a lob, which is left to the slider.
 const steepest_direct = 40
@@ -15,6 +15,26 @@ pub fn bearing_of(outlet: Outlet, place: Point) -> Int {
 
 pub fn swing_toward(outlet: Outlet, place: Point) -> Swing {
   bearing_of(outlet, place).clamp(-max_swing, max_swing)
+}
+
+// Seen from above, how many feet from its monitor a stream's line enters a block and leaves it. The
+// line runs on past the stream's end, so this is none only if the stream is wide.
+pub fn span_over(flying: Stream, block: Block) -> (F64, F64)? {
+  (tip, end) = (flying.points[0], flying.end())
+  thrown = tip.level_feet_to(end)
+  var near = 0.0, far = F64.infinity()
+  for (from, to, low, high) in [
+    (tip.ahead, end.ahead, block.aft, block.fore),
+    (tip.starboard, end.starboard, block.port, block.starboard),
+  ] {
+    // This is infinite for a line that runs parallel to these two sides, which is just right.
+    slant = thrown / feet(to - from)
+    (one, other) = ((F64(low) - feet(from)) * slant, (F64(high) - feet(from)) * slant)
+    near = max(near, min(one, other))
+    far = min(far, max(one, other))
+  }
+
+  if near <= far { (near, far) } else { none }
 }
 
 // The monitor swung and tilted so that its stream passes as near to a place as it can.

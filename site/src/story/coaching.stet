@@ -2,7 +2,8 @@
 import ../model/aiming
 import ../model/drill { Drill }
 import ../model/recoil
-import ../model/rig { Rig, max_swing }
+import ../model/rig { Outlet, Rig, max_swing }
+import ../model/space { Point }
 import ../model/stream { Stream }
 
 pub data Briefing { name: Text, order: Text, moral: Text }
@@ -52,20 +53,23 @@ fn why_missed(exercise: Drill, rig: Rig) -> Text {
   nearest = stream.all(rig, exercise.range()).min_by(flying => flying.end().distance_to(center))
     else return "No water. Open a valve."
 
-  outlet = nearest.jet.outlet
-  bearing = aiming.bearing_of(outlet, center)
+  (near, far) = aiming.span_over(nearest, exercise.target())
+    else return how_to_swing(rig, nearest.jet.outlet, center)
+  if is_blocked(exercise, nearest) { return "Blocked. The containers are taking all of it." }
+
+  thrown = nearest.points[0].level_feet_to(nearest.end())
+  (word, gap) = if thrown < near { ("Short", near - thrown) } else { ("Over", thrown - far) }
+  "{word} by {gap.ceil().to_int_clamped().with_noun("foot", "feet")}."
+}
+
+fn how_to_swing(rig: Rig, outlet: Outlet, toward: Point) -> Text {
+  bearing = aiming.bearing_of(outlet, toward)
   if bearing.abs() > max_swing {
     return "Wide. The {outlet.name} monitor can’t swing that far."
   }
 
-  error = bearing - rig.monitor(outlet).swing
-  shortfall = nearest.points[0].level_feet_to(center).round().to_int_clamped() - nearest.reach()
-  if error.abs() > 2 or (error != 0 and shortfall.abs() < 10) {
-    return "Wide. Swing the {outlet.name} monitor toward {if error < 0 { "port" } else { "starboard" }}."
-  }
-
-  if is_blocked(exercise, nearest) { return "Blocked. The containers are taking all of it." }
-  if shortfall > 0 { "Short by {shortfall} feet." } else { "Over by {-shortfall} feet." }
+  side = if bearing < rig.monitor(outlet).swing { "port" } else { "starboard" }
+  "Wide. Swing the {outlet.name} monitor toward {side}."
 }
 
 fn is_blocked(exercise: Drill, flying: Stream) -> Bool {

@@ -44,26 +44,39 @@ test "what the coach says of a miss is true of where the stream came down" {
   }
 }
 
-// How far a place is from a stream's monitor, and the reading of a Swing slider that would point
-// there.
-fn sighting(flying: Stream, place: Point) -> (F64, F64) {
+// The reading of the Swing slider that would point a stream's monitor at a place.
+fn sighting(flying: Stream, place: Point) -> F64 {
   outward = if flying.jet.outlet == :bow { 1.0 } else { -1.0 }
   (along, across) = (outward * feet(place.ahead - flying.points[0].ahead), feet(place.starboard))
-  (along.hypot(across), across.atan2(along).to_degrees())
+  across.atan2(along).to_degrees()
+}
+
+// Walks onward or back along a stream's line, from its end to the target, and counts the feet.
+fn pace_to(target: Block, flying: Stream, onward: F64) -> F64 {
+  (tip, end) = (flying.points[0], flying.end())
+  radians = feet(end.starboard).atan2(feet(end.ahead - tip.ahead))
+  for hundredths in 0..30_000 {
+    walked = F64(hundredths) / 100.0
+    ahead = feet(end.ahead) + onward * walked * radians.cos()
+    across = feet(end.starboard) + onward * walked * radians.sin()
+    is_abreast = F64(target.aft) <= ahead <= F64(target.fore)
+    if is_abreast and F64(target.port) <= across <= F64(target.starboard) { return walked }
+  }
+
+  panic("the target isn't that way")
 }
 
 fn expect_true_remark(exercise: Drill, rig: Rig) {
   flying = stream.all(rig, exercise.range())[0]
-  (end, center) = (flying.end(), exercise.target().center())
+  end = flying.end()
 
-  (thrown, bearing) = sighting(flying, end)
-  (needed, wanted) = sighting(flying, center)
+  bearing = sighting(flying, end)
 
   // The target fills the bearings between those of its corners.
   Block { aft, fore, port, starboard, .. } = exercise.target()
   [leftmost, _, _, rightmost] = [(aft, port), (aft, starboard), (fore, port), (fore, starboard)]
       .map(((ahead, across)) => Point { ahead: Int(ahead) * foot, starboard: Int(across) * foot })
-      .map(corner => sighting(flying, corner).1)
+      .map(corner => sighting(flying, corner))
       .sorted()
     else panic("there are four")
 
@@ -75,10 +88,11 @@ fn expect_true_remark(exercise: Drill, rig: Rig) {
     ["Wide.", "Swing", _, _, _, _, "starboard."] => expect bearing < leftmost
     ["Wide.", _, _, _, "can’t", ..] => expect rightmost < -135.0
     ["Blocked.", ..] => expect exercise == :over_the_top and drill.containers.contains(end)
-    [word, "by", figure, "feet."] => {
+    [word, "by", figure, unit] => {
       gap = figure.to_float() else panic("it isn't a number")
-      expect gap.is_near(if word == "Short" { needed - thrown } else { thrown - needed }, 1.0)
-      expect gap > 1.0 and (bearing - wanted).abs() < 3.0
+      paced = pace_to(exercise.target(), flying, if word == "Short" { 1.0 } else { -1.0 })
+      expect leftmost <= bearing <= rightmost and gap - 1.0 < paced <= gap + 0.01
+      expect unit == if gap == 1.0 { "foot." } else { "feet." }
     }
     else => panic("the coach said something new")
   }

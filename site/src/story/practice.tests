@@ -52,8 +52,8 @@ test "the biggest tip falls short of the far target, however well it's aimed" {
   press_on(tab, :long_shot)
   wait(3s)
 
-  // The target is 202 feet away, and the tip's best is 112.9.
-  expect report(tab) == "Short by 88 feet." and not is_drawn_on_target(tab)
+  // The target's near end is 194 feet away, and the tip's best is 112.9.
+  expect report(tab) == "Short by 81 feet." and not is_drawn_on_target(tab)
   expect tab.count(css(".fire-burning")) == 1
 }
 
@@ -61,7 +61,9 @@ test "a stream that sails over the target is a miss" {
   tab = open_at("drills")
   press_on(tab, :first_water)
   tab.type(control("Bow tilt"), "30")
-  expect report(tab) == "Over by 90 feet." and not is_drawn_on_target(tab)
+
+  // Its far side is 128 feet away, and the stream goes 210.
+  expect report(tab) == "Over by 82 feet." and not is_drawn_on_target(tab)
 }
 
 // Of two shapes in a picture, the later one is painted over the earlier.
@@ -91,7 +93,7 @@ test "a lob that comes down behind the target's far end is hidden by it" {
   tab = open_at("drills")
   tab.click(control("Bow tip: 1 inch"))
   aim_by_sliders(tab, "Bow", -44, 51)
-  expect report(tab).starts_with("Wide") and is_drawn_on_target(tab) and not is_in_front(tab)
+  expect report(tab).starts_with("Over") and is_drawn_on_target(tab) and not is_in_front(tab)
 }
 
 test "each barrel points along its stream, which ends in its splash" {
