@@ -228,3 +228,14 @@ test "the stern's stream can be dragged without disturbing the bow's" {
   expect tab.value(control("Bow swing")) == "0" and tab.value(control("Stern swing")) == "-134"
   expect report(tab).starts_with("A hit, but she’s swinging to port.")
 }
+
+test "shutting a valve in the middle of a drag doesn't lose the aim" {
+  tab = open_at("drills")
+  spot = perspective.project(Drill.first_water.target().center())
+  tab.point_at(css(".aimable"), spot.x, spot.y)
+  tab.pointer_down()
+  expect tab.value(control("Bow tilt")) == "8"
+  tab.press_in(control("Bow valve"), "space")
+  tab.point_at(css(".aimable"), spot.x + 1.0, spot.y)
+  expect report(tab) == "No water. Open a valve." and tab.value(control("Bow tilt")) == "8"
+}
