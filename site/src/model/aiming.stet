@@ -58,3 +58,16 @@ fn nearest_approach(rig: Rig, outlet: Outlet, monitor: Monitor, place: Point) ->
 expect swing_toward(:bow, Point { ahead: 74_000, starboard: -50_000 }) == -45
 expect swing_toward(:stern, Point { ahead: -74_000, starboard: 50_000 }) == 45
 expect swing_toward(:bow, Point { starboard: -1 }) == -135
+
+test "a shut monitor is aimed just as an open one is" (
+  setup: Rig,
+  outlet: Outlet,
+  ahead: i8,
+  starboard: i8,
+) {
+  place = Point { ahead: Int(ahead) * 2_000, starboard: Int(starboard) * 2_000, up: 13_000 }
+  var open = copy setup, shut = copy setup
+  open.monitor(outlet).is_open = true
+  shut.monitor(outlet).is_open = false
+  expect laid_on(shut, outlet, place) == Monitor { ..laid_on(open, outlet, place), is_open: false }
+}
