@@ -37,7 +37,8 @@ pub fn span_over(flying: Stream, block: Block) -> (F64, F64)? {
   if near <= far { (near, far) } else { none }
 }
 
-// The monitor swung and tilted so that its stream passes as near to a place as it can.
+// The monitor swung and tilted so that its stream passes as near to a place as it can, or will once
+// its valve is open.
 pub fn laid_on(rig: Rig, outlet: Outlet, place: Point) -> Monitor {
   swung = Monitor { ..rig.monitor(outlet), swing: swing_toward(outlet, place) }
   choices = List.filled_by(steepest_direct + 1, degrees => Monitor {
@@ -50,8 +51,8 @@ pub fn laid_on(rig: Rig, outlet: Outlet, place: Point) -> Monitor {
 
 fn nearest_approach(rig: Rig, outlet: Outlet, monitor: Monitor, place: Point) -> Int {
   var trial = copy rig
-  trial.monitor(outlet) = monitor
-  flying = stream.all(trial).first_where(one => one.jet.outlet == outlet) else return 0
+  trial.monitor(outlet) = Monitor { ..monitor, is_open: true }
+  flying = stream.all(trial).first_where(one => one.jet.outlet == outlet) else panic("it's open")
   flying.points.map(point => point.distance_to(place)).min() else panic("a stream has points")
 }
 
