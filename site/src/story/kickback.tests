@@ -169,6 +169,16 @@ test "a boat that's let go ends up in her outline, and can be brought back" {
   expect boat(tab) == at_rest
 }
 
+test "she can be let go from the keyboard, straight after aiming" {
+  tab = open_at("recoil")
+  tab.set_frame_rate(5)
+  tab.press_in(control("Stern tilt"), "tab")
+  expect tab.name_of(css(":focus")) == "Let her go"
+  tab.press("enter")
+  wait(1s)
+  expect boat(tab) != at_rest
+}
+
 test "the outline lies away from the stream" {
   // The stream goes ahead and to port, which is to the right and up.
   transform = open_at("recoil").attribute(css("path.ghost"), "transform") else ""
