@@ -1,4 +1,5 @@
 import test_tabs { css, open_tab, wait }
+import ./helpers { scroll_to }
 
 with test_tabs
 
@@ -17,6 +18,26 @@ test "each link in the contents turns to its chapter" {
     tab.click(css("nav [href='#chapter-{chapter.name}']"))
     wait(100ms)
     expect tab.texts(css("section.current h2")) == [chapter.title]
+  }
+}
+
+test "Tab stops at every control while its chapter is showing" {
+  set_time_limit(120s)
+  tab = open_tab("/")
+  stop = ":is(button, input, [role=radiogroup], [tabindex]):not([type=radio], [tabindex='-1'])"
+  var shown = List<Text>()
+  for chapter in reading.Chapter.all {
+    scroll_to(tab, chapter.name)
+    for _ in 0..tab.count(css(":is(#stage, section.current) {stop}")) { shown.push(chapter.title) }
+  }
+
+  scroll_to(tab, "guess")
+  tab.focus(css("nav a:last-child"))
+  for title in shown {
+    tab.press("tab")
+    wait(100ms)
+    expect tab.texts(css("section.current h2")) == [title]
+    expect tab.count(css(":is(#stage, section.current) :focus")) == 1
   }
 }
 
