@@ -44,7 +44,7 @@ test "Tab stops at every control while its chapter is showing" {
 test "a link to a chapter opens the page there" {
   tab = open_tab("/#chapter-recoil")
   wait(100ms)
-  expect tab.is_visible("Let her go")
+  expect tab.is_visible("Push on the boat")
 }
 
 test "the pocket card lists every tip" {

@@ -39,6 +39,11 @@ fn swing(drag: Drag) {
     aiming.swing_toward(drag.outlet, overhead.place_under(drag.to))
 }
 
+fn cast_off_or_return() {
+  @is_cast_off = not @is_cast_off
+  reading.turn_to(:recoil)
+}
+
 pub view Lesson() {
   <Section of={:recoil}>
     <p>
@@ -48,6 +53,12 @@ pub view Lesson() {
     </p>
     <MonitorControls outlet={:bow} monitor={edit @setup.bow} can_aim={true}/>
     <MonitorControls outlet={:stern} monitor={edit @setup.stern} can_aim={true}/>
+    <div>
+      <button class.primary={not @is_cast_off} on.click={cast_off_or_return()}>
+        <Icon name={icons.anchor}/>
+        if @is_cast_off { "Bring her back" } else { "Let her go" }
+      </button>
+    </div>
   </Section>
 }
 
@@ -68,13 +79,7 @@ pub view Scene() {
     />
   </Figures>
   <Instruments>
-    <div class="report">
-      <p role="status">{forecast()}</p>
-      <button class.primary={not @is_cast_off} on.click={@is_cast_off = not @is_cast_off}>
-        <Icon name={icons.anchor}/>
-        if @is_cast_off { "Bring her back" } else { "Let her go" }
-      </button>
-    </div>
+    <div class="report"><p role="status">{forecast()}</p></div>
   </Instruments>
 }
 

@@ -179,6 +179,15 @@ test "she can be let go from the keyboard, straight after aiming" {
   expect boat(tab) != at_rest
 }
 
+test "letting her go brings her to the stage, even if the drills have begun" {
+  tab = open_at("recoil")
+  tab.scroll_by(css("main"), 0.0, 500.0)
+  wait(100ms)
+  expect tab.count(css(".boat")) == 0
+  tab.click("Let her go")
+  expect tab.count(css(".boat")) == 1
+}
+
 test "the outline lies away from the stream" {
   // The stream goes ahead and to port, which is to the right and up.
   transform = open_at("recoil").attribute(css("path.ghost"), "transform") else ""

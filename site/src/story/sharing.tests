@@ -52,7 +52,7 @@ test "from the side, each barrel points along its stream, which ends in its spla
 test "a control brings its own picture to the stage, even if the next chapter has begun" {
   tab = open_at("sharing")
   tab.scroll_by(css("main"), 0.0, 330.0)
-  expect becomes_true(1s, () => tab.is_visible("Let her go"))
+  expect becomes_true(1s, () => tab.is_visible("Push on the boat"))
   tab.click(css("#chapter-sharing [aria-label='Stern valve']"))
   expect figures(tab) == ["Bow 1,114 gpm", "Stern 1,105 gpm", "Pump flow 2,219 gpm"]
 }
