@@ -67,6 +67,16 @@ test "on a phone, each chapter starts below the stage, and nothing spills sidewa
   }
 }
 
+test "in a narrow window, tabbing back doesn't leave the focus under the stage" {
+  tab = open_tab("/")
+  tab.resize(390, 800)
+  valve = css("#chapter-recoil [aria-label='Stern valve']")
+  tab.scroll_by(css("main"), 0.0, tab.bounding_box(valve).y - 410.0)
+  tab.press_in(valve, "shift+tab")
+  wait(100ms)
+  expect tab.name_of(css(":focus")) == "Bow tilt" and tab.bounding_box(css(":focus")).y >= 400.0
+}
+
 test "random use breaks nothing" {
   set_time_limit(120s)
   open_tab("/#chapter-drills").run_random_steps(60)
