@@ -21,10 +21,12 @@ test "each link in the contents turns to its chapter" {
   }
 }
 
+// Whatever Tab should stop at. A group of radio buttons is one stop.
+const stop = ":is(button, input, [role=radiogroup], [tabindex]):not([type=radio], [tabindex='-1'])"
+
 test "Tab stops at every control while its chapter is showing" {
   set_time_limit(120s)
   tab = open_tab("/")
-  stop = ":is(button, input, [role=radiogroup], [tabindex]):not([type=radio], [tabindex='-1'])"
   var shown = List<Text>()
   for chapter in reading.Chapter.all {
     scroll_to(tab, chapter.name)
@@ -75,6 +77,21 @@ test "in a narrow window, tabbing back doesn't leave the focus under the stage" 
   tab.press_in(valve, "shift+tab")
   wait(100ms)
   expect tab.name_of(css(":focus")) == "Bow tilt" and tab.bounding_box(css(":focus")).y >= 400.0
+}
+
+test "in a narrow window, each control is in sight when it's tabbed to, from either side" {
+  set_time_limit(120s)
+  tab = open_tab("/")
+  tab.resize(390, 800)
+  tab.focus("Your guess: 1 inch")
+  for key in ["tab", "shift+tab"] {
+    for _ in 1..tab.count(css("section {stop}")) {
+      tab.press(key)
+      wait(100ms)
+      (focused, stage) = (tab.bounding_box(css("section :focus")), tab.bounding_box(css("#stage")))
+      expect stage.y + stage.height < focused.y + focused.height / 2.0 < 800.0
+    }
+  }
 }
 
 test "random use breaks nothing" {
