@@ -39,13 +39,7 @@ a::before {
 a:hover::before, a[aria-current="true"]::before { background: var(--brass); scale: 1.7; }
 
 @media (max-width: 860px) and (orientation: portrait) {
-  section {
-    justify-content: start;
-    min-height: 62svh;
-    padding-top: 1.25rem;
-    scroll-margin-top: 50svh;
-  }
-
+  section { justify-content: start; min-height: 62svh; padding-top: 1.25rem; }
   section:first-of-type, section:last-of-type { min-height: 62svh; padding-bottom: 2rem; }
 }
 
