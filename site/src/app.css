@@ -17,5 +17,5 @@
   #stage { height: 50svh; box-shadow: 0 6px 16px #0008; }
 
   /* Whatever a link or the Tab key scrolls to comes up below the stage. */
-  :global(html) { scroll-padding-top: 50svh; }
+  .chapters :global(*) { scroll-margin-top: 50svh; }
 }

@@ -1,4 +1,4 @@
-import test_tabs { BrowserTab, css, wait }
+import test_tabs { BrowserTab, css, open_tab, wait }
 import ../helpers { aim_by_sliders, control, drawn, figures, open_at, pressures, report }
 import ../shapes { Place, Ray, splash_error, stream_ray }
 
@@ -238,4 +238,17 @@ test "shutting a valve in the middle of a drag doesn't lose the aim" {
   tab.press_in(control("Bow valve"), "space")
   tab.point_at(css(".aimable"), spot.x + 1.0, spot.y)
   expect report(tab) == "No water. Open a valve." and tab.value(control("Bow tilt")) == "8"
+}
+
+test "on a phone, going on to the next drill doesn't move the page" {
+  tab = open_tab("/")
+  tab.resize(390, 800)
+  tab.visit("/#chapter-drills")
+  wait(100ms)
+  aim_by_sliders(tab, "Bow", -46, 8)
+  wait(2100ms)
+  before = tab.bounding_box(css("#chapter-drills")).y
+  tab.press_in("Next drill", "enter")
+  expect tab.has_text(css(".order"), "The long shot")
+    and tab.bounding_box(css("#chapter-drills")).y == before
 }
