@@ -1,3 +1,4 @@
+import ./hydraulics
 import ./rig { Monitor, Rig }
 
 fn shove_of(rig: Rig) -> Shove { shove(stream.all(rig)) }
@@ -23,6 +24,18 @@ test "two streams to one side only push her, and to opposite sides they only tur
 
   opposite = shove_of(Rig { bow: Monitor { swing: -90 }, stern: Monitor { swing: 90 } })
   expect opposite.pounds() == 9 and opposite.pound_feet() == 22_800
+}
+
+// Water weighs 1.94 slugs a cubic foot, and a cubic foot a second is 448.8 gallons a minute.
+test "each stream's force is the momentum that its own water carries off" (rig: Rig) {
+  for flying in stream.all(rig) {
+    cubic_feet = F64(hydraulics.flows(rig).through(flying.jet.outlet)) / 448.8
+    square_feet = 3.1416 * (rig.monitor(flying.jet.outlet).tip.inches / 24.0).powi(2)
+    expected = 1.94 * cubic_feet * cubic_feet / square_feet
+    Point { ahead, starboard, up } = force(flying)
+    pounds = F64(ahead).hypot(F64(starboard)).hypot(F64(up)) / 1_000.0
+    expect pounds.is_near(expected, expected / 50.0 + 1.0)
+  }
 }
 
 test "a straight drift follows the formula for a damped mass" {

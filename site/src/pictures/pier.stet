@@ -26,20 +26,22 @@ pub view Pier() {
 const container_colors: [Literal] = ["#3f8f8a", "#c9793c", "#4d6fb0"]
 
 pub view Containers() {
-  for row in 0..2 {
-    for tier in 0..4 {
-      port = containers.port + i16(row * 8)
-      bottom = containers.bottom + i16(tier * 9)
-      <Solid
-        block={Block { ..containers, port, starboard: port + 8, bottom, top: bottom + 9 }}
-        color={container_colors[(row + tier) % 3]}
-      />
+  <g class="containers">
+    for row in 0..2 {
+      for tier in 0..4 {
+        port = containers.port + i16(row * 8)
+        bottom = containers.bottom + i16(tier * 9)
+        <Solid
+          block={Block { ..containers, port, starboard: port + 8, bottom, top: bottom + 9 }}
+          color={container_colors[(row + tier) % 3]}
+        />
+      }
     }
-  }
-  for ahead in Int(containers.aft) + 2..Int(containers.fore) by 2 {
-    base = at(F64(ahead), F64(containers.starboard), F64(containers.bottom))
-    <path class="rib" transform={standing_on(base)} d="M0 0V{containers.bottom - containers.top}"/>
-  }
+    for ahead in Int(containers.aft) + 2..Int(containers.fore) by 2 {
+      base = at(F64(ahead), F64(containers.starboard), F64(containers.bottom))
+      <path class="rib" transform={standing_on(base)} d="M0 0V{containers.bottom - containers.top}"/>
+    }
+  </g>
 }
 
 pub type Fire = burning | dying | out

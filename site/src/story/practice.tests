@@ -1,5 +1,6 @@
 import test_tabs { BrowserTab, css, open_tab, wait }
 import ../helpers { aim_by_sliders, control, drawn, figures, open_at, pressures, report }
+import ../model/space { Block }
 import ../shapes { Place, Ray, splash_error, stream_ray }
 
 with test_tabs
@@ -115,24 +116,33 @@ test "each barrel points along its stream, which ends in its splash" {
 
 test "each target is drawn where it's judged, and the containers only where they're in the way" {
   tab = open_at("drills")
-  picture = tab.bounding_box(css(".aimable"))
-  scale = min(picture.width / 1000.0, picture.height / 720.0)
   for which in Drill.all {
     choose(tab, Int(which) + 1)
-    expect (tab.count(css(".rib")) > 0) == (which == :over_the_top)
-
-    block = which.target()
-    far = perspective.project(perspective.at(F64(block.fore), F64(block.port), F64(block.top)))
-    near =
-      perspective.project(perspective.at(F64(block.aft), F64(block.starboard), F64(block.bottom)))
-    left = perspective.project(perspective.at(F64(block.aft), F64(block.port), 0.0))
-    right = perspective.project(perspective.at(F64(block.fore), F64(block.starboard), 0.0))
-    shown = tab.bounding_box(css(".target"))
-    expect shown.x.is_near(picture.x + picture.width / 2.0 + (left.x - 500.0) * scale, 0.5)
-    expect shown.y.is_near(picture.y + picture.height / 2.0 + (far.y - 360.0) * scale, 0.5)
-    expect shown.width.is_near((right.x - left.x) * scale, 0.5)
-    expect shown.height.is_near((near.y - far.y) * scale, 0.5)
+    expect_drawn_at(tab, ".target", which.target())
+    expect tab.count(css(".containers")) == Int(which == :over_the_top)
+    if which == :over_the_top { expect_drawn_at(tab, ".containers", drill.containers) }
   }
+}
+
+fn expect_drawn_at(tab: BrowserTab, selector: Str, block: Block) {
+  picture = tab.bounding_box(css(".aimable"))
+  scale = min(picture.width / 1000.0, picture.height / 720.0)
+  far = perspective.project(perspective.at(F64(block.fore), F64(block.port), F64(block.top)))
+  near =
+    perspective.project(perspective.at(F64(block.aft), F64(block.starboard), F64(block.bottom)))
+  left = perspective.project(perspective.at(F64(block.aft), F64(block.port), 0.0))
+  right = perspective.project(perspective.at(F64(block.fore), F64(block.starboard), 0.0))
+  shown = tab.bounding_box(css(selector))
+  expect shown.x.is_near(picture.x + picture.width / 2.0 + (left.x - 500.0) * scale, 0.5)
+  expect shown.y.is_near(picture.y + picture.height / 2.0 + (far.y - 360.0) * scale, 0.5)
+  expect shown.width.is_near((right.x - left.x) * scale, 0.5)
+  expect shown.height.is_near((near.y - far.y) * scale, 0.5)
+}
+
+test "a stream's shadow runs over the sea to where it comes down" {
+  tab = open_at("drills")
+  (water, shadow) = (drawn(tab, "#stage .core"), drawn(tab, ".shadow:not([points=''])"))
+  expect shadow[0].0 == water[0].0 and shadow[0].1 > water[0].1 and shadow.last() == water.last()
 }
 
 test "leaving a drill in the middle of a hold passes nothing" {
