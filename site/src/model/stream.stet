@@ -157,9 +157,9 @@ fn fly(source: Jet, range: Range) -> Stream {
   var points: List<Point> = [start, partway(start, source.direction, whole_step)]
   var velocity = launch_velocity(source)
   loop {
-    // Only a step that has met something is cut short, and so rounded twice.
     spec last = points.size - 1
 
+    // Only a step that has met something is cut short, and so rounded twice.
     invariant every i in 1..last { holds_course(points[i - 1], points[i], source.direction, 1) }
     invariant holds_course(points[last - 1], points[last], source.direction, 2)
     invariant if is_in_open_air(points[last], range) {
@@ -329,8 +329,6 @@ proof fn skipped_part_is_free(range: Range, from: Point, step: Direction, tried:
 proof fn cut_grows_slowly(length: Int, less: Part, more: Part) {
   require -foot <= length <= foot and less <= more
   claim (cut(length, more) - cut(length, less)).abs() <= more - less
-
-  product_is_bounded(length, foot, more - less)
 }
 
 proof fn free_part_goes_through_nothing(range: Range, from: Point, step: Direction, free: Part) {
@@ -364,8 +362,8 @@ proof fn cuts_are_near(length: Int, free: Part, part: Part) {
 
   spec error = cut(length, free) * whole_step - length * free
   spec lag = free * part - tried * whole_step
-  prove 0 <= lag <= 2 * whole_step
   prove 2 * (error * part).abs() <= whole_step * whole_step
-  prove (length * lag).abs() <= 2 * foot * whole_step
+
+  // They differ by a share of the cut's rounding, and by how far the tried place lags behind.
   prove whole_step * (cut(length, free) * part - length * tried) == error * part + length * lag
 }

@@ -39,7 +39,11 @@ pub view Containers() {
     }
     for ahead in Int(containers.aft) + 2..Int(containers.fore) by 2 {
       base = at(F64(ahead), F64(containers.starboard), F64(containers.bottom))
-      <path class="rib" transform={standing_on(base)} d="M0 0V{containers.bottom - containers.top}"/>
+      <path
+        class="rib"
+        transform={standing_on(base)}
+        d="M0 0V{containers.bottom - containers.top}"
+      />
     }
   </g>
 }
