@@ -13,6 +13,13 @@ It's written in Stet, and has no server. **Stet's pages are experimental,** and 
 
 In site/src, model/ has the rules, with no vars or views. pictures/ draws them, and story/ has each chapter's words and state.
 
+## Questions for the owner
+
+- **Should passed drills outlast a reload?** Nothing is saved, so a reload loses them, with the guess and every setting. They could be kept in the browser, but recruits who share a computer would then need a way to start over.
+- **Should the bar show tenths of a psi?** Its losses are the differences between gauges in whole psi, so that they add up. With a 1-inch tip, and the throttle eased or a wide tip on the other outlet, a small loss can read "−0". At half throttle it reads "Pump −0, Main −1", though the pump loses more than the main.
+- **Should "Hold her steady" go by the exact turn?** It's judged as it's shown, to the nearest hundred, so 1,049 lb·ft passes a limit of 1,000. To be stricter, the page would have to show the turn more finely.
+- **Should "Over the top" need the Tilt slider?** Its order says so, but with a 3-inch tip, a drag alone can clear the containers. Either the words or the containers could change.
+
 ## The rules
 
 The proofs are about the model, for calls that return, and that every stream comes down is only tested. No proof covers a view, so **all that the page shows is only tested,** by reading back its figures and drawings.
@@ -31,11 +38,12 @@ The proofs are about the model, for calls that return, and that every stream com
 
 **A stream goes where it's aimed.** A stream is a list of points, and the pictures draw that list.
 - Proved: each open outlet has one stream, and a shut one has none. Its first step goes to the side and the end that its monitor is swung to, and rises just if that's tilted. The step is what a table of sines gives for those two angles, to a thousandth of a foot. Seen from above, no later step turns back, or leaves the first one's line by more than rounding.
-- Only tested: that the table holds the true sines, that each step is a foot long, and how a stream rises and falls, which decides every reach. Each point is compared with a separate, plain flight, and has to be within 2½ feet of it. Each picture's barrels are read back against its streams.
+- Only tested: that the table holds the true sines, that each step but the last is a foot long, and how a stream rises and falls, which decides every reach. Each point is compared with a separate, plain flight, and has to be within 2½ feet of it. Each picture's barrels are read back against its streams.
 
 **A hit counts only when the drawn stream reaches the target.**
-- Proved: a stream ends at its first point that's in the target, an obstacle or the sea, and no sooner. A drill counts a hit exactly when a stream's last point is in the target. This is about the points, and not the foot of line between two of them.
-- Only tested: whether a point is in a box, that the target is drawn where it's judged, and that a hit is drawn in front of it while a miss behind it is hidden. So is that the coach's advice is true of where a stream came down.
+- Proved: a stream ends at its first point that touches the target, an obstacle or the sea, and no sooner. The lines between its points, taken at every thousandth of their length, never go more than 0.003 feet into any of those. That leaves out the first foot, which is inside the barrel. A drill counts a hit exactly when a stream's last point touches the target.
+- Only tested: whether a point is in a box, which obstacles each drill has, that the target and the containers are drawn where they're judged, and that a hit is drawn in front of it while a miss behind it is hidden. So is that the coach's advice is true of where a stream came down.
+- Neither: that the pier is drawn where it stops the water.
 
 **A fire goes out just when its drill's terms are met.**
 - Proved: a drill judges that the fire is being doused exactly when there's a hit, the streams that end in the target carry the water that it asks for, and the turn is within any limit that it sets. "Hold her steady" never allows a turn that reads above 1,000 lb·ft.
@@ -43,18 +51,18 @@ The proofs are about the model, for calls that return, and that every stream com
 
 **Recoil always acts opposite to the stream.**
 - Proved: each stream's recoil is its first step, reversed and multiplied by a positive force. Seen from above, it never pulls along any step of the stream, and it turns its own end of the boat away from the water. The boat's push and turn are the totals over the streams, and the turn is rounded to the nearest hundred pound-feet.
-- Only tested: the size of the force, the push in whole pounds, the drift, the words for the turn's side, and the arrows, with their heads and the turn's arc.
+- Only tested: the size of the force, against the water's momentum, and also the push in whole pounds, the drift, the words for the turn's side, and the arrows, with their heads and the turn's arc.
 
 ## What was decided
 
 - The boat is invented. Her pump makes 200 psi against shut valves, and drag is a simple rule by which thin streams slow sooner. It's a lesson, and not a pump chart.
 - Each outlet's flow is rounded down to a whole gallon a minute.
-- A stream's points are a foot apart, so a reach can be a foot or so long, and a stream that only nicks a corner of the target may count as a miss. In the same way, one that only nicks a corner of the containers may get past them. The spray around it is decoration, and never counts.
-- The turn is judged as it's shown, to the nearest hundred, so 1,049 lb·ft counts as 1,000.
+- A stream stops where its center line first touches something, even a corner. The spray around it is decoration, and never counts.
+- The coach calls a stream wide only if, seen from above, its line misses the whole target. "Short by" and "Over by" are measured along that line to the target's edge, and rounded up.
 - The stern can swing far enough only for the last target. For the others, the coach says that it can't.
 - "Push" is the level part of the recoil. The pocket card gives the whole force along the barrel.
 - Each experiment keeps its own settings, except that swapping the tip also retells the chapters before it. Choosing a drill starts it afresh, and the boat is held in place for the drills.
-- Nothing is saved, so a reload starts over.
+- "Next drill" is on the stage, where Tab doesn't get to it from the drill's controls. The drills' tabs do the same job.
 
 ## Stet's parts
 
