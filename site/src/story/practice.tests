@@ -67,6 +67,45 @@ test "a stream that sails over the target is a miss" {
   expect report(tab) == "Over by 82 feet." and not is_drawn_on_target(tab)
 }
 
+test "in the long shot, the coach says which way to tilt, or that no tilt will do" {
+  tab = open_at("drills")
+  choose(tab, 2)
+  expect report(tab) == "Short by 82 feet. No tilt gets the bow’s 4\u{2033} tip there."
+
+  tab.click(control("Bow tip: 2 inch"))
+  aim_by_sliders(tab, "Bow", -25, 15)
+  expect report(tab) == "Short by 17 feet. Tilt the bow monitor up."
+  tab.type(control("Bow tilt"), "60")
+  expect report(tab) == "Short by 31 feet. Tilt the bow monitor down."
+
+  tab.type(control("Bow tilt"), "35")
+  tab.click(control("Stern valve"))
+  tab.click(control("Stern tip: 4 inch"))
+  expect report(tab)
+    == "Short by 73 feet. No tilt gets the bow’s 2\u{2033} tip there while the stern is open."
+}
+
+test "behind the containers, the coach says to tilt up, even for a stream that's over" {
+  tab = open_at("drills")
+  choose(tab, 4)
+  expect report(tab) == "Blocked. The containers are taking all of it. Tilt the bow monitor up."
+  tab.type(control("Bow tilt"), "30")
+  expect report(tab) == "Over by 38 feet. Tilt the bow monitor up."
+  tab.type(control("Bow tilt"), "58")
+  expect report(tab) == "A hit, with 1,415 gpm. Hold it there!"
+}
+
+test "with two streams, the coach names the monitor to tilt" {
+  tab = open_at("drills")
+  choose(tab, 5)
+  aim_by_sliders(tab, "Bow", 60, 30)
+  tab.click(control("Stern valve"))
+  aim_by_sliders(tab, "Stern", -134, 5)
+  expect report(tab) == "Short by 13 feet. Tilt the stern monitor up."
+  tab.type(control("Stern tilt"), "30")
+  expect report(tab) == "Over by 39 feet. Tilt the stern monitor down."
+}
+
 // Of two shapes in a picture, the later one is painted over the earlier.
 fn is_in_front(tab: BrowserTab, outlet: Str = "bow") -> Bool {
   expect tab.count(css("#stage [data-outlet={outlet}]")) == 1
