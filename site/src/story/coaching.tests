@@ -97,3 +97,80 @@ fn expect_true_remark(exercise: Drill, rig: Rig) {
     else => panic("the coach said something new")
   }
 }
+
+// Moves one Tilt slider through all of its positions, and notes where the drill counts a hit.
+fn winning_tilts(exercise: Drill, rig: Rig, outlet: Outlet) -> List<Int> {
+  var found = List<Int>(), trial = copy rig
+  for elevation in 0..=75 {
+    trial.monitor(outlet).elevation = elevation
+    if exercise.judge(trial) != :miss { found.push(elevation) }
+  }
+
+  found
+}
+
+fn expect_helpful_remark(exercise: Drill, rig: Rig) {
+  said = remark(exercise, rig)
+  if ["A hit", "Wide.", "No water."].any(start => said.starts_with(start)) { return }
+
+  center = exercise.target().center()
+  nearest = stream.all(rig, exercise.range()).min_by(flying => flying.end().distance_to(center))
+    else panic("there's water")
+  outlet = nearest.jet.outlet
+  (name, other) = if outlet == :bow { ("bow", "stern") } else { ("stern", "bow") }
+  monitor = rig.monitor(outlet)
+  no_tilt = "No tilt gets the {name}’s {monitor.tip.bore}\u{2033} tip there"
+
+  // The list runs upward, so of two that are as near, this finds the lower.
+  best = winning_tilts(exercise, rig, outlet).min_by(tilt => (tilt - monitor.elevation).abs())
+  advice = if best is some(tilt) {
+    "Tilt the {name} monitor {if tilt > monitor.elevation { "up" } else { "down" }}."
+  } else if winning_tilts(exercise, alone(outlet, monitor), outlet).is_empty() {
+    "{no_tilt}."
+  } else {
+    "{no_tilt} while the {other} is open."
+  }
+
+  expect said.ends_with(". {advice}")
+  expect said.split('.').list().size == if said.starts_with("Blocked.") { 4 } else { 3 }
+}
+
+test "the coach's advice is what trying every tilt shows, for each tip in each drill" {
+  set_time_limit(120s)
+  (exercise, outlet) = (Drill.all[each(0..5)], each(Outlet.bow, Outlet.stern))
+  swing = aiming.swing_toward(outlet, exercise.target().center())
+  for tip in Tip.all {
+    for is_open in [false, true] {
+      other = Monitor { is_open, tip: :four, swing: 90 }
+      var rig = Rig { bow: other, stern: other }
+      for elevation in [0, 20, 45, 75] {
+        rig.monitor(outlet) = Monitor { tip, swing, elevation }
+        expect_helpful_remark(exercise, rig)
+      }
+    }
+  }
+}
+
+test "midway between a flat hit and a lob, the coach says down" {
+  // The hits are at 4° to 12°, and at 68° to 71°.
+  (elevation, way) = each((39, "down"), (40, "down"), (41, "up"))
+  expect remark(:first_water, alone(:bow, Monitor { swing: -46, elevation }))
+    .ends_with("feet. Tilt the bow monitor {way}.")
+}
+
+type Offset = Int where -6 <= it <= 6
+
+test "the coach's advice is what trying every tilt shows, for any streams that are nearly in line" (
+  exercise: Drill,
+  drawn: Rig,
+  offsets: (Offset, Offset),
+) {
+  // The drills have no throttle.
+  var rig = Rig { ..drawn, throttle: 100 }
+  for (outlet, offset) in [(Outlet.bow, offsets.0), (Outlet.stern, offsets.1)] {
+    in_line = aiming.swing_toward(outlet, exercise.target().center())
+    rig.monitor(outlet).swing = max(in_line + offset, -max_swing)
+  }
+
+  expect_helpful_remark(exercise, rig)
+}
