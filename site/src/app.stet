@@ -1,3 +1,4 @@
+import site
 import ./pictures/backdrop { Paints }
 import ./story/cover { Cover }
 import ./story/curves
@@ -8,6 +9,9 @@ import ./story/sharing
 import ./story/summary { Summary }
 import ./story/tips
 import ./story/walk
+
+// The coach may fly 152 streams at each move of a drag, which is too slow as JavaScript.
+const config = site.Config { wasm: ["site/src/model/advice"] }
 
 view Page() {
   <main class="dark">

@@ -52,7 +52,7 @@ pub fn laid_on(rig: Rig, outlet: Outlet, place: Point) -> Monitor {
 fn nearest_approach(rig: Rig, outlet: Outlet, monitor: Monitor, place: Point) -> Int {
   var trial = copy rig
   trial.monitor(outlet) = Monitor { ..monitor, is_open: true }
-  flying = stream.all(trial).first_where(one => one.jet.outlet == outlet) else panic("it's open")
+  flying = stream.from_outlet(trial, outlet) else panic("it's open")
   flying.points.map(point => point.distance_to(place)).min() else panic("a stream has points")
 }
 

@@ -22,6 +22,10 @@ pub table Outlet | label: Str | feet_ahead: Int | feet_up: Int | resistance: Int
   stern          | "Stern"    | -24             | 10           | 900
 }
 
+pub fn Outlet.other(self) -> Outlet {
+  if self == :bow { :stern } else { :bow }
+}
+
 // The pump's speed, as a percentage of its fastest.
 pub type Throttle = Int where 50 <= it <= 100
 

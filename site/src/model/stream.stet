@@ -1,7 +1,7 @@
 // Flies a jet through the air until it meets something. The pictures draw these very points, so
 // there's no second calculation of a hit that could disagree with them.
 import ./jet { Direction, Jet }
-import ./rig { Rig }
+import ./rig { Outlet, Rig }
 import ./space { Block, Point, feet, foot, from_feet }
 
 const gravity = 32.17
@@ -134,10 +134,22 @@ pub fn all(rig: Rig, range: Range = Range {}) -> List<Stream> {
     jet.is_aimed_as(stream.jet.direction, monitor, stream.jet.outlet)
   }
 
+  // Flying one outlet by itself gives the very same stream.
+  claim every stream in result {
+    identical(from_outlet(rig, stream.jet.outlet, range), some(stream))
+  }
+
   var streams = List<Stream>()
-  if jet.from_outlet(rig, :bow) is some(bow) { streams.push(fly(bow, range)) }
-  if jet.from_outlet(rig, :stern) is some(stern) { streams.push(fly(stern, range)) }
+  if from_outlet(rig, :bow, range) is some(bow) { streams.push(bow) }
+  if from_outlet(rig, :stern, range) is some(stern) { streams.push(stern) }
   streams
+}
+
+// A shut outlet has no stream.
+pub fn from_outlet(rig: Rig, outlet: Outlet, range: Range = Range {}) -> Stream? {
+  claim (result is none) == not rig.monitor(outlet).is_open
+
+  fly(try jet.from_outlet(rig, outlet), range)
 }
 
 fn fly(source: Jet, range: Range) -> Stream {

@@ -1,4 +1,5 @@
 // What the instructor says about each drill, and about each attempt at it.
+import ../model/advice
 import ../model/aiming
 import ../model/drill { Drill }
 import ../model/recoil
@@ -55,11 +56,24 @@ fn why_missed(exercise: Drill, rig: Rig) -> Text {
 
   (near, far) = aiming.span_over(nearest, exercise.target())
     else return how_to_swing(rig, nearest.jet.outlet, center)
-  if is_blocked(exercise, nearest) { return "Blocked. The containers are taking all of it." }
+  remedy = how_to_tilt(exercise, rig, nearest.jet.outlet)
+  if is_blocked(exercise, nearest) {
+    return "Blocked. The containers are taking all of it. {remedy}"
+  }
 
   thrown = nearest.points[0].level_feet_to(nearest.end())
   (word, gap) = if thrown < near { ("Short", near - thrown) } else { ("Over", thrown - far) }
-  "{word} by {gap.ceil().to_int_clamped().with_noun("foot", "feet")}."
+  "{word} by {gap.ceil().to_int_clamped().with_noun("foot", "feet")}. {remedy}"
+}
+
+fn how_to_tilt(exercise: Drill, rig: Rig, outlet: Outlet) -> Text {
+  no_tilt = "No tilt gets the {outlet.name}’s {rig.monitor(outlet).tip.label()} tip there"
+  match advice.for_miss(exercise, rig, outlet) {
+    :tilt_up => "Tilt the {outlet.name} monitor up."
+    :tilt_down => "Tilt the {outlet.name} monitor down."
+    :only_if_alone => "{no_tilt} while the {outlet.other().name} is open."
+    :no_tilt => "{no_tilt}."
+  }
 }
 
 fn how_to_swing(rig: Rig, outlet: Outlet, toward: Point) -> Text {

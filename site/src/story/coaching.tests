@@ -88,7 +88,7 @@ fn expect_true_remark(exercise: Drill, rig: Rig) {
     ["Wide.", "Swing", _, _, _, _, "starboard."] => expect bearing < leftmost
     ["Wide.", _, _, _, "can’t", ..] => expect rightmost < -135.0
     ["Blocked.", ..] => expect exercise == :over_the_top and drill.containers.contains(end)
-    [word, "by", figure, unit] => {
+    [word, "by", figure, unit, ..] => {
       gap = figure.to_float() else panic("it isn't a number")
       paced = pace_to(exercise.target(), flying, if word == "Short" { 1.0 } else { -1.0 })
       expect leftmost <= bearing <= rightmost and gap - 1.0 < paced <= gap + 0.01

@@ -1,5 +1,5 @@
 import test_tabs { BrowserTab, css, open_tab, wait }
-import ../helpers { aim_by_sliders, control, drawn, figures, open_at, pressures, report }
+import ../helpers { aim_by_sliders, control, drawn, figures, open_at, pressures, report, scroll_to }
 import ../model/space { Block }
 import ../shapes { Place, Ray, splash_error, stream_ray }
 
@@ -54,7 +54,8 @@ test "the biggest tip falls short of the far target, however well it's aimed" {
   wait(3s)
 
   // The target's near end is 194 feet away, and the tip's best is 112.9.
-  expect report(tab) == "Short by 81 feet." and not is_drawn_on_target(tab)
+  expect report(tab) == "Short by 81 feet. No tilt gets the bow’s 4\u{2033} tip there."
+    and not is_drawn_on_target(tab)
   expect tab.count(css(".fire-burning")) == 1
 }
 
@@ -64,7 +65,8 @@ test "a stream that sails over the target is a miss" {
   tab.type(control("Bow tilt"), "30")
 
   // Its far side is 128 feet away, and the stream goes 210.
-  expect report(tab) == "Over by 82 feet." and not is_drawn_on_target(tab)
+  expect report(tab) == "Over by 82 feet. Tilt the bow monitor down."
+    and not is_drawn_on_target(tab)
 }
 
 test "in the long shot, the coach says which way to tilt, or that no tilt will do" {
@@ -104,6 +106,31 @@ test "with two streams, the coach names the monitor to tilt" {
   expect report(tab) == "Short by 13 feet. Tilt the stern monitor up."
   tab.type(control("Stern tilt"), "30")
   expect report(tab) == "Over by 39 feet. Tilt the stern monitor down."
+}
+
+test "the longest remark is all in sight, and doesn't resize the picture under a drag" {
+  set_time_limit(120s)
+  tab = open_at("drills")
+  choose(tab, 4)
+  tab.click(control("Bow tip: 2½ inch"))
+  tab.type(control("Bow tilt"), "30")
+  tab.click(control("Stern valve"))
+  for (width, height) in [
+    (320, 640), (390, 800), (740, 360), (768, 1024), (900, 700), (1280, 800),
+  ] {
+    tab.resize(width, height)
+    scroll_to(tab, "drills")
+    tab.type(control("Bow swing"), "0")
+    picture = tab.bounding_box(css(".aimable"))
+    tab.type(control("Bow swing"), "-38")
+    expect report(tab)
+      == "Blocked. The containers are taking all of it. No tilt gets the bow’s 2½\u{2033} tip there while the stern is open."
+    expect tab.bounding_box(css(".aimable")).height == picture.height
+
+    (words, stage) = (tab.bounding_box(css(".report p")), tab.bounding_box(css("#stage")))
+    expect words.y + words.height <= stage.y + stage.height
+    expect not tab.overflows_horizontally(css(".report p")) and words.x + words.width <= F64(width)
+  }
 }
 
 // Of two shapes in a picture, the later one is painted over the earlier.
