@@ -26,3 +26,15 @@ test "the marked point is on both curves, whatever the tip and the throttle" {
   expect_crossing(tab, 1_048, 36)
   expect pressures(tab) == ["At the tip 15 psi Pump −14 Main −8 Climb −6 Bends −7"]
 }
+
+test "the bar gives tenths of a psi while a loss would read zero, and only then" {
+  tab = open_at("curves")
+  tab.click("Charted tip: 1 inch")
+  tab.type("Throttle", "50")
+  expect pressures(tab) == ["At the tip 43.0 psi Pump −0.5 Main −0.3 Climb −6.0 Bends −0.2"]
+  expect tab.attribute(css(".track .left"), "style") == "width: 21.5%;"
+  expect tab.attribute(css(".lost.to-pump"), "style") == "width: 0.25%;"
+
+  tab.type("Throttle", "100")
+  expect pressures(tab) == ["At the tip 190 psi Pump −2 Main −1 Climb −6 Bends −1"]
+}

@@ -19,6 +19,17 @@ test "opening the stern raises the pump's flow, and weakens the bow" {
     == "With the stern open, the pump moves 1,152 gpm more. But the bow loses 517 gpm, and 72 feet of reach."
 }
 
+test "if a loss on one bar would read zero, both give tenths of a psi" {
+  tab = open_at("sharing")
+  tab.click(control("Bow tip: 1 inch"))
+  tab.click(control("Stern valve"))
+  tab.click(control("Stern tip: 4 inch"))
+  expect pressures(tab) == [
+    "Bow tip 67.0 psi Pump −82.3 Main −44.3 Climb −6.0 Bends −0.4",
+    "Stern tip 22.9 psi Pump −82.3 Main −44.3 Climb −4.0 Bends −46.5",
+  ]
+}
+
 test "a shut outlet has no flow and no stream, whatever its tip" {
   tab = open_at("sharing")
   tab.click(control("Bow valve"))
