@@ -35,6 +35,9 @@ pub fn so_far(gauges: Gauges, reached: Station) -> Budget {
   claim result.left + result.losses.sum(loss => loss.psi) == reading(gauges, :shutoff)
   claim every loss in result.losses { loss.psi >= 0 }
 
+  // No part that the water has passed is shown as costing nothing.
+  claim every loss in result.losses { if reached.has_passed(loss.station) { loss.psi > 0 } }
+
   losses: List<Loss> = [
     loss_between(gauges, :shutoff, :pump, reached),
     loss_between(gauges, :pump, :tee, reached),
