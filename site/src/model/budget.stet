@@ -1,5 +1,6 @@
-// The pressure bar's account, in whole psi, of where the pump's pressure has gone.
-import ./hydraulics { Gauges, Pressure, whole_psi }
+// The pressure bar's account of where the pump's pressure has gone.
+import ./hydraulics { Gauges, Pressure, psi }
+import ./rig { Outlet, Rig }
 
 // The places where pressure is read, in the order that the water reaches them.
 pub table Station | label: Str         | loss_label: Str {
@@ -10,7 +11,19 @@ pub table Station | label: Str         | loss_label: Str {
   tip             | "At the tip"       | "Bends"
 }
 
-pub fn reading(gauges: Gauges, station: Station) -> Int { whole_psi(pressure_at(gauges, station)) }
+// What a gauge is rounded to.
+pub table Unit | per_psi: Int | decimals: Int {
+  whole        | 1            | 0
+  tenth        | 10           | 1
+}
+
+pub fn Unit.in_psi(self, amount: Int) -> F64 { F64(amount) / F64(@per_psi) }
+
+pub fn Unit.show(self, amount: Int) -> Text { @in_psi(amount).to_fixed(@decimals) }
+
+pub fn reading(gauges: Gauges, station: Station, unit: Unit = :whole) -> Int {
+  (pressure_at(gauges, station) * unit.per_psi + psi / 2) / psi
+}
 
 fn pressure_at(gauges: Gauges, station: Station) -> Pressure {
   match station {
@@ -23,33 +36,58 @@ fn pressure_at(gauges: Gauges, station: Station) -> Pressure {
 }
 
 // What it cost to get to a station from the one before it.
-pub data Loss { key station: Station, psi: Int }
+pub data Loss { key station: Station, amount: Int }
 
-pub data Budget { left: Int, losses: List<Loss> }
+pub data Budget { unit: Unit, left: Int, losses: List<Loss> }
 
-// The account so far, for water that has got to `reached`. The losses still to come are zero.
-pub fn so_far(gauges: Gauges, reached: Station) -> Budget {
-  claim result.left == reading(gauges, reached)
+// An outlet's account so far, for water that has got to `reached`. The losses still to come are
+// zero. A shut outlet has no account.
+pub fn so_far(rig: Rig, outlet: Outlet, reached: Station) -> Budget? {
+  claim (result is none) == not rig.monitor(outlet).is_open
+  claim if result is some(account) and hydraulics.gauges(rig, outlet) is some(gauges) {
+    account.left == reading(gauges, reached, unit: account.unit)
+      // Rounding never makes pressure appear or go missing, and no part gives any back.
+      and account.left + account.losses.sum(loss => loss.amount)
+        == reading(gauges, :shutoff, unit: account.unit)
+      and every loss in account.losses { loss.amount >= 0 }
+  }
 
-  // Rounding never makes a psi appear or go missing, and no part gives any back.
-  claim result.left + result.losses.sum(loss => loss.psi) == reading(gauges, :shutoff)
-  claim every loss in result.losses { loss.psi >= 0 }
+  // Both outlets' bars are in tenths if either would show a zero in whole psi, and only then.
+  claim if result is some(account) {
+    (account.unit == :tenth) == (hides_a_loss(rig, :bow) or hides_a_loss(rig, :stern))
+  }
 
-  // No part that the water has passed is shown as costing nothing.
-  claim every loss in result.losses { if reached.has_passed(loss.station) { loss.psi > 0 } }
+  // No part that the water has passed is shown as costing nothing. The one chapter that has a
+  // throttle keeps the stern shut.
+  claim if result is some(account) and (rig.throttle == 100 or not rig.stern.is_open) {
+    every loss in account.losses {
+      if reached.has_passed(loss.station) { loss.amount > 0 }
+    }
+  }
 
-  losses: List<Loss> = [
-    loss_between(gauges, :shutoff, :pump, reached),
-    loss_between(gauges, :pump, :tee, reached),
-    loss_between(gauges, :tee, :riser, reached),
-    loss_between(gauges, :riser, :tip, reached),
-  ]
-  Budget { left: reading(gauges, reached), losses }
+  gauges = try hydraulics.gauges(rig, outlet)
+  unit: Unit = if hides_a_loss(rig, :bow) or hides_a_loss(rig, :stern) { :tenth } else { :whole }
+  Budget { unit, left: reading(gauges, reached, unit: unit), losses: losses(gauges, reached, unit) }
 }
 
-fn loss_between(gauges: Gauges, from: Station, to: Station, reached: Station) -> Loss {
-  if not reached.has_passed(to) { return Loss { station: to, psi: 0 } }
-  Loss { station: to, psi: reading(gauges, from) - reading(gauges, to) }
+// In whole psi, one of this outlet's losses would read zero.
+fn hides_a_loss(rig: Rig, outlet: Outlet) -> Bool {
+  gauges = hydraulics.gauges(rig, outlet) else return false
+  losses(gauges, :tip, :whole).any(loss => loss.amount == 0)
+}
+
+fn losses(gauges: Gauges, reached: Station, unit: Unit) -> List<Loss> {
+  [
+    loss_between(gauges, :shutoff, :pump, reached, unit),
+    loss_between(gauges, :pump, :tee, reached, unit),
+    loss_between(gauges, :tee, :riser, reached, unit),
+    loss_between(gauges, :riser, :tip, reached, unit),
+  ]
+}
+
+fn loss_between(gauges: Gauges, from: Station, to: Station, reached: Station, unit: Unit) -> Loss {
+  if not reached.has_passed(to) { return Loss { station: to, amount: 0 } }
+  Loss { station: to, amount: reading(gauges, from, unit: unit) - reading(gauges, to, unit: unit) }
 }
 
 pub fn Station.has_passed(self, other: Station) -> Bool { Int(self) >= Int(other) }

@@ -149,14 +149,28 @@ pub type Gauges {
 pub fn gauges(rig: Rig, outlet: Outlet) -> Gauges? {
   claim (result is none) == not rig.monitor(outlet).is_open
 
+  // Each part costs at least a tenth of a psi, unless the throttle is eased with the stern open.
+  claim if result is some(found) and (rig.throttle == 100 or not rig.stern.is_open) {
+    min(found.shutoff - found.pump, found.pump - found.tee) >= psi / 10
+      and min(found.tee - found.riser, found.riser - found.tip) >= psi / 10
+  }
+
   if not rig.monitor(outlet).is_open { return none }
   all = flows(rig)
   own = all.through(outlet)
+
+  // That's what 130 gallons a minute lose in the bow's bends, which cost the least.
+  proof flow_is_ample(rig, outlet)
   pump = pump_pressure(rig.throttle, all.pump)
   tee = balance(rig)
   riser = tee - climb_loss(outlet)
   tip = riser - outlet.resistance * own * own
   Gauges { shutoff: shutoff_pressure(rig.throttle), pump, tee, riser, tip }
+}
+
+proof fn flow_is_ample(rig: Rig, outlet: Outlet) {
+  require rig.monitor(outlet).is_open
+  claim if rig.throttle == 100 or not rig.stern.is_open { flows(rig).through(outlet) >= 130 }
 }
 
 pub fn whole_psi(pressure: Pressure) -> Int { (pressure + psi / 2) / psi }

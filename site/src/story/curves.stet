@@ -39,6 +39,6 @@ pub view Scene() {
     <Figure label="Reach" amount={stream.all(@setup)[0].reach()} unit="ft"/>
   </Figures>
   <Instruments>
-    <PressureBar label="At the tip" gauges={hydraulics.gauges(@setup, :bow)}/>
+    <PressureBar label="At the tip" rig={@setup} outlet={:bow}/>
   </Instruments>
 }

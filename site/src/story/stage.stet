@@ -31,6 +31,6 @@ pub view FlowSum(rig: Rig) {
 
 pub view OutletBars(rig: Rig) {
   for outlet in Outlet.all {
-    <PressureBar label="{outlet.label} tip" gauges={hydraulics.gauges(rig, outlet)}/>
+    <PressureBar label="{outlet.label} tip" rig={rig} outlet={outlet}/>
   }
 }

@@ -136,7 +136,7 @@ pub view Scene() {
     }
   </Figures>
   <Instruments>
-    <PressureBar label={@station.label} gauges={@gauges} reached={@station}/>
+    <PressureBar label={@station.label} rig={@flowing} outlet={:bow} reached={@station}/>
   </Instruments>
 }
 
