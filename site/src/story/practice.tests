@@ -328,3 +328,14 @@ test "on a phone, going on to the next drill doesn't move the page" {
   expect tab.has_text(css(".order"), "The long shot")
     and tab.bounding_box(css("#chapter-drills")).y == before
 }
+
+test "Tab goes from the last slider to the next drill, and the focus stays in the drills" {
+  tab = open_at("drills")
+  aim_by_sliders(tab, "Bow", -46, 8)
+  wait(2100ms)
+  tab.press_in(control("Stern tilt"), "tab")
+  expect tab.name_of(css(":focus")) == "Next drill"
+  tab.press("enter")
+  expect tab.has_text(css(".order"), "The long shot")
+  expect tab.count(css("#chapter-drills.current :focus")) == 1
+}
