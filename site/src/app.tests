@@ -1,5 +1,5 @@
 import test_tabs { css, open_tab, wait }
-import ./helpers { scroll_to }
+import ./helpers { aim_by_sliders, control, open_at, scroll_to }
 
 with test_tabs
 
@@ -41,6 +41,35 @@ test "Tab stops at every control while its chapter is showing" {
     expect tab.texts(css("section.current h2")) == [title]
     expect tab.count(css(":is(#stage, section.current) :focus")) == 1
   }
+}
+
+test "once a fire is out, Tab gets to each button in the drills, and none loses the focus" {
+  set_time_limit(120s)
+  (width, height) = each((1280, 800), (390, 800))
+  tab = open_at("drills")
+  tab.resize(width, height)
+  scroll_to(tab, "drills")
+  aim_by_sliders(tab, "Bow", -46, 8)
+  wait(2100ms)
+  offered = tab.texts(css(":is(#stage, section.current) button:not([role=tab])"))
+  expect not offered.is_empty()
+
+  tab.focus(control("Bow valve"))
+  var reached = List<Text>()
+  for _ in 0..20 {
+    reached.push(tab.name_of(css(":focus")))
+    if offered.all(name => reached.has(name)) { break }
+    tab.press("tab")
+    wait(100ms)
+    expect tab.count(css(":is(#stage, #chapter-drills.current) :focus")) == 1
+  }
+
+  expect offered.all(name => reached.has(name))
+  tab.press("enter")
+  wait(100ms)
+  (focused, stage) = (tab.bounding_box(css("section :focus")), tab.bounding_box(css("#stage")))
+  expect tab.count(css("#chapter-drills.current :focus")) == 1
+  expect not focused.overlaps(stage) and 0.0 <= focused.y < F64(height)
 }
 
 test "a link to a chapter opens the page there" {
