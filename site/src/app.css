@@ -1,20 +1,20 @@
 .story { display: grid; grid-template-columns: clamp(19rem, 36vw, 36rem) minmax(0, 1fr); }
 .chapters { grid-area: 1 / 1; }
 
+#stage, .contents { position: sticky; top: 0; grid-area: 1 / 2; height: 100svh; }
+.contents { z-index: 3; justify-self: end; }
+
 #stage {
-  position: sticky;
-  top: 0;
   z-index: 2;
-  grid-area: 1 / 2;
   display: grid;
   grid-template: minmax(0, 1fr) auto / minmax(0, 1fr);
-  height: 100svh;
   background: #0d1b30;
 }
 
 @media (max-width: 860px) and (orientation: portrait) {
-  .story { display: block; }
-  #stage { height: 50svh; box-shadow: 0 6px 16px #0008; }
+  .story { display: flex; flex-direction: column; }
+  .contents { display: none; }
+  #stage { order: -1; height: 50svh; box-shadow: 0 6px 16px #0008; }
 
   /* Whatever a link or the Tab key scrolls to comes up below the stage. */
   .chapters :global(*) { scroll-margin-top: 50svh; }

@@ -18,16 +18,7 @@ view Page() {
     <Paints/>
     <Cover/>
     <div class="story">
-      <div id="stage">
-        <reading.Contents/>
-        match reading.chapter {
-          :curves => <curves.Scene/>
-          :sharing => <sharing.Scene/>
-          :recoil => <kickback.Scene/>
-          :drills => <practice.Scene/>
-          else => <walk.Scene/>
-        }
-      </div>
+      <div class="contents"><reading.Contents/></div>
       <div class="chapters">
         <tips.Question/>
         <walk.Chapters/>
@@ -36,6 +27,17 @@ view Page() {
         <sharing.Lesson/>
         <kickback.Lesson/>
         <practice.Lesson/>
+      </div>
+
+      // The stage follows the chapters, so that Tab goes from the drills' controls to "Next drill".
+      <div id="stage">
+        match reading.chapter {
+          :curves => <curves.Scene/>
+          :sharing => <sharing.Scene/>
+          :recoil => <kickback.Scene/>
+          :drills => <practice.Scene/>
+          else => <walk.Scene/>
+        }
       </div>
     </div>
     <Summary/>

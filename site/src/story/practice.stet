@@ -1,4 +1,5 @@
 // The last chapter, in which the reader aims at targets on a pier.
+import browser
 import icons { Icon }
 import widgets/tabs
 import ../model/aiming
@@ -43,6 +44,14 @@ fn begin(chosen: Drill) {
   @setup = chosen.starting_rig()
   @is_out = false
   reading.turn_to(:drills)
+}
+
+// The button goes away once it's pressed, so the focus moves on to the new order. The page scrolls
+// to that only for a press from the keyboard, which has no clicks.
+fn go_on_to(next: Drill, press: PointerEvent) {
+  begin(next)
+  order = document.query_selector("#chapter-drills [role=tabpanel]") else panic("it's always drawn")
+  order.focus(prevent_scroll: press.click_count > 0)
 }
 
 fn aim(drag: Drag) {
@@ -107,7 +116,7 @@ view Report() {
       </small>
     </div>
     if @is_out and @next_drill is some(next) {
-      <button class="primary" on.click={begin(next)}>"Next drill"</button>
+      <button class="primary" on.click={go_on_to(next, event)}>"Next drill"</button>
     }
   </div>
 }

@@ -339,3 +339,23 @@ test "Tab goes from the last slider to the next drill, and the focus stays in th
   expect tab.has_text(css(".order"), "The long shot")
   expect tab.count(css("#chapter-drills.current :focus")) == 1
 }
+
+test "\"Next drill\" is in sight of a drag wherever the drills are scrolled, and a click moves nothing" {
+  set_time_limit(120s)
+  (width, height, scrolled) = each((1280, 800, -350.0), (390, 800, -550.0), (390, 800, 0.0))
+  tab = open_at("drills")
+  tab.resize(width, height)
+  scroll_to(tab, "drills")
+  tab.scroll_by(css("main"), 0.0, scrolled)
+  wait(100ms)
+  press_on(tab, :first_water)
+  wait(2100ms)
+  (button, stage) = (tab.bounding_box("Next drill"), tab.bounding_box(css("#stage")))
+  expect stage.y == 0.0 and button.y + button.height <= stage.height
+
+  before = tab.bounding_box(css("#chapter-drills")).y
+  tab.click("Next drill")
+  wait(100ms)
+  expect tab.bounding_box(css("#chapter-drills")).y == before
+  expect tab.has_text(css("#chapter-drills :focus"), "The long shot")
+}

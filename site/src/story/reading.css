@@ -17,7 +17,6 @@ h2 { margin-top: -0.4rem; font-size: 2.1rem; line-height: 1.1; }
 
 nav {
   position: absolute;
-  z-index: 1;
   top: 1rem;
   right: 0.6rem;
   display: grid;
