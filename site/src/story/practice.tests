@@ -97,6 +97,19 @@ test "behind the containers, the coach says to tilt up, even for a stream that's
   expect report(tab) == "A hit, with 1,415 gpm. Hold it there!"
 }
 
+test "a drag alone can clear the containers, and the order doesn't say otherwise" {
+  tab = open_at("drills")
+  choose(tab, 4)
+  tab.click(control("Bow tip: 3 inch"))
+  tab.point_at(css(".aimable"), 720.0, 380.0)
+  tab.pointer_down()
+  wait(2100ms)
+  expect report(tab).starts_with("Fire out.")
+  expect tab.texts(css(".order")) == [
+    "Over the top. A stack of containers is in the way. Lob the water over it. The Tilt slider goes steeper than a drag does.",
+  ]
+}
+
 test "with two streams, the coach names the monitor to tilt" {
   tab = open_at("drills")
   choose(tab, 5)
