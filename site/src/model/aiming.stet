@@ -60,6 +60,16 @@ expect swing_toward(:bow, Point { ahead: 74_000, starboard: -50_000 }) == -45
 expect swing_toward(:stern, Point { ahead: -74_000, starboard: 50_000 }) == 45
 expect swing_toward(:bow, Point { starboard: -1 }) == -135
 
+test "the Tilt slider goes steeper than a drag does" (
+  setup: Rig,
+  outlet: Outlet,
+  ahead: i8,
+  starboard: i8,
+) {
+  place = Point { ahead: Int(ahead) * 2_000, starboard: Int(starboard) * 2_000, up: 13_000 }
+  expect laid_on(setup, outlet, place).elevation < rig.max_elevation
+}
+
 test "a shut monitor is aimed just as an open one is" (
   setup: Rig,
   outlet: Outlet,

@@ -28,7 +28,7 @@ pub fn briefing(exercise: Drill) -> Briefing {
     }
     :over_the_top => Briefing {
       name: "Over the top",
-      order: "A stack of containers is in the way. You’ll need the Tilt slider for this one.",
+      order: "A stack of containers is in the way. Lob the water over it. The Tilt slider goes steeper than a drag does.",
       moral: "A lob gets where a flat stream can’t.",
     }
     :hold_steady => Briefing {
