@@ -1,4 +1,4 @@
-import test_tabs { css }
+import test_tabs { css, wait }
 import ../helpers { drawn, figures, number, open_at, pressures, scroll_to }
 
 with test_tabs
@@ -45,4 +45,12 @@ test "the answer speaks to the latest guess, or to none" {
   expect tab.is_visible("{answer} Your pick, the 4-inch, reaches 109.")
   tab.click("Your guess: 2 inch")
   expect tab.is_visible("You called it. {answer}")
+}
+
+test "the 2½-inch tip's guide line doesn't run through the 1½-inch tip's reach" {
+  tab = open_at("answer")
+  wait(2s)
+  (guide, label) =
+    (tab.bounding_boxes(css(".lane .arc"))[3], tab.bounding_box(css(".lane text", text: "191 ft")))
+  expect guide.x + guide.width < label.x
 }
