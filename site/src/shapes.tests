@@ -1,5 +1,5 @@
 // Reads shapes back from a picture's markup. None of this shares code with the pictures.
-import test_tabs { BrowserTab, css }
+import test_tabs { BoundingBox, BrowserTab, css }
 import ./helpers { drawn }
 
 pub data Place { x: F64, y: F64 }
@@ -72,6 +72,32 @@ pub fn corners(tab: BrowserTab, selector: Str) -> List<Place> {
   }
 
   found
+}
+
+// Whether a line comes within a pixel of any text on the stage. `line` is as the markup has it, and
+// is stretched to fit where the browser has put its element. Each piece is short or square-on.
+pub fn crosses_a_label(tab: BrowserTab, selector: Str, line: [Place]) -> Bool {
+  (shown, labels) = (tab.bounding_box(css(selector)), tab.bounding_boxes(css("#stage svg text")))
+  expect not labels.is_empty()
+  xs = stretched(line.map(place => place.x), shown.x, shown.width)
+  ys = stretched(line.map(place => place.y), shown.y, shown.height)
+  for i in 1..line.size {
+    piece = BoundingBox {
+      x: min(xs[i - 1], xs[i]) - 1.0,
+      y: min(ys[i - 1], ys[i]) - 1.0,
+      width: (xs[i] - xs[i - 1]).abs() + 2.0,
+      height: (ys[i] - ys[i - 1]).abs() + 2.0,
+    }
+
+    if labels.any(label => label.overlaps(piece)) { return true }
+  }
+
+  false
+}
+
+fn stretched(amounts: [F64], start: F64, length: F64) -> List<F64> {
+  [low, .., high] = amounts.sorted() else panic("a line has two ends")
+  amounts.map(amount => start + (amount - low) / (high - low) * length)
 }
 
 pub fn middle_of(places: [Place]) -> Place {

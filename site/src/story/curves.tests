@@ -1,5 +1,7 @@
 import test_tabs { BrowserTab, css }
 import ../helpers { drawn, figures, number, open_at, pressures }
+import ../model/rig { Tip }
+import ../shapes { corners, crosses_a_label }
 
 with test_tabs
 
@@ -37,4 +39,18 @@ test "the bar gives tenths of a psi while a loss would read zero, and only then"
 
   tab.type("Throttle", "100")
   expect pressures(tab) == ["At the tip 190 psi Pump −2 Main −1 Climb −6 Bends −1"]
+}
+
+test "the chart's guide lines cross no label, even at a phone's larger type" {
+  set_time_limit(120s)
+  tab = open_at("curves")
+  tab.resize(360, 740)
+  tab.visit("/#chapter-curves")
+  for throttle in ["50", "100"] {
+    tab.type("Throttle", throttle)
+    for tip in Tip.all {
+      tab.click("Charted tip: {tip.bore} inch")
+      expect not crosses_a_label(tab, ".guides", corners(tab, ".guides"))
+    }
+  }
 }

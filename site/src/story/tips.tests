@@ -1,5 +1,6 @@
 import test_tabs { css, wait }
 import ../helpers { drawn, figures, number, open_at, pressures, scroll_to }
+import ../shapes { Place, crosses_a_label }
 
 with test_tabs
 
@@ -53,4 +54,18 @@ test "the 2½-inch tip's guide line doesn't run through the 1½-inch tip's reach
   (guide, label) =
     (tab.bounding_boxes(css(".lane .arc"))[3], tab.bounding_box(css(".lane text", text: "191 ft")))
   expect guide.x + guide.width < label.x
+}
+
+test "no lane's guide line crosses any label, on a wide screen or a phone" {
+  set_time_limit(120s)
+  tab = open_at("answer")
+  for (width, height) in [(1280, 800), (360, 740)] {
+    tab.resize(width, height)
+    tab.visit("/#chapter-answer")
+    wait(2s)
+    for lane in 1..=7 {
+      guide = ".lane:nth-of-type({lane}) .arc"
+      expect not crosses_a_label(tab, guide, drawn(tab, guide).map(((x, y)) => Place { x, y }))
+    }
+  }
 }
