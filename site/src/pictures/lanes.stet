@@ -5,6 +5,10 @@ import ./sketch { from_side, points }
 // Compares tips, over the side view. Each has a faint arc, and a lane in the water that's as long
 // as its reach and as thick as its flow.
 pub view Lanes(trials: [Trial], fitted: Tip, zoom: F64) {
+  // The reaches are listed past the longest lane, where no arc's guide line comes down.
+  longest = trials.max_by(trial => trial.stream.end().ahead) else return
+  margin = from_side(longest.stream.end()).x * zoom + 10.0
+
   <g transform="scale({1.0 / zoom})">
     for trial in trials {
       line = trial.stream.points.map(point => from_side(point) * zoom)
@@ -15,7 +19,7 @@ pub view Lanes(trials: [Trial], fitted: Tip, zoom: F64) {
         <line x1={start} x2={end} y1={y} y2={y} stroke-width={F64(trial.gpm) / 90.0}/>
         <text x={start - 204.0} y={y}>{trial.tip.label()}</text>
         <text x={start - 12.0} y={y} text-anchor="end">"{trial.gpm.with_commas()} gpm"</text>
-        <text x={end + 10.0} y={y}>"{trial.stream.reach()} ft"</text>
+        <text x={margin} y={y}>"{trial.stream.reach()} ft"</text>
       </g>
     }
   </g>
