@@ -200,3 +200,22 @@ test "the outline lies away from the stream" {
   [x, y, degrees, _] = numbers else panic("the transform has another form")
   expect x < 480.0 and y > 380.0 and degrees.round() == 31.0
 }
+
+fn key(tab: BrowserTab) -> List<Text> { tab.texts(css("#stage .key text")) }
+
+test "the pink arrow and the dashed outline are labeled, on a phone too" {
+  tab = open_at("recoil")
+  for (width, height) in [(1280, 800), (360, 740)] {
+    tab.resize(width, height)
+    tab.visit("/#chapter-recoil")
+    wait(100ms)
+    expect key(tab) == ["Turn", "In 15 seconds"]
+
+    picture = tab.bounding_box(css(".aimable"))
+    for label in tab.bounding_boxes(css(".key text")) {
+      expect picture.x < label.x and label.y + label.height < picture.y + picture.height
+      expect label.height >= 10.0 and not label.overlaps(tab.bounding_box(css(".figures")))
+      expect tab.bounding_boxes(css(".side")).all(side => not side.overlaps(label))
+    }
+  }
+}
