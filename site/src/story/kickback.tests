@@ -219,3 +219,41 @@ test "the pink arrow and the dashed outline are labeled, on a phone too" {
     }
   }
 }
+
+// The deck's red edge is about a foot wide, and hides an outline that has moved less than that.
+fn is_outline_in_sight(tab: BrowserTab) -> Bool {
+  [-35.0, 37.0].any(ahead => {
+    outline = transformed(tab, "path.ghost", Place { x: ahead, y: 0.0 })
+    outline.distance_to(transformed(tab, ".boat", Place { x: ahead * 4.6, y: 0.0 })) > 4.6
+  })
+}
+
+test "the key names the arrow and the outline just while each shows something" {
+  set_time_limit(120s)
+  tab = open_at("recoil")
+  var seen = Set<List<Text>>()
+  for valve in ["Stern valve", "Stern valve", "Bow valve"] {
+    tab.click(control(valve))
+    for (bow, stern) in [(0, 0), (2, 0), (-90, -90), (-90, 90)] {
+      tab.type(control("Bow swing"), "{bow}")
+      tab.type(control("Stern swing"), "{stern}")
+      var expected = List<Text>()
+      if tab.count(css(".boat .turn")) == 1 { expected.push("Turn") }
+      if is_outline_in_sight(tab) { expected.push("In 15 seconds") }
+      expect key(tab) == expected
+      seen.add(expected)
+    }
+  }
+
+  expect seen.has([]) and seen.has(["In 15 seconds"]) and seen.has(["Turn", "In 15 seconds"])
+}
+
+test "once she's let go, the outline is where she began, and isn't called her future" {
+  tab = open_at("recoil")
+  tab.set_frame_rate(5)
+  tab.click("Let her go")
+  wait(2s)
+  expect is_outline_in_sight(tab) and key(tab) == ["Turn"]
+  tab.click("Bring her back")
+  expect key(tab) == ["Turn", "In 15 seconds"]
+}
