@@ -3,17 +3,18 @@ text { font-size: var(--label); text-anchor: middle; }
 .ring { fill: none; stroke: #b5cbe8; opacity: 0.12; }
 .side { fill: #7f9ab8; letter-spacing: 0.25em; }
 .ghost { fill: #ffffff0d; stroke: #cfe6f7; stroke-width: 0.35; stroke-dasharray: 1.4 1.2; }
+.ghost-sample { fill: #ffffff0d; stroke: #cfe6f7; stroke-width: 2; stroke-dasharray: 6 5; }
 .deck { fill: #59616f; stroke: #d8392f; stroke-width: 1.8; stroke-linejoin: round; }
 .cabin { fill: #efe6dc; }
 .roof { fill: #d8392f; }
 .funnel { fill: #1b2233; stroke: #d8392f; stroke-width: 0.6; }
 .cannon { fill: #dfe6ee; }
 .recoil { color: var(--brass); }
-.turn { color: #f2a3d6; }
+.turn, .turn-sample { color: #f2a3d6; }
 line, .arc { fill: none; stroke: currentColor; stroke-width: 9; stroke-linecap: round; }
 .head { fill: currentColor; }
 
-.recoil text {
+.recoil text, .key text {
   fill: currentColor;
   stroke: var(--night);
   stroke-width: 5;
@@ -22,3 +23,5 @@ line, .arc { fill: none; stroke: currentColor; stroke-width: 9; stroke-linecap: 
   font-size: calc(var(--label) + 5px);
   font-weight: 700;
 }
+
+.key text { font-weight: 400; text-anchor: start; dominant-baseline: central; }

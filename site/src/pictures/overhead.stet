@@ -25,8 +25,13 @@ fn placement(pose: Pose) -> Text {
   "translate({center_of(pose).x} {center_of(pose).y}) rotate({pose.radians.to_degrees()})"
 }
 
+// A smaller turn, in pound-feet, has no arrow.
+const least_turn = 1_000.0
+
 // The boat is drawn at `pose`, and her outline at `ghost`.
-pub view Overhead(rig: Rig, streams: [Stream], pose: Pose, ghost: Pose, on.aim: Drag) {
+pub view Overhead(rig: Rig, streams: [Stream], pose: Pose, ghost: Pose, ghost_label: Text?, on.aim: Drag) {
+  live turn = from_thousandths(recoil.shove(streams).turn)
+  live has_turn = @turn.abs() >= least_turn
   live lines = streams.map(flying => Line {
     outlet: flying.jet.outlet,
     spots: flying.points.map(point => center_of(pose) + from_above(point).turned(pose.radians)),
@@ -47,9 +52,33 @@ pub view Overhead(rig: Rig, streams: [Stream], pose: Pose, ghost: Pose, on.aim: 
           <RecoilArrow of={flying}/>
         </g>
       }
-      <TurnArrow turn={from_thousandths(recoil.shove(streams).turn)}/>
+      if @has_turn { <TurnArrow turn={@turn}/> }
     </g>
+    if @has_turn {
+      <KeyEntry y={628} label="Turn">
+        <g class="turn-sample"><line x1="-22" x2="4"/><ArrowHead at={Spot { x: 4.0 }} way={Spot { x: 1.0 }}/></g>
+      </KeyEntry>
+    }
+    if ghost_label is some(label) and sticks_out(ghost, pose) {
+      <KeyEntry y={674} label={label}>
+        <path class="ghost-sample" transform="scale(0.75 1.1)" d={hull}/>
+      </KeyEntry>
+    }
   </Aimable>
+}
+
+// The deck's red edge hides an outline whose stern and bow are both within a foot of hers.
+fn sticks_out(ghost: Pose, pose: Pose) -> Bool {
+  [-35.0, 37.0].any(ahead => {
+    end = Spot { x: ahead * zoom }
+    gap = center_of(ghost) + end.turned(ghost.radians) - center_of(pose) - end.turned(pose.radians)
+    gap.length() > zoom
+  })
+}
+
+// The children are a sample of the mark that's named.
+view KeyEntry(y: Int, label: Str, children: view()) {
+  <g class="key" transform="translate(60 {y})">children() <text x="42">{label}</text></g>
 }
 
 view Water() {
@@ -104,15 +133,13 @@ view TurnArrow(turn: F64) {
   live radians = turn / 30_000.0
   live end = @start.turned(@radians)
 
-  if turn.abs() >= 1_000.0 {
-    <g class="turn">
-      <path
-        class="arc"
-        d="M{@start.x} 0A{@start.x} {@start.x} 0 0 {Int(turn > 0.0)} {@end.x} {@end.y}"
-      />
-      <ArrowHead at={@end} way={Spot { y: turn }.turned(@radians)}/>
-    </g>
-  }
+  <g class="turn">
+    <path
+      class="arc"
+      d="M{@start.x} 0A{@start.x} {@start.x} 0 0 {Int(turn > 0.0)} {@end.x} {@end.y}"
+    />
+    <ArrowHead at={@end} way={Spot { y: turn }.turned(@radians)}/>
+  </g>
 }
 
 view ArrowHead(at: Spot, way: Spot) {

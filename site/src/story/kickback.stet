@@ -68,6 +68,7 @@ pub view Scene() {
     streams={@streams}
     pose={if @is_cast_off { @shove.drift(@seconds_adrift) } else { Pose {} }}
     ghost={if @is_cast_off { Pose {} } else { @destination }}
+    ghost_label={if @is_cast_off { none } else { "In {drift_seconds} seconds" }}
     on.aim={swing(value)}
   />
   <Figures>
