@@ -5,7 +5,7 @@ import ./perspective { Solid, at, standing_on }
 import ./sketch { scatter }
 
 pub view Pier() {
-  <Solid block={pier} color="#6b6577"/>
+  <g class="pier"><Solid block={pier} color="#6b6577"/></g>
   for ahead in -200..=Int(pier.fore) by 9 {
     <path
       class="pile"

@@ -1,6 +1,7 @@
 import test_tabs { BrowserTab, css, open_tab, wait }
 import ../helpers { aim_by_sliders, control, drawn, figures, open_at, pressures, report, scroll_to }
 import ../model/space { Block }
+import ../pictures/sketch { Spot }
 import ../shapes { Place, Ray, splash_error, stream_ray }
 
 with test_tabs
@@ -203,19 +204,64 @@ test "each target is drawn where it's judged, and the containers only where they
   }
 }
 
+test "the pier is drawn where it stops the water, and each target stands on its deck" {
+  tab = open_at("drills")
+  pier = Block { aft: -400, fore: 232, port: -114, starboard: -75, bottom: 0, top: 6 }
+  for which in Drill.all {
+    choose(tab, Int(which) + 1)
+    expect which.range().obstacles.has(pier)
+    expect_corners(tab, ".pier > polygon:last-of-type", [
+      (pier.aft, pier.starboard, pier.top), (pier.fore, pier.starboard, pier.top),
+      (pier.fore, pier.port, pier.top), (pier.aft, pier.port, pier.top),
+    ])
+    expect_corners(tab, ".pier > polygon:first-of-type", [
+      (pier.aft, pier.starboard, pier.bottom), (pier.fore, pier.starboard, pier.bottom),
+      (pier.fore, pier.starboard, pier.top), (pier.aft, pier.starboard, pier.top),
+    ])
+
+    target = which.target()
+    expect_drawn_at(tab, ".target", target)
+    expect target.bottom == pier.top and pier.aft <= target.aft and target.fore <= pier.fore
+    expect pier.port <= target.port and target.starboard <= pier.starboard
+  }
+}
+
+// Each corner is in feet ahead, to starboard and up.
+fn expect_corners(tab: BrowserTab, selector: Str, corners: [(i16, i16, i16)]) {
+  spots = corners.map(((ahead, across, up)) => projected(ahead, across, up))
+  found = drawn(tab, selector)
+  expect found.size == spots.size
+  for i, (x, y) in found {
+    expect x.is_near(spots[i].x, 0.01) and y.is_near(spots[i].y, 0.01)
+  }
+
+  // Nothing around the shape has moved or stretched it.
+  expect_to_span(tab, selector, spots)
+}
+
 fn expect_drawn_at(tab: BrowserTab, selector: Str, block: Block) {
-  picture = tab.bounding_box(css(".aimable"))
+  expect_to_span(tab, selector, [
+    projected(block.fore, block.port, block.top),
+    projected(block.aft, block.starboard, block.bottom),
+    projected(block.aft, block.port, block.bottom),
+    projected(block.fore, block.starboard, block.bottom),
+  ])
+}
+
+fn projected(ahead: i16, starboard: i16, up: i16) -> Spot {
+  perspective.project(perspective.at(F64(ahead), F64(starboard), F64(up)))
+}
+
+// The browser has laid a shape out in the smallest box that holds these spots.
+fn expect_to_span(tab: BrowserTab, selector: Str, spots: [Spot]) {
+  (picture, shown) = (tab.bounding_box(css(".aimable")), tab.bounding_box(css(selector)))
   scale = min(picture.width / 1000.0, picture.height / 720.0)
-  far = perspective.project(perspective.at(F64(block.fore), F64(block.port), F64(block.top)))
-  near =
-    perspective.project(perspective.at(F64(block.aft), F64(block.starboard), F64(block.bottom)))
-  left = perspective.project(perspective.at(F64(block.aft), F64(block.port), 0.0))
-  right = perspective.project(perspective.at(F64(block.fore), F64(block.starboard), 0.0))
-  shown = tab.bounding_box(css(selector))
-  expect shown.x.is_near(picture.x + picture.width / 2.0 + (left.x - 500.0) * scale, 0.5)
-  expect shown.y.is_near(picture.y + picture.height / 2.0 + (far.y - 360.0) * scale, 0.5)
-  expect shown.width.is_near((right.x - left.x) * scale, 0.5)
-  expect shown.height.is_near((near.y - far.y) * scale, 0.5)
+  [left, .., right] = spots.map(spot => spot.x).sorted() else panic("it has corners")
+  [top, .., bottom] = spots.map(spot => spot.y).sorted() else panic("it has corners")
+  expect shown.x.is_near(picture.x + picture.width / 2.0 + (left - 500.0) * scale, 0.5)
+  expect shown.y.is_near(picture.y + picture.height / 2.0 + (top - 360.0) * scale, 0.5)
+  expect shown.width.is_near((right - left) * scale, 0.5)
+  expect shown.height.is_near((bottom - top) * scale, 0.5)
 }
 
 test "a stream's shadow runs over the sea to where it comes down" {
