@@ -74,6 +74,7 @@ fn nearest_hit(exercise: Drill, rig: Rig, outlet: Outlet) -> Elevation? {
 
   now = rig.monitor(outlet).elevation
   for degrees in 0..=max_elevation {
+    // No nearer tilt hits.
     invariant every tilt in now - degrees + 1..now + degrees {
       not is_hit(exercise, rig, outlet, tilt)
     }

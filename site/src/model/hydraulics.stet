@@ -159,7 +159,7 @@ pub fn gauges(rig: Rig, outlet: Outlet) -> Gauges? {
   all = flows(rig)
   own = all.through(outlet)
 
-  // That's what 130 gallons a minute lose in the bow's bends, which cost the least.
+  // Even the bow's bends, which resist the least, take a tenth of a psi from 130 gallons a minute.
   proof flow_is_ample(rig, outlet)
   pump = pump_pressure(rig.throttle, all.pump)
   tee = balance(rig)

@@ -29,7 +29,14 @@ fn placement(pose: Pose) -> Text {
 const least_turn = 1_000.0
 
 // The boat is drawn at `pose`, and her outline at `ghost`.
-pub view Overhead(rig: Rig, streams: [Stream], pose: Pose, ghost: Pose, ghost_label: Text?, on.aim: Drag) {
+pub view Overhead(
+  rig: Rig,
+  streams: [Stream],
+  pose: Pose,
+  ghost: Pose,
+  ghost_label: Text?,
+  on.aim: Drag,
+) {
   live turn = from_thousandths(recoil.shove(streams).turn)
   live has_turn = @turn.abs() >= least_turn
   live lines = streams.map(flying => Line {
@@ -56,7 +63,9 @@ pub view Overhead(rig: Rig, streams: [Stream], pose: Pose, ghost: Pose, ghost_la
     </g>
     if @has_turn {
       <KeyEntry y={628} label="Turn">
-        <g class="turn-sample"><line x1="-22" x2="4"/><ArrowHead at={Spot { x: 4.0 }} way={Spot { x: 1.0 }}/></g>
+        <g class="turn-sample">
+          <line x1="-22" x2="4"/><ArrowHead at={Spot { x: 4.0 }} way={Spot { x: 1.0 }}/>
+        </g>
       </KeyEntry>
     }
     if ghost_label is some(label) and sticks_out(ghost, pose) {
