@@ -11,14 +11,7 @@ It's written in Stet, and has no server. **Stet's pages are experimental,** and 
     stet prove
     stet release        # writes the site to site/dist
 
-In site/src, model/ has the rules, with no vars or views. pictures/ draws them, and story/ has each chapter's words and state.
-
-## Questions for the owner
-
-- **Should passed drills outlast a reload?** Nothing is saved, so a reload loses them, with the guess and every setting. They could be kept in the browser, but recruits who share a computer would then need a way to start over.
-- **Should the bar show tenths of a psi?** Its losses are the differences between gauges in whole psi, so that they add up. With a 1-inch tip, and the throttle eased or a wide tip on the other outlet, a small loss can read "−0". At half throttle it reads "Pump −0, Main −1", though the pump loses more than the main.
-- **Should "Hold her steady" go by the exact turn?** It's judged as it's shown, to the nearest hundred, so 1,049 lb·ft passes a limit of 1,000. To be stricter, the page would have to show the turn more finely.
-- **Should "Over the top" need the Tilt slider?** Its order says so, but with a 3-inch tip, a drag alone can clear the containers. Either the words or the containers could change.
+In site/src, model/ has the rules, with no vars or views. pictures/ draws them, and story/ has each chapter's words and state. The coach's search, in model/advice.stet, runs as Wasm to keep a drag smooth.
 
 ## The rules
 
@@ -33,8 +26,12 @@ The proofs are about the model, for calls that return, and that every stream com
 - Only tested: that the pump's pressure, the climb and the resistances are the right size, against the fire service's formula.
 
 **The pressure falls at every loss.**
-- Proved: before rounding, each gauge reads less than the one before it. The bar's rounded losses are never negative, and with the remainder they add up to what the pump started with.
-- Only tested: the size of each loss, and that in the scrolling chapters each is at least one whole psi, for every tip.
+- Proved: before rounding, each gauge reads less than the one before it. The bar's rounded losses are never negative, and with the remainder they add up to what the pump started with, rounded the same way.
+- Only tested: the size of each loss, the rounding, and that in the scrolling chapters each is at least one whole psi, for every tip.
+
+**No loss on a bar reads zero.** If one would in whole psi, every bar on the stage is in tenths.
+- Proved: both outlets' bars use the same unit, and no loss that the water has got to is zero in it. That's at full throttle, or at any throttle with the stern shut. No chapter eases the throttle with the stern open, where a loss could be under a tenth.
+- Only tested: that the bars are in whole psi at all other times, and how the figures are written.
 
 **A stream goes where it's aimed.** A stream is a list of points, and the pictures draw that list.
 - Proved: each open outlet has one stream, and a shut one has none. Its first step goes to the side and the end that its monitor is swung to, and rises just if that's tilted. The step is what a table of sines gives for those two angles, to a thousandth of a foot. Seen from above, no later step turns back, or leaves the first one's line by more than rounding.
@@ -42,8 +39,11 @@ The proofs are about the model, for calls that return, and that every stream com
 
 **A hit counts only when the drawn stream reaches the target.**
 - Proved: a stream ends at its first point that touches the target, an obstacle or the sea, and no sooner. The lines between its points, taken at every thousandth of their length, never go more than 0.003 feet into any of those. That leaves out the first foot, which is inside the barrel. A drill counts a hit exactly when a stream's last point touches the target.
-- Only tested: whether a point is in a box, which obstacles each drill has, that the target and the containers are drawn where they're judged, and that a hit is drawn in front of it while a miss behind it is hidden. So is that the coach's advice is true of where a stream came down.
-- Neither: that the pier is drawn where it stops the water.
+- Only tested: whether a point is in a box, which obstacles each drill has, that the pier, the target and the containers are drawn where they're judged, and that a hit is drawn in front of it while a miss behind it is hidden.
+
+**Tilting the way that the coach says leads to a hit, and it says "No tilt" only when none hits.**
+- Proved: for a monitor that's missing, the advice is up or down exactly when some tilt on the slider would end its stream in the target. It's then toward the nearest such tilt, and down on a tie. Otherwise it blames the other valve exactly when some tilt would hit with that shut.
+- Only tested: that each trial changes just that tilt and that valve, which stream the coach speaks of, and its words. So is that "Wide", "Short by", "Over by" and "Blocked" are true of where the stream came down.
 
 **A fire goes out just when its drill's terms are met.**
 - Proved: a drill judges that the fire is being doused exactly when there's a hit, the streams that end in the target carry the water that it asks for, and the turn is within any limit that it sets. "Hold her steady" never allows a turn that reads above 1,000 lb·ft.
@@ -51,7 +51,7 @@ The proofs are about the model, for calls that return, and that every stream com
 
 **Recoil always acts opposite to the stream.**
 - Proved: each stream's recoil is its first step, reversed and multiplied by a positive force. Seen from above, it never pulls along any step of the stream, and it turns its own end of the boat away from the water. The boat's push and turn are the totals over the streams, and the turn is rounded to the nearest hundred pound-feet.
-- Only tested: the size of the force, against the water's momentum, and also the push in whole pounds, the drift, the words for the turn's side, and the arrows, with their heads and the turn's arc.
+- Only tested: the size of the force, against the water's momentum, and also the push in whole pounds, the drift, the words for the turn's side, the arrows, with their heads and the turn's arc, and the picture's key.
 
 ## What was decided
 
@@ -59,10 +59,16 @@ The proofs are about the model, for calls that return, and that every stream com
 - Each outlet's flow is rounded down to a whole gallon a minute.
 - A stream stops where its center line first touches something, even a corner. The spray around it is decoration, and never counts.
 - The coach calls a stream wide only if, seen from above, its line misses the whole target. "Short by" and "Over by" are measured along that line to the target's edge, and rounded up.
+- With two streams, the coach speaks of the one that lands nearer to the target's center. Its advice on tilt keeps the swing as it's set, and any hit will do, even one with too little water for the drill.
 - The stern can swing far enough only for the last target. For the others, the coach says that it can't.
 - "Push" is the level part of the recoil. The pocket card gives the whole force along the barrel.
 - Each experiment keeps its own settings, except that swapping the tip also retells the chapters before it. Choosing a drill starts it afresh, and the boat is held in place for the drills.
-- "Next drill" is on the stage, where Tab doesn't get to it from the drill's controls. The drills' tabs do the same job.
+- Passed drills don't outlast a reload, since recruits may share a computer. Nothing is saved.
+- "Hold her steady" goes by the turn as it's shown, to the nearest hundred, so 1,049 lb·ft passes its limit of 1,000.
+- The drills' bars don't list their losses, but go to tenths for the same tips as in "One pump, two mouths".
+- "Next drill" is on the stage, which follows the chapters in the document, so Tab gets to it from the stern's Tilt slider. Pressing it moves the focus to the new order, and scrolls there only if it was pressed from the keyboard.
+- No guide line crosses a label, so the lanes' reaches are in a column past the longest lane.
+- The recoil picture's key says "Turn" while there's an arrow, and "In 15 seconds" while the outline's bow or stern is over a foot from the boat's. Once she's let go, the outline marks where she began, and has no label.
 
 ## Stet's parts
 
