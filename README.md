@@ -53,6 +53,13 @@ The proofs are about the model, for calls that return, and that every stream com
 - Proved: each stream's recoil is its first step, reversed and multiplied by a positive force. Seen from above, it never pulls along any step of the stream, and it turns its own end of the boat away from the water. The boat's push and turn are the totals over the streams, and the turn is rounded to the nearest hundred pound-feet.
 - Only tested: the size of the force, against the water's momentum, and also the push in whole pounds, the drift, the words for the turn's side, the arrows, with their heads and the turn's arc, and the picture's key.
 
+**The wind bends a stream, and does nothing else.** It's steady, level and the same at every height, at 0 to 25 knots from ahead, astern, port or starboard. It blows only in "The wind has a say" and the last two drills.
+- In open water, no stream comes down upwind of where it would in still air.
+- Wind changes no flow, pressure or recoil.
+- In wind too, a hit counts only when the drawn stream reaches the target.
+
+**In a wind, the coach's advice leads to a hit whenever some aim would.** It says to tilt if some tilt hits, and otherwise to swing toward the nearest swing that has one. Failing that, it says whether the other valve is to blame.
+
 ## What was decided
 
 - The boat is invented. Her pump makes 200 psi against shut valves, and drag is a simple rule by which thin streams slow sooner. It's a lesson, and not a pump chart.
