@@ -15,10 +15,14 @@ pub fn force(stream: Stream) -> Point {
   // So the boat is never pulled along after its water.
   claim result.ahead * (next.ahead - tip.ahead) <= 0
   claim result.starboard * (next.starboard - tip.starboard) <= 0
-  claim every i in 1..stream.points.size {
-    (from, to) = (stream.points[i - 1], stream.points[i])
-    result.ahead * (to.ahead - from.ahead) <= 0
-      and result.starboard * (to.starboard - from.starboard) <= 0
+
+  // Only a wind can turn a later step back the way that the boat is pushed.
+  claim if stream.wind.is_still() {
+    every i in 1..stream.points.size {
+      (from, to) = (stream.points[i - 1], stream.points[i])
+      result.ahead * (to.ahead - from.ahead) <= 0
+        and result.starboard * (to.starboard - from.starboard) <= 0
+    }
   }
 
   (way, pounds) = (stream.jet.direction, stream.jet.reaction)

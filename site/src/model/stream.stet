@@ -3,15 +3,16 @@
 import ./jet { Direction, Jet }
 import ./rig { Outlet, Rig }
 import ./space { Block, Point, feet, foot, from_feet }
+import ./wind { Wind }
 
 const gravity = 32.17
 
-// The air slows a stream by a factor of e over this many feet for each inch of bore, so a thick
-// stream keeps its speed for longer than a thin one does.
+// The air slows a stream by a factor of e over this many feet of it for each inch of bore, so a
+// thick stream keeps its speed for longer than a thin one does.
 const carry_per_inch = 85.0
 
-// What there is to hit. With nothing in it, it's open water.
-pub data Range { target: Block? = none, obstacles: List<Block> = [] }
+// What there is to hit, and the wind over it. With nothing in it, it's open water in still air.
+pub data Range { target: Block? = none, obstacles: List<Block> = [], wind: Wind = Wind {} }
 
 pub type Landing = target | obstacle | water
 
@@ -87,9 +88,11 @@ spec fn holds_course(from: Point, to: Point, first: Point, roundings: Int) -> Bo
   keeps_bearing(to.ahead - from.ahead, to.starboard - from.starboard, first, roundings)
 }
 
-// The points are a foot apart, except that the last step is cut short where it meets something.
+// The points are a foot apart, except that the last step is cut short where it meets something, and
+// that they're closer wherever the water is slower than the wind.
 pub type Stream {
   pub readonly jet: Jet,
+  pub readonly wind: Wind,
   pub readonly points: List<Point>,
   pub readonly landing: Landing,
 }
@@ -98,16 +101,24 @@ pub type Stream {
   claim @points[1].ahead - @points[0].ahead == @jet.direction.ahead
   claim @points[1].starboard - @points[0].starboard == @jet.direction.starboard
   claim @points[1].up - @points[0].up == @jet.direction.up
-  // The rest of it follows that first step.
-  claim every i in 1..@points.size {
-    roundings = if i == @points.size - 1 { 2 } else { 1 }
-    holds_course(@points[i - 1], @points[i], @jet.direction, roundings)
+  // In still air, the rest of it follows that first step.
+  claim if @wind.is_still() {
+    every i in 1..@points.size {
+      roundings = if i == @points.size - 1 { 2 } else { 1 }
+      holds_course(@points[i - 1], @points[i], @jet.direction, roundings)
+    }
   }
 
 pub fn Stream.end(self) -> Point { @points[@points.size - 1] }
 
-// How many feet it covers over the water.
-pub fn Stream.reach(self) -> Int { @points[0].level_feet_to(@end()).round().to_int_clamped() }
+// How many feet out it comes down, along its barrel's bearing. That's negative if it's blown back
+// behind its monitor.
+pub fn Stream.reach(self) -> Int {
+  (tip, end, bearing) = (@points[0], @end(), bearing_of(@jet.direction))
+  out = feet(end.ahead - tip.ahead) * bearing.ahead
+    + feet(end.starboard - tip.starboard) * bearing.starboard
+  out.round().to_int_clamped()
+}
 
 // One stream for each outlet that's open, with the bow's first.
 pub fn all(rig: Rig, range: Range = Range {}) -> List<Stream> {
@@ -120,6 +131,7 @@ pub fn all(rig: Rig, range: Range = Range {}) -> List<Stream> {
   claim if rig.bow.is_open { result[0].jet.outlet == :bow }
   claim if rig.stern.is_open { result[result.size - 1].jet.outlet == :stern }
   claim every stream in result { stops_at_first_thing(stream, range) }
+  claim every stream in result { stream.wind == range.wind }
 
   // This leaves out the first step, which is still inside the barrel.
   claim every stream in result {
@@ -153,7 +165,7 @@ pub fn from_outlet(rig: Rig, outlet: Outlet, range: Range = Range {}) -> Stream?
 }
 
 fn fly(source: Jet, range: Range) -> Stream {
-  claim identical(result.jet, source)
+  claim identical(result.jet, source) and result.wind == range.wind
 
   // It's a hit if the stream ends in the target, and not otherwise.
   claim (result.landing == :target) == range.is_on_target(result.end())
@@ -165,25 +177,37 @@ fn fly(source: Jet, range: Range) -> Stream {
   }
 
   start = jet.origin(source.outlet)
-  first_level = level_feet(source.direction)
+  (first_level, bearing) = (level_feet(source.direction), bearing_of(source.direction))
+  air = air_around(source, range.wind)
   var points: List<Point> = [start, partway(start, source.direction, whole_step)]
   var velocity = launch_velocity(source)
   loop {
     spec last = points.size - 1
 
     // Only a step that has met something is cut short, and so rounded twice.
-    invariant every i in 1..last { holds_course(points[i - 1], points[i], source.direction, 1) }
-    invariant holds_course(points[last - 1], points[last], source.direction, 2)
-    invariant if is_in_open_air(points[last], range) {
+    invariant if range.wind.is_still() {
+      (every i in 1..last { holds_course(points[i - 1], points[i], source.direction, 1) })
+        and holds_course(points[last - 1], points[last], source.direction, 2)
+    }
+
+    invariant if range.wind.is_still() and is_in_open_air(points[last], range) {
       holds_course(points[last - 1], points[last], source.direction, 1)
     }
 
     here = points[points.size - 1]
-    if range.what_is_at(here) is some(landing) { return Stream { jet: source, points, landing } }
-    velocity = velocity.after_a_foot(carry_per_inch * source.tip.inches)
-    step = velocity.step(source.direction, first_level)
+    if range.what_is_at(here) is some(landing) {
+      return Stream { jet: source, wind: range.wind, points, landing }
+    }
+
+    velocity = velocity.after_a_step(air)
+    step = if range.wind.is_still() {
+      velocity.straight_step(source.direction, first_level)
+    } else {
+      velocity.bent_step(bearing, air)
+    }
+
     free = range.free_part(here, step)
-    proof cutting_keeps_bearing(step, free, source.direction)
+    proof if range.wind.is_still() { cutting_keeps_bearing(step, free, source.direction) }
     proof free_part_goes_through_nothing(range, here, step, free)
     points.push(partway(here, step, free))
   }
@@ -246,8 +270,17 @@ fn cut(length: Int, part: Part) -> Int {
   (length * part + whole_step / 2).floor_div(whole_step)
 }
 
-// In feet a second. With no wind, a stream stays in the upright plane that it starts in.
-data Velocity { level: F64 = 0.0, up: F64 = 0.0 }
+// A level foot, in the way that a barrel points.
+data Bearing { ahead: F64, starboard: F64 }
+
+fn bearing_of(way: Direction) -> Bearing {
+  level = level_feet(way)
+  Bearing { ahead: feet(way.ahead) / level, starboard: feet(way.starboard) / level }
+}
+
+// In feet a second: along the barrel's bearing, to the right of it, and up. Only a wind moves a
+// stream out of the upright plane that it starts in.
+data Velocity { level: F64 = 0.0, right: F64 = 0.0, up: F64 = 0.0 }
 Velocity is vector
 
 fn launch_velocity(source: Jet) -> Velocity {
@@ -257,10 +290,39 @@ fn launch_velocity(source: Jet) -> Velocity {
 
 fn level_feet(way: Direction) -> F64 { feet(way.ahead).hypot(feet(way.starboard)) }
 
-fn Velocity.speed(self) -> F64 { (@level * @level + @up * @up).sqrt() }
+fn Velocity.speed(self) -> F64 { (@level * @level + @right * @right + @up * @up).sqrt() }
 
-fn Velocity.after_a_foot(self, carry: F64) -> Velocity {
-  self * (1.0 - 1.0 / carry) - Velocity { up: gravity / @speed() }
+// The air as one jet meets it.
+data Air { velocity: Velocity, speed: F64, carry: F64 }
+
+fn air_around(source: Jet, blowing: Wind) -> Air {
+  (bearing, from, speed) = (bearing_of(source.direction), blowing.from, blowing.feet_per_second())
+  way = Velocity {
+    level: from.to_ahead * bearing.ahead + from.to_starboard * bearing.starboard,
+    right: from.to_starboard * bearing.ahead - from.to_ahead * bearing.starboard,
+  }
+
+  Air { velocity: way * speed, speed, carry: carry_per_inch * source.tip.inches }
+}
+
+// A step lasts until the water or the wind has gone a foot. Going by the water alone wouldn't do,
+// since a head wind can bring a lob to a standstill.
+fn Velocity.steps_per_second(self, air: Air) -> F64 { max(@speed(), air.speed) }
+
+fn Velocity.after_a_step(self, air: Air) -> Velocity {
+  (rate, through_air) = (@steps_per_second(air), self - air.velocity)
+  kept = 1.0 - through_air.speed() / rate / air.carry
+  air.velocity + through_air * kept - Velocity { up: gravity / rate }
+}
+
+// The next step of a stream in a wind.
+fn Velocity.bent_step(self, bearing: Bearing, air: Air) -> Direction {
+  way = self / @steps_per_second(air)
+  Point {
+    ahead: from_feet(way.level * bearing.ahead - way.right * bearing.starboard),
+    starboard: from_feet(way.level * bearing.starboard + way.right * bearing.ahead),
+    up: from_feet(way.up),
+  }
 }
 
 // How much farther a step goes over the water than the first one did, in parts of `same_length`.
@@ -269,8 +331,8 @@ const stretch_bits = 18
 const same_length = 1 << stretch_bits
 type Stretch = Int where 0 <= it <= 8 * same_length
 
-// The next foot of a stream whose first step went `first_level` feet over the water.
-fn Velocity.step(self, first: Direction, first_level: F64) -> Direction {
+// The next foot of a stream in still air, whose first step went `first_level` feet over the water.
+fn Velocity.straight_step(self, first: Direction, first_level: F64) -> Direction {
   claim keeps_bearing(result.ahead, result.starboard, first, roundings: 1)
 
   speed = @speed()
