@@ -13,6 +13,7 @@
   --brass: #f2bd5b;
   --loss: #ff8a6b;
   --good: #74e0a5;
+  --wind: #c8f0b4;
   --font-size: 16px;
   --font-heading: "Iowan Old Style", Charter, Georgia, "Liberation Serif", serif;
 }

@@ -16,6 +16,7 @@
   .contents { display: none; }
   #stage { order: -1; height: 50svh; box-shadow: 0 6px 16px #0008; }
 
-  /* Whatever a link or the Tab key scrolls to comes up below the stage. */
-  .chapters :global(*) { scroll-margin-top: 50svh; }
+  /* Whatever a link or the Tab key scrolls to comes up below the stage, even when the scroll is
+     rounded to a whole pixel. */
+  .chapters :global(*) { scroll-margin-top: calc(50svh + 1px); }
 }

@@ -9,6 +9,7 @@ import ./story/sharing
 import ./story/summary { Summary }
 import ./story/tips
 import ./story/walk
+import ./story/weather
 
 // The coach may fly 152 streams at each move of a drag, which is too slow as JavaScript.
 const config = site.Config { wasm: ["site/src/model/advice"] }
@@ -26,6 +27,7 @@ view Page() {
         <curves.Lesson/>
         <sharing.Lesson/>
         <kickback.Lesson/>
+        <weather.Lesson/>
         <practice.Lesson/>
       </div>
 
@@ -35,6 +37,7 @@ view Page() {
           :curves => <curves.Scene/>
           :sharing => <sharing.Scene/>
           :recoil => <kickback.Scene/>
+          :wind => <weather.Scene/>
           :drills => <practice.Scene/>
           else => <walk.Scene/>
         }

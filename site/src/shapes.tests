@@ -9,6 +9,8 @@ pub fn Place.distance_to(self, other: Place) -> F64 { (other.x - @x).hypot(other
 // Something that starts at one place and points at another.
 pub data Ray { from: Place, to: Place }
 
+pub fn Ray.length(self) -> F64 { @from.distance_to(@to) }
+
 // Clockwise from the picture's right.
 pub fn Ray.degrees(self) -> F64 { (@to.y - @from.y).atan2(@to.x - @from.x).to_degrees() }
 
@@ -20,6 +22,14 @@ pub fn Ray.degrees_off(self, degrees: F64) -> F64 {
 pub fn stream_ray(tab: BrowserTab, outlet: Str, steps: Int) -> Ray {
   line = drawn(tab, "#stage [data-outlet={outlet}] .core").map(((x, y)) => Place { x, y })
   Ray { from: line[0], to: line[steps] }
+}
+
+// From the middle of the wind's arrow to the corner that's farthest from that, which is its point.
+pub fn vane(tab: BrowserTab) -> Ray {
+  (arrow, from) = ("#stage .vane path", Place { x: 0.0, y: 0.0 })
+  point = corners(tab, arrow).max_by(corner => from.distance_to(corner).to_int_clamped())
+    else panic("it has corners")
+  Ray { from, to: transformed(tab, arrow, point) }
 }
 
 // How far the only splash on the stage is from the end of the only stream.

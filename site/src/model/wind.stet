@@ -18,3 +18,9 @@ pub data Wind { knots: Knots = 0, from: Quarter = :ahead }
 pub fn Wind.is_still(self) -> Bool { @knots == 0 }
 
 pub fn Wind.feet_per_second(self) -> F64 { F64(@knots) * feet_per_second_per_knot }
+
+pub fn Wind.label(self) -> Text {
+  if @is_still() { "No wind" } else { "{@knots.with_noun("knot", "knots")} from {@from.name}" }
+}
+
+expect Wind { knots: 1, from: :astern }.label() == "1 knot from astern"

@@ -10,8 +10,8 @@ import ./sketch { Spot }
 const zoom = 4.6
 const middle = Spot { x: 480.0, y: 380.0 }
 
-fn from_above(point: Point) -> Spot {
-  Spot { x: feet(point.ahead), y: feet(point.starboard) } * zoom
+pub fn from_above(point: Point, scale: F64) -> Spot {
+  Spot { x: feet(point.ahead), y: feet(point.starboard) } * scale
 }
 
 pub fn place_under(spot: Spot) -> Point {
@@ -41,7 +41,9 @@ pub view Overhead(
   live has_turn = @turn.abs() >= least_turn
   live lines = streams.map(flying => Line {
     outlet: flying.jet.outlet,
-    spots: flying.points.map(point => center_of(pose) + from_above(point).turned(pose.radians)),
+    spots: flying.points.map(
+      point => center_of(pose) + from_above(point, zoom).turned(pose.radians)
+    ),
   })
 
   <Aimable
@@ -52,11 +54,15 @@ pub view Overhead(
     <Water/>
     <path class="ghost" transform="{placement(ghost)} scale({zoom})" d={hull}/>
     <g class="boat" transform={placement(pose)}>
-      <Deck rig={rig}/>
+      <Deck rig={rig} scale={zoom}/>
       for flying in streams key flying.jet.outlet {
         <g data-outlet={flying.jet.outlet.name}>
-          <Plume line={flying.points.map(from_above)} tip={flying.jet.tip} foot={zoom}/>
-          <RecoilArrow of={flying}/>
+          <Plume
+            line={flying.points.map(point => from_above(point, zoom))}
+            tip={flying.jet.tip}
+            foot={zoom}
+          />
+          <RecoilArrow of={flying} scale={zoom}/>
         </g>
       }
       if @has_turn { <TurnArrow turn={@turn}/> }
@@ -101,8 +107,8 @@ view Water() {
 
 const hull = "M-33-9H10Q28-9 37 0Q28 9 10 9H-33Q-35.5 9-35.5 0T-33-9Z"
 
-view Deck(rig: Rig) {
-  <g transform="scale({zoom})">
+pub view Deck(rig: Rig, scale: F64) {
+  <g transform="scale({scale})">
     <path class="deck" d={hull}/>
     <rect class="cabin" x="-17" y="-5.5" width="31" height="11" rx="2"/>
     <rect class="roof" x="-6" y="-4.4" width="17" height="8.8" rx="1.5"/>
@@ -121,9 +127,9 @@ view Deck(rig: Rig) {
 }
 
 // The arrow shows the level part of the recoil.
-view RecoilArrow(of: Stream) {
+pub view RecoilArrow(of: Stream, scale: F64) {
   live push = recoil.shove([of])
-  live tail = from_above(of.points[0])
+  live tail = from_above(of.points[0], scale)
   live shaft =
     Spot { x: from_thousandths(@push.ahead), y: from_thousandths(@push.starboard) } * 0.22
   live head = @tail + @shaft
@@ -154,7 +160,7 @@ view TurnArrow(turn: F64) {
 view ArrowHead(at: Spot, way: Spot) {
   <path
     class="head"
-    transform="translate({at.x} {at.y}) rotate({way.y.atan2(way.x).to_degrees()})"
+    transform="translate({at.x} {at.y}) rotate({way.degrees()})"
     d="M-2-13L22 0L-2 13Z"
   />
 }

@@ -11,6 +11,9 @@ pub Spot is vector
 
 pub fn Spot.length(self) -> F64 { @x.hypot(@y) }
 
+// Its direction, clockwise from the right.
+pub fn Spot.degrees(self) -> F64 { @y.atan2(@x).to_degrees() }
+
 // Turns clockwise about the origin.
 pub fn Spot.turned(self, radians: F64) -> Spot {
   (sine, cosine) = (radians.sin(), radians.cos())

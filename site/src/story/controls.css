@@ -76,3 +76,7 @@
 
 .valve b { margin-right: auto; color: var(--ink); font-size: 1rem; }
 .shut .valve b { color: var(--soft-ink); }
+
+.quarters { grid-template-columns: auto repeat(4, minmax(max-content, 1fr)); align-items: center; }
+.quarters span { padding-right: 0.2rem; color: var(--soft-ink); font-size: 0.88rem; }
+.monitor .quarters label { padding: 0.4rem 0.15rem; }

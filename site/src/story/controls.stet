@@ -1,5 +1,6 @@
 import page
 import ../model/rig { Monitor, Outlet, Swing, Tip }
+import ../model/wind { Quarter, Wind, max_knots }
 
 // Each tip is shown end on, with its bore to scale.
 pub view TipPicker(label: Str, chosen: Tip?, on.pick: Tip) {
@@ -49,7 +50,7 @@ pub view MonitorControls(outlet: Outlet, edit monitor: Monitor, can_aim: Bool = 
   </div>
 }
 
-view AimSliders(outlet: Outlet, edit monitor: Monitor) {
+pub view AimSliders(outlet: Outlet, edit monitor: Monitor) {
   <Slider label="Swing" reading={bearing(outlet, @monitor.swing)}>
     <input
       type="range"
@@ -69,6 +70,38 @@ view AimSliders(outlet: Outlet, edit monitor: Monitor) {
       value={edit @monitor.elevation}
     />
   </Slider>
+}
+
+pub view WindControls(edit wind: Wind) {
+  var group = page.uuid()
+
+  <div class="monitor" role="group" aria-label="Wind">
+    <Slider label="Wind" reading={@wind.knots.with_noun("knot", "knots")}>
+      <input
+        type="range"
+        aria-label="Wind speed"
+        aria-valuetext={@wind.knots.with_noun("knot", "knots")}
+        min="0"
+        max={max_knots}
+        value={edit @wind.knots}
+      />
+    </Slider>
+    <div class="tips quarters" role="radiogroup" aria-label="Wind from">
+      <span aria-hidden="true">"From"</span>
+      for quarter in Quarter.all {
+        <label>
+          <input
+            type="radio"
+            name="quarters-{@group}"
+            aria-label="Wind from {quarter.name}"
+            checked={@wind.from == quarter}
+            on.change={@wind.from = quarter}
+          />
+          {quarter.label}
+        </label>
+      }
+    </div>
+  </div>
 }
 
 fn bearing(outlet: Outlet, swing: Swing) -> Text {

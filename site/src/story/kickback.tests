@@ -179,7 +179,7 @@ test "she can be let go from the keyboard, straight after aiming" {
   expect boat(tab) != at_rest
 }
 
-test "letting her go brings her to the stage, even if the drills have begun" {
+test "letting her go brings her to the stage, even if the next chapter has begun" {
   tab = open_at("recoil")
   tab.scroll_by(css("main"), 0.0, 500.0)
   wait(100ms)

@@ -14,6 +14,7 @@ pub table Chapter | topic: Str        | title: Str {
   curves          | "The balance"     | "Where pump meets plumbing"
   sharing         | "A second outlet" | "One pump, two mouths"
   recoil          | "Recoil"          | "The water pushes back"
+  wind            | "The wind"        | "The wind has a say"
   drills          | "Drills"          | "Your turn on the nozzle"
 }
 

@@ -1,0 +1,129 @@
+import test_tabs { BoundingBox, BrowserTab, css, wait }
+import ../helpers { aim_by_sliders, control, drawn, number, open_at }
+import ../shapes { Place, Ray, stream_ray, vane }
+
+with test_tabs
+
+fn set_wind(tab: BrowserTab, knots: Int, from: Str) {
+  tab.type(control("Wind speed"), "{knots}")
+  tab.click(control("Wind from {from}"))
+}
+
+fn line_of(tab: BrowserTab, selector: Str) -> List<Place> {
+  drawn(tab, selector).map(((x, y)) => Place { x, y })
+}
+
+fn span_of(tab: BrowserTab, selector: Str) -> Ray {
+  [from, .., to] = line_of(tab, selector) else panic("a line has two ends")
+  Ray { from, to }
+}
+
+fn recoil_arrow(tab: BrowserTab) -> Ray {
+  [x1, y1, x2, y2] = ["x1", "y1", "x2", "y2"].map(name => number(tab, ".recoil line", name))
+    else panic("there are four")
+  Ray { from: Place { x: x1, y: y1 }, to: Place { x: x2, y: y2 } }
+}
+
+test "the chapter comes just before the drills" {
+  titles = open_at("wind").texts(css("section h2"))
+  expect titles[titles.size - 2..] == ["The wind has a say", "Your turn on the nozzle"]
+}
+
+// The bow is to the right, and starboard is down.
+test "as it starts, the stream bends to starboard, and the recoil points dead astern" {
+  tab = open_at("wind")
+  expect tab.texts(css("section.current .slider b")) == ["15 knots", "dead ahead", "30° up"]
+  expect tab.is_checked(control("Wind from port")) and tab.is_checked(control("Bow tip: 2 inch"))
+  expect tab.texts(css(".vane")) == ["15 knots from port"] and vane(tab).degrees_off(90.0) < 0.1
+
+  // It comes down 208 feet out and 47 across, where still air would take it 210 feet dead ahead.
+  (curved, dashed) = (span_of(tab, "#stage .core"), span_of(tab, ".still-air polyline"))
+  foot = dashed.from.distance_to(dashed.to) / 210.0
+  expect curved.from == dashed.from and dashed.degrees() == 0.0
+  expect ((curved.to.x - curved.from.x) / foot).is_near(208.0, 1.0)
+  expect ((curved.to.y - curved.from.y) / foot).is_near(47.0, 1.0)
+  expect stream_ray(tab, "bow", 1).degrees() == 0.0 and recoil_arrow(tab).degrees_off(180.0) == 0.0
+  expect tab.texts(css(".still-air")) == ["Still air"] and tab.texts(css(".recoil")) == ["772 lb"]
+}
+
+test "the arrow and the stream go the way that the wind blows, and the recoil takes no notice" {
+  tab = open_at("wind")
+  tab.type(control("Bow swing"), "-45")
+  before = recoil_arrow(tab)
+  for (from, degrees) in [("ahead", 180.0), ("astern", 0.0), ("starboard", -90.0), ("port", 90.0)] {
+    set_wind(tab, 20, from)
+    expect tab.texts(css(".vane")) == ["20 knots from {from}"]
+    expect vane(tab).degrees_off(degrees) < 0.1
+
+    ends = Ray { from: span_of(tab, ".still-air polyline").to, to: span_of(tab, "#stage .core").to }
+    expect ends.degrees_off(degrees) < 25.0
+    expect recoil_arrow(tab).degrees_off(135.0) < 0.2
+    expect recoil_arrow(tab).length().is_near(before.length(), 0.01)
+  }
+
+  tab.type(control("Wind speed"), "0")
+  expect tab.texts(css(".vane")) == ["No wind"] and tab.count(css(".vane path, .gust")) == 0
+  expect span_of(tab, "#stage .core") == span_of(tab, ".still-air polyline")
+}
+
+test "everything can be set from the keyboard" {
+  tab = open_at("wind")
+  tab.focus(control("Wind speed"))
+  for key in ["right", "tab", "right", "tab", "left", "tab", "left", "tab", "right"] {
+    tab.press(key)
+  }
+
+  expect tab.texts(css(".vane")) == ["16 knots from starboard"]
+  expect tab.is_checked(control("Bow tip: 1½ inch"))
+  expect tab.texts(css("section.current .slider b")) == ["16 knots", "1° port", "31° up"]
+}
+
+test "a drag points the barrel at the pointer, however the picture zooms" {
+  tab = open_at("wind")
+  tab.point_at(css(".aimable"), 690.0, 200.0)
+  tab.pointer_down()
+  expect tab.value(control("Bow swing")) == "-45"
+  tab.point_at(css(".aimable"), 490.0, 600.0)
+  expect tab.value(control("Bow swing")) == "90"
+  expect span_of(tab, ".still-air polyline").degrees_off(90.0) < 0.1
+}
+
+fn is_within(inner: BoundingBox, outer: BoundingBox) -> Bool {
+  outer.x <= inner.x
+    and inner.x + inner.width <= outer.x + outer.width
+    and outer.y <= inner.y
+    and inner.y + inner.height <= outer.y + outer.height
+}
+
+test "both streams and their labels are wholly in view, in a window of any shape" {
+  set_time_limit(120s)
+  (width, height) = each((360, 740), (320, 640), (740, 360), (1100, 530), (1280, 800))
+  tab = open_at("wind")
+  tab.resize(width, height)
+  tab.visit("/#chapter-wind")
+  wait(100ms)
+  tab.type(control("Wind speed"), "25")
+  for (from, bore, swing, tilt) in [
+    ("astern", "2", 0, 35), ("starboard", "2", -90, 35), ("port", "2", 90, 35),
+    ("ahead", "2", -135, 35), ("astern", "2", 20, 30), ("ahead", "1", 0, 75), ("port", "4", -90, 0),
+  ] {
+    tab.click(control("Wind from {from}"))
+    tab.click(control("Bow tip: {bore} inch"))
+    aim_by_sliders(tab, "Bow", swing, tilt)
+    picture = tab.bounding_box(css(".aimable"))
+    covers = tab.bounding_boxes(css("#stage :is(.figures, .vane, .side)"))
+    expect is_within(picture, BoundingBox {
+      x: 0.0,
+      y: 0.0,
+      width: F64(width),
+      height: F64(height),
+    })
+
+    for selector in ["#stage .plume", ".still-air polyline", ".still-air text", ".recoil"] {
+      shown = tab.bounding_box(css(selector))
+      expect is_within(shown, picture) and not covers.any(cover => cover.overlaps(shown))
+    }
+
+    expect tab.bounding_box(css(".still-air text")).height >= 10.0
+  }
+}
