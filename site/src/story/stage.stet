@@ -10,7 +10,7 @@ pub view Figures(children: view()) {
 pub view Figure(label: Str, amount: Int, unit: Str) {
   <div>
     <dt>{label}</dt>
-    <dd>"{amount.with_commas()} " <small>{unit}</small></dd>
+    <dd>"{amount.with_commas().replace("-", "−")} " <small>{unit}</small></dd>
   </div>
 }
 

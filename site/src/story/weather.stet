@@ -1,18 +1,21 @@
 // The chapter on wind.
 import ../model/aiming
+import ../model/hydraulics
+import ../model/recoil
 import ../model/rig { Rig }
-import ../model/stream { Range }
 import ../model/wind { Wind }
+import ../model/windage
 import ../pictures/aimable { Drag }
 import ../pictures/drift_chart { DriftChart }
 import ./controls { AimSliders, TipPicker, WindControls }
 import ./reading { Section }
+import ./stage { Figure, Figures, Instruments }
 
 var setup = Rig {}
 var blowing = Wind { knots: 15, from: :port }
 
-live bent = stream.all(@setup, Range { wind: @blowing })[0]
-live still = stream.all(@setup)[0]
+live bent = windage.stream_in(@blowing, @setup.bow)
+live still = windage.stream_in(Wind {}, @setup.bow)
 
 fn swing(drag: Drag) {
   @setup.bow.swing = aiming.swing_toward(:bow, drift_chart.place_toward(drag.to))
@@ -33,4 +36,19 @@ pub view Lesson() {
 
 pub view Scene() {
   <DriftChart rig={@setup} bent={@bent} still={@still} on.aim={swing(value)}/>
+  <Figures>
+    <Figure label="Pump flow" amount={hydraulics.flows(@setup).pump} unit="gpm"/>
+    <Figure label="Push" amount={recoil.shove([@bent]).pounds()} unit="lb"/>
+    <Figure label="Reach" amount={@bent.reach()} unit="ft"/>
+    <Figure label="Blown" amount={windage.blown(@bent, @still)} unit="ft"/>
+  </Figures>
+  <Instruments>
+    <div class="report"><p role="status">{verdict()}</p></div>
+  </Instruments>
+}
+
+fn verdict() -> Text {
+  tip = windage.farthest(@blowing, @setup.bow)
+  reach = windage.reach_with(tip, @blowing, @setup.bow)
+  "At this aim, the {tip.bore}-inch tip throws the farthest, at {reach.with_noun("foot", "feet")}."
 }

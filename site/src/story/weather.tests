@@ -1,5 +1,5 @@
 import test_tabs { BoundingBox, BrowserTab, css, wait }
-import ../helpers { aim_by_sliders, control, drawn, number, open_at }
+import ../helpers { aim_by_sliders, control, drawn, figures, number, open_at, report }
 import ../shapes { Place, Ray, stream_ray, vane }
 
 with test_tabs
@@ -126,4 +126,57 @@ test "both streams and their labels are wholly in view, in a window of any shape
 
     expect tab.bounding_box(css(".still-air text")).height >= 10.0
   }
+}
+
+// The ticket's distances come from a finely stepped flight. It allows three feet, and this one.
+fn expect_distances(tab: BrowserTab, reach: Int, blown: Int) {
+  for (figure, label, expected) in [
+    (figures(tab)[2], "Reach", reach),
+    (figures(tab)[3], "Blown", blown),
+  ] {
+    shown = figure.strip_prefix("{label} ")?.strip_suffix(" ft")?.replace("−", "-").to_int()
+      else panic("the figure has another form")
+    expect (shown - expected).abs() <= 1
+  }
+}
+
+test "thin streams and lobs are blown the farthest" {
+  tab = open_at("wind")
+  expect figures(tab)[..2] == ["Pump flow 1,415 gpm", "Push 772 lb"]
+  expect_distances(tab, 208, 47)
+  tab.click(control("Bow tip: 1 inch"))
+  expect_distances(tab, 150, 56)
+  tab.click(control("Bow tip: 4 inch"))
+  expect_distances(tab, 107, 10)
+  tab.click(control("Bow tip: 2 inch"))
+  tab.type(control("Bow tilt"), "60")
+  expect_distances(tab, 161, 78)
+}
+
+test "a head wind favors a wider tip, and no wind changes the flow or the push" {
+  tab = open_at("wind")
+  set_wind(tab, 20, "ahead")
+  expect_distances(tab, 122, 88)
+  expect report(tab) == "At this aim, the 2½-inch tip throws the farthest, at 129 feet."
+  expect figures(tab)[..2] == ["Pump flow 1,415 gpm", "Push 772 lb"]
+
+  set_wind(tab, 20, "astern")
+  expect_distances(tab, 300, 90)
+  expect report(tab) == "At this aim, the 2-inch tip throws the farthest, at 300 feet."
+  expect figures(tab)[..2] == ["Pump flow 1,415 gpm", "Push 772 lb"]
+
+  tab.type(control("Wind speed"), "0")
+  expect figures(tab) == ["Pump flow 1,415 gpm", "Push 772 lb", "Reach 210 ft", "Blown 0 ft"]
+  expect report(tab) == "At this aim, the 2-inch tip throws the farthest, at 210 feet."
+}
+
+test "a thin lob into a strong wind comes down astern of the boat" {
+  tab = open_at("wind")
+  set_wind(tab, 25, "ahead")
+  tab.click(control("Bow tip: 1 inch"))
+  tab.type(control("Bow tilt"), "75")
+  expect_distances(tab, -102, 166)
+  expect figures(tab)[2].starts_with("Reach −")
+  expect tab.bounding_box(css(".landing")).x < tab.bounding_box(css("#stage .deck")).x - 50.0
+  expect recoil_arrow(tab).degrees_off(180.0) == 0.0
 }
