@@ -4,6 +4,7 @@ import ./recoil
 import ./rig { Monitor, Rig }
 import ./space { Block }
 import ./stream { Range, Stream }
+import ./wind { Wind }
 
 // A drill may ask for a least flow on the target, and may limit the turn in pound-feet.
 pub table Drill | least_gpm: Int | most_turn: Int? {
@@ -12,6 +13,8 @@ pub table Drill | least_gpm: Int | most_turn: Int? {
   big_fire      | 2_000          | none
   over_the_top  | 0              | none
   hold_steady   | 1_000          | 1_000
+  crosswind     | 0              | none
+  into_the_wind | 0              | none
 }
 
 pub const pier = Block { aft: -400, fore: 232, port: -114, starboard: -75, bottom: 0, top: 6 }
@@ -19,8 +22,8 @@ pub const containers = Block { aft: 98, fore: 136, port: -93, starboard: -77, bo
 
 pub fn Drill.target(self) -> Block {
   match self {
-    :first_water => target_at(100, -80)
-    :long_shot => target_at(200, -80)
+    :first_water | :into_the_wind => target_at(100, -80)
+    :long_shot | :crosswind => target_at(200, -80)
     :big_fire => target_at(148, -80)
     :over_the_top => target_at(146, -96)
     :hold_steady => target_at(52, -80)
@@ -38,10 +41,22 @@ fn target_at(aft: i16, starboard: i16) -> Block {
   }
 }
 
+pub fn Drill.wind(self) -> Wind {
+  match self {
+    :crosswind => Wind { knots: 15, from: :starboard }
+    :into_the_wind => Wind { knots: 25, from: :ahead }
+    else => Wind {}
+  }
+}
+
 pub fn Drill.range(self) -> Range {
+  // The first five are in still air, so all that's claimed of still air holds in them.
+  claim result.wind.is_still() == (Int(self) < 5)
+
   Range {
     target: @target(),
     obstacles: if self == :over_the_top { [pier, containers] } else { [pier] },
+    wind: @wind(),
   }
 }
 
@@ -53,6 +68,8 @@ pub fn Drill.starting_rig(self) -> Rig {
     :big_fire => Monitor { swing: -33, elevation: 15 }
     :over_the_top => Monitor { swing: -38, elevation: 16 }
     :hold_steady => Monitor { swing: -68, elevation: 6 }
+    :crosswind => Monitor { swing: -25, elevation: 25 }
+    :into_the_wind => Monitor { tip: :one_and_a_half, swing: -46, elevation: 6 }
   }
 
   Rig { bow, stern: Monitor { is_open: false, swing: -100 } }

@@ -11,7 +11,7 @@ fn winning_tips(drill: Drill) -> List<Tip> {
 
 test "each drill starts with its own mistake" {
   expect Drill.all.map(drill => drill.judge(drill.starting_rig()))
-    == [:miss, :miss, :too_little, :miss, :turning]
+    == [:miss, :miss, :too_little, :miss, :turning, :miss, :miss]
 }
 
 test "pointing at the target wins only with the right tip" {
@@ -20,6 +20,7 @@ test "pointing at the target wins only with the right tip" {
   expect winning_tips(:big_fire) == [:three]
   expect winning_tips(:over_the_top).is_empty()
   expect winning_tips(:hold_steady).is_empty()
+  expect winning_tips(:crosswind).is_empty() and winning_tips(:into_the_wind).is_empty()
 }
 
 test "a lob clears the containers" {
@@ -52,4 +53,11 @@ test "a stream that clips an edge of the target, or strikes its very foot, is a 
   (swing, elevation) = each((-48, 65), (-45, 4))
   bow = Monitor { tip: :one_and_a_half, swing, elevation }
   expect Drill.first_water.judge(Rig { bow }) == :dousing
+}
+
+test "the wind drills start from settings that hit the same targets in still air" {
+  (windy, still) =
+    each((Drill.crosswind, Drill.long_shot), (Drill.into_the_wind, Drill.first_water))
+  expect windy.target() == still.target() and still.judge(windy.starting_rig()) == :dousing
+  expect not windy.starting_rig().stern.is_open
 }

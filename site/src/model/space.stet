@@ -39,6 +39,12 @@ fn gap(low: i16, high: i16, place: Int) -> Int {
   max(Int(low) * foot - place, place - Int(high) * foot)
 }
 
+// The distance to its nearest part, as it would be measured on a chart.
+pub fn Block.level_feet_to(self, point: Point) -> F64 {
+  (along, across) = (gap(@aft, @fore, point.ahead), gap(@port, @starboard, point.starboard))
+  feet(max(along, 0)).hypot(feet(max(across, 0)))
+}
+
 pub fn Block.center(self) -> Point {
   Point {
     ahead: midway(@aft, @fore),
@@ -59,4 +65,10 @@ test "a block contains its faces, and nothing beyond them" {
   expect not block.contains(Point { ..corner, ahead: corner.ahead + outward })
   expect not block.contains(Point { ..corner, starboard: corner.starboard + outward })
   expect not block.contains(Point { ..corner, up: corner.up + outward })
+}
+
+test "from above, a block's nearest part is a side or a corner" {
+  block = Block { aft: 10, fore: 20, port: -5, starboard: 5, bottom: 0, top: 1 }
+  expect block.level_feet_to(Point { ahead: 12_000, starboard: -9_000, up: 50_000 }) == 4.0
+  expect block.level_feet_to(Point { ahead: 23_000, starboard: 9_000 }) == 5.0
 }

@@ -20,11 +20,14 @@ fn is_drawn_within(point: Point, target: Block) -> Bool {
 
 test "a stream is seen to end on the target just when it's a hit" {
   set_time_limit(120s)
-  (exercise, outlet) = (Drill.all[each(0..5)], each(Outlet.bow, Outlet.stern))
+  (exercise, outlet) = (Drill.all[each(0..7)], each(Outlet.bow, Outlet.stern))
   target = exercise.target()
   toward = aiming.swing_toward(outlet, target.center())
+
+  // In a wind, the streams that end near the target are aimed well upwind of it.
+  spread = if exercise.wind().is_still() { 5 } else { 35 }
   for tip in Tip.all {
-    for swing in max(toward - 5, -135)..=toward + 5 {
+    for swing in max(toward - spread, -135)..=toward + spread {
       for elevation in 0..=75 {
         var alone = Rig { bow: Monitor { is_open: false } }
         alone.monitor(outlet) = Monitor { tip, swing, elevation }
@@ -35,6 +38,22 @@ test "a stream is seen to end on the target just when it's a hit" {
         is_seen_on_target =
           is_drawn_within(flying.end(), target) and not lands_beyond(flying, target)
         expect is_seen_on_target == (flying.landing == :target)
+      }
+    }
+  }
+}
+
+test "no wind blows a stream behind the camera" {
+  set_time_limit(120s)
+  (exercise, tip) = (each(Drill.crosswind, Drill.into_the_wind), Tip.all[each(0..7)])
+  for outlet in Outlet.all {
+    for swing in 0..=135 by 3 {
+      for elevation in 0..=75 by 3 {
+        var alone = Rig { bow: Monitor { is_open: false } }
+        alone.monitor(outlet) = Monitor { tip, swing, elevation }
+        expect stream
+          .all(alone, exercise.range())[0].points
+          .all(point => 0.0 < scale_at(point) < 150.0)
       }
     }
   }

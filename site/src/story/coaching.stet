@@ -36,6 +36,16 @@ pub fn briefing(exercise: Drill) -> Briefing {
       order: "Land {exercise.least_gpm.with_commas()} gpm on the target, with no more than {(exercise.most_turn else 0).with_commas()} lb·ft of turn on the boat.",
       moral: "The stern’s recoil balanced the bow’s.",
     }
+    :crosswind => Briefing {
+      name: "Crosswind",
+      order: "The long shot again, in {exercise.wind().label()}. A drag aims as if the air were still, so allow for the wind yourself.",
+      moral: "In a crosswind, aim upwind of the fire.",
+    }
+    :into_the_wind => Briefing {
+      name: "Into the wind",
+      order: "The first fire again, in {exercise.wind().label()}. This tip and aim would hit in still air, but they won’t today.",
+      moral: "A thick stream holds its own against the wind.",
+    }
   }
 }
 
@@ -54,6 +64,11 @@ fn why_missed(exercise: Drill, rig: Rig) -> Text {
   nearest = stream.all(rig, exercise.range()).min_by(flying => flying.end().distance_to(center))
     else return "No water. Open a valve."
 
+  // A bent stream has no line to be short, over or wide along.
+  if not exercise.wind().is_still() {
+    return "Missed by {rounded_up(exercise.target().level_feet_to(nearest.end()))}."
+  }
+
   (near, far) = aiming.span_over(nearest, exercise.target())
     else return how_to_swing(rig, nearest.jet.outlet, center)
   remedy = how_to_tilt(exercise, rig, nearest.jet.outlet)
@@ -63,8 +78,10 @@ fn why_missed(exercise: Drill, rig: Rig) -> Text {
 
   thrown = nearest.points[0].level_feet_to(nearest.end())
   (word, gap) = if thrown < near { ("Short", near - thrown) } else { ("Over", thrown - far) }
-  "{word} by {gap.ceil().to_int_clamped().with_noun("foot", "feet")}. {remedy}"
+  "{word} by {rounded_up(gap)}. {remedy}"
 }
+
+fn rounded_up(feet: F64) -> Text { feet.ceil().to_int_clamped().with_noun("foot", "feet") }
 
 fn how_to_tilt(exercise: Drill, rig: Rig, outlet: Outlet) -> Text {
   no_tilt = "No tilt gets the {outlet.name}’s {rig.monitor(outlet).tip.label()} tip there"

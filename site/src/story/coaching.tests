@@ -158,13 +158,16 @@ test "midway between a flat hit and a lob, the coach says down" {
     .ends_with("feet. Tilt the bow monitor {way}.")
 }
 
+type StillDrill = Int where 0 <= it < 5
 type Offset = Int where -6 <= it <= 6
 
 test "the coach's advice is what trying every tilt shows, for any streams that are nearly in line" (
-  exercise: Drill,
+  in_still_air: StillDrill,
   drawn: Rig,
   offsets: (Offset, Offset),
 ) {
+  exercise = Drill.all[in_still_air]
+
   // The drills have no throttle.
   var rig = Rig { ..drawn, throttle: 100 }
   for (outlet, offset) in [(Outlet.bow, offsets.0), (Outlet.stern, offsets.1)] {

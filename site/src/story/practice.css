@@ -3,6 +3,10 @@
 .done { color: var(--good); }
 .number { display: inline-flex; align-items: center; gap: 0.2rem; }
 
+/* The tabs share out their row, so that all seven fit on a phone. */
+.drills { gap: 0; }
+.drills :global([role="tab"]) { flex: 1; justify-content: center; min-width: 0; padding-inline: 0; }
+
 /* There's room for the longest remark, so that the picture keeps its size during a drag. */
 .report { min-height: 4.1em; }
 .report p { font-weight: 700; }

@@ -64,6 +64,7 @@ pub view Lesson() {
   <Section of={:drills}>
     <tabs.Tabs
       id="drills"
+      class="drills"
       aria-label="Drills"
       items={Drill.all}
       selected={@exercise}
@@ -106,7 +107,7 @@ view Report() {
       <p role="status" class.done={@is_out}>
         if @is_out {
           "Fire out. {briefing(@exercise).moral}"
-          if @next_drill is none { " That’s all five!" }
+          if @next_drill is none { " That’s all seven!" }
         } else {
           {coaching.remark(@exercise, @setup)}
         }

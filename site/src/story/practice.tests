@@ -306,7 +306,7 @@ test "a stream may move about the target during a hold, and the fire stays out a
   expect tab.count(css(".fire-out")) == 1 and tab.count(css("[role=tab] .done")) == 1
 }
 
-test "all five drills can be passed, and then played again" {
+test "all seven drills can be passed, and then played again" {
   set_time_limit(120s)
   tab = open_at("drills")
   press_on(tab, :first_water)
@@ -335,10 +335,24 @@ test "all five drills can be passed, and then played again" {
   wait(2100ms)
   expect figures(tab) == ["Bow 1,114 gpm", "Stern 1,105 gpm", "Pump flow 2,219 gpm"]
   expect pressures(tab) == ["Bow tip 88 psi", "Stern tip 87 psi"]
-  expect report(tab).ends_with("That’s all five!") and tab.count(css("[role=tab] .done")) == 5
+  expect report(tab) == "Fire out. The stern’s recoil balanced the bow’s."
+  expect tab.count(css("[role=tab] .done")) == 5
+  tab.click("Next drill")
+
+  expect tab.has_text(css(".order"), "Crosswind. The long shot again, in 15 knots from starboard.")
+  aim_by_sliders(tab, "Bow", -17, 23)
+  move_on(tab)
+
+  expect tab.has_text(css(".order"), "Into the wind. The first fire again, in 25 knots from ahead.")
+  tab.click(control("Bow tip: 2½ inch"))
+  aim_by_sliders(tab, "Bow", -36, 20)
+  expect is_drawn_on_target(tab) and is_in_front(tab)
+  wait(2100ms)
+  expect report(tab).ends_with("That’s all seven!") and tab.count(css("[role=tab] .done")) == 7
+  expect not tab.is_visible("Next drill")
 
   choose(tab, 1)
-  expect tab.count(css(".fire-burning")) == 1 and tab.count(css("[role=tab] .done")) == 5
+  expect tab.count(css(".fire-burning")) == 1 and tab.count(css("[role=tab] .done")) == 7
 }
 
 fn choose(tab: BrowserTab, number: Int) { tab.click(css("[role=tab]:nth-of-type({number})")) }
@@ -417,4 +431,42 @@ test "\"Next drill\" is in sight of a drag wherever the drills are scrolled, and
   wait(100ms)
   expect tab.bounding_box(css("#chapter-drills")).y == before
   expect tab.has_text(css("#chapter-drills :focus"), "The long shot")
+}
+
+fn bow_aim(tab: BrowserTab) -> (Text, Text) {
+  (tab.value(control("Bow swing")), tab.value(control("Bow tilt")))
+}
+
+test "a press lays the monitor as it would in still air, and the crosswind makes that a miss" {
+  tab = open_at("drills")
+  choose(tab, 2)
+  tab.click(control("Bow tip: 2 inch"))
+  press_on(tab, :long_shot)
+  in_still_air = bow_aim(tab)
+  expect report(tab).starts_with("A hit")
+
+  choose(tab, 6)
+  expect bow_aim(tab) == ("-25", "25") and in_still_air != bow_aim(tab)
+  press_on(tab, :crosswind)
+  wait(3s)
+  expect bow_aim(tab) == in_still_air and report(tab).starts_with("Missed by")
+  expect tab.count(css(".fire-burning")) == 1
+}
+
+test "all seven drills can be seen and chosen, however narrow their column is" {
+  set_time_limit(120s)
+  (width, height) = each((360, 740), (320, 640), (900, 700))
+  tab = open_tab("/")
+  tab.resize(width, height)
+  tab.visit("/#chapter-drills")
+  wait(100ms)
+  (row, choices) = (tab.bounding_box(css("[role=tablist]")), tab.bounding_boxes(css("[role=tab]")))
+  expect choices.size == 7 and not tab.overflows_horizontally(css("[role=tablist]"))
+  expect row.x + row.width <= F64(width)
+  for i, choice in choices {
+    expect row.x <= choice.x and choice.x + choice.width <= row.x + row.width + 0.5
+    expect choice.width >= 30.0
+    choose(tab, i + 1)
+    expect tab.texts(css(".order b")) == ["{briefing(Drill.all[i]).name}."]
+  }
 }
