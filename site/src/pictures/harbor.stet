@@ -6,17 +6,20 @@ import ../model/space { Block, Point, foot }
 import ../model/stream { Stream }
 import ./aimable { Aimable, Drag, Line }
 import ./backdrop { Backdrop }
-import ./perspective { Prism, Solid, at, project, scale_at, standing_on }
+import ./perspective { Prism, Solid, at, carried_from, project, scale_at, standing_on }
 import ./pier { Containers, Fire, Pier, Target }
 import ./plume { Plume, Splash }
 import ./sketch { points }
+import ./wind_vane { WindVane }
 
 pub view Harbor(exercise: Drill, fire: Fire, rig: Rig, streams: [Stream], on.aim: Drag) {
   live lines =
     streams.map(flying => Line { outlet: flying.jet.outlet, spots: flying.points.map(project) })
+  live wind = exercise.wind()
+  live weather = if @wind.is_still() { "" } else { ", in {@wind.label()}" }
 
   <Aimable
-    label="The fireboat off a pier, on which there’s a practice target"
+    label="The fireboat off a pier, on which there’s a practice target{@weather}"
     lines={@lines}
     on.aim={on.aim(value)}
   >
@@ -30,11 +33,16 @@ pub view Harbor(exercise: Drill, fire: Fire, rig: Rig, streams: [Stream], on.aim
     for flying in streams key flying.jet.outlet {
       if lands_beyond(flying, exercise.target()) { <Water of={flying}/> }
     }
-    <Target key={exercise} block={exercise.target()} fire={fire}/>
+    <Target key={exercise} block={exercise.target()} fire={fire} wind={@wind}/>
     if exercise.range().obstacles.has(drill.containers) { <Containers/> }
     <Boat rig={rig}/>
     for flying in streams key flying.jet.outlet {
       if not lands_beyond(flying, exercise.target()) { <Water of={flying}/> }
+    }
+
+    // The arrow is drawn by the boat, so it points the way that the wind crosses her.
+    if not @wind.is_still() {
+      <WindVane wind={@wind} way={carried_from(Point {}, @wind)}/>
     }
   </Aimable>
 }

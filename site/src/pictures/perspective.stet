@@ -1,5 +1,6 @@
 // The harbor as it's seen from above the boat's starboard quarter.
 import ../model/space { Block, Point, feet, from_feet }
+import ../model/wind { Wind }
 import ./sketch { Spot, points }
 
 pub const horizon = 170.0
@@ -36,6 +37,18 @@ pub fn place_under(spot: Spot, up: Int) -> Point {
 
 pub fn at(ahead: F64, starboard: F64, up: F64) -> Point {
   Point { ahead: from_feet(ahead), starboard: from_feet(starboard), up: from_feet(up) }
+}
+
+// How far something seems to move as the wind carries it from a point for a second, in feet at that
+// point's scale.
+pub fn carried_from(point: Point, wind: Wind) -> Spot {
+  downwind = Point {
+    ahead: point.ahead + from_feet(wind.from.to_ahead * wind.feet_per_second()),
+    starboard: point.starboard + from_feet(wind.from.to_starboard * wind.feet_per_second()),
+    up: point.up,
+  }
+
+  (project(downwind) - project(point)) / scale_at(point)
 }
 
 // A transform that stands a flat drawing, in feet, on a point.

@@ -5,6 +5,9 @@
 .fire-out .bullseye { fill: #1c9d5f; stroke: #1c9d5f; }
 .flame { animation: flicker 0.45s ease-in-out infinite alternate; }
 .smoke { fill: #151726; opacity: 0; animation: rise 3.6s linear infinite; }
+
+/* In a wind the smoke is a clue, so it's pale enough to see against the water. */
+.windy .smoke { fill: #9a9db0; }
 .fire-dying .smoke, .fire-out .smoke { fill: #e8eef5; }
 
 /* The flames die down over the two seconds that a stream has to be held on them. */
@@ -16,5 +19,5 @@
 
 @keyframes rise {
   20% { opacity: 0.35; }
-  to { transform: translate(7px, -24px) scale(2.2); }
+  to { transform: translate(var(--lean-x), calc(var(--lean-y) - 24px)) scale(2.2); }
 }

@@ -1,8 +1,9 @@
 // The pier and what stands on it.
 import ../model/drill { containers, pier }
 import ../model/space { Block }
-import ./perspective { Solid, at, standing_on }
-import ./sketch { scatter }
+import ../model/wind { Wind }
+import ./perspective { Solid, at, carried_from, standing_on }
+import ./sketch { Spot, scatter }
 
 pub view Pier() {
   <g class="pier"><Solid block={pier} color="#6b6577"/></g>
@@ -50,11 +51,15 @@ pub view Containers() {
 
 pub type Fire = burning | dying | out
 
-pub view Target(block: Block, fire: Fire) {
+pub view Target(block: Block, fire: Fire, wind: Wind) {
   live ahead = F64(block.aft + block.fore) / 2.0
+  live seat = at(@ahead, F64(block.port), F64(block.top))
 
-  <g class="fire-{fire.name}">
-    <g transform={standing_on(at(@ahead, F64(block.port), F64(block.top)))}>
+  // Even in still air, smoke wanders a little as it rises.
+  live lean = if wind.is_still() { Spot { x: 7.0 } } else { carried_from(@seat, wind) * 1.4 }
+
+  <g class="fire-{fire.name}" class.windy={not wind.is_still()}>
+    <g transform={standing_on(@seat)} style.--lean-x="{@lean.x}px" style.--lean-y="{@lean.y}px">
       for puff in 0..6 {
         <circle
           class="smoke"

@@ -43,7 +43,7 @@ pub fn briefing(exercise: Drill) -> Briefing {
     }
     :into_the_wind => Briefing {
       name: "Into the wind",
-      order: "The first fire again, in {exercise.wind().label()}. This tip and aim would hit in still air, but they won’t today.",
+      order: "The first fire again, in {exercise.wind().label()}. You start with a tip and an aim that would do in still air.",
       moral: "A thick stream holds its own against the wind.",
     }
   }

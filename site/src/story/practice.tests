@@ -2,7 +2,7 @@ import test_tabs { BrowserTab, css, open_tab, wait }
 import ../helpers { aim_by_sliders, control, drawn, figures, open_at, pressures, report, scroll_to }
 import ../model/space { Block }
 import ../pictures/sketch { Spot }
-import ../shapes { Place, Ray, splash_error, stream_ray }
+import ../shapes { Place, Ray, splash_error, stream_ray, vane }
 
 with test_tabs
 
@@ -468,5 +468,30 @@ test "all seven drills can be seen and chosen, however narrow their column is" {
     expect choice.width >= 30.0
     choose(tab, i + 1)
     expect tab.texts(css(".order b")) == ["{briefing(Drill.all[i]).name}."]
+  }
+}
+
+// How far the smoke's middle is to the right of the flames', in the target's widths.
+fn smoke_lean(tab: BrowserTab) -> F64 {
+  (puffs, flames) = (tab.bounding_boxes(css(".smoke")), tab.bounding_box(css(".flames")))
+  middle = puffs.sum(puff => puff.x + puff.width / 2.0) / F64(puffs.size)
+  (middle - flames.x - flames.width / 2.0) / tab.bounding_box(css(".target")).width
+}
+
+test "the stage gives a drill's wind in words and by an arrow, and the smoke leans with it" {
+  tab = open_at("drills")
+  choose(tab, 2)
+  expect tab.count(css(".vane")) == 0 and smoke_lean(tab) > 0.0
+
+  // The arrow points as a line would that ran from the boat's middle to port, or astern.
+  from = projected(0, 0, 0)
+  for (number, words, to) in [
+    (6, "15 knots from starboard", projected(0, -10, 0)),
+    (7, "25 knots from ahead", projected(-10, 0, 0)),
+  ] {
+    choose(tab, number)
+    expect tab.texts(css(".vane")) == [words] and tab.name_of(css(".aimable")).ends_with(words)
+    expect vane(tab).degrees_off((to.y - from.y).atan2(to.x - from.x).to_degrees()) < 0.5
+    expect to.x < from.x and smoke_lean(tab) < -0.25
   }
 }
