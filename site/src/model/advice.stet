@@ -1,7 +1,8 @@
-// What tilting a monitor can do about a miss.
+// What tilting a monitor can do about a miss, and in a wind, what swinging it can.
 import ./drill { Drill }
-import ./rig { Elevation, Outlet, Rig, max_elevation, min_elevation }
+import ./rig { Elevation, Outlet, Rig, Swing, max_elevation, max_swing, min_elevation }
 import ./stream
+import ./sweep { Aim }
 
 pub type Advice = tilt_up | tilt_down | only_if_alone | no_tilt
 
@@ -92,6 +93,46 @@ fn nearest_hit(exercise: Drill, rig: Rig, outlet: Outlet) -> Elevation? {
   }
 
   none
+}
+
+pub type WindAdvice = tilt_up | tilt_down | swing_to_port | swing_to_starboard | only_if_alone | no_aim
+
+// The aims that are worth trying in a wind. They take hundreds of flights to find, but don't depend
+// on where either monitor points, so a caller can keep them until a tip or a valve changes.
+export fn leads_for(exercise: Drill, rig: Rig) -> List<Aim> {
+  if exercise.wind().is_still() { return [] }
+  Outlet.all.flat_map(outlet => {
+    as_set = sweep.hits(exercise, rig, outlet)
+    is_sharing = rig.monitor(outlet.other()).is_open
+    if as_set.is_empty() and is_sharing { sweep.hits(exercise, alone(rig, outlet), outlet) } else { as_set }
+  })
+}
+
+// No lead is taken on trust. Each is flown again, with the rig as it's set.
+export fn for_miss_in_wind(exercise: Drill, rig: Rig, outlet: Outlet, leads: [Aim]) -> WindAdvice {
+  monitor = rig.monitor(outlet)
+  if nearest_hit(exercise, rig, outlet) is some(tilt) {
+    return if tilt > monitor.elevation { :tilt_up } else { :tilt_down }
+  }
+
+  if nearest_swing(exercise, rig, outlet, leads) is some(swing) {
+    return if swing > monitor.swing { :swing_to_starboard } else { :swing_to_port }
+  }
+
+  if nearest_swing(exercise, alone(rig, outlet), outlet, leads) is none { :no_aim } else { :only_if_alone }
+}
+
+// Of the leads that do hit, the swing that's nearest to the one that's set, and to port on a tie.
+fn nearest_swing(exercise: Drill, rig: Rig, outlet: Outlet, leads: [Aim]) -> Swing? {
+  now = rig.monitor(outlet).swing
+  leads
+    .filter(lead => lead.outlet == outlet and hits(exercise, swung(rig, outlet, lead.swing), outlet, lead.tilt))
+    .min_by(lead => ((lead.swing - now).abs(), lead.swing))?.swing
+}
+
+fn swung(take rig: Rig, outlet: Outlet, swing: Swing) -> Rig {
+  rig.monitor(outlet).swing = swing
+  rig
 }
 
 fn tilted(take rig: Rig, outlet: Outlet, tilt: Elevation) -> Rig {

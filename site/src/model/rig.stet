@@ -52,6 +52,15 @@ pub data Rig {
   stern: Monitor = Monitor { is_open: false },
 }
 
+// The same tips and valves, whichever way the monitors point.
+pub fn Rig.unaimed(self) -> Rig {
+  Rig {
+    ..self,
+    bow: Monitor { is_open: @bow.is_open, tip: @bow.tip },
+    stern: Monitor { is_open: @stern.is_open, tip: @stern.tip },
+  }
+}
+
 pub fn Rig.monitor(self, outlet: Outlet) -> edit Monitor {
   match outlet {
     :bow => @bow

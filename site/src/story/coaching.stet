@@ -6,6 +6,7 @@ import ../model/recoil
 import ../model/rig { Outlet, Rig, max_swing }
 import ../model/space { Point }
 import ../model/stream { Stream }
+import ../model/sweep { Aim }
 
 pub data Briefing { name: Text, order: Text, moral: Text }
 
@@ -49,24 +50,26 @@ pub fn briefing(exercise: Drill) -> Briefing {
   }
 }
 
-pub fn remark(exercise: Drill, rig: Rig) -> Text {
+// `leads` are from `advice.leads_for`, and only a drill in a wind has any.
+pub fn remark(exercise: Drill, rig: Rig, leads: [Aim] = []) -> Text {
   landed = exercise.gpm_on_target(rig).with_commas()
   match exercise.judge(rig) {
-    :miss => why_missed(exercise, rig)
+    :miss => why_missed(exercise, rig, leads)
     :too_little => "A hit, but {landed} gpm isn’t enough."
     :turning => "A hit, but she’s swinging to {recoil.shove(stream.all(rig)).side()}. Balance her with the other monitor."
     :dousing => "A hit, with {landed} gpm. Hold it there!"
   }
 }
 
-fn why_missed(exercise: Drill, rig: Rig) -> Text {
+fn why_missed(exercise: Drill, rig: Rig, leads: [Aim]) -> Text {
   center = exercise.target().center()
   nearest = stream.all(rig, exercise.range()).min_by(flying => flying.end().distance_to(center))
     else return "No water. Open a valve."
 
   // A bent stream has no line to be short, over or wide along.
   if not exercise.wind().is_still() {
-    return "Missed by {rounded_up(exercise.target().level_feet_to(nearest.end()))}."
+    distance = rounded_up(exercise.target().level_feet_to(nearest.end()))
+    return "Missed by {distance}. {how_to_aim(exercise, rig, nearest.jet.outlet, leads)}"
   }
 
   (near, far) = aiming.span_over(nearest, exercise.target())
@@ -90,6 +93,18 @@ fn how_to_tilt(exercise: Drill, rig: Rig, outlet: Outlet) -> Text {
     :tilt_down => "Tilt the {outlet.name} monitor down."
     :only_if_alone => "{no_tilt} while the {outlet.other().name} is open."
     :no_tilt => "{no_tilt}."
+  }
+}
+
+fn how_to_aim(exercise: Drill, rig: Rig, outlet: Outlet, leads: [Aim]) -> Text {
+  no_aim = "No aim gets the {outlet.name}’s {rig.monitor(outlet).tip.label()} tip there"
+  match advice.for_miss_in_wind(exercise, rig, outlet, leads) {
+    :tilt_up => "Tilt the {outlet.name} monitor up."
+    :tilt_down => "Tilt the {outlet.name} monitor down."
+    :swing_to_port => "Swing the {outlet.name} monitor toward port."
+    :swing_to_starboard => "Swing the {outlet.name} monitor toward starboard."
+    :only_if_alone => "{no_aim} while the {outlet.other().name} is open."
+    :no_aim => "{no_aim}."
   }
 }
 

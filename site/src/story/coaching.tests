@@ -177,3 +177,110 @@ test "the coach's advice is what trying every tilt shows, for any streams that a
 
   expect_helpful_remark(exercise, rig)
 }
+
+// The leads are found as the page finds them, from the tips and valves alone.
+fn remark_in_wind(exercise: Drill, rig: Rig) -> Text {
+  remark(exercise, rig, leads: advice.leads_for(exercise, rig.unaimed()))
+}
+
+// Moves the bow's two sliders through all of their positions, and notes where its stream hits.
+fn winning_aims(exercise: Drill, rig: Rig) -> List<(Int, Int)> {
+  var found = List<(Int, Int)>(), trial = copy rig
+  for swing in -135..=135 {
+    for elevation in 0..=75 {
+      trial.bow = Monitor { ..rig.bow, swing, elevation }
+      flying = stream.from_outlet(trial, :bow, exercise.range()) else panic("the bow is open")
+      if exercise.target().contains(flying.end()) { found.push((swing, elevation)) }
+    }
+  }
+
+  found
+}
+
+// What the ticket has the coach say of the bow's stream, given the aims that hit.
+fn expected_in_wind(bow: Monitor, as_set: [(Int, Int)], when_alone: [(Int, Int)]) -> Text {
+  // The list runs upward and toward starboard, so of two that are as near, this finds the first.
+  best = as_set.min_by(
+    ((swing, tilt)) => ((swing - bow.swing).abs(), swing, (tilt - bow.elevation).abs())
+  )
+  (swing, tilt) = best else {
+    blame = if when_alone.is_empty() { "" } else { " while the stern is open" }
+    return "No aim gets the bow’s {bow.tip.bore}\u{2033} tip there{blame}."
+  }
+
+  if swing == bow.swing {
+    return "Tilt the bow monitor {if tilt > bow.elevation { "up" } else { "down" }}."
+  }
+
+  "Swing the bow monitor toward {if swing < bow.swing { "port" } else { "starboard" }}."
+}
+
+fn feet_off(target: Block, end: Point) -> Int {
+  ahead = feet(end.ahead).clamp(F64(target.aft), F64(target.fore))
+  across = feet(end.starboard).clamp(F64(target.port), F64(target.starboard))
+  distance = (feet(end.ahead) - ahead).hypot(feet(end.starboard) - across)
+  (distance - 1e-9).ceil().to_int_clamped()
+}
+
+test "in a wind, the coach's remark is what trying every aim shows, for each tip" {
+  set_time_limit(5m)
+  (exercise, tip) = (each(Drill.crosswind, Drill.into_the_wind), Tip.all[each(0..7)])
+  when_alone = winning_aims(exercise, Rig { bow: Monitor { tip } })
+
+  // The stern's stream lands too far off to be spoken of.
+  for stern in [Monitor { is_open: false }, Monitor { tip: :one_and_a_half, swing: 20 }] {
+    var rig = Rig { bow: Monitor { tip }, stern }
+    as_set = if stern.is_open { winning_aims(exercise, rig) } else { when_alone }
+    leads = advice.leads_for(exercise, rig.unaimed())
+    for swing in -60..=10 {
+      for elevation in [0, 20, 45] {
+        rig.bow = Monitor { tip, swing, elevation }
+        said = remark(exercise, rig, leads: leads)
+        expect said.starts_with("A hit") == as_set.has((swing, elevation))
+        if said.starts_with("A hit") { continue }
+        off = feet_off(exercise.target(), stream.all(rig, exercise.range())[0].end())
+        distance = if off == 1 { "1 foot" } else { "{off} feet" }
+        expect off > 0
+        expect said == "Missed by {distance}. {expected_in_wind(rig.bow, as_set, when_alone)}"
+      }
+    }
+  }
+}
+
+test "in a wind, a recruit who does as the coach says comes to a hit, from any aim" (
+  is_crosswind: Bool,
+  bow: Monitor,
+) {
+  set_time_limit(120s)
+  exercise = if is_crosswind { Drill.crosswind } else { Drill.into_the_wind }
+  able: List<Tip> = if is_crosswind {
+    [:one_and_a_half, :two, :two_and_a_half]
+  } else {
+    [:two, :two_and_a_half, :three]
+  }
+
+  var rig = Rig { bow: Monitor { ..bow, is_open: true } }
+  leads = advice.leads_for(exercise, rig.unaimed())
+  for _ in 0..271 + 76 {
+    match remark(exercise, rig, leads: leads).words().list() {
+      ["A", "hit,", ..] => return
+      [.., "up."] => rig.bow.elevation += 1
+      [.., "down."] => rig.bow.elevation -= 1
+      [.., "starboard."] => rig.bow.swing += 1
+      [.., "port."] => rig.bow.swing -= 1
+      else => break
+    }
+  }
+
+  expect not able.has(bow.tip)
+}
+
+test "in a wind too, the coach speaks of the stream that lands nearer" {
+  stern = Monitor { swing: -135 }
+  expect remark_in_wind(:into_the_wind, Rig { bow: Monitor { swing: 135 }, stern })
+    .ends_with("feet. No aim gets the stern’s 2\u{2033} tip there.")
+  expect remark_in_wind(:into_the_wind, Rig { bow: Monitor { swing: -36 }, stern })
+    .ends_with("feet. No aim gets the bow’s 2\u{2033} tip there while the stern is open.")
+  expect remark_in_wind(:crosswind, alone(:bow, Monitor { is_open: false }))
+    == "No water. Open a valve."
+}

@@ -2,6 +2,7 @@
 import browser
 import icons { Icon }
 import widgets/tabs
+import ../model/advice
 import ../model/aiming
 import ../model/drill { Drill }
 import ../model/recoil
@@ -26,6 +27,10 @@ live streams = stream.all(@setup, @exercise.range())
 live is_dousing = @exercise.judge(@setup) == :dousing
 live fire: Fire = if @is_out { :out } else if @is_dousing { :dying } else { :burning }
 live remaining = Drill.all.filter(other => not @passed.has(other))
+
+// A drag leaves the plumbing as it was, so the coach's leads aren't looked for again.
+live plumbing = @setup.unaimed()
+live leads = advice.leads_for(@exercise, @plumbing)
 
 live next_drill: Drill? =
   @remaining.min_by(other => (Int(other) - Int(@exercise)).floor_mod(Drill.all.size))
@@ -109,7 +114,7 @@ view Report() {
           "Fire out. {briefing(@exercise).moral}"
           if @next_drill is none { " That’s all seven!" }
         } else {
-          {coaching.remark(@exercise, @setup)}
+          {coaching.remark(@exercise, @setup, leads: @leads)}
         }
       </p>
       <small>

@@ -495,3 +495,48 @@ test "the stage gives a drill's wind in words and by an arrow, and the smoke lea
     expect to.x < from.x and smoke_lean(tab) < -0.25
   }
 }
+
+// The ticket's distances come from a finely stepped flight. It allows three feet, and this one.
+fn expect_miss(tab: BrowserTab, feet: Int, remedy: Str) {
+  expect [feet - 1, feet, feet + 1]
+    .map(shown => "Missed by {shown} feet. {remedy}")
+    .has(report(tab))
+}
+
+test "in the crosswind, the coach says to tilt if that will do, and otherwise to swing" {
+  tab = open_at("drills")
+  choose(tab, 6)
+  expect_miss(tab, 37, "Swing the bow monitor toward starboard.")
+  aim_by_sliders(tab, "Bow", -17, 10)
+  expect_miss(tab, 25, "Tilt the bow monitor up.")
+  aim_by_sliders(tab, "Bow", -17, 35)
+  expect_miss(tab, 24, "Tilt the bow monitor down.")
+  aim_by_sliders(tab, "Bow", -17, 23)
+  expect report(tab) == "A hit, with 1,415 gpm. Hold it there!"
+  aim_by_sliders(tab, "Bow", 10, 23)
+  expect_miss(tab, 77, "Swing the bow monitor toward port.")
+}
+
+test "in the crosswind, the coach blames the stern just while it's open" {
+  tab = open_at("drills")
+  choose(tab, 6)
+  tab.click(control("Stern tip: 4 inch"))
+  tab.click(control("Stern valve"))
+  aim_by_sliders(tab, "Bow", -17, 23)
+  expect_miss(tab, 74, "No aim gets the bow’s 2\u{2033} tip there while the stern is open.")
+  tab.type(control("Bow swing"), "10")
+  tab.click(control("Stern valve"))
+  expect_miss(tab, 77, "Swing the bow monitor toward port.")
+}
+
+test "into the wind, the coach says which tips can't get there" {
+  tab = open_at("drills")
+  choose(tab, 7)
+  expect_miss(tab, 21, "No aim gets the bow’s 1½\u{2033} tip there.")
+  tab.click(control("Bow tip: 2½ inch"))
+  expect_miss(tab, 18, "Swing the bow monitor toward starboard.")
+  aim_by_sliders(tab, "Bow", -36, 20)
+  expect report(tab) == "A hit, with 1,877 gpm. Hold it there!"
+  tab.click(control("Bow tip: 4 inch"))
+  expect_miss(tab, 35, "No aim gets the bow’s 4\u{2033} tip there.")
+}
