@@ -95,7 +95,13 @@ fn nearest_hit(exercise: Drill, rig: Rig, outlet: Outlet) -> Elevation? {
   none
 }
 
-pub type WindAdvice = tilt_up | tilt_down | swing_to_port | swing_to_starboard | only_if_alone | no_aim
+pub type WindAdvice =
+  | tilt_up
+  | tilt_down
+  | swing_to_port
+  | swing_to_starboard
+  | only_if_alone
+  | no_aim
 
 // The aims that are worth trying in a wind. They take hundreds of flights to find, but don't depend
 // on where either monitor points, so a caller can keep them until a tip or a valve changes.
@@ -104,12 +110,94 @@ export fn leads_for(exercise: Drill, rig: Rig) -> List<Aim> {
   Outlet.all.flat_map(outlet => {
     as_set = sweep.hits(exercise, rig, outlet)
     is_sharing = rig.monitor(outlet.other()).is_open
-    if as_set.is_empty() and is_sharing { sweep.hits(exercise, alone(rig, outlet), outlet) } else { as_set }
+    if as_set.is_empty() and is_sharing {
+      sweep.hits(exercise, alone(rig, outlet), outlet)
+    } else {
+      as_set
+    }
   })
+}
+
+spec fn can_hit_from(exercise: Drill, rig: Rig, outlet: Outlet, swing: Int) -> Bool {
+  opaque
+  -max_swing <= swing <= max_swing and can_hit(exercise, swung(rig, outlet, swing), outlet)
+}
+
+spec fn has_an_aim(exercise: Drill, rig: Rig, outlet: Outlet) -> Bool {
+  any swing in -max_swing..=max_swing { can_hit_from(exercise, rig, outlet, swing) }
+}
+
+// No other swing that can hit is nearer to the one that's set, or is as near and farther to port.
+spec fn is_nearest_swing(exercise: Drill, rig: Rig, outlet: Outlet, best: Int) -> Bool {
+  now = rig.monitor(outlet).swing
+  can_hit_from(exercise, rig, outlet, best) and every swing in -max_swing..=max_swing {
+    if can_hit_from(exercise, rig, outlet, swing) {
+      ((best - now).abs(), best) <= ((swing - now).abs(), swing)
+    }
+  }
+}
+
+// Each swing that can hit has a lead that does. That a sweep gives such leads is tested, not
+// proved.
+spec fn loses_no_swing(leads: [Aim], exercise: Drill, rig: Rig, outlet: Outlet) -> Bool {
+  every swing in -max_swing..=max_swing {
+    if can_hit_from(exercise, rig, outlet, swing) {
+      any lead in leads {
+        lead.swing == swing and is_good_lead(lead, exercise, rig, outlet)
+      }
+    }
+  }
+}
+
+spec fn is_good_lead(lead: Aim, exercise: Drill, rig: Rig, outlet: Outlet) -> Bool {
+  lead.outlet == outlet and is_hit(exercise, swung(rig, outlet, lead.swing), outlet, lead.tilt)
 }
 
 // No lead is taken on trust. Each is flown again, with the rig as it's set.
 export fn for_miss_in_wind(exercise: Drill, rig: Rig, outlet: Outlet, leads: [Aim]) -> WindAdvice {
+  spec now = rig.monitor(outlet)
+  spec has_every_lead = loses_no_swing(leads, exercise, rig, outlet)
+
+  // It says to tilt just when some tilt hits, and then toward the nearest one.
+  claim (result is :tilt_up | :tilt_down) == can_hit(exercise, rig, outlet)
+  claim every best in min_elevation..=max_elevation {
+    if is_nearest_hit(exercise, rig, outlet, best) {
+      (result == :tilt_up) == (best > now.elevation)
+    }
+  }
+
+  // Whatever the leads are, whoever swings the way that it says comes to a swing that can hit, and
+  // the other valve is blamed only if shutting it would help.
+  claim if result == :swing_to_port {
+    any swing in -max_swing..now.swing { can_hit_from(exercise, rig, outlet, swing) }
+  }
+
+  claim if result == :swing_to_starboard {
+    any swing in now.swing + 1..=max_swing { can_hit_from(exercise, rig, outlet, swing) }
+  }
+
+  claim if result == :only_if_alone {
+    rig.monitor(outlet.other()).is_open and has_an_aim(exercise, alone(rig, outlet), outlet)
+  }
+
+  // If the leads lose no swing, that's the way to the nearest, and it gives up only if no aim hits.
+  claim if has_every_lead and not can_hit(exercise, rig, outlet) {
+    every best in -max_swing..=max_swing {
+      if is_nearest_swing(exercise, rig, outlet, best) {
+        result
+          == if best < now.swing { WindAdvice.swing_to_port } else { WindAdvice.swing_to_starboard }
+      }
+    }
+  }
+
+  claim if has_every_lead and result is :only_if_alone | :no_aim {
+    not has_an_aim(exercise, rig, outlet)
+  }
+
+  claim if result == :no_aim and loses_no_swing(leads, exercise, alone(rig, outlet), outlet) {
+    not has_an_aim(exercise, alone(rig, outlet), outlet)
+  }
+
   monitor = rig.monitor(outlet)
   if nearest_hit(exercise, rig, outlet) is some(tilt) {
     return if tilt > monitor.elevation { :tilt_up } else { :tilt_down }
@@ -119,15 +207,51 @@ export fn for_miss_in_wind(exercise: Drill, rig: Rig, outlet: Outlet, leads: [Ai
     return if swing > monitor.swing { :swing_to_starboard } else { :swing_to_port }
   }
 
-  if nearest_swing(exercise, alone(rig, outlet), outlet, leads) is none { :no_aim } else { :only_if_alone }
+  if not rig.monitor(outlet.other()).is_open { return :no_aim }
+  if nearest_swing(exercise, alone(rig, outlet), outlet, leads) is none {
+    :no_aim
+  } else {
+    :only_if_alone
+  }
 }
 
 // Of the leads that do hit, the swing that's nearest to the one that's set, and to port on a tie.
 fn nearest_swing(exercise: Drill, rig: Rig, outlet: Outlet, leads: [Aim]) -> Swing? {
+  claim if result is some(best) { can_hit_from(exercise, rig, outlet, best) }
+  claim if loses_no_swing(leads, exercise, rig, outlet) {
+    if result is some(best) {
+      is_nearest_swing(exercise, rig, outlet, best)
+    } else {
+      not has_an_aim(exercise, rig, outlet)
+    }
+  }
+
   now = rig.monitor(outlet).swing
-  leads
-    .filter(lead => lead.outlet == outlet and hits(exercise, swung(rig, outlet, lead.swing), outlet, lead.tilt))
-    .min_by(lead => ((lead.swing - now).abs(), lead.swing))?.swing
+  var nearest: Swing? = none
+  for tried, lead in leads {
+    invariant if nearest is some(best) { can_hit_from(exercise, rig, outlet, best) }
+
+    // No lead that has been tried, and that hits, is nearer.
+    invariant every other in leads[..tried] {
+      if is_good_lead(other, exercise, rig, outlet) {
+        nearest is some(best)
+          and ((best - now).abs(), best) <= ((other.swing - now).abs(), other.swing)
+      }
+    }
+
+    if lead.outlet != outlet { continue }
+    if nearest is some(best)
+        and ((best - now).abs(), best) <= ((lead.swing - now).abs(), lead.swing) {
+      continue
+    }
+
+    if hits(exercise, swung(rig, outlet, lead.swing), outlet, lead.tilt) {
+      prove is_hit(exercise, swung(rig, outlet, lead.swing), outlet, lead.tilt)
+      nearest = lead.swing
+    }
+  }
+
+  nearest
 }
 
 fn swung(take rig: Rig, outlet: Outlet, swing: Swing) -> Rig {

@@ -1,6 +1,7 @@
 // How the streams push and turn the boat.
+import ./rig { Rig }
 import ./space { Point, foot }
-import ./stream { Stream }
+import ./stream { Range, Stream }
 
 // The force that a stream puts on its monitor, in thousandths of a pound.
 pub fn force(stream: Stream) -> Point {
@@ -70,6 +71,13 @@ pub fn shove(streams: [Stream]) -> Shove {
     ahead: streams.sum(stream => force(stream).ahead),
     starboard: streams.sum(stream => force(stream).starboard),
     turn: streams.sum(moment),
+  }
+}
+
+// The boat is pushed and turned just as she would be in still air, whatever her streams then meet.
+pub proof fn wind_changes_no_shove(rig: Rig, range: Range) {
+  claim if stream.all(rig, range) returns blown and stream.all(rig) returns still {
+    shove(blown) == shove(still)
   }
 }
 

@@ -131,7 +131,12 @@ pub fn all(rig: Rig, range: Range = Range {}) -> List<Stream> {
   claim if rig.bow.is_open { result[0].jet.outlet == :bow }
   claim if rig.stern.is_open { result[result.size - 1].jet.outlet == :stern }
   claim every stream in result { stops_at_first_thing(stream, range) }
-  claim every stream in result { stream.wind == range.wind }
+
+  // It flies in the range's wind, but leaves its tip as a jet that knows nothing of any wind.
+  claim every stream in result {
+    stream.wind == range.wind
+      and identical(jet.from_outlet(rig, stream.jet.outlet), some(stream.jet))
+  }
 
   // This leaves out the first step, which is still inside the barrel.
   claim every stream in result {
