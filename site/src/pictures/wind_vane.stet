@@ -4,7 +4,7 @@ import ./sketch { Spot }
 // Gives the wind in words and by an arrow, at the foot of a picture. `way` is the way that it blows
 // in that picture.
 pub view WindVane(wind: Wind, way: Spot) {
-  <g class="vane" transform="translate(64 676)">
+  <g class="vane" transform="translate(64 682)">
     if not wind.is_still() {
       <path transform="rotate({way.degrees()})" d="M34 0L10 16V5H-32V-5H10V-16Z"/>
     }

@@ -31,6 +31,9 @@ pub view Lesson() {
     <WindControls wind={edit @blowing}/>
     <TipPicker label="Bow tip" chosen={@setup.bow.tip} on.pick={@setup.bow.tip = value}/>
     <div><AimSliders outlet={:bow} monitor={edit @setup.bow}/></div>
+    <p class="hint">
+      "Reach is measured the way that the barrel points. Blown is how far the stream lands from where it would in still air."
+    </p>
   </Section>
 }
 

@@ -180,3 +180,21 @@ test "a thin lob into a strong wind comes down astern of the boat" {
   expect tab.bounding_box(css(".landing")).x < tab.bounding_box(css("#stage .deck")).x - 50.0
   expect recoil_arrow(tab).degrees_off(180.0) == 0.0
 }
+
+test "the still-air stream's label keeps clear of the other words, at the very edge of its room" {
+  set_time_limit(120s)
+  (width, height) = each((360, 740), (1100, 530))
+  tab = open_at("wind")
+  tab.resize(width, height)
+  tab.visit("/#chapter-wind")
+  wait(100ms)
+  for (from, side) in [("starboard", 1), ("port", -1)] {
+    set_wind(tab, 10, from)
+    for swing in [30, 45, 60, 75, 105, 120, 135] {
+      tab.type(control("Bow swing"), "{swing * side}")
+      label = tab.bounding_box(css(".still-air text"))
+      others = tab.bounding_boxes(css("#stage :is(.figures, .vane > *, .side, .recoil text)"))
+      expect not others.any(other => other.overlaps(label))
+    }
+  }
+}
