@@ -2,16 +2,21 @@
 
 A scrolling lesson for fireboat recruits, on why a wider tip can deliver more water and reach less far.
 
-Guess which tip throws the farthest, and then scroll. The picture follows the water through the pump, the pipe and the nozzle, and a pressure bar shrinks at each loss. After that you swap tips, see where the pump's curve meets the plumbing's, open a second outlet, and let the recoil carry the boat off. It ends with five drills on a pier. To aim, drag a stream in the picture, or use the sliders, which also work from the keyboard.
+Guess which tip throws the farthest, and then scroll. The picture follows the water through the pump, the pipe and the nozzle, and a pressure bar shrinks at each loss. After that you swap tips, see where the pump's curve meets the plumbing's, open a second outlet, let the recoil carry the boat off, and see what a wind does. It ends with seven drills on a pier, the last two in a wind. To aim, drag a stream in the picture, or use the sliders, which also work from the keyboard.
 
 It's written in Stet, and has no server. **Stet's pages are experimental,** and this one has been tried only in Chromium.
 
     stet run --watch    # serves the page, and needs Node 22.15 or later
     stet test           # the page tests need Chromium
     stet prove
+    stet run --release slow/downwind.stet    # after a change to how streams fly
     stet release        # writes the site to site/dist
 
-In site/src, model/ has the rules, with no vars or views. pictures/ draws them, and story/ has each chapter's words and state. The coach's search, in model/advice.stet, runs as Wasm to keep a drag smooth.
+In site/src, model/ has the rules, with no vars or views. pictures/ draws them, and story/ has each chapter's words and state. The coach's search, in model/advice.stet and model/sweep.stet, runs as Wasm to keep a drag smooth.
+
+## A question for the owner
+
+With both valves open in a wind, the coach speaks of the stream that lands nearer, as it does elsewhere. No aim gets the stern's to either target. So if the bow is pointed far off, the coach says "No aim gets the stern’s 2″ tip there.", even when the bow could hit. Should it speak of the bow then?
 
 ## The rules
 
@@ -34,14 +39,14 @@ The proofs are about the model, for calls that return, and that every stream com
 - Only tested: that the bars are in whole psi at all other times, and how the figures are written.
 
 **A stream goes where it's aimed.** A stream is a list of points, and the pictures draw that list.
-- Proved: each open outlet has one stream, and a shut one has none. Its first step goes to the side and the end that its monitor is swung to, and rises just if that's tilted. The step is what a table of sines gives for those two angles, to a thousandth of a foot. Seen from above, no later step turns back, or leaves the first one's line by more than rounding.
-- Only tested: that the table holds the true sines, that each step but the last is a foot long, and how a stream rises and falls, which decides every reach. Each point is compared with a separate, plain flight, and has to be within 2½ feet of it. Each picture's barrels are read back against its streams.
+- Proved: each open outlet has one stream, and a shut one has none. Its first step goes to the side and the end that its monitor is swung to, and rises just if that's tilted. The step is what a table of sines gives for those two angles, to a thousandth of a foot. In still air, seen from above, no later step turns back, or leaves the first one's line by more than rounding.
+- Only tested: that the table holds the true sines, that each step but the last is a foot long, or at most that in a wind, and how a stream rises and falls, which decides every reach. Each point is compared with a separate, plain flight, and has to be within 2½ feet of it. Each picture's barrels are read back against its streams.
 
-**A hit counts only when the drawn stream reaches the target.**
+**A hit counts only when the drawn stream reaches the target,** in a wind too.
 - Proved: a stream ends at its first point that touches the target, an obstacle or the sea, and no sooner. The lines between its points, taken at every thousandth of their length, never go more than 0.003 feet into any of those. That leaves out the first foot, which is inside the barrel. A drill counts a hit exactly when a stream's last point touches the target.
 - Only tested: whether a point is in a box, which obstacles each drill has, that the pier, the target and the containers are drawn where they're judged, and that a hit is drawn in front of it while a miss behind it is hidden.
 
-**Tilting the way that the coach says leads to a hit, and it says "No tilt" only when none hits.**
+**In still air, tilting the way that the coach says leads to a hit, and it says "No tilt" only when none hits.**
 - Proved: for a monitor that's missing, the advice is up or down exactly when some tilt on the slider would end its stream in the target. It's then toward the nearest such tilt, and down on a tie. Otherwise it blames the other valve exactly when some tilt would hit with that shut.
 - Only tested: that each trial changes just that tilt and that valve, which stream the coach speaks of, and its words. So is that "Wide", "Short by", "Over by" and "Blocked" are true of where the stream came down.
 
@@ -50,24 +55,30 @@ The proofs are about the model, for calls that return, and that every stream com
 - Only tested: that the fire goes out after two unbroken seconds of that, what the orders say, and that each drill can be passed.
 
 **Recoil always acts opposite to the stream.**
-- Proved: each stream's recoil is its first step, reversed and multiplied by a positive force. Seen from above, it never pulls along any step of the stream, and it turns its own end of the boat away from the water. The boat's push and turn are the totals over the streams, and the turn is rounded to the nearest hundred pound-feet.
+- Proved: each stream's recoil is its first step, reversed and multiplied by a positive force. It turns its own end of the boat away from that step. In still air, seen from above, it never pulls along any later step either, but a wind can blow the water back the same way. The boat's push and turn are the totals over the streams, and the turn is rounded to the nearest hundred pound-feet.
 - Only tested: the size of the force, against the water's momentum, and also the push in whole pounds, the drift, the words for the turn's side, the arrows, with their heads and the turn's arc, and the picture's key.
 
-**The wind bends a stream, and does nothing else.** It's steady, level and the same at every height, at 0 to 25 knots from ahead, astern, port or starboard. It blows only in "The wind has a say" and the last two drills.
-- In open water, no stream comes down upwind of where it would in still air.
-- Wind changes no flow, pressure or recoil.
-- In wind too, a hit counts only when the drawn stream reaches the target.
+**The wind carries a stream downwind, and changes no flow, pressure or recoil.** It's steady, level and the same at every height, at 0 to 25 knots from ahead, astern, port or starboard. It blows only in "The wind has a say" and the last two drills.
+- Proved: a stream leaves its tip as the same jet in any wind, and the boat's push and turn are what they'd be in still air. The flows and pressures are worked out with no knowledge of the wind. The first five drills are in still air.
+- Only tested: that in open water no stream comes down upwind of where it would in still air. slow/downwind.stet checks every stream that the page can put in a wind, and the gate checks a sample. A bent stream is also compared with a separate, plain flight, and has to come down within 1½ feet of it.
 
-**In a wind, the coach's advice leads to a hit whenever some aim would.** It says to tilt if some tilt hits, and otherwise to swing toward the nearest swing that has one. Failing that, it says whether the other valve is to blame.
+**The wind's chapter names the tip that throws the farthest.**
+- Proved: no tip has a greater Reach in whole feet, and no wider one has as much.
+- Only tested: Reach and Blown themselves, and that both streams are wholly in view.
+
+**In a wind, the coach's advice leads to a hit whenever some aim of that monitor would.** Flying all 20,596 aims would stall the page, so a sweep proposes one for each swing that can hit, and the coach flies it again.
+- Proved: it says to tilt exactly when some tilt hits at this swing, and then toward the nearest. If it says to swing, some swing that way has a tilt that hits. If it blames the other valve, that's open, and some aim would hit with it shut.
+- Proved, provided that the sweep loses no swing: the way is toward the nearest such swing, and port on a tie. It says "No aim" only when none hits, and then blames the other valve if that's the cause.
+- Only tested: that the sweep loses no swing. The gate checks that against flying every aim of both monitors, with every tip and valve, in both drills. Also only tested are that the page hands the coach the right sweeps, which it keeps until a tip or a valve changes, and the distance in "Missed by".
 
 ## What was decided
 
 - The boat is invented. Her pump makes 200 psi against shut valves, and drag is a simple rule by which thin streams slow sooner. It's a lesson, and not a pump chart.
 - Each outlet's flow is rounded down to a whole gallon a minute.
 - A stream stops where its center line first touches something, even a corner. The spray around it is decoration, and never counts.
-- The coach calls a stream wide only if, seen from above, its line misses the whole target. "Short by" and "Over by" are measured along that line to the target's edge, and rounded up.
+- In still air, the coach calls a stream wide only if, seen from above, its line misses the whole target. "Short by" and "Over by" are measured along that line to the target's edge, and rounded up.
 - With two streams, the coach speaks of the one that lands nearer to the target's center. Its advice on tilt keeps the swing as it's set, and any hit will do, even one with too little water for the drill.
-- The stern can swing far enough only for the last target. For the others, the coach says that it can't.
+- The stern can swing far enough only for the fifth target. For the first four, the coach says that it can't.
 - "Push" is the level part of the recoil. The pocket card gives the whole force along the barrel.
 - Each experiment keeps its own settings, except that swapping the tip also retells the chapters before it. Choosing a drill starts it afresh, and the boat is held in place for the drills.
 - Passed drills don't outlast a reload, since recruits may share a computer. Nothing is saved.
@@ -76,7 +87,11 @@ The proofs are about the model, for calls that return, and that every stream com
 - "Next drill" is on the stage, which follows the chapters in the document, so Tab gets to it from the stern's Tilt slider. Pressing it moves the focus to the new order, and scrolls there only if it was pressed from the keyboard.
 - No guide line crosses a label, so the lanes' reaches are in a column past the longest lane.
 - The recoil picture's key says "Turn" while there's an arrow, and "In 15 seconds" while the outline's bow or stern is over a foot from the boat's. Once she's let go, the outline marks where she began, and has no label.
+- The wind's picture zooms out about the bow monitor until both streams fit, and its rings are 50 feet apart. A drag there sets only the swing, which points the barrel at the pointer. Its valve is always open.
+- The boat is no obstacle, so a stream that's blown back passes through her to the water.
+- At 0 knots the picture says "No wind", and has no arrow.
+- A drill's arrow points the way that the wind crosses the boat. The smoke leans as the wind is seen at the fire, and is paler in a wind so that it shows.
 
 ## Stet's parts
 
-The page uses the starter's look, icons, tabs for the drills, and extra/data_table for the pocket card. It leaves out extra/zoomable, because scrolling moves the camera, and a drag in a picture aims a stream.
+The page uses the starter's look, icons, tabs for the drills, and extra/data_table for the pocket card. It leaves out extra/zoomable, because scrolling moves the camera, the wind's picture zooms by itself, and a drag in a picture aims a stream.

@@ -443,6 +443,7 @@ test "a press lays the monitor as it would in still air, and the crosswind makes
   tab.click(control("Bow tip: 2 inch"))
   press_on(tab, :long_shot)
   in_still_air = bow_aim(tab)
+  readings = figures(tab) + pressures(tab) + tab.texts(css(".report small"))
   expect report(tab).starts_with("A hit")
 
   choose(tab, 6)
@@ -450,7 +451,10 @@ test "a press lays the monitor as it would in still air, and the crosswind makes
   press_on(tab, :crosswind)
   wait(3s)
   expect bow_aim(tab) == in_still_air and report(tab).starts_with("Missed by")
-  expect tab.count(css(".fire-burning")) == 1
+  expect tab.count(css(".fire-burning")) == 1 and not is_drawn_on_target(tab)
+
+  // The wind has changed no flow, pressure or recoil.
+  expect figures(tab) + pressures(tab) + tab.texts(css(".report small")) == readings
 }
 
 test "all seven drills can be seen and chosen, however narrow their column is" {

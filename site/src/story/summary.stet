@@ -40,7 +40,10 @@ pub view Summary() {
           "gpm = 29.7 × " <i>"d"</i> "² × √psi" <br/> "pounds = 1.57 × " <i>"d"</i> "² × psi"
         </p>
         <p>
-          "Streams fly in still air, with more drag the thinner they are. A bigger pump and wider pipes would favor a wider tip. For a real boat, go by her own pump chart."
+          "The air drags on a stream as it moves through it, and more so the thinner it is. The wind is steady, level and the same at every height, and doesn’t move the boat. It blows only in its own chapter and the last two drills, so the pocket card is for still air."
+        </p>
+        <p>
+          "A real wind gusts, and tears a stream into spray. A bigger pump and wider pipes would favor a wider tip. For a real boat, go by her own pump chart."
         </p>
       </div>
     </div>
