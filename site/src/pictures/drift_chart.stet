@@ -11,11 +11,11 @@ import ./sketch { Spot, points }
 import ./wind_vane { WindVane }
 
 // The picture zooms about the monitor, so the bearing under a drag doesn't change as it does.
-const monitor = Spot { x: 490.0, y: 400.0 }
+const monitor = Spot { x: 475.0, y: 400.0 }
 const closest_zoom = 2.0
 
 // The streams stay in an oval with these radii, which leaves the edges to the figures and labels.
-const room = Spot { x: 430.0, y: 205.0 }
+const room = Spot { x: 410.0, y: 205.0 }
 
 fn zoom_to_fit(places: [Point]) -> F64 {
   var zoom = closest_zoom
@@ -66,8 +66,8 @@ view Water(zoom: F64) {
   for radius in 50..=400 by 50 {
     <circle class="ring" cx={monitor.x} cy={monitor.y} r={F64(radius) * zoom}/>
   }
-  <text class="side" x="950" y="150">"PORT"</text>
-  <text class="side" x="950" y="692">"STARBOARD"</text>
+  <text class="side" x="930" y="150">"PORT"</text>
+  <text class="side" x="930" y="692">"STARBOARD"</text>
 }
 
 // Faint arrows over the water, which are longer the harder it blows.

@@ -80,10 +80,10 @@ test "everything can be set from the keyboard" {
 
 test "a drag points the barrel at the pointer, however the picture zooms" {
   tab = open_at("wind")
-  tab.point_at(css(".aimable"), 690.0, 200.0)
+  tab.point_at(css(".aimable"), 675.0, 200.0)
   tab.pointer_down()
   expect tab.value(control("Bow swing")) == "-45"
-  tab.point_at(css(".aimable"), 490.0, 600.0)
+  tab.point_at(css(".aimable"), 475.0, 600.0)
   expect tab.value(control("Bow swing")) == "90"
   expect span_of(tab, ".still-air polyline").degrees_off(90.0) < 0.1
 }
@@ -197,4 +197,13 @@ test "the still-air stream's label keeps clear of the other words, at the very e
       expect not others.any(other => other.overlaps(label))
     }
   }
+}
+
+test "the chapters' dots cover none of the picture's words" {
+  tab = open_at("wind")
+  tab.resize(900, 700)
+  tab.visit("/#chapter-wind")
+  wait(100ms)
+  dots = tab.bounding_box(css("nav"))
+  expect not tab.bounding_boxes(css("#stage svg text")).any(label => label.overlaps(dots))
 }
