@@ -4,6 +4,8 @@ A scrolling lesson for fireboat recruits, on why a wider tip can deliver more wa
 
 Guess which tip throws the farthest, and then scroll. The picture follows the water through the pump, the pipe and the nozzle, and a pressure bar shrinks at each loss. After that you swap tips, see where the pump's curve meets the plumbing's, open a second outlet, let the recoil carry the boat off, and see what a wind does. It ends with seven drills on a pier, the last two in a wind. To aim, drag a stream in the picture, or use the sliders, which also work from the keyboard.
 
+"Flows in liters", a switch on the cover and again by the pocket card, puts every flow in whole liters a minute. It starts off, and isn't saved. Pressures, distances, forces and tips keep their units.
+
 It's written in Stet, and has no server. **Stet's pages are experimental,** and this one has been tried only in Chromium.
 
     stet run --watch    # serves the page, and needs Node 22.15 or later
@@ -14,17 +16,17 @@ It's written in Stet, and has no server. **Stet's pages are experimental,** and 
 
 In site/src, model/ has the rules, with no vars or views. pictures/ draws them, and story/ has each chapter's words and state. The coach's search, in model/advice.stet and model/sweep.stet, runs as Wasm to keep a drag smooth.
 
-## A question for the owner
-
-With both valves open in a wind, the coach speaks of the stream that lands nearer, as it does elsewhere. No aim gets the stern's to either target. So if the bow is pointed far off, the coach says "No aim gets the stern’s 2″ tip there.", even when the bow could hit. Should it speak of the bow then?
-
 ## The rules
 
 The proofs are about the model, for calls that return, and that every stream comes down is only tested. No proof covers a view, so **all that the page shows is only tested,** by reading back its figures and drawings.
 
-**Outlet flows in whole gallons a minute add up to the pump's flow, and a closed outlet carries none.**
+**Outlet flows in whole gallons or liters a minute add up to the pump's flow, and a closed outlet carries none.**
 - Proved: both, for every setting, and that an open outlet always carries some.
 - Only tested: the figures, and that no stream or moving water is drawn for a shut valve.
+
+**A stream's liters are its whole gallons times 3.785, to the nearest liter, with halves up.**
+
+**The switch moves no stream, and changes no recoil, verdict or advice.** Flipping it loses no setting and no passed drill, and flipping it back gives every figure as it was.
 
 **The flow is where the pump's output meets the plumbing's resistance.**
 - Proved: the pump has the pressure to drive each open outlet's flow, and wouldn't if each took one more gallon.
@@ -75,9 +77,11 @@ The proofs are about the model, for calls that return, and that every stream com
 
 - The boat is invented. Her pump makes 200 psi against shut valves, and drag is a simple rule by which thin streams slow sooner. It's a lesson, and not a pump chart.
 - Each outlet's flow is rounded down to a whole gallon a minute.
+- Only a stream's flow is converted to liters. The pump's flow, the water on a target, and each "more", "less" and "loses" are sums or differences of those, so that the figures on the page agree. Two 2″ tips read 4,216 + 4,182 = 8,398 L/min, though 2,219 gallons by themselves would round to 8,399.
+- In liters, the chart's flow axis is marked every 3,000, up to 15,000, and its curves stay where they are. The formula in "About the model" stays in gpm, and a line under it gives the conversion while the switch is on.
 - A stream stops where its center line first touches something, even a corner. The spray around it is decoration, and never counts.
 - In still air, the coach calls a stream wide only if, seen from above, its line misses the whole target. "Short by" and "Over by" are measured along that line to the target's edge, and rounded up.
-- With two streams, the coach speaks of the one that lands nearer to the target's center. Its advice on tilt keeps the swing as it's set, and any hit will do, even one with too little water for the drill.
+- With two streams, the coach speaks of the one that lands nearer to the target's center. In drills 6 and 7 it speaks of the bow whenever that's open, since no aim gets the stern there. Its advice on tilt keeps the swing as it's set, and any hit will do, even one with too little water for the drill.
 - The stern can swing far enough only for the fifth target. For the first four, the coach says that it can't.
 - "Push" is the level part of the recoil. The pocket card gives the whole force along the barrel.
 - Each experiment keeps its own settings, except that swapping the tip also retells the chapters before it. Choosing a drill starts it afresh, and the boat is held in place for the drills.
