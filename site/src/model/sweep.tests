@@ -24,6 +24,9 @@ test "a sweep finds just the swings that flying every aim does, with any tips an
     }
   }
 
+  // The coach counts on this when it speaks of the bow in place of the stern.
+  expect outlet == :bow or winners.is_empty()
+
   found = hits(exercise, rig, outlet)
   expect found.all(aim => winners.has(aim))
   expect winners.all(winner => found.count(aim => aim.swing == winner.swing) == 1)

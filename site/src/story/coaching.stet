@@ -63,13 +63,16 @@ pub fn remark(exercise: Drill, rig: Rig, leads: [Aim] = []) -> Text {
 
 fn why_missed(exercise: Drill, rig: Rig, leads: [Aim]) -> Text {
   center = exercise.target().center()
-  nearest = stream.all(rig, exercise.range()).min_by(flying => flying.end().distance_to(center))
-    else return "No water. Open a valve."
+  streams = stream.all(rig, exercise.range())
+  nearest =
+    streams.min_by(flying => flying.end().distance_to(center)) else return "No water. Open a valve."
 
   // A bent stream has no line to be short, over or wide along.
   if not exercise.wind().is_still() {
-    distance = rounded_up(exercise.target().level_feet_to(nearest.end()))
-    return "Missed by {distance}. {how_to_aim(exercise, rig, nearest.jet.outlet, leads)}"
+    // No aim gets the stern to a target in a wind, so it's spoken of only when the bow is shut.
+    coached = streams.first_where(flying => flying.jet.outlet == :bow) else nearest
+    distance = rounded_up(exercise.target().level_feet_to(coached.end()))
+    return "Missed by {distance}. {how_to_aim(exercise, rig, coached.jet.outlet, leads)}"
   }
 
   (near, far) = aiming.span_over(nearest, exercise.target())

@@ -227,7 +227,6 @@ test "in a wind, the coach's remark is what trying every aim shows, for each tip
   (exercise, tip) = (each(Drill.crosswind, Drill.into_the_wind), Tip.all[each(0..7)])
   when_alone = winning_aims(exercise, Rig { bow: Monitor { tip } })
 
-  // The stern's stream lands too far off to be spoken of.
   for stern in [Monitor { is_open: false }, Monitor { tip: :one_and_a_half, swing: 20 }] {
     var rig = Rig { bow: Monitor { tip }, stern }
     as_set = if stern.is_open { winning_aims(exercise, rig) } else { when_alone }
@@ -275,12 +274,28 @@ test "in a wind, a recruit who does as the coach says comes to a hit, from any a
   expect not able.has(bow.tip)
 }
 
-test "in a wind too, the coach speaks of the stream that lands nearer" {
+test "in a wind, the coach speaks of the bow whenever it's open, even if the stern lands nearer" {
   stern = Monitor { swing: -135 }
   expect remark_in_wind(:into_the_wind, Rig { bow: Monitor { swing: 135 }, stern })
+    .ends_with("feet. No aim gets the bow’s 2\u{2033} tip there while the stern is open.")
+  expect remark_in_wind(:into_the_wind, alone(:stern, stern))
     .ends_with("feet. No aim gets the stern’s 2\u{2033} tip there.")
   expect remark_in_wind(:into_the_wind, Rig { bow: Monitor { swing: -36 }, stern })
     .ends_with("feet. No aim gets the bow’s 2\u{2033} tip there while the stern is open.")
   expect remark_in_wind(:crosswind, alone(:bow, Monitor { is_open: false }))
     == "No water. Open a valve."
+}
+
+test "in a wind, where the stern points makes no difference to what's said of an open bow" (
+  is_crosswind: Bool,
+  bow: Monitor,
+  stern: Monitor,
+) {
+  set_time_limit(120s)
+  exercise = if is_crosswind { Drill.crosswind } else { Drill.into_the_wind }
+  rig = Rig { bow: Monitor { ..bow, is_open: true }, stern }
+  leads = advice.leads_for(exercise, rig.unaimed())
+  said = remark(exercise, rig, leads: leads)
+  expect said.starts_with("A hit") or said.contains("the bow")
+  expect said == remark(exercise, Rig { ..rig, stern: rig.unaimed().stern }, leads: leads)
 }

@@ -544,3 +544,15 @@ test "into the wind, the coach says which tips can't get there" {
   tab.click(control("Bow tip: 4 inch"))
   expect_miss(tab, 35, "No aim gets the bow’s 4\u{2033} tip there.")
 }
+
+test "into the wind, the coach speaks of a bow that's far off, and of the stern once that's shut" {
+  tab = open_at("drills")
+  choose(tab, 7)
+  tab.click(control("Bow tip: 2½ inch"))
+  aim_by_sliders(tab, "Bow", 90, 30)
+  tab.click(control("Stern valve"))
+  tab.click(control("Stern tip: 1 inch"))
+  expect_miss(tab, 296, "Swing the bow monitor toward port.")
+  tab.click(control("Bow valve"))
+  expect_miss(tab, 196, "No aim gets the stern’s 1\u{2033} tip there.")
+}
