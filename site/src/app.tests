@@ -85,6 +85,12 @@ test "the pocket card lists every tip" {
   expect rows[2] == "2\u{2033} 1,415 142 210 891" and rows[6] == "4\u{2033} 2,524 28 109 710"
 }
 
+test "the summary says that the biggest tip has the least reach only of still air" {
+  expect open_tab("/")
+    .texts(css(".lessons p"))[1]
+    .starts_with("In still air, the biggest tip gives the most water and the least reach.")
+}
+
 test "on a phone, each chapter starts below the stage, and nothing spills sideways" {
   set_time_limit(120s)
   tab = open_tab("/")

@@ -17,7 +17,7 @@ pub view Summary() {
       <div>
         <h3>"Fit the tip to the job"</h3>
         <p>
-          "The biggest tip gives the most water and the least reach. Use the widest one that still gets to the fire."
+          "In still air, the biggest tip gives the most water and the least reach. Use the widest one that still gets to the fire."
         </p>
       </div>
       <div>
