@@ -3,6 +3,7 @@ import ../model/rig { Monitor, Rig }
 import ../model/stream
 import ../pictures/backdrop { Backdrop }
 import ../pictures/boat { Hull, Waterworks }
+import ./meters { LitersSwitch }
 
 const salute = Rig {
   bow: Monitor { elevation: 70 },
@@ -29,9 +30,12 @@ pub view Cover() {
       <p>
         "Follow the pressure from a fireboat’s pump to its nozzle, and find out which tip really throws the farthest."
       </p>
-      <a class="button primary" href="#chapter-guess">
-        "Follow the water" <Icon name={icons.arrow_down}/>
-      </a>
+      <p class="row">
+        <a class="button primary" href="#chapter-guess">
+          "Follow the water" <Icon name={icons.arrow_down}/>
+        </a>
+        <LitersSwitch/>
+      </p>
     </div>
   </header>
 }

@@ -1,7 +1,9 @@
 import fields
 import extra/data_table
+import ../model/metering { FlowUnit }
 import ../model/rig { Tip }
 import ../model/trials
+import ./meters { LitersSwitch }
 
 pub view Summary() {
   <footer>
@@ -38,6 +40,7 @@ pub view Summary() {
         </p>
         <p class="formula">
           "gpm = 29.7 × " <i>"d"</i> "² × √psi" <br/> "pounds = 1.57 × " <i>"d"</i> "² × psi"
+          if meters.unit == :liters { <br/> "L/min = 3.785 × gpm" }
         </p>
         <p>
           "The air drags on a stream as it moves through it, and more so the thinner it is. The wind is steady, level and the same at every height, and doesn’t move the boat. It blows only in its own chapter and the last two drills, so the pocket card is for still air."
@@ -53,11 +56,11 @@ pub view Summary() {
 data Row { tip: Tip, flow: Int, pressure: Int, reach: Int, recoil: Int }
 Row is fields.Fields
 
-fn row_for(tip: Tip) -> Row {
+fn row_for(tip: Tip, unit: FlowUnit) -> Row {
   trial = trials.of(tip)
   Row {
     tip,
-    flow: trial.gpm,
+    flow: unit.convert(trial.gpm),
     pressure: trial.psi,
     reach: trial.stream.reach(),
     recoil: trial.stream.jet.reaction,
@@ -67,16 +70,18 @@ fn row_for(tip: Tip) -> Row {
 view PocketCard() {
   live columns = [
     data_table.column("tip", "Tip", sortable: false),
-    data_table.column("flow", "Flow, gpm", numeric: true),
+    data_table.column("flow", "Flow, {meters.unit.symbol}", numeric: true),
     data_table.column("pressure", "At tip, psi", numeric: true),
     data_table.column("reach", "Reach, ft", numeric: true),
     data_table.column("recoil", "Recoil, lb", numeric: true),
   ]
-  live card = data_table.table(Tip.all.map(row_for), row => row.tip.name, @columns)
+  live rows = Tip.all.map(tip => row_for(tip, meters.unit))
+  live card = data_table.table(@rows, row => row.tip.name, @columns)
 
   <div>
     <h3>"Pocket card"</h3>
     <p>"The bow monitor alone, at full throttle and 30° up. Recoil is along the barrel."</p>
+    <p><LitersSwitch/></p>
     <data_table.Table table={@card} label="Pocket card" cards={false}>
       view cell(row, field) {
         match field {
