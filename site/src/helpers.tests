@@ -6,6 +6,13 @@ pub fn open_at(chapter: Str) -> BrowserTab {
   tab
 }
 
+pub fn open_in_liters(chapter: Str) -> BrowserTab {
+  tab = open_tab("/")
+  tab.click(css("header [role=switch]"))
+  scroll_to(tab, chapter)
+  tab
+}
+
 // Turns the wheel until the chapter is at the top of the window.
 pub fn scroll_to(tab: BrowserTab, chapter: Str) {
   tab.scroll_by(css("main"), 0.0, tab.bounding_box(css("#chapter-{chapter}")).y)
@@ -13,6 +20,13 @@ pub fn scroll_to(tab: BrowserTab, chapter: Str) {
 }
 
 pub fn figures(tab: BrowserTab) -> List<Text> { tab.texts(css(".figures div")) }
+
+pub fn expect_figures_to_fit(tab: BrowserTab) {
+  (shown, stage) = (tab.bounding_box(css(".figures")), tab.bounding_box(css("#stage")))
+  expect shown.x + shown.width <= stage.x + stage.width
+  expect not tab.overflows_horizontally(css(".figures"))
+  expect not (tab.is_visible(css("nav")) and tab.bounding_box(css("nav")).overlaps(shown))
+}
 
 pub fn pressures(tab: BrowserTab) -> List<Text> { tab.texts(css(".pressure")) }
 

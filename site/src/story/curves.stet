@@ -1,12 +1,12 @@
 // The chapter on why the flow settles where it does.
-import ../model/hydraulics
 import ../model/rig { Monitor, Rig, Throttle, Tip }
 import ../model/stream
 import ../pictures/curve_chart { CurveChart }
 import ../pictures/pressure_bar { PressureBar }
 import ./controls { Slider, TipPicker }
+import ./meters
 import ./reading { Section }
-import ./stage { Figure, Figures, Instruments }
+import ./stage { Figure, Figures, Instruments, PumpFlow }
 
 var tip = Tip.two
 var throttle: Throttle = 100
@@ -23,7 +23,7 @@ pub view Lesson() {
       " more. The water settles at the one flow where they agree."
     </p>
     <p>
-      "A wider tip flattens the plumbing’s curve, so the crossing slides down the pump’s: more gallons, fewer psi. Ease the throttle, and you lose both."
+      "A wider tip flattens the plumbing’s curve, so the crossing slides down the pump’s: more {meters.unit.plural}, fewer psi. Ease the throttle, and you lose both."
     </p>
     <TipPicker label="Charted tip" chosen={@tip} on.pick={@tip = value}/>
     <Slider label="Throttle" reading="{@throttle}%">
@@ -35,7 +35,7 @@ pub view Lesson() {
 pub view Scene() {
   <CurveChart throttle={@throttle} tip={@tip}/>
   <Figures>
-    <Figure label="Pump flow" amount={hydraulics.flows(@setup).pump} unit="gpm"/>
+    <PumpFlow rig={@setup}/>
     <Figure label="Reach" amount={stream.all(@setup)[0].reach()} unit="ft"/>
   </Figures>
   <Instruments>

@@ -1,5 +1,7 @@
-import test_tabs { becomes_true, css }
-import ../helpers { control, drawn, figures, open_at, pressures }
+import test_tabs { becomes_true, css, wait }
+import ../helpers {
+  control, drawn, expect_figures_to_fit, figures, open_at, open_in_liters, pressures,
+}
 import ../shapes { Place, Ray, corners, middle_of, splash_error, stream_ray, transformed }
 
 with test_tabs
@@ -66,4 +68,38 @@ test "a control brings its own picture to the stage, even if the next chapter ha
   expect becomes_true(1s, () => tab.is_visible("Push on the boat"))
   tab.click(css("#chapter-sharing [aria-label='Stern valve']"))
   expect figures(tab) == ["Bow 1,114 gpm", "Stern 1,105 gpm", "Pump flow 2,219 gpm"]
+}
+
+test "in liters, a shut outlet has no flow, and the other has all of the pump's" {
+  tab = open_in_liters("sharing")
+  expect figures(tab) == ["Bow 5,356 L/min", "Stern 0 L/min", "Pump flow 5,356 L/min"]
+  expect helpers.finding(tab)
+    == "A shut outlet carries nothing, so the bow gets every liter. Open the stern."
+  tab.click(control("Bow valve"))
+  expect figures(tab) == ["Bow 0 L/min", "Stern 0 L/min", "Pump flow 0 L/min"]
+  tab.click(control("Stern valve"))
+  expect figures(tab) == ["Bow 0 L/min", "Stern 5,303 L/min", "Pump flow 5,303 L/min"]
+  expect helpers.finding(tab) == "The bow is shut, so the stern gets every liter."
+}
+
+// Converted from their own gallons, these would be 8,399, 3,043 more and 1,139 less.
+test "in liters, two outlets add up to the pump, and the words agree with the figures" {
+  tab = open_in_liters("sharing")
+  tab.click(control("Stern valve"))
+  expect figures(tab) == ["Bow 4,216 L/min", "Stern 4,182 L/min", "Pump flow 8,398 L/min"]
+  expect helpers.finding(tab).starts_with(
+    "With the stern open, the pump moves 3,042 L/min more. But the bow loses 1,140 L/min, and"
+  )
+}
+
+test "in liters, the widest sum fits on the stage, clear of the chapters' dots" {
+  set_time_limit(120s)
+  (width, height) = each((320, 640), (360, 740), (740, 360), (1060, 700))
+  tab = open_in_liters("sharing")
+  for label in ["Stern valve", "Bow tip: 4 inch", "Stern tip: 4 inch"] { tab.click(control(label)) }
+  tab.resize(width, height)
+  tab.visit("/#chapter-sharing")
+  wait(100ms)
+  expect figures(tab) == ["Bow 5,753 L/min", "Stern 5,276 L/min", "Pump flow 11,029 L/min"]
+  expect_figures_to_fit(tab)
 }

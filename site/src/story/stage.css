@@ -39,3 +39,8 @@ small { color: #c3cfdf; font-size: 0.52em; font-weight: 400; }
 @media (max-width: 1050px), (max-height: 520px) {
   .figures, .instruments { font-size: 0.6rem; }
 }
+
+/* In liters, the pump's flow can run to five digits. */
+@media (max-width: 340px) {
+  .sum { font-size: 0.55rem; }
+}

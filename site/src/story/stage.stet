@@ -2,6 +2,7 @@
 import ../model/hydraulics
 import ../model/rig { Outlet, Rig }
 import ../pictures/pressure_bar { PressureBar }
+import ./meters
 
 pub view Figures(children: view()) {
   <dl class="figures">children()</dl>
@@ -14,18 +15,24 @@ pub view Figure(label: Str, amount: Int, unit: Str) {
   </div>
 }
 
+pub view PumpFlow(rig: Rig) {
+  live flows = meters.unit.read(hydraulics.flows(rig))
+
+  <Figure label="Pump flow" amount={@flows.pump} unit={meters.unit.symbol}/>
+}
+
 pub view Instruments(children: view()) {
   <div class="instruments">children()</div>
 }
 
 // The outlets' flows, laid out as a sum that comes to the pump's.
 pub view FlowSum(rig: Rig) {
-  live flows = hydraulics.flows(rig)
+  live flows = meters.unit.read(hydraulics.flows(rig))
 
   <dl class="figures sum">
-    <Figure label="Bow" amount={@flows.bow} unit="gpm"/>
-    <Figure label="Stern" amount={@flows.stern} unit="gpm"/>
-    <Figure label="Pump flow" amount={@flows.pump} unit="gpm"/>
+    <Figure label="Bow" amount={@flows.bow} unit={meters.unit.symbol}/>
+    <Figure label="Stern" amount={@flows.stern} unit={meters.unit.symbol}/>
+    <Figure label="Pump flow" amount={@flows.pump} unit={meters.unit.symbol}/>
   </dl>
 }
 

@@ -1,5 +1,5 @@
 import test_tabs { css, wait }
-import ../helpers { drawn, figures, number, open_at, pressures, scroll_to }
+import ../helpers { drawn, figures, number, open_at, open_in_liters, pressures, scroll_to }
 import ../shapes { Place, crosses_a_label }
 
 with test_tabs
@@ -68,4 +68,20 @@ test "no lane's guide line crosses any label, on a wide screen or a phone" {
       expect not crosses_a_label(tab, guide, drawn(tab, guide).map(((x, y)) => Place { x, y }))
     }
   }
+}
+
+test "in liters, a tip's gain or loss is the difference between the flows that are shown" {
+  tab = open_in_liters("tips")
+  expect helpers.finding(tab)
+    .starts_with("The 2-inch tip puts 5,356 liters a minute on a spot 210 feet")
+  tab.click("Tip: 3 inch")
+  expect figures(tab) == ["Pump flow 8,335 L/min", "Reach 177 ft"]
+  expect helpers.finding(tab)
+    == "The 3-inch tip delivers 2,979 L/min more than the 2-inch, and lands 33 feet short of it."
+
+  // That's 7,104 less 5,356. The 462 gallons between them would round to 1,749.
+  tab.click("Tip: 2½ inch")
+  expect helpers.finding(tab).starts_with("The 2½-inch tip delivers 1,748 L/min more")
+  tab.click("Tip: 1 inch")
+  expect helpers.finding(tab).starts_with("The 1-inch tip delivers 3,808 L/min less")
 }

@@ -8,8 +8,9 @@ import ../pictures/lanes { Lanes }
 import ../pictures/pressure_bar { PressureBar }
 import ../pictures/side_view { Shot, SideView, Tag }
 import ../pictures/sketch { Spot }
+import ./meters
 import ./reading { Chapter, Section }
-import ./stage { Figure, Figures, Instruments }
+import ./stage { Figure, Figures, Instruments, PumpFlow }
 import ./tips
 
 live flowing = Rig { bow: Monitor { tip: tips.fitted } }
@@ -22,7 +23,7 @@ view Cost(from: Station, to: Station) {
 }
 
 pub view Chapters() {
-  live gpm = hydraulics.flows(@flowing).pump.with_commas()
+  live flow = meters.unit.read(hydraulics.flows(@flowing)).pump
 
   <Section of={:pump}>
     <p>
@@ -36,7 +37,7 @@ pub view Chapters() {
   <Section of={:flow}>
     <p>
       "Open the bow valve, with a {@flowing.bow.tip.bore}-inch tip on the nozzle, and "
-      <strong>"{@gpm} gallons a minute"</strong>
+      <strong>{meters.unit.spell_out(@flow)}</strong>
       " start to move."
     </p>
     <p>
@@ -130,7 +131,7 @@ pub view Scene() {
     }
   </SideView>
   <Figures>
-    <Figure label="Pump flow" amount={hydraulics.flows(@shown).pump} unit="gpm"/>
+    <PumpFlow rig={@shown}/>
     if @is_outside {
       <Figure label="Reach" amount={trials.of(tips.fitted).stream.reach()} unit="ft"/>
     }

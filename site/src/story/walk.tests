@@ -1,5 +1,5 @@
 import test_tabs { css, wait }
-import ../helpers { figures, open_at, pressures, scroll_to }
+import ../helpers { figures, open_at, open_in_liters, pressures, scroll_to }
 
 with test_tabs
 
@@ -48,4 +48,11 @@ test "the cutaway shows no water moving toward a shut valve" {
   expect moving.size == 4 and moving.all(pipe => pipe.x > still.x)
   expect tab.count(css("#stage path.current")) == 4
   expect tab.attribute(css("#stage .valve.open"), "transform") == "translate(24 -8.2)"
+}
+
+test "in liters, the words and the stage give the same flow, and the pressures are as before" {
+  tab = open_in_liters("flow")
+  expect tab.has_text(css("section.current"), "and 5,356 liters a minute start to move.")
+  expect figures(tab) == ["Pump flow 5,356 L/min"]
+  expect pressures(tab) == ["Leaving the pump 174 psi Pump −26"]
 }

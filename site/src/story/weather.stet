@@ -1,6 +1,5 @@
 // The chapter on wind.
 import ../model/aiming
-import ../model/hydraulics
 import ../model/recoil
 import ../model/rig { Rig }
 import ../model/wind { Wind }
@@ -9,7 +8,7 @@ import ../pictures/aimable { Drag }
 import ../pictures/drift_chart { DriftChart }
 import ./controls { AimSliders, TipPicker, WindControls }
 import ./reading { Section }
-import ./stage { Figure, Figures, Instruments }
+import ./stage { Figure, Figures, Instruments, PumpFlow }
 
 var setup = Rig {}
 var blowing = Wind { knots: 15, from: :port }
@@ -40,7 +39,7 @@ pub view Lesson() {
 pub view Scene() {
   <DriftChart rig={@setup} bent={@bent} still={@still} on.aim={swing(value)}/>
   <Figures>
-    <Figure label="Pump flow" amount={hydraulics.flows(@setup).pump} unit="gpm"/>
+    <PumpFlow rig={@setup}/>
     <Figure label="Push" amount={recoil.shove([@bent]).pounds()} unit="lb"/>
     <Figure label="Reach" amount={@bent.reach()} unit="ft"/>
     <Figure label="Blown" amount={windage.blown(@bent, @still)} unit="ft"/>

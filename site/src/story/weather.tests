@@ -1,5 +1,8 @@
 import test_tabs { BoundingBox, BrowserTab, css, wait }
-import ../helpers { aim_by_sliders, control, drawn, figures, number, open_at, report }
+import ../helpers {
+  aim_by_sliders, control, drawn, expect_figures_to_fit, figures, number, open_at, open_in_liters,
+  report,
+}
 import ../shapes { Place, Ray, stream_ray, vane }
 
 with test_tabs
@@ -206,4 +209,22 @@ test "the chapters' dots cover none of the picture's words" {
   wait(100ms)
   dots = tab.bounding_box(css("nav"))
   expect not tab.bounding_boxes(css("#stage svg text")).any(label => label.overlaps(dots))
+}
+
+test "in liters, only the flow changes its unit, and the widest figures still fit" {
+  set_time_limit(120s)
+  (width, height) = each((320, 640), (360, 740), (740, 360), (1060, 700))
+  tab = open_in_liters("wind")
+  expect figures(tab)[..2] == ["Pump flow 5,356 L/min", "Push 772 lb"]
+  expect_distances(tab, 208, 47)
+
+  tab.resize(width, height)
+  tab.visit("/#chapter-wind")
+  wait(100ms)
+  set_wind(tab, 25, "ahead")
+  for (bore, tilt) in [("1", 75), ("2½", 0)] {
+    tab.click(control("Bow tip: {bore} inch"))
+    aim_by_sliders(tab, "Bow", 0, tilt)
+    expect_figures_to_fit(tab)
+  }
 }
