@@ -105,6 +105,17 @@ pub fn crosses_a_label(tab: BrowserTab, selector: Str, line: [Place]) -> Bool {
   false
 }
 
+// Each text that's picked is wholly in the picture, and clear of the others and of the figures.
+pub fn expect_labels_to_fit(tab: BrowserTab, selector: Str) {
+  (picture, figures) = (tab.bounding_box(css(".picture")), tab.bounding_box(css(".figures")))
+  labels = tab.bounding_boxes(css(selector))
+  for i, label in labels {
+    expect picture.x <= label.x and label.x + label.width <= picture.x + picture.width
+    expect picture.y <= label.y and label.y + label.height <= picture.y + picture.height
+    expect not label.overlaps(figures) and not labels[..i].any(other => other.overlaps(label))
+  }
+}
+
 fn stretched(amounts: [F64], start: F64, length: F64) -> List<F64> {
   [low, .., high] = amounts.sorted() else panic("a line has two ends")
   amounts.map(amount => start + (amount - low) / (high - low) * length)

@@ -17,6 +17,10 @@ pub fn FlowUnit.convert(self, gpm: Int) -> Int {
   (gpm * @per_thousand_gallons + 500) / 1_000
 }
 
+pub fn FlowUnit.exact_gpm(self, amount: Int) -> F64 {
+  F64(amount) * 1_000.0 / F64(@per_thousand_gallons)
+}
+
 // An amount that's already in this unit, as in "5,356 L/min".
 pub fn FlowUnit.show(self, amount: Int) -> Text { "{amount.with_commas()} {@symbol}" }
 

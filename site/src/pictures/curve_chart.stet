@@ -1,15 +1,23 @@
 // The pump's curve, the plumbing's curve, and the point where they cross.
 import ../model/hydraulics { exact_psi }
+import ../model/metering { FlowUnit }
 import ../model/rig { Monitor, Rig, Throttle, Tip }
 import ./sketch { Spot, points }
 
-fn plot(gpm: Int, psi: F64) -> Spot { Spot { x: 120.0 + F64(gpm) * 0.2, y: 620.0 - psi * 2.2 } }
+fn across(gpm: F64) -> F64 { 120.0 + gpm * 0.2 }
 
-pub view CurveChart(throttle: Throttle, tip: Tip) {
+fn plot(gpm: Int, psi: F64) -> Spot { Spot { x: across(F64(gpm)), y: 620.0 - psi * 2.2 } }
+
+table flow_marks(unit: FlowUnit) -> List<Int> {
+  :gallons => [0, 1_000, 2_000, 3_000, 4_000]
+  :liters  => [0, 3_000, 6_000, 9_000, 12_000, 15_000]
+}
+
+pub view CurveChart(throttle: Throttle, tip: Tip, unit: FlowUnit) {
   live flow = hydraulics.flows(Rig { throttle, bow: Monitor { tip } }).pump
   live pressure = exact_psi(hydraulics.pump_pressure(throttle, @flow))
   live crossing = plot(@flow, @pressure)
-  live summary = "{@flow.with_commas()} gpm at {@pressure.to_fixed(0)} psi"
+  live summary = "{unit.show(unit.convert(@flow))} at {@pressure.to_fixed(0)} psi"
 
   <svg
     class="picture"
@@ -17,7 +25,7 @@ pub view CurveChart(throttle: Throttle, tip: Tip) {
     role="img"
     aria-label="The pump’s curve and the plumbing’s cross at {@summary}"
   >
-    <Axes/>
+    <Axes unit={unit}/>
     for other in Tip.all {
       line = plumbing_curve(other)
       end = line[line.size - 1]
@@ -35,16 +43,16 @@ pub view CurveChart(throttle: Throttle, tip: Tip) {
   </svg>
 }
 
-view Axes() {
+view Axes(unit: FlowUnit) {
   for psi in 0..=200 by 50 {
     (from, to) = (plot(0, F64(psi)), plot(4_000, F64(psi)))
     <line x1={from.x} y1={from.y} x2={to.x} y2={to.y}/>
     <text class="beside" x={from.x - 12.0} y={from.y}>"{psi}"</text>
   }
-  for gpm in 0..=4_000 by 1_000 {
-    <text x={plot(gpm, 0.0).x} y="654">{gpm.with_commas()}</text>
+  for mark in flow_marks(unit) {
+    <text x={across(unit.exact_gpm(mark))} y="654">{mark.with_commas()}</text>
   }
-  <text x="520" y="696">"Flow, in gallons a minute"</text>
+  <text x="520" y="696">"Flow, in {unit.plural} a minute"</text>
   <text transform="translate(42 400) rotate(-90)">"Pressure at the pump, in psi"</text>
 }
 

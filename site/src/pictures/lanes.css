@@ -4,3 +4,6 @@ line { stroke: #4f87ad; }
 text { fill: #c3cfdf; font-size: var(--label); dominant-baseline: central; }
 .fitted line { stroke: var(--brass); }
 .fitted text { fill: var(--brass); font-weight: 700; }
+
+/* At a phone's larger type, a flow in liters would run into its tip. */
+.in-liters text { font-size: min(var(--label), 25px); }

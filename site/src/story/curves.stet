@@ -33,7 +33,7 @@ pub view Lesson() {
 }
 
 pub view Scene() {
-  <CurveChart throttle={@throttle} tip={@tip}/>
+  <CurveChart throttle={@throttle} tip={@tip} unit={meters.unit}/>
   <Figures>
     <PumpFlow rig={@setup}/>
     <Figure label="Reach" amount={stream.all(@setup)[0].reach()} unit="ft"/>

@@ -1,7 +1,7 @@
 import test_tabs { BrowserTab, css }
-import ../helpers { drawn, figures, number, open_at, pressures }
+import ../helpers { drawn, figures, number, open_at, open_in_liters, pressures, scroll_to }
 import ../model/rig { Tip }
-import ../shapes { corners, crosses_a_label }
+import ../shapes { corners, crosses_a_label, expect_labels_to_fit }
 
 with test_tabs
 
@@ -43,7 +43,7 @@ test "the bar gives tenths of a psi while a loss would read zero, and only then"
 
 test "the chart's guide lines cross no label, even at a phone's larger type" {
   set_time_limit(120s)
-  tab = open_at("curves")
+  tab = if each(false, true) { open_in_liters("curves") } else { open_at("curves") }
   tab.resize(360, 740)
   tab.visit("/#chapter-curves")
   for throttle in ["50", "100"] {
@@ -52,5 +52,50 @@ test "the chart's guide lines cross no label, even at a phone's larger type" {
       tab.click("Charted tip: {tip.bore} inch")
       expect not crosses_a_label(tab, ".guides", corners(tab, ".guides"))
     }
+  }
+}
+
+test "in liters, the crossing is described in them, and the dot and the curves stay put" {
+  tab = open_at("curves")
+  geometry = drawing(tab)
+  tab.click(css("header [role=switch]"))
+  scroll_to(tab, "curves")
+  expect drawing(tab) == geometry
+  expect tab.texts(css(".summary")) == ["5,356 L/min at 174 psi"]
+  expect tab.name_of(css(".picture")).ends_with("cross at 5,356 L/min at 174 psi")
+  expect figures(tab) == ["Pump flow 5,356 L/min", "Reach 210 ft"]
+  expect tab.has_text(css("section.current"), "more liters, fewer psi")
+
+  tab.click("Charted tip: 1 inch")
+  tab.type("Throttle", "50")
+  expect tab.texts(css(".summary")) == ["734 L/min at 50 psi"]
+}
+
+fn drawing(tab: BrowserTab) -> List<List<(F64, F64)>> {
+  dot = (number(tab, ".crossing", "cx"), number(tab, ".crossing", "cy"))
+  [[dot], drawn(tab, ".gives"), drawn(tab, ".needs.fitted polyline")]
+}
+
+test "each mark on the flow axis is where that flow is plotted" {
+  (is_in_liters, name, per_gallon, step, last) =
+    each((false, "gallons", 1.0, 1_000, 4), (true, "liters", 3.785, 3_000, 5))
+  tab = if is_in_liters { open_in_liters("curves") } else { open_at("curves") }
+  expect tab.is_visible("Flow, in {name} a minute")
+  mark = "#stage text[y='654']"
+  expect tab.texts(css(mark)) == List.filled_by(last + 1, i => (i * step).with_commas())
+  for i in 0..=last {
+    x = number(tab, ":nth-child({i + 1} of {mark})", "x")
+    expect x.is_near(120.0 + F64(i * step) / per_gallon * 0.2, 0.01)
+  }
+}
+
+test "in liters, the crossing's words and the axis's marks fit on a phone" {
+  set_time_limit(120s)
+  tab = open_in_liters("curves")
+  tab.resize(360, 740)
+  tab.visit("/#chapter-curves")
+  for tip in Tip.all {
+    tab.click("Charted tip: {tip.bore} inch")
+    expect_labels_to_fit(tab, "#stage :is(.summary, text[y='654'], text[y='696'])")
   }
 }

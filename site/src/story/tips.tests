@@ -1,6 +1,7 @@
 import test_tabs { css, wait }
 import ../helpers { drawn, figures, number, open_at, open_in_liters, pressures, scroll_to }
-import ../shapes { Place, crosses_a_label }
+import ../model/rig { Tip }
+import ../shapes { Place, crosses_a_label, expect_labels_to_fit }
 
 with test_tabs
 
@@ -58,7 +59,7 @@ test "the 2½-inch tip's guide line doesn't run through the 1½-inch tip's reach
 
 test "no lane's guide line crosses any label, on a wide screen or a phone" {
   set_time_limit(120s)
-  tab = open_at("answer")
+  tab = if each(false, true) { open_in_liters("answer") } else { open_at("answer") }
   for (width, height) in [(1280, 800), (360, 740)] {
     tab.resize(width, height)
     tab.visit("/#chapter-answer")
@@ -84,4 +85,27 @@ test "in liters, a tip's gain or loss is the difference between the flows that a
   expect helpers.finding(tab).starts_with("The 2½-inch tip delivers 1,748 L/min more")
   tab.click("Tip: 1 inch")
   expect helpers.finding(tab).starts_with("The 1-inch tip delivers 3,808 L/min less")
+}
+
+test "in liters, the lanes have the pocket card's flows" {
+  tab = open_in_liters("answer")
+  expect tab.texts(css(".lane text")).chunks(3).map(row => row[1])
+    == ["1,548", "3,335", "5,356", "7,104", "8,335", "9,099", "9,553"].map(flow => "{flow} L/min")
+}
+
+test "in liters, no lane's words are cut off or overlap, whichever is in bold" {
+  set_time_limit(120s)
+  (width, height) = each((360, 740), (320, 640), (1280, 800))
+  tab = open_in_liters("tips")
+  tab.resize(width, height)
+  for tip in Tip.all {
+    tab.click("Tip: {tip.bore} inch")
+    wait(2s)
+    expect_labels_to_fit(tab, ".lane text")
+  }
+
+  tab.visit("/#chapter-answer")
+  wait(2s)
+  expect tab.count(css(".lane")) == 7
+  expect_labels_to_fit(tab, ".lane text")
 }

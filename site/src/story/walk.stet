@@ -125,7 +125,7 @@ pub view Scene() {
     label="The fireboat from the side, with her pump, pipes and bow monitor"
   >
     if @is_outside {
-      <Lanes trials={tips.revealed} fitted={tips.fitted} zoom={@shot.zoom}/>
+      <Lanes trials={tips.revealed} fitted={tips.fitted} zoom={@shot.zoom} unit={meters.unit}/>
     } else if reading.chapter != :guess {
       <GaugeTags reached={@station} zoom={@shot.zoom}/>
     }
