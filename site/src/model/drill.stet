@@ -1,5 +1,6 @@
 // The practice targets on the pier, and what it takes to put each one out.
-import ./hydraulics { Flows }
+import ./hydraulics
+import ./metering { FlowUnit, Readings }
 import ./recoil
 import ./rig { Monitor, Rig }
 import ./space { Block }
@@ -77,7 +78,7 @@ pub fn Drill.starting_rig(self) -> Rig {
 
 pub type Verdict = miss | too_little | turning | dousing
 
-spec fn gpm_ending_in(target: Block, streams: [Stream], flows: Flows) -> Int {
+spec fn flow_ending_in(target: Block, streams: [Stream], flows: Readings) -> Int {
   from_bow = any flying in streams { flying.jet.outlet == :bow and target.contains(flying.end()) }
   from_stern = any flying in streams {
     flying.jet.outlet == :stern and target.contains(flying.end())
@@ -86,18 +87,22 @@ spec fn gpm_ending_in(target: Block, streams: [Stream], flows: Flows) -> Int {
   Int(from_bow) * flows.bow + Int(from_stern) * flows.stern
 }
 
-// How much water is landing on the target.
-pub fn Drill.gpm_on_target(self, rig: Rig) -> Int {
-  claim result == gpm_ending_in(@target(), stream.all(rig, @range()), hydraulics.flows(rig))
+// How much water is landing on the target. It's the sum of those streams' figures.
+pub fn Drill.flow_on_target(self, rig: Rig, unit: FlowUnit) -> Int {
+  claim result
+    == flow_ending_in(@target(), stream.all(rig, @range()), unit.read(hydraulics.flows(rig)))
 
   flows = hydraulics.flows(rig)
-  stream.all(rig, @range())
-    .sum(flying => if flying.landing == :target { flows.through(flying.jet.outlet) } else { 0 })
+  stream.all(rig, @range()).sum(flying => if flying.landing == :target {
+    unit.convert(flows.through(flying.jet.outlet))
+  } else {
+    0
+  })
 }
 
 pub fn Drill.judge(self, rig: Rig) -> Verdict {
   spec is_reached = any flying in stream.all(rig, @range()) { @target().contains(flying.end()) }
-  spec has_enough = @gpm_on_target(rig) >= @least_gpm
+  spec has_enough = @flow_on_target(rig, :gallons) >= @least_gpm
 
   // The turn is judged as the reader sees it, to the nearest hundred pound-feet.
   spec turn = recoil.drawn_turn(stream.all(rig, @range())).abs()
@@ -118,7 +123,15 @@ pub fn Drill.judge(self, rig: Rig) -> Verdict {
 
   streams = stream.all(rig, @range())
   if not streams.any(flying => flying.landing == :target) { return :miss }
-  if @gpm_on_target(rig) < @least_gpm { return :too_little }
+  if @flow_on_target(rig, :gallons) < @least_gpm { return :too_little }
   if @most_turn is some(limit) and recoil.shove(streams).pound_feet() > limit { return :turning }
   :dousing
+}
+
+// A drill is judged in gallons. Even so, nobody is told that a flow isn't enough when it reads as
+// much as the order asks for, or passes with one that reads less.
+pub proof fn figures_bear_out_the_verdict(drill: Drill, rig: Rig, unit: FlowUnit) {
+  spec reads_enough = drill.flow_on_target(rig, unit) >= unit.convert(drill.least_gpm)
+  claim if drill.judge(rig) == :too_little { not reads_enough }
+  claim if drill.judge(rig) == :dousing { reads_enough }
 }

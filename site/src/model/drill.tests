@@ -39,9 +39,11 @@ test "only the water that lands on the target counts, from either outlet" {
   var both = Rig { stern: Monitor {} }
   center = Drill.hold_steady.target().center()
   both.bow = aiming.laid_on(both, :bow, center)
-  expect Drill.hold_steady.gpm_on_target(both) == 1_114
+  expect Drill.hold_steady.flow_on_target(both, :gallons) == 1_114
+  expect Drill.hold_steady.flow_on_target(both, :liters) == 4_216
   both.stern = aiming.laid_on(both, :stern, center)
-  expect Drill.hold_steady.gpm_on_target(both) == 2_219
+  expect Drill.hold_steady.flow_on_target(both, :gallons) == 2_219
+  expect Drill.hold_steady.flow_on_target(both, :liters) == 4_216 + 4_182
 }
 
 test "a stream that clips an edge of the containers doesn't get through to the fire" {

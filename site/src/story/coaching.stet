@@ -2,6 +2,7 @@
 import ../model/advice
 import ../model/aiming
 import ../model/drill { Drill }
+import ../model/metering { FlowUnit }
 import ../model/recoil
 import ../model/rig { Outlet, Rig, max_swing }
 import ../model/space { Point }
@@ -10,7 +11,8 @@ import ../model/sweep { Aim }
 
 pub data Briefing { name: Text, order: Text, moral: Text }
 
-pub fn briefing(exercise: Drill) -> Briefing {
+pub fn briefing(exercise: Drill, unit: FlowUnit) -> Briefing {
+  least = unit.convert(exercise.least_gpm)
   match exercise {
     :first_water => Briefing {
       name: "First water",
@@ -24,7 +26,7 @@ pub fn briefing(exercise: Drill) -> Briefing {
     }
     :big_fire => Briefing {
       name: "The big one",
-      order: "This fire shrugs off anything less than {exercise.least_gpm.with_commas()} gallons a minute.",
+      order: "This fire shrugs off anything less than {unit.spell_out(least)}.",
       moral: "Use the widest tip that still gets there.",
     }
     :over_the_top => Briefing {
@@ -34,7 +36,7 @@ pub fn briefing(exercise: Drill) -> Briefing {
     }
     :hold_steady => Briefing {
       name: "Hold her steady",
-      order: "Land {exercise.least_gpm.with_commas()} gpm on the target, with no more than {(exercise.most_turn else 0).with_commas()} lb·ft of turn on the boat.",
+      order: "Land {unit.show(least)} on the target, with no more than {(exercise.most_turn else 0).with_commas()} lb·ft of turn on the boat.",
       moral: "The stern’s recoil balanced the bow’s.",
     }
     :crosswind => Briefing {
@@ -51,13 +53,13 @@ pub fn briefing(exercise: Drill) -> Briefing {
 }
 
 // `leads` are from `advice.leads_for`, and only a drill in a wind has any.
-pub fn remark(exercise: Drill, rig: Rig, leads: [Aim] = []) -> Text {
-  landed = exercise.gpm_on_target(rig).with_commas()
+pub fn remark(exercise: Drill, rig: Rig, leads: [Aim] = [], unit: FlowUnit = :gallons) -> Text {
+  landed = unit.show(exercise.flow_on_target(rig, unit))
   match exercise.judge(rig) {
     :miss => why_missed(exercise, rig, leads)
-    :too_little => "A hit, but {landed} gpm isn’t enough."
+    :too_little => "A hit, but {landed} isn’t enough."
     :turning => "A hit, but she’s swinging to {recoil.shove(stream.all(rig)).side()}. Balance her with the other monitor."
-    :dousing => "A hit, with {landed} gpm. Hold it there!"
+    :dousing => "A hit, with {landed}. Hold it there!"
   }
 }
 

@@ -299,3 +299,19 @@ test "in a wind, where the stern points makes no difference to what's said of an
   expect said.starts_with("A hit") or said.contains("the bow")
   expect said == remark(exercise, Rig { ..rig, stern: rig.unaimed().stern }, leads: leads)
 }
+
+test "in liters, the coach says just the same, but for the flow" (
+  exercise: Drill,
+  drawn: Rig,
+  offset: Offset,
+) {
+  set_time_limit(120s)
+  var rig = Rig { ..drawn, throttle: 100 }
+  rig.bow = aiming.laid_on(rig, :bow, exercise.target().center())
+  rig.bow.swing += offset
+  leads = advice.leads_for(exercise, rig.unaimed())
+  (gpm, liters) = (exercise.flow_on_target(rig, :gallons), exercise.flow_on_target(rig, :liters))
+  expect remark(exercise, rig, leads: leads, unit: :liters)
+    == remark(exercise, rig, leads: leads)
+      .replace("{gpm.with_commas()} gpm", "{liters.with_commas()} L/min")
+}

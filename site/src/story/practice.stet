@@ -13,6 +13,7 @@ import ../pictures/perspective
 import ../pictures/pier { Fire }
 import ./coaching { briefing }
 import ./controls { MonitorControls }
+import ./meters
 import ./reading { Section }
 import ./stage { FlowSum, Instruments, OutletBars }
 
@@ -23,6 +24,7 @@ var setup = Drill.first_water.starting_rig()
 var is_out = false
 var passed = Set<Drill>()
 
+live brief = briefing(@exercise, meters.unit)
 live streams = stream.all(@setup, @exercise.range())
 live is_dousing = @exercise.judge(@setup) == :dousing
 live fire: Fire = if @is_out { :out } else if @is_dousing { :dying } else { :burning }
@@ -88,7 +90,7 @@ pub view Lesson() {
       }
     </tabs.Tabs>
     <tabs.Panel id="drills">
-      <p class="order"><b>"{briefing(@exercise).name}. "</b> {briefing(@exercise).order}</p>
+      <p class="order"><b>"{@brief.name}. "</b> {@brief.order}</p>
     </tabs.Panel>
     <MonitorControls outlet={:bow} monitor={edit @setup.bow} can_aim={true}/>
     <MonitorControls outlet={:stern} monitor={edit @setup.stern} can_aim={true}/>
@@ -111,10 +113,10 @@ view Report() {
     <div>
       <p role="status" class.done={@is_out}>
         if @is_out {
-          "Fire out. {briefing(@exercise).moral}"
+          "Fire out. {@brief.moral}"
           if @next_drill is none { " That’s all seven!" }
         } else {
-          {coaching.remark(@exercise, @setup, leads: @leads)}
+          {coaching.remark(@exercise, @setup, leads: @leads, unit: meters.unit)}
         }
       </p>
       <small>

@@ -1,5 +1,7 @@
 import test_tabs { BrowserTab, css, open_tab, wait }
-import ../helpers { aim_by_sliders, control, drawn, figures, open_at, pressures, report, scroll_to }
+import ../helpers {
+  aim_by_sliders, control, drawn, figures, open_at, open_in_liters, pressures, report, scroll_to,
+}
 import ../model/space { Block }
 import ../pictures/sketch { Spot }
 import ../shapes { Place, Ray, splash_error, stream_ray, vane }
@@ -471,7 +473,7 @@ test "all seven drills can be seen and chosen, however narrow their column is" {
     expect row.x <= choice.x and choice.x + choice.width <= row.x + row.width + 0.5
     expect choice.width >= 30.0
     choose(tab, i + 1)
-    expect tab.texts(css(".order b")) == ["{briefing(Drill.all[i]).name}."]
+    expect tab.texts(css(".order b")) == ["{briefing(Drill.all[i], :gallons).name}."]
   }
 }
 
@@ -555,4 +557,45 @@ test "into the wind, the coach speaks of a bow that's far off, and of the stern 
   expect_miss(tab, 296, "Swing the bow monitor toward port.")
   tab.click(control("Bow valve"))
   expect_miss(tab, 196, "No aim gets the stern’s 1\u{2033} tip there.")
+}
+
+test "in liters, the orders and the coach's remarks give their flows in them" {
+  tab = open_in_liters("drills")
+  choose(tab, 3)
+  expect tab.texts(css(".order"))
+    == ["The big one. This fire shrugs off anything less than 7,570 liters a minute."]
+  expect report(tab) == "A hit, but 5,356 L/min isn’t enough."
+  tab.click(control("Bow tip: 3 inch"))
+  press_on(tab, :big_fire)
+  expect report(tab) == "A hit, with 8,335 L/min. Hold it there!"
+
+  choose(tab, 5)
+  expect tab.texts(css(".order")) == [
+    "Hold her steady. Land 3,785 L/min on the target, with no more than 1,000 lb·ft of turn on the boat.",
+  ]
+}
+
+test "flipping the switch loses no passed drill, no setting and no advice" {
+  tab = open_at("drills")
+  press_on(tab, :first_water)
+  wait(2100ms)
+  choose(tab, 7)
+  tab.click(control("Bow tip: 2½ inch"))
+  said = report(tab)
+
+  tab.click(css("footer [role=switch]"))
+  scroll_to(tab, "drills")
+  expect tab.texts(css("[role=tab] .done")) == ["Passed Drill 1"]
+  expect tab.texts(css(".order b")) == ["Into the wind."]
+    and tab.is_checked(control("Bow tip: 2½ inch"))
+  expect report(tab) == said and figures(tab)[0] == "Bow 7,104 L/min"
+}
+
+test "flipping the switch doesn't break a hold" {
+  tab = open_at("drills")
+  press_on(tab, :first_water)
+  wait(1500ms)
+  tab.click(css("footer [role=switch]"))
+  wait(600ms)
+  expect tab.count(css("[role=tab] .done")) == 1
 }
