@@ -1,4 +1,6 @@
 import test_tabs { BrowserTab, css, open_tab }
+import ../helpers { control, scroll_to }
+import ./reading { Chapter }
 
 with test_tabs
 
@@ -74,4 +76,73 @@ test "the cover's switch is wholly on the cover, and the card fits, in a window 
   tab.click(css(on_cover))
   expect not tab.overflows_horizontally(css("html"))
   expect tab.bounding_box(css("footer table")).width <= tab.bounding_box(css(".reference")).width
+}
+
+// All that a chapter says and describes, and the points of each stream that it draws.
+data Showing { words: Text, streams: List<Text?> }
+
+fn read_every_chapter(tab: BrowserTab) -> List<Showing> {
+  Chapter.all.map(chapter => {
+    scroll_to(tab, chapter.name)
+    words = tab.texts(css("section.current, #stage")).join(" ")
+    cores = ["bow", "stern"].map(outlet => css("#stage [data-outlet={outlet}] .core"))
+    Showing {
+      words: "{words} {tab.name_of(css("#stage .picture"))}",
+      streams: cores.filter(core => tab.count(core) > 0).map(core => tab.attribute(core, "points")),
+    }
+  })
+}
+
+// Leaves out each flow, with its unit, and any other word that names one of these units.
+fn without_flows(words: Str, symbol: Str, noun: Str) -> List<Text> {
+  var kept = List<Text>()
+  for word in words.words() {
+    if word.starts_with(symbol) or word.starts_with(noun) {
+      _ = kept.pop()
+    } else {
+      kept.push(word)
+    }
+  }
+
+  kept
+}
+
+test "in every chapter, the switch changes all of the flows and nothing else, and changes them back" {
+  set_time_limit(5m)
+  tab = open_tab("/")
+  for (chapter, label) in [
+    ("guess", "Your guess: 4 inch"), ("tips", "Tip: 3 inch"), ("curves", "Charted tip: 1½ inch"),
+    ("sharing", "Stern valve"), ("recoil", "Stern valve"), ("wind", "Wind from ahead"),
+    ("drills", "Stern valve"),
+  ] {
+    scroll_to(tab, chapter)
+    tab.click(control(label))
+  }
+
+  in_gallons = read_every_chapter(tab)
+  expect in_gallons.any(shown => shown.words.contains("gpm") and shown.streams.size == 2)
+  tab.click(css(by_card))
+  for i, shown in read_every_chapter(tab) {
+    expect not shown.words.contains("gpm") and not shown.words.contains("gallon")
+    expect shown.streams == in_gallons[i].streams
+
+    // The chart's axis has other marks.
+    before =
+      in_gallons[i].words.replace("1,000 2,000 3,000 4,000", "3,000 6,000 9,000 12,000 15,000")
+    expect without_flows(shown.words, "L/min", "liter") == without_flows(before, "gpm", "gallon")
+  }
+
+  tab.click(css(on_cover))
+  expect read_every_chapter(tab) == in_gallons
+}
+
+test "the card's switch stays under the pointer, though the words above it change their length" {
+  set_time_limit(120s)
+  (width, height) = each((360, 740), (1280, 800))
+  tab = open_tab("/")
+  tab.resize(width, height)
+  tab.focus(css(by_card))
+  before = tab.bounding_box(css(by_card)).y
+  tab.click(css(by_card))
+  expect tab.bounding_box(css(by_card)).y.is_near(before, 1.0)
 }
