@@ -131,7 +131,9 @@ pub fn Drill.judge(self, rig: Rig) -> Verdict {
 // A drill is judged in gallons. Even so, nobody is told that a flow isn't enough when it reads as
 // much as the order asks for, or passes with one that reads less.
 pub proof fn figures_bear_out_the_verdict(drill: Drill, rig: Rig, unit: FlowUnit) {
-  spec reads_enough = drill.flow_on_target(rig, unit) >= unit.convert(drill.least_gpm)
-  claim if drill.judge(rig) == :too_little { not reads_enough }
-  claim if drill.judge(rig) == :dousing { reads_enough }
+  spec ordered = unit.convert(drill.least_gpm)
+  claim if drill.judge(rig) returns verdict and drill.flow_on_target(rig, unit) returns landed {
+    (if verdict == :too_little { landed < ordered })
+      and (if verdict == :dousing { landed >= ordered })
+  }
 }

@@ -1,5 +1,5 @@
 // What a flow meter reads. The rest of the model works in whole gallons, whatever is shown.
-import ./hydraulics { Flows }
+import ./hydraulics { Flows, Gpm }
 
 pub table FlowUnit | symbol: Str | singular: Str | plural: Str | per_thousand_gallons: Int {
   gallons          | "gpm"       | "gallon"      | "gallons"   | 1_000
@@ -7,8 +7,7 @@ pub table FlowUnit | symbol: Str | singular: Str | plural: Str | per_thousand_ga
 }
 
 // This is for one stream's flow, or for a drill's limit. To convert a total, add up its streams.
-pub fn FlowUnit.convert(self, gpm: Int) -> Int {
-  require gpm >= 0
+pub fn FlowUnit.convert(self, gpm: Gpm) -> Int {
   claim if self == :gallons { result == gpm }
 
   // It's the nearest liter, and a half goes up.
