@@ -21,12 +21,16 @@ In site/src, model/ has the rules, with no vars or views. pictures/ draws them, 
 The proofs are about the model, for calls that return, and that every stream comes down is only tested. No proof covers a view, so **all that the page shows is only tested,** by reading back its figures and drawings.
 
 **Outlet flows in whole gallons or liters a minute add up to the pump's flow, and a closed outlet carries none.**
-- Proved: both, for every setting, and that an open outlet always carries some.
+- Proved: both, for every setting and in either unit, and that an open outlet always carries some.
 - Only tested: the figures, and that no stream or moving water is drawn for a shut valve.
 
 **A stream's liters are its whole gallons times 3.785, to the nearest liter, with halves up.**
+- Proved: that, for every flow. The pump's figure, which is the sum of the streams', is within a liter of its exact flow.
+- Only tested: that every flow on the page is converted, the differences in the chapters' words, the chart's axis, and that the longer figures fit on a phone.
 
 **The switch moves no stream, and changes no recoil, verdict or advice.** Flipping it loses no setting and no passed drill, and flipping it back gives every figure as it was.
+- Proved: in either unit, a hit that's judged too little has a figure under the drill's, and one that douses the fire has at least as much. Streams, recoil, verdicts and advice are worked out with no knowledge of the unit.
+- Only tested: the rest, by reading every chapter with the switch off, on and off again, and by flipping it in the drills.
 
 **The flow is where the pump's output meets the plumbing's resistance.**
 - Proved: the pump has the pressure to drive each open outlet's flow, and wouldn't if each took one more gallon.
@@ -71,7 +75,7 @@ The proofs are about the model, for calls that return, and that every stream com
 **In a wind, the coach's advice leads to a hit whenever some aim of that monitor would.** Flying all 20,596 aims would stall the page, so a sweep proposes one for each swing that can hit, and the coach flies it again.
 - Proved: it says to tilt exactly when some tilt hits at this swing, and then toward the nearest. If it says to swing, some swing that way has a tilt that hits. If it blames the other valve, that's open, and some aim would hit with it shut.
 - Proved, provided that the sweep loses no swing: the way is toward the nearest such swing, and port on a tie. It says "No aim" only when none hits, and then blames the other valve if that's the cause.
-- Only tested: that the sweep loses no swing. The gate checks that against flying every aim of both monitors, with every tip and valve, in both drills. Also only tested are that the page hands the coach the right sweeps, which it keeps until a tip or a valve changes, and the distance in "Missed by".
+- Only tested: that the sweep loses no swing. The gate checks that against flying every aim of both monitors, with every tip and valve, in both drills. Also only tested are that the page hands the coach the right sweeps, which it keeps until a tip or a valve changes, that it speaks of an open bow, that no aim gets the stern there, and the distance in "Missed by".
 
 ## What was decided
 
@@ -89,7 +93,7 @@ The proofs are about the model, for calls that return, and that every stream com
 - "Hold her steady" goes by the turn as it's shown, to the nearest hundred, so 1,049 lb·ft passes its limit of 1,000.
 - The drills' bars don't list their losses, but go to tenths for the same tips as in "One pump, two mouths".
 - "Next drill" is on the stage, which follows the chapters in the document, so Tab gets to it from the stern's Tilt slider. Pressing it moves the focus to the new order, and scrolls there only if it was pressed from the keyboard.
-- No guide line crosses a label, so the lanes' reaches are in a column past the longest lane.
+- No guide line crosses a label, so the lanes' reaches are in a column past the longest lane. On a phone, the lanes' words are a little smaller in liters, so that they fit.
 - The recoil picture's key says "Turn" while there's an arrow, and "In 15 seconds" while the outline's bow or stern is over a foot from the boat's. Once she's let go, the outline marks where she began, and has no label.
 - The wind's picture zooms out about the bow monitor until both streams fit, and its rings are 50 feet apart. A drag there sets only the swing, which points the barrel at the pointer. Its valve is always open.
 - The boat is no obstacle, so a stream that's blown back passes through her to the water.
