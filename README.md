@@ -18,64 +18,66 @@ In site/src, model/ has the rules, with no vars or views. pictures/ draws them, 
 
 ## The rules
 
-The proofs are about the model, for calls that return, and that every stream comes down is only tested. No proof covers a view, so **all that the page shows is only tested,** by reading back its figures and drawings.
+The proofs cover the model's calculations, and not the page. **All that the page shows is only tested,** by reading back its figures, words and drawings. The proofs also assume that each calculation finishes, so it's only tested that every stream comes down.
 
 **Outlet flows in whole gallons or liters a minute add up to the pump's flow, and a closed outlet carries none.**
-- Proved: both, for every setting and in either unit, and that an open outlet always carries some.
-- Only tested: the figures, and that no stream or moving water is drawn for a shut valve.
+- Proved: all of that, for every setting and in either unit. An open outlet always carries some water.
+- Only tested: that no stream or moving water is drawn for a shut valve.
 
 **A stream's liters are its whole gallons times 3.785, to the nearest liter, with halves up.**
-- Proved: that, for every flow. The pump's figure, which is the sum of the streams', is within a liter of its exact flow.
+- Proved: all of that, for every flow. The pump's liters are the sum of the streams', and are within a liter of the pump's whole gallons times 3.785.
 - Only tested: that every flow on the page is converted, the differences in the chapters' words, the chart's axis, and that the longer figures fit on a phone.
 
 **The switch moves no stream, and changes no recoil, verdict or advice.** Flipping it loses no setting and no passed drill, and flipping it back gives every figure as it was.
-- Proved: in either unit, a hit that's judged too little has a figure under the drill's, and one that douses the fire has at least as much. Streams, recoil, verdicts and advice are worked out with no knowledge of the unit.
-- Only tested: the rest, by reading every chapter with the switch off, on and off again, and by flipping it in the drills.
+- Proved: only that a drill's verdict agrees with its figures, in either unit. A flow that "isn't enough" is less than the order asks for, and one that douses the fire is at least that much.
+- Only tested: the rule itself, by reading every chapter with the switch off, on and off again, and by flipping it in the drills.
 
 **The flow is where the pump's output meets the plumbing's resistance.**
 - Proved: the pump has the pressure to drive each open outlet's flow, and wouldn't if each took one more gallon.
 - Only tested: that the pump's pressure, the climb and the resistances are the right size, against the fire service's formula.
 
 **The pressure falls at every loss.**
-- Proved: before rounding, each gauge reads less than the one before it. The bar's rounded losses are never negative, and with the remainder they add up to what the pump started with, rounded the same way.
-- Only tested: the size of each loss, the rounding, and that in the scrolling chapters each is at least one whole psi, for every tip.
+- Proved: before rounding, each gauge reads less than the one before it. After rounding, no loss on the bar is negative, and the losses and what's left add up to the pump's starting pressure.
+- Only tested: the size of each loss, the rounding, and that with the bow alone at full throttle, each loss is at least one whole psi for every tip.
 
-**No loss on a bar reads zero.** If one would in whole psi, every bar on the stage is in tenths.
-- Proved: both outlets' bars use the same unit, and no loss that the water has got to is zero in it. That's at full throttle, or at any throttle with the stern shut. No chapter eases the throttle with the stern open, where a loss could be under a tenth.
+**No loss on a bar reads zero.** If one would round to zero in whole psi, every bar on the stage is in tenths.
+- Proved: both bars are in whole psi, or both are in tenths. No loss reads zero at full throttle, or at any throttle with the stern shut. The page offers no other setting.
 - Only tested: that the bars are in whole psi at all other times, and how the figures are written.
 
 **A stream goes where it's aimed.** A stream is a list of points, and the pictures draw that list.
-- Proved: each open outlet has one stream, and a shut one has none. Its first step goes to the side and the end that its monitor is swung to, and rises just if that's tilted. The step is what a table of sines gives for those two angles, to a thousandth of a foot. In still air, seen from above, no later step turns back, or leaves the first one's line by more than rounding.
+- Proved: each open outlet has one stream, and a shut one has none. Its first step follows its monitor's swing and tilt, to a thousandth of a foot, going by a table of sines. In still air, seen from above, every later step keeps that direction, apart from rounding.
 - Only tested: that the table holds the true sines, that each step but the last is a foot long, or at most that in a wind, and how a stream rises and falls, which decides every reach. Each point is compared with a separate, plain flight, and has to be within 2½ feet of it. Each picture's barrels are read back against its streams.
 
 **A hit counts only when the drawn stream reaches the target,** in a wind too.
-- Proved: a stream ends at its first point that touches the target, an obstacle or the sea, and no sooner. The lines between its points, taken at every thousandth of their length, never go more than 0.003 feet into any of those. That leaves out the first foot, which is inside the barrel. A drill counts a hit exactly when a stream's last point touches the target.
-- Only tested: whether a point is in a box, which obstacles each drill has, that the pier, the target and the containers are drawn where they're judged, and that a hit is drawn in front of it while a miss behind it is hidden.
+- Proved: a stream ends at its first point that touches the target, an obstacle or the sea, and no sooner. Once it's out of the barrel, it cuts no corner of those by more than 0.003 feet, measured at every thousandth of a step. A drill counts a hit exactly when a stream's last point touches the target.
+- Only tested: whether a point is in a box, which obstacles each drill has, that the pier, the target and the containers are drawn where they're judged, and that a hit is drawn in front of the target while a miss behind it is hidden.
 
-**In still air, tilting the way that the coach says leads to a hit, and it says "No tilt" only when none hits.**
-- Proved: for a monitor that's missing, the advice is up or down exactly when some tilt on the slider would end its stream in the target. It's then toward the nearest such tilt, and down on a tie. Otherwise it blames the other valve exactly when some tilt would hit with that shut.
-- Only tested: that each trial changes just that tilt and that valve, which stream the coach speaks of, and its words. So is that "Wide", "Short by", "Over by" and "Blocked" are true of where the stream came down.
-
-**A fire goes out just when its drill's terms are met.**
-- Proved: a drill judges that the fire is being doused exactly when there's a hit, the streams that end in the target carry the water that it asks for, and the turn is within any limit that it sets. "Hold her steady" never allows a turn that reads above 1,000 lb·ft.
+**A fire goes out when its drill's terms are met, and only then.**
+- Proved: a fire is being doused exactly when there's a hit, the streams that hit carry as much water as the drill asks for, and the turn is within any limit that the drill sets. "Hold her steady" never allows a turn that reads above 1,000 lb·ft.
 - Only tested: that the fire goes out after two unbroken seconds of that, what the orders say, and that each drill can be passed.
 
 **Recoil always acts opposite to the stream.**
-- Proved: each stream's recoil is its first step, reversed and multiplied by a positive force. It turns its own end of the boat away from that step. In still air, seen from above, it never pulls along any later step either, but a wind can blow the water back the same way. The boat's push and turn are the totals over the streams, and the turn is rounded to the nearest hundred pound-feet.
-- Only tested: the size of the force, against the water's momentum, and also the push in whole pounds, the drift, the words for the turn's side, the arrows, with their heads and the turn's arc, and the picture's key.
+- Proved: each stream's recoil is exactly opposite to the way that it leaves the tip, and turns that end of the boat away from it. In still air, seen from above, the boat is never pulled after any part of the stream. A wind can blow the water back the way that she's pushed. The boat's push and turn are the totals over the streams, and the turn is rounded to the nearest hundred pound-feet.
+- Only tested: the size of the force, against the water's momentum. So are the push in whole pounds, the drift, whether a turn is called port or starboard, and the picture's arrows and key.
 
 **The wind carries a stream downwind, and changes no flow, pressure or recoil.** It's steady, level and the same at every height, at 0 to 25 knots from ahead, astern, port or starboard. It blows only in "The wind has a say" and the last two drills.
-- Proved: a stream leaves its tip as the same jet in any wind, and the boat's push and turn are what they'd be in still air. The flows and pressures are worked out with no knowledge of the wind. The first five drills are in still air.
+- Proved: in any wind, a stream leaves its tip with the same speed, direction and recoil, and the boat's push and turn are what they'd be in still air. The wind is no input to the flows or the pressures. The first five drills are in still air.
 - Only tested: that in open water no stream comes down upwind of where it would in still air. slow/downwind.stet checks every stream that the page can put in a wind, and the gate checks a sample. A bent stream is also compared with a separate, plain flight, and has to come down within 1½ feet of it.
 
 **The wind's chapter names the tip that throws the farthest.**
-- Proved: no tip has a greater Reach in whole feet, and no wider one has as much.
-- Only tested: Reach and Blown themselves, and that both streams are wholly in view.
+- Proved: no tip has a greater Reach in whole feet. On a tie, it names the widest.
+- Only tested: each tip's Reach, the figure for Blown, and that both streams are wholly in view.
 
-**In a wind, the coach's advice leads to a hit whenever some aim of that monitor would.** Flying all 20,596 aims would stall the page, so a sweep proposes one for each swing that can hit, and the coach flies it again.
-- Proved: it says to tilt exactly when some tilt hits at this swing, and then toward the nearest. If it says to swing, some swing that way has a tilt that hits. If it blames the other valve, that's open, and some aim would hit with it shut.
-- Proved, provided that the sweep loses no swing: the way is toward the nearest such swing, and port on a tie. It says "No aim" only when none hits, and then blames the other valve if that's the cause.
-- Only tested: that the sweep loses no swing. The gate checks that against flying every aim of both monitors, with every tip and valve, in both drills. Also only tested are that the page hands the coach the right sweeps, which it keeps until a tip or a valve changes, that it speaks of an open bow, that no aim gets the stern there, and the distance in "Missed by".
+**In still air, tilting the way that the coach says leads to a hit.** It says "No tilt" only when none hits at the swing that's set. Another swing may still hit.
+- Proved: the advice is to tilt exactly when some tilt hits at this swing. It's then toward the nearest such tilt, and down on a tie. Otherwise it blames the other valve exactly when some tilt would hit with that shut.
+- Only tested: which way it says to swing, and that "Wide", "Short by", "Over by" and "Blocked" are true of where the stream came down.
+
+**In a wind, the coach's advice leads to a hit whenever some aim of that monitor would.** Trying all 20,596 aims would stall the page, so a quicker search finds the swings that can hit, and the coach checks what it finds.
+- Proved: the advice is to tilt exactly when some tilt hits at this swing, and then toward the nearest. If it's to swing, some swing that way has a tilt that hits. If it blames the other valve, that's open, and some aim would hit with it shut.
+- Proved only if the search misses no swing: it points toward the nearest swing that can hit, and to port on a tie. It says "No aim" only when none hits, and then blames the other valve if that's the cause.
+- Only tested: that the search misses no swing, that it's redone when a tip or a valve changes, that no aim gets the stern there, and the distance in "Missed by". The gate compares the search with every aim of both monitors, for every tip and valve, in both drills.
+
+In still air and in a wind alike, three things about the coach are only tested: which stream it speaks of, that its words match its advice, and that when it tries another tilt, swing or valve, it changes nothing else.
 
 ## What was decided
 
