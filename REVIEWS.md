@@ -45,3 +45,44 @@ All of it was on the release build in Chromium, except the search for "No tilt" 
 **In still air, the coach can turn a recruit away from a tip that works.** README.md says that its advice on tilt keeps the swing as it's set, but the remark doesn't say so. In drill 2, fit a 2½″ tip, tilt to 30° and swing to 22° port. The coach says "Wide. Swing the bow monitor toward port." At 23° it says "Short by 6 feet. No tilt gets the bow’s 2½″ tip there." At 24° it's a hit. So whoever follows it a degree at a time is told to give up one degree early, on the very tip that "Use the widest one that still gets to the fire" calls for.
 
 The same happens in drill 3 with a 1″ tip. In drill 5 it wrongly suggests that the stern has to be shut: with a 3″ bow at 67° port and 38° up, and a 4″ stern, it says "No tilt gets the bow’s 3″ tip there while the stern is open", and 68° hits. Should the coach say to swing in these cases, as it does in a wind?
+
+## 2027-01-08, of a970886
+
+A second look at the same code, where the review above didn't go. No figure or verdict was wrong. The bugs are all in what's drawn, and those above are still open.
+
+### What was tried
+
+All of it was on the release build in Chromium, except the search in drill 4, which ran the picture's own functions.
+
+- Drill 4's picture: where each of the bow's streams is drawn against the containers, for every tip and tilt, from 25° to 70° port, with the stern shut.
+- A press on the bullseye with every tip in the first five drills, all seven drills in a row on a phone, and streams blown toward the camera in drill 7.
+- The recoil's arrows after "Let her go", and under a stream that's blown back.
+- The early chapters' words against the bar and the gauges, for every tip, and changing the guess afterward.
+- Sorting the pocket card by each column, and then flipping the switch.
+- Tab through the whole page in three windows, links straight to a chapter, turning a phone or a tablet, and every chapter's box of figures in thirteen windows from 600 × 590 to 3440 × 1300.
+- High contrast, both light and dark, reduced motion, and a script that's slow to arrive.
+
+### Bugs, worst first
+
+1. **In drill 4, a lob that clears the containers is drawn as if it fell in front of them.** Whether it clears them is all that the drill is about.
+   - Input: with the 2″ tip, swing the bow to 44° port and tilt it to 62°.
+   - Right: the stream drops out of sight behind the stack, as it does at 61° up, or at 45° port. It lands on the deck almost 15 feet beyond the stack's far side.
+   - Seen: it runs down the stack's near face and splashes on the blue container, so it looks short. The coach says only "Wide". In the search, 275 misses were drawn like that.
+   - Input: 41° port and 60° up. Seen: "A hit", and the fire dies down, while the stream is drawn ending on the blue container's near face. It really meets the part of the target that the stack hides. SPEC.md has a hit count only when the drawn stream reaches the target, and 21 hits look as though it doesn't.
+
+2. **In high contrast, there's no pressure bar.**
+   - Input: turn on forced colors, as Windows' contrast themes do, and go to "You start with 200 psi". It was tried by Chromium's emulation, and "One pump, two mouths" is the same.
+   - Right: a bar that shrinks at every loss, as SPEC.md says. The chapter says "Think of the blue bar as a budget".
+   - Seen: "Valve shut 200 psi", over a blank. The figures and the pictures still show.
+
+3. **"Let her go" carries the recoil's arrow under the box of figures.**
+   - Input: at 390 × 664, in "The water pushes back", swing the bow to 90° starboard, and press "Let her go".
+   - Right: the arrow and its "772 lb" stay in view, since they show which way the recoil acts, and how hard.
+   - Seen: once she stops, the arrow's head and its figure are both under the box, so what's left is a line with no direction. At 1366 × 768, a 2½″ tip at 90° starboard and 0° up loses its "1,005 lb" in the same way.
+
+4. **In the wind's picture, a stream that's blown back buries the recoil's arrow.**
+   - Input: in "The wind has a say", set 25 knots from ahead, and tilt the 2″ tip to 75°.
+   - Right: an arrow that points dead astern. The wind's ticket has this picture show the recoil, and its case 3 asks for that under a stream that's blown back.
+   - Seen: the spray covers it, so "231 lb" labels no arrow that can be made out. With that case's 1″ tip, the arrow does show.
+
+Bug 4 of the review above isn't only on phones. With its input, a desktop window of 600 × 590 also cuts off the pump's flow, and scrolls sideways.
