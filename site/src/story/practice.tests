@@ -179,6 +179,40 @@ test "a lob that comes down behind the target's far end is hidden by it" {
   expect report(tab).starts_with("Over") and is_drawn_on_target(tab) and not is_in_front(tab)
 }
 
+// Whether the bow's stream, and its splash, are painted before the containers.
+fn ends_behind_the_stack(tab: BrowserTab) -> Bool {
+  [stream, splash] = ["[data-outlet=bow]", ".splash"].map(
+    part => tab.count(css("#stage {part} ~ .containers"))
+  ) else panic("there are two")
+  expect stream == splash
+  stream == 1
+}
+
+test "the stack hides a lob that has cleared it, and not one that strikes it or falls short" {
+  tab = open_at("drills")
+  choose(tab, 4)
+  expect report(tab).starts_with("Blocked.") and not ends_behind_the_stack(tab)
+  for (tilt, is_hidden) in [(61, true), (62, true), (74, false)] {
+    aim_by_sliders(tab, "Bow", -44, tilt)
+    expect ends_behind_the_stack(tab) == is_hidden
+  }
+}
+
+test "a hit on the part of the target that the stack hides is hidden too, and still counts" {
+  tab = open_at("drills")
+  choose(tab, 4)
+  aim_by_sliders(tab, "Bow", -39, 60)
+  (x, _) = drawn(tab, "#stage [data-outlet=bow] .core").last() else panic("a stream has points")
+  stack = drill.containers
+  expect x > projected(stack.fore, stack.starboard, stack.top).x
+  expect report(tab).starts_with("A hit") and is_drawn_on_target(tab) and is_in_front(tab)
+
+  aim_by_sliders(tab, "Bow", -41, 60)
+  expect report(tab) == "A hit, with 1,415 gpm. Hold it there!" and ends_behind_the_stack(tab)
+  wait(2100ms)
+  expect report(tab).starts_with("Fire out.")
+}
+
 test "each barrel points along its stream, which ends in its splash" {
   tab = open_at("drills")
   for (label, outlet) in [("Bow", "bow"), ("Stern", "stern")] {
