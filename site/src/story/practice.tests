@@ -2,7 +2,8 @@ import test_tabs { BrowserTab, css, open_tab, wait }
 import ../helpers {
   aim_by_sliders, control, drawn, figures, open_at, open_in_liters, pressures, report, scroll_to,
 }
-import ../model/space { Block }
+import ../model/rig { Monitor, Tip }
+import ../model/space { Block, Point, foot }
 import ../pictures/sketch { Spot }
 import ../shapes { Place, Ray, splash_error, stream_ray, vane }
 
@@ -211,6 +212,52 @@ test "a hit on the part of the target that the stack hides is hidden too, and st
   expect report(tab) == "A hit, with 1,415 gpm. Hold it there!" and ends_behind_the_stack(tab)
   wait(2100ms)
   expect report(tab).starts_with("Fire out.")
+}
+
+// Whether the camera's line of sight through a point meets the stack between two heights. The
+// camera looks down, so whatever is higher on that line is nearer.
+fn sight_meets_stack(point: Point, from: Int, to: Int) -> Bool {
+  spot = perspective.project(point)
+  for up in from..=to by foot / 4 {
+    if drill.containers.gap_to(perspective.place_under(spot, up)) < -foot / 10 { return true }
+  }
+
+  false
+}
+
+test "the stack hides just the water that's behind it, wherever a stream goes" {
+  set_time_limit(5m)
+  tip = each(Tip.one_and_a_half, Tip.two, Tip.three)
+  tab = open_at("drills")
+  choose(tab, 4)
+  tab.click(control("Bow tip: {tip.bore} inch"))
+  (foot_of_stack, top) = (Int(drill.containers.bottom) * foot, Int(drill.containers.top) * foot)
+  var rig = Drill.over_the_top.starting_rig(), hidden = 0, seen = 0
+  for swing in -54..=-27 by 3 {
+    for elevation in [10, 20, 25, 30, 37, 45, 55, 60, 63, 70] {
+      aim_by_sliders(tab, "Bow", swing, elevation)
+      rig.bow = Monitor { tip, swing, elevation }
+      flying = stream.all(rig, Drill.over_the_top.range())[0]
+
+      // Whatever is painted after the stack shows in front of it.
+      later = "#stage .containers ~ * .core"
+      in_front = if tab.count(css(later)) == 0 { [] } else { drawn(tab, later) }
+      is_splash_behind = ends_behind_the_stack(tab)
+      for point in flying.points {
+        spot = perspective.project(point)
+        shows = in_front.any(((x, y)) => x.is_near(spot.x, 0.01) and y.is_near(spot.y, 0.01))
+        if sight_meets_stack(point, point.up, top) {
+          expect not shows and is_splash_behind
+          hidden += 1
+        } else if sight_meets_stack(point, foot_of_stack, min(point.up, top)) {
+          expect shows
+          seen += 1
+        }
+      }
+    }
+  }
+
+  expect hidden > 100 and seen > 100
 }
 
 test "each barrel points along its stream, which ends in its splash" {
