@@ -52,6 +52,9 @@ The proofs cover the model's calculations, and not the page. **All that the page
 - Proved: a stream ends at its first point that touches the target, an obstacle or the sea, and no sooner. Once it's out of the barrel, it cuts no corner of those by more than 0.003 feet, measured at every thousandth of a step. A drill counts a hit exactly when a stream's last point touches the target.
 - Only tested: whether a point is in a box, which obstacles each drill has, that the pier, the target and the containers are drawn where they're judged, and that a hit is drawn in front of the target while a miss behind it is hidden.
 
+**No stream is drawn ending on a container that it has cleared.** The stack hides whatever water is behind it, even a hit, which still counts. Water that strikes it, falls short of it or crosses in front of it shows.
+- Only tested: where a stream ends, for every tip and valve at every aim near the stack, and every point of 300 streams on the page, against the camera's line of sight.
+
 **A fire goes out when its drill's terms are met, and only then.**
 - Proved: a fire is being doused exactly when there's a hit, the streams that hit carry as much water as the drill asks for, and the turn is within any limit that the drill sets. "Hold her steady" never allows a turn that reads above 1,000 lb·ft.
 - Only tested: that the fire goes out after two unbroken seconds of that, what the orders say, and that each drill can be passed.

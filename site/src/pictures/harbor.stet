@@ -6,7 +6,7 @@ import ../model/space { Block, Point, foot }
 import ../model/stream { Stream }
 import ./aimable { Aimable, Drag, Line }
 import ./backdrop { Backdrop }
-import ./perspective { Prism, Solid, at, carried_from, project, scale_at, standing_on }
+import ./perspective { Prism, Solid, at, carried_from, project, scale_at, silhouette, standing_on }
 import ./pier { Containers, Fire, Pier, Target }
 import ./plume { Plume, Splash }
 import ./sketch { points }
@@ -28,23 +28,39 @@ pub view Harbor(exercise: Drill, fire: Fire, rig: Rig, streams: [Stream], on.aim
     <Pier/>
     <Shadows streams={streams} deck={drill.pier}/>
 
-    // A stream that lands beyond the target is drawn behind it, so that a miss can't look like a
-    // hit.
-    for flying in streams key flying.jet.outlet {
-      if lands_beyond(flying, exercise.target()) { <Water of={flying}/> }
-    }
+    <Waters streams={streams} exercise={exercise} layer={:behind_target}/>
     <Target key={exercise} block={exercise.target()} fire={fire} wind={@wind}/>
-    if exercise.range().obstacles.has(drill.containers) { <Containers/> }
     <Boat rig={rig}/>
-    for flying in streams key flying.jet.outlet {
-      if not lands_beyond(flying, exercise.target()) { <Water of={flying}/> }
+    <Waters streams={streams} exercise={exercise} layer={:behind_stack}/>
+    if has_stack(exercise) {
+      <Containers/>
+      <Approaches streams={streams}/>
     }
+    <Waters streams={streams} exercise={exercise} layer={:in_front}/>
 
     // The arrow is drawn by the boat, so it points the way that the wind crosses her.
     if not @wind.is_still() {
       <WindVane wind={@wind} way={carried_from(Point {}, @wind)}/>
     }
   </Aimable>
+}
+
+// A stream is drawn behind whatever it lands beyond, so that a miss can't look like a hit, nor a
+// lob that has cleared the containers like one that they've stopped.
+type Layer = behind_target | behind_stack | in_front
+
+fn layer_of(flying: Stream, exercise: Drill) -> Layer {
+  if lands_beyond(flying, exercise.target()) { return :behind_target }
+  if has_stack(exercise) and is_past_stack(flying.end()) { :behind_stack } else { :in_front }
+}
+
+fn has_stack(exercise: Drill) -> Bool { exercise.range().obstacles.has(drill.containers) }
+
+// Whether a point is beyond one of the two sides of the stack that the camera can't see.
+fn is_past_stack(point: Point) -> Bool {
+  Block { fore, port, starboard, .. } = drill.containers
+  point.starboard < Int(port) * foot
+    or (point.ahead > Int(fore) * foot and point.starboard < Int(starboard) * foot)
 }
 
 fn lands_beyond(flying: Stream, target: Block) -> Bool {
@@ -68,16 +84,38 @@ view Shadows(streams: [Stream], deck: Block? = none) {
   }
 }
 
-view Water(of: Stream) {
-  live scale = min(scale_at(of.end()), 6.0)
+view Waters(streams: [Stream], exercise: Drill, layer: Layer) {
+  for flying in streams key flying.jet.outlet {
+    if layer_of(flying, exercise) == layer {
+      (tip, scale) = (flying.jet.tip, spray_scale(flying))
+      <Plume
+        data-outlet={flying.jet.outlet.name}
+        line={flying.points.map(project)}
+        tip={tip}
+        foot={scale}
+      />
+      <Splash at={project(flying.end())} tip={tip} foot={scale * 0.8}/>
+    }
+  }
+}
 
-  <Plume
-    data-outlet={of.jet.outlet.name}
-    line={of.points.map(project)}
-    tip={of.jet.tip}
-    foot={@scale}
-  />
-  <Splash at={project(of.end())} tip={of.jet.tip} foot={@scale * 0.8}/>
+fn spray_scale(flying: Stream) -> F64 { min(scale_at(flying.end()), 6.0) }
+
+// A stream may cross in front of the stack before it goes behind. The stack has been painted over
+// that stretch too, so this paints it back.
+view Approaches(streams: [Stream]) {
+  <clipPath id="stack"><polygon points={points(silhouette(drill.containers))}/></clipPath>
+  for flying in streams key flying.jet.outlet {
+    if flying.points.find_where(is_past_stack) is some(first_past) {
+      <Plume
+        clip-path="url(#stack)"
+        line={flying.points.map(project)}
+        until={first_past}
+        tip={flying.jet.tip}
+        foot={spray_scale(flying)}
+      />
+    }
+  }
 }
 
 const hull = [

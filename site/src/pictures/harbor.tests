@@ -43,6 +43,26 @@ test "a stream is seen to end on the target just when it's a hit" {
   }
 }
 
+test "no stream is drawn ending on a container, unless it struck one or fell short of them" {
+  set_time_limit(120s)
+  (stack, range) = (drill.containers, Drill.over_the_top.range())
+  (outlet, tip) = (each(Outlet.bow, Outlet.stern), Tip.all[each(0..7)])
+  toward = aiming.swing_toward(outlet, stack.center())
+  for other in Tip.all.map(fitted => Monitor { tip: fitted }) + [Monitor { is_open: false }] {
+    for swing in max(toward - 15, -135)..=toward + 15 {
+      for elevation in 0..=75 {
+        var setup = Rig { bow: other, stern: other }
+        setup.monitor(outlet) = Monitor { tip, swing, elevation }
+        flying = stream.from_outlet(setup, outlet, range) else panic("it's open")
+        end = flying.end()
+        if not is_drawn_within(end, stack) { continue }
+        is_short = end.ahead < Int(stack.aft) * foot or end.starboard > Int(stack.starboard) * foot
+        expect (layer_of(flying, :over_the_top) == :in_front) == (is_short or stack.contains(end))
+      }
+    }
+  }
+}
+
 test "no wind blows a stream behind the camera" {
   set_time_limit(120s)
   (exercise, tip) = (each(Drill.crosswind, Drill.into_the_wind), Tip.all[each(0..7)])

@@ -87,6 +87,16 @@ pub view Solid(block: Block, color: Literal) {
   />
 }
 
+// The outline of a block on the pier, of which the camera sees the top, the aft end and the
+// starboard side.
+pub fn silhouette(block: Block) -> List<Spot> {
+  Block { aft, fore, port, starboard, bottom, top } = block
+  [
+    (aft, port, top), (fore, port, top), (fore, starboard, top),
+    (fore, starboard, bottom), (aft, starboard, bottom), (aft, port, bottom),
+  ].map(((ahead, across, up)) => project(at(F64(ahead), F64(across), F64(up))))
+}
+
 test "pointing at where a place is drawn finds that place" (ahead: u8, starboard: i8) {
   place = at(F64(ahead), F64(starboard), 13.0)
   expect place_under(project(place), place.up) == place

@@ -2,35 +2,36 @@ import ../model/rig { Tip }
 import ./sketch { Spot, alongside, points, scatter }
 
 // A stream of water. Its core follows `line` exactly, and the spray around that is decoration.
-// `foot` is the length of a foot in the picture.
-pub view Plume(line: [Spot], tip: Tip, foot: F64 = 1.0, ...g) {
+// `foot` is the length of a foot in the picture. With `until`, only that many points are drawn.
+pub view Plume(line: [Spot], tip: Tip, foot: F64 = 1.0, until: Int? = none, ...g) {
+  live count = until else line.size
   live bore = tip.inches * 0.2 * foot
   live spread = (1.6 + tip.inches * 1.1) * foot
 
   <g class="plume" ...>
-    <polygon class="mist" points={band(line, @bore, @spread)}/>
-    <polygon class="mist" points={band(line, @bore, @spread * 0.6)}/>
-    <polygon class="body" points={band(line, @bore, @spread * 0.25)}/>
+    <polygon class="mist" points={band(line, @count, @bore, @spread)}/>
+    <polygon class="mist" points={band(line, @count, @bore, @spread * 0.6)}/>
+    <polygon class="body" points={band(line, @count, @bore, @spread * 0.25)}/>
     for strand in 0..13 {
       stray = F64(strand - 6) / 5.0 * @spread
       <polyline
         class="drops drops-{strand % 3}"
-        points={points(alongside(line, along => stray * along))}
+        points={points(alongside(line, along => stray * along)[..@count])}
         stroke-dashoffset={24.0 * scatter(strand, 2)}
-        pathLength={line.size}
+        pathLength={@count}
         stroke-width={min((0.2 + 0.35 * scatter(strand, 1)) * foot, @bore)}
         style.animation-delay="{-scatter(strand, 2)}s"
       />
     }
-    <polyline class="core" points={points(line)} stroke-width={@bore}/>
+    <polyline class="core" points={points(line[..@count])} stroke-width={@bore}/>
   </g>
 }
 
 // The outline of a stream that widens as it flies.
-fn band(line: [Spot], bore: F64, spread: F64) -> Text {
+fn band(line: [Spot], count: Int, bore: F64, spread: F64) -> Text {
   left = alongside(line, along => bore / 2.0 + spread * along)
   right = alongside(line, along => -bore / 2.0 - spread * along)
-  points(left + right.reversed())
+  points(left[..count] + right[..count].reversed())
 }
 
 pub view Splash(at: Spot, tip: Tip, foot: F64 = 1.0) {
