@@ -91,6 +91,35 @@ test "in the long shot, the coach says which way to tilt, or that no tilt will d
     == "Short by 73 feet. No tilt gets the bow’s 2\u{2033} tip there while the stern is open."
 }
 
+test "where only another swing can hit, the coach says which way to swing" {
+  tab = open_at("drills")
+  choose(tab, 2)
+  tab.click(control("Bow tip: 2½ inch"))
+  aim_by_sliders(tab, "Bow", -22, 30)
+  expect report(tab) == "Wide. Swing the bow monitor toward port."
+  tab.type(control("Bow swing"), "-23")
+  expect report(tab) == "Short by 6 feet. Swing the bow monitor toward port."
+  tab.type(control("Bow swing"), "-24")
+  expect report(tab).starts_with("A hit")
+
+  choose(tab, 3)
+  tab.click(control("Bow tip: 1 inch"))
+  aim_by_sliders(tab, "Bow", -34, 31)
+  expect report(tab) == "Short by 2 feet. Swing the bow monitor toward starboard."
+  tab.type(control("Bow swing"), "-33")
+  expect report(tab) == "A hit, but 409 gpm isn’t enough."
+}
+
+test "the coach doesn't blame the stern when another swing would hit with it open" {
+  tab = open_at("drills")
+  choose(tab, 5)
+  for name in ["Bow tip: 3 inch", "Stern tip: 4 inch", "Stern valve"] { tab.click(control(name)) }
+  aim_by_sliders(tab, "Bow", -67, 38)
+  expect report(tab) == "Short by 1 foot. Swing the bow monitor toward port."
+  tab.type(control("Bow swing"), "-68")
+  expect report(tab).starts_with("A hit")
+}
+
 test "behind the containers, the coach says to tilt up, even for a stream that's over" {
   tab = open_at("drills")
   choose(tab, 4)
