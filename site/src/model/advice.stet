@@ -60,6 +60,9 @@ export fn for_miss(exercise: Drill, rig: Rig, outlet: Outlet) -> Advice {
   claim (result == :only_if_alone)
     == (not can_hit(exercise, rig, outlet) and can_hit(exercise, alone(rig, outlet), outlet))
 
+  // Nobody is turned away from a tip that some aim would get there.
+  claim if result is :only_if_alone | :no_tilt { not has_an_aim(exercise, rig, outlet) }
+
   if nearest_hit(exercise, rig, outlet) is some(tilt) {
     return if tilt > rig.monitor(outlet).elevation { :tilt_up } else { :tilt_down }
   }

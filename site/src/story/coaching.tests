@@ -259,19 +259,48 @@ test "in a wind, a recruit who does as the coach says comes to a hit, from any a
   }
 
   var rig = Rig { bow: Monitor { ..bow, is_open: true } }
+  expect is_coached_to_a_hit(exercise, rig, :bow) or not able.has(bow.tip)
+}
+
+// Moves one monitor's sliders a degree at a time, for as long as the coach says to.
+fn is_coached_to_a_hit(exercise: Drill, take rig: Rig, outlet: Outlet) -> Bool {
   leads = advice.leads_for(exercise, rig.unaimed())
   for _ in 0..271 + 76 {
-    match remark(exercise, rig, leads: leads).words().list() {
-      ["A", "hit,", ..] => return
-      [.., "up."] => rig.bow.elevation += 1
-      [.., "down."] => rig.bow.elevation -= 1
-      [.., "starboard."] => rig.bow.swing += 1
-      [.., "port."] => rig.bow.swing -= 1
-      else => break
+    said = remark(exercise, rig, leads: leads)
+    edit monitor = rig.monitor(outlet)
+    match said.words().list() {
+      ["A", "hit,", ..] => return true
+      [.., "up."] => monitor.elevation += 1
+      [.., "down."] => monitor.elevation -= 1
+      [.., "starboard."] => monitor.swing += 1
+      [.., "port."] => monitor.swing -= 1
+      else => return false
     }
   }
 
-  expect not able.has(bow.tip)
+  panic("the coach goes round in circles")
+}
+
+test "in still air, a recruit who does as the coach says comes to a hit if any aim would" {
+  set_time_limit(5m)
+  (exercise, tip) = (Drill.all[each(0..5)], Tip.all[each(0..7)])
+  for outlet in Outlet.all {
+    in_line = aiming.swing_toward(outlet, exercise.target().center())
+    (port, starboard) = (max(in_line - 8, -max_swing), in_line + 8)
+    for is_open in [false, true] {
+      other = Monitor { is_open, tip: :four, swing: 90 }
+      var rig = Rig { bow: other, stern: other }, can_hit = false
+      for swing in port..=starboard {
+        rig.monitor(outlet) = Monitor { tip, swing }
+        can_hit = can_hit or not winning_tilts(exercise, rig, outlet).is_empty()
+      }
+
+      for swing in [port, starboard] {
+        rig.monitor(outlet) = Monitor { tip, swing }
+        expect is_coached_to_a_hit(exercise, rig, outlet) == can_hit
+      }
+    }
+  }
 }
 
 test "in a wind, the coach speaks of the bow whenever it's open, even if the stern lands nearer" {
