@@ -71,16 +71,11 @@ The proofs cover the model's calculations, and not the page. **All that the page
 - Proved: no tip has a greater Reach in whole feet. On a tie, it names the widest.
 - Only tested: each tip's Reach, the figure for Blown, and that both streams are wholly in view.
 
-**In still air, tilting the way that the coach says leads to a hit.** It says "No tilt" only when none hits at the swing that's set. Another swing may still hit.
-- Proved: the advice is to tilt exactly when some tilt hits at this swing. It's then toward the nearest such tilt, and down on a tie. Otherwise it blames the other valve exactly when some tilt would hit with that shut.
-- Only tested: which way it says to swing, and that "Wide", "Short by", "Over by" and "Blocked" are true of where the stream came down.
-
-**In a wind, the coach's advice leads to a hit whenever some aim of that monitor would.** Trying all 20,596 aims would stall the page, so a quicker search finds the swings that can hit, and the coach checks what it finds.
-- Proved: the advice is to tilt exactly when some tilt hits at this swing, and then toward the nearest. If it's to swing, some swing that way has a tilt that hits. If it blames the other valve, that's open, and some aim would hit with it shut.
+**The coach's advice leads to a hit whenever some aim of that monitor would,** in every drill. Trying all 20,596 aims would stall the page, so a quicker search finds the swings that can hit, and the coach checks what it finds. In still air, a stream that's "Wide" is only sent toward the target, whatever its tip, and gets this advice once it's in line.
+- Proved: the advice is to tilt exactly when some tilt hits at this swing, and then toward the nearest, and down on a tie. If it's to swing, some swing that way has a tilt that hits. If it blames the other valve, that's open, and some aim would hit with it shut.
 - Proved only if the search misses no swing: it points toward the nearest swing that can hit, and to port on a tie. It says "No aim" only when none hits, and then blames the other valve if that's the cause.
-- Only tested: that the search misses no swing, that it's redone when a tip or a valve changes, that no aim gets the stern there, and the distance in "Missed by". The gate compares the search with every aim of both monitors, for every tip and valve, in both drills.
-
-In still air and in a wind alike, three things about the coach are only tested: which stream it speaks of, that its words match its advice, and that when it tries another tilt, swing or valve, it changes nothing else.
+- Only tested: that the search misses no swing. The gate compares it with flying the aims of both monitors, for every tip and valve in every drill: all of them in a wind, and in still air those within 12° of the target's bearing.
+- Also only tested: that the search is redone when a tip or a valve changes, that no aim gets the stern to any target but the fifth, which stream the coach speaks of, that its words match its advice, and that when it tries another tilt, swing or valve, it changes nothing else. So are which way it sends a wide stream, and that "Wide", "Short by", "Over by", "Blocked" and "Missed by" are true of where the stream came down.
 
 ## What was decided
 

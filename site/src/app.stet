@@ -11,8 +11,8 @@ import ./story/tips
 import ./story/walk
 import ./story/weather
 
-// The coach may fly 152 streams at each move of a drag, and in a wind many more for a new tip.
-// That's too slow as JavaScript.
+// The coach may fly 76 streams or more at each move of a drag, and hundreds for a new tip. That's
+// too slow as JavaScript.
 const config = site.Config { wasm: ["site/src/model/advice"] }
 
 view Page() {

@@ -1,10 +1,10 @@
-// What tilting a monitor can do about a miss, and in a wind, what swinging it can.
+// What tilting or swinging a monitor can do about a miss.
 import ./drill { Drill }
 import ./rig { Elevation, Outlet, Rig, Swing, max_elevation, max_swing, min_elevation }
 import ./stream
 import ./sweep { Aim }
 
-pub type Advice = tilt_up | tilt_down | only_if_alone | no_tilt
+pub type Advice = tilt_up | tilt_down | swing_to_port | swing_to_starboard | only_if_alone | no_aim
 
 // Whether an outlet's stream would hit at another tilt, with all else as it's set.
 fn hits(exercise: Drill, rig: Rig, outlet: Outlet, tilt: Elevation) -> Bool {
@@ -38,39 +38,6 @@ spec fn is_nearest_hit(exercise: Drill, rig: Rig, outlet: Outlet, best: Int) -> 
   }
 }
 
-export fn for_miss(exercise: Drill, rig: Rig, outlet: Outlet) -> Advice {
-  spec now = rig.monitor(outlet).elevation
-
-  // Whoever tilts the way that it says comes to a hit.
-  claim if result == :tilt_up {
-    any tilt in now + 1..=max_elevation { is_hit(exercise, rig, outlet, tilt) }
-  }
-
-  claim if result == :tilt_down and not is_hit(exercise, rig, outlet, now) {
-    any tilt in min_elevation..now { is_hit(exercise, rig, outlet, tilt) }
-  }
-
-  // That's the way to the nearest one.
-  claim every best in min_elevation..=max_elevation {
-    if is_nearest_hit(exercise, rig, outlet, best) { (result == :tilt_up) == (best > now) }
-  }
-
-  // It gives up just when no tilt hits, and blames the other valve just when that's the cause.
-  claim (result is :tilt_up | :tilt_down) == can_hit(exercise, rig, outlet)
-  claim (result == :only_if_alone)
-    == (not can_hit(exercise, rig, outlet) and can_hit(exercise, alone(rig, outlet), outlet))
-
-  // Nobody is turned away from a tip that some aim would get there.
-  claim if result is :only_if_alone | :no_tilt { not has_an_aim(exercise, rig, outlet) }
-
-  if nearest_hit(exercise, rig, outlet) is some(tilt) {
-    return if tilt > rig.monitor(outlet).elevation { :tilt_up } else { :tilt_down }
-  }
-
-  if not rig.monitor(outlet.other()).is_open { return :no_tilt }
-  if nearest_hit(exercise, alone(rig, outlet), outlet) is none { :no_tilt } else { :only_if_alone }
-}
-
 // This runs at each move of a drag, so it works outward from the tilt that's set, and stops early.
 fn nearest_hit(exercise: Drill, rig: Rig, outlet: Outlet) -> Elevation? {
   claim (result is none) == not can_hit(exercise, rig, outlet)
@@ -98,18 +65,9 @@ fn nearest_hit(exercise: Drill, rig: Rig, outlet: Outlet) -> Elevation? {
   none
 }
 
-pub type WindAdvice =
-  | tilt_up
-  | tilt_down
-  | swing_to_port
-  | swing_to_starboard
-  | only_if_alone
-  | no_aim
-
-// The aims that are worth trying in a wind. They take hundreds of flights to find, but don't depend
-// on where either monitor points, so a caller can keep them until a tip or a valve changes.
+// The aims that are worth trying. They take hundreds of flights to find, but don't depend on where
+// either monitor points, so a caller can keep them until a tip or a valve changes.
 export fn leads_for(exercise: Drill, rig: Rig) -> List<Aim> {
-  if exercise.wind().is_still() { return [] }
   Outlet.all.flat_map(outlet => {
     as_set = sweep.hits(exercise, rig, outlet)
     is_sharing = rig.monitor(outlet.other()).is_open
@@ -157,9 +115,18 @@ spec fn is_good_lead(lead: Aim, exercise: Drill, rig: Rig, outlet: Outlet) -> Bo
 }
 
 // No lead is taken on trust. Each is flown again, with the rig as it's set.
-export fn for_miss_in_wind(exercise: Drill, rig: Rig, outlet: Outlet, leads: [Aim]) -> WindAdvice {
+export fn for_miss(exercise: Drill, rig: Rig, outlet: Outlet, leads: [Aim]) -> Advice {
   spec now = rig.monitor(outlet)
   spec has_every_lead = loses_no_swing(leads, exercise, rig, outlet)
+
+  // Whoever tilts the way that it says comes to a hit.
+  claim if result == :tilt_up {
+    any tilt in now.elevation + 1..=max_elevation { is_hit(exercise, rig, outlet, tilt) }
+  }
+
+  claim if result == :tilt_down and not is_hit(exercise, rig, outlet, now.elevation) {
+    any tilt in min_elevation..now.elevation { is_hit(exercise, rig, outlet, tilt) }
+  }
 
   // It says to tilt just when some tilt hits, and then toward the nearest one.
   claim (result is :tilt_up | :tilt_down) == can_hit(exercise, rig, outlet)
@@ -188,7 +155,7 @@ export fn for_miss_in_wind(exercise: Drill, rig: Rig, outlet: Outlet, leads: [Ai
     every best in -max_swing..=max_swing {
       if is_nearest_swing(exercise, rig, outlet, best) {
         result
-          == if best < now.swing { WindAdvice.swing_to_port } else { WindAdvice.swing_to_starboard }
+          == if best < now.swing { Advice.swing_to_port } else { Advice.swing_to_starboard }
       }
     }
   }

@@ -1,9 +1,10 @@
+import ./aiming
 import ./rig { Monitor, Tip }
 
-// The drills have no throttle, so these are all the streams that the two in a wind can have.
+// The drills have no throttle, so these are all the streams that they can have.
 test "a sweep finds just the swings that flying every aim does, with any tips and valves" {
   set_time_limit(10m)
-  exercise = each(Drill.crosswind, Drill.into_the_wind)
+  exercise = Drill.all[each(0..7)]
   (outlet, tip, other_tip) =
     (each(Outlet.bow, Outlet.stern), Tip.all[each(0..7)], Tip.all.get(each(0..8)))
   other = if other_tip is some(fitted) {
@@ -13,19 +14,24 @@ test "a sweep finds just the swings that flying every aim does, with any tips an
   }
 
   var rig = Rig { bow: other, stern: other }, winners = List<Aim>()
-  range = exercise.range()
+  (range, target) = (exercise.range(), exercise.target())
+
+  // In still air a stream keeps its bearing, and no target spans 8° to either side of its center.
+  in_line = aiming.bearing_of(outlet, target.center())
   for swing in -135..=135 {
+    if range.wind.is_still() and (swing - in_line).abs() > 12 { continue }
     for elevation in 0..=75 {
       rig.monitor(outlet) = Monitor { tip, swing, elevation }
       flying = stream.from_outlet(rig, outlet, range) else panic("it's open")
-      if exercise.target().contains(flying.end()) {
-        winners.push(Aim { outlet, swing, tilt: elevation })
-      }
+      if target.contains(flying.end()) { winners.push(Aim { outlet, swing, tilt: elevation }) }
     }
   }
 
-  // The coach counts on this when it speaks of the bow in place of the stern.
-  expect outlet == :bow or winners.is_empty()
+  expect not range.wind.is_still() or winners.all(aim => (aim.swing - in_line).abs() <= 8)
+
+  // The coach counts on this when it speaks of the bow in place of the stern, and when it says that
+  // the stern can't swing that far.
+  expect outlet == :bow or exercise == :hold_steady or winners.is_empty()
 
   found = hits(exercise, rig, outlet)
   expect found.all(aim => winners.has(aim))

@@ -52,8 +52,8 @@ pub fn briefing(exercise: Drill, unit: FlowUnit) -> Briefing {
   }
 }
 
-// `leads` are from `advice.leads_for`, and only a drill in a wind has any.
-pub fn remark(exercise: Drill, rig: Rig, leads: [Aim] = [], unit: FlowUnit = :gallons) -> Text {
+// `leads` are from `advice.leads_for`.
+pub fn remark(exercise: Drill, rig: Rig, leads: [Aim], unit: FlowUnit = :gallons) -> Text {
   landed = unit.show(exercise.flow_on_target(rig, unit))
   match exercise.judge(rig) {
     :miss => why_missed(exercise, rig, leads)
@@ -79,7 +79,7 @@ fn why_missed(exercise: Drill, rig: Rig, leads: [Aim]) -> Text {
 
   (near, far) = aiming.span_over(nearest, exercise.target())
     else return how_to_swing(rig, nearest.jet.outlet, center)
-  remedy = how_to_tilt(exercise, rig, nearest.jet.outlet)
+  remedy = how_to_aim(exercise, rig, nearest.jet.outlet, leads)
   if is_blocked(exercise, nearest) {
     return "Blocked. The containers are taking all of it. {remedy}"
   }
@@ -91,19 +91,9 @@ fn why_missed(exercise: Drill, rig: Rig, leads: [Aim]) -> Text {
 
 fn rounded_up(feet: F64) -> Text { feet.ceil().to_int_clamped().with_noun("foot", "feet") }
 
-fn how_to_tilt(exercise: Drill, rig: Rig, outlet: Outlet) -> Text {
-  no_tilt = "No tilt gets the {outlet.name}’s {rig.monitor(outlet).tip.label()} tip there"
-  match advice.for_miss(exercise, rig, outlet) {
-    :tilt_up => "Tilt the {outlet.name} monitor up."
-    :tilt_down => "Tilt the {outlet.name} monitor down."
-    :only_if_alone => "{no_tilt} while the {outlet.other().name} is open."
-    :no_tilt => "{no_tilt}."
-  }
-}
-
 fn how_to_aim(exercise: Drill, rig: Rig, outlet: Outlet, leads: [Aim]) -> Text {
   no_aim = "No aim gets the {outlet.name}’s {rig.monitor(outlet).tip.label()} tip there"
-  match advice.for_miss_in_wind(exercise, rig, outlet, leads) {
+  match advice.for_miss(exercise, rig, outlet, leads) {
     :tilt_up => "Tilt the {outlet.name} monitor up."
     :tilt_down => "Tilt the {outlet.name} monitor down."
     :swing_to_port => "Swing the {outlet.name} monitor toward port."

@@ -7,8 +7,13 @@ fn alone(outlet: Outlet, monitor: Monitor) -> Rig {
   rig
 }
 
+// The leads are found as the page finds them, from the tips and valves alone.
+fn coached(exercise: Drill, rig: Rig) -> Text {
+  remark(exercise, rig, advice.leads_for(exercise, rig.unaimed()))
+}
+
 // The first target bears 46° to port of the bow monitor, and the last 134° to port of the stern's.
-test remark {
+test coached {
   :first_water, alone(:bow, Monitor { swing: -60 })                   => "Wide. Swing the bow monitor toward starboard."
   :first_water, alone(:bow, Monitor { swing: -30 })                   => "Wide. Swing the bow monitor toward port."
   :hold_steady, alone(:stern, Monitor { swing: -100 })                => "Wide. Swing the stern monitor toward port."
@@ -16,19 +21,21 @@ test remark {
 }
 
 test "a stream that only needs tilting isn't called wide" {
-  expect remark(:hold_steady, alone(:bow, Monitor { swing: -71, elevation: 5 }))
+  expect coached(:hold_steady, alone(:bow, Monitor { swing: -71, elevation: 5 }))
     .starts_with("A hit")
-  expect remark(:hold_steady, alone(:bow, Monitor { swing: -71, elevation: 30 }))
+  expect coached(:hold_steady, alone(:bow, Monitor { swing: -71, elevation: 30 }))
     .starts_with("Over")
-  expect remark(:long_shot, alone(:bow, Monitor { swing: -26, elevation: 28 })).starts_with("A hit")
-  expect remark(:long_shot, alone(:bow, Monitor { swing: -26, elevation: 23 })).starts_with("Short")
+  expect coached(:long_shot, alone(:bow, Monitor { swing: -26, elevation: 28 }))
+    .starts_with("A hit")
+  expect coached(:long_shot, alone(:bow, Monitor { swing: -26, elevation: 23 }))
+    .starts_with("Short")
 }
 
 test "with two streams, the coach speaks of the one that lands nearer" {
   stern = Monitor { swing: -120 }
-  expect remark(:hold_steady, Rig { bow: Monitor { swing: 90 }, stern })
+  expect coached(:hold_steady, Rig { bow: Monitor { swing: 90 }, stern })
     == "Wide. Swing the stern monitor toward port."
-  expect remark(:hold_steady, Rig { bow: Monitor { swing: -75, elevation: 10 }, stern })
+  expect coached(:hold_steady, Rig { bow: Monitor { swing: -75, elevation: 10 }, stern })
     == "Wide. Swing the bow monitor toward starboard."
 }
 
@@ -36,9 +43,10 @@ test "what the coach says of a miss is true of where the stream came down" {
   set_time_limit(120s)
   (exercise, outlet) = (Drill.all[each(0..5)], each(Outlet.bow, Outlet.stern))
   for tip in [Tip.one, :two, :four] {
+    leads = advice.leads_for(exercise, alone(outlet, Monitor { tip }))
     for swing in -135..=135 {
       for elevation in [4, 16, 27, 61] {
-        expect_true_remark(exercise, alone(outlet, Monitor { tip, swing, elevation }))
+        expect_true_remark(exercise, alone(outlet, Monitor { tip, swing, elevation }), leads)
       }
     }
   }
@@ -66,7 +74,7 @@ fn pace_to(target: Block, flying: Stream, onward: F64) -> F64 {
   panic("the target isn't that way")
 }
 
-fn expect_true_remark(exercise: Drill, rig: Rig) {
+fn expect_true_remark(exercise: Drill, rig: Rig, leads: [Aim]) {
   flying = stream.all(rig, exercise.range())[0]
   end = flying.end()
 
@@ -80,7 +88,7 @@ fn expect_true_remark(exercise: Drill, rig: Rig) {
       .sorted()
     else panic("there are four")
 
-  said = remark(exercise, rig)
+  said = remark(exercise, rig, leads)
   expect said.starts_with("A hit") == exercise.target().contains(end)
   match said.words().list() {
     ["A", ..] => return
@@ -109,8 +117,21 @@ fn winning_tilts(exercise: Drill, rig: Rig, outlet: Outlet) -> List<Int> {
   found
 }
 
+// The swings that have such a tilt, from port to starboard. In still air, all are near the target's
+// bearing.
+fn winning_swings(exercise: Drill, rig: Rig, outlet: Outlet) -> List<Int> {
+  in_line = aiming.swing_toward(outlet, exercise.target().center())
+  var found = List<Int>(), trial = copy rig
+  for swing in max(in_line - 8, -max_swing)..=in_line + 8 {
+    trial.monitor(outlet).swing = swing
+    if not winning_tilts(exercise, trial, outlet).is_empty() { found.push(swing) }
+  }
+
+  found
+}
+
 fn expect_helpful_remark(exercise: Drill, rig: Rig) {
-  said = remark(exercise, rig)
+  said = coached(exercise, rig)
   if ["A hit", "Wide.", "No water."].any(start => said.starts_with(start)) { return }
 
   center = exercise.target().center()
@@ -119,23 +140,26 @@ fn expect_helpful_remark(exercise: Drill, rig: Rig) {
   outlet = nearest.jet.outlet
   (name, other) = if outlet == :bow { ("bow", "stern") } else { ("stern", "bow") }
   monitor = rig.monitor(outlet)
-  no_tilt = "No tilt gets the {name}’s {monitor.tip.bore}\u{2033} tip there"
+  no_aim = "No aim gets the {name}’s {monitor.tip.bore}\u{2033} tip there"
 
   // The list runs upward, so of two that are as near, this finds the lower.
   best = winning_tilts(exercise, rig, outlet).min_by(tilt => (tilt - monitor.elevation).abs())
   advice = if best is some(tilt) {
     "Tilt the {name} monitor {if tilt > monitor.elevation { "up" } else { "down" }}."
-  } else if winning_tilts(exercise, alone(outlet, monitor), outlet).is_empty() {
-    "{no_tilt}."
+  } else if winning_swings(exercise, rig, outlet).min_by(swing => (swing - monitor.swing).abs())
+      is some(swing) {
+    "Swing the {name} monitor toward {if swing < monitor.swing { "port" } else { "starboard" }}."
+  } else if winning_swings(exercise, alone(outlet, monitor), outlet).is_empty() {
+    "{no_aim}."
   } else {
-    "{no_tilt} while the {other} is open."
+    "{no_aim} while the {other} is open."
   }
 
   expect said.ends_with(". {advice}")
   expect said.split('.').list().size == if said.starts_with("Blocked.") { 4 } else { 3 }
 }
 
-test "the coach's advice is what trying every tilt shows, for each tip in each drill" {
+test "the coach's advice is what trying every aim shows, for each tip in each drill" {
   set_time_limit(120s)
   (exercise, outlet) = (Drill.all[each(0..5)], each(Outlet.bow, Outlet.stern))
   swing = aiming.swing_toward(outlet, exercise.target().center())
@@ -154,18 +178,19 @@ test "the coach's advice is what trying every tilt shows, for each tip in each d
 test "midway between a flat hit and a lob, the coach says down" {
   // The hits are at 4° to 12°, and at 68° to 71°.
   (elevation, way) = each((39, "down"), (40, "down"), (41, "up"))
-  expect remark(:first_water, alone(:bow, Monitor { swing: -46, elevation }))
+  expect coached(:first_water, alone(:bow, Monitor { swing: -46, elevation }))
     .ends_with("feet. Tilt the bow monitor {way}.")
 }
 
 type StillDrill = Int where 0 <= it < 5
 type Offset = Int where -6 <= it <= 6
 
-test "the coach's advice is what trying every tilt shows, for any streams that are nearly in line" (
+test "the coach's advice is what trying every aim shows, for any streams that are nearly in line" (
   in_still_air: StillDrill,
   drawn: Rig,
   offsets: (Offset, Offset),
 ) {
+  set_time_limit(5m)
   exercise = Drill.all[in_still_air]
 
   // The drills have no throttle.
@@ -176,11 +201,6 @@ test "the coach's advice is what trying every tilt shows, for any streams that a
   }
 
   expect_helpful_remark(exercise, rig)
-}
-
-// The leads are found as the page finds them, from the tips and valves alone.
-fn remark_in_wind(exercise: Drill, rig: Rig) -> Text {
-  remark(exercise, rig, leads: advice.leads_for(exercise, rig.unaimed()))
 }
 
 // Moves the bow's two sliders through all of their positions, and notes where its stream hits.
@@ -234,7 +254,7 @@ test "in a wind, the coach's remark is what trying every aim shows, for each tip
     for swing in -60..=10 {
       for elevation in [0, 20, 45] {
         rig.bow = Monitor { tip, swing, elevation }
-        said = remark(exercise, rig, leads: leads)
+        said = remark(exercise, rig, leads)
         expect said.starts_with("A hit") == as_set.has((swing, elevation))
         if said.starts_with("A hit") { continue }
         off = feet_off(exercise.target(), stream.all(rig, exercise.range())[0].end())
@@ -266,7 +286,7 @@ test "in a wind, a recruit who does as the coach says comes to a hit, from any a
 fn is_coached_to_a_hit(exercise: Drill, take rig: Rig, outlet: Outlet) -> Bool {
   leads = advice.leads_for(exercise, rig.unaimed())
   for _ in 0..271 + 76 {
-    said = remark(exercise, rig, leads: leads)
+    said = remark(exercise, rig, leads)
     edit monitor = rig.monitor(outlet)
     match said.words().list() {
       ["A", "hit,", ..] => return true
@@ -286,17 +306,13 @@ test "in still air, a recruit who does as the coach says comes to a hit if any a
   (exercise, tip) = (Drill.all[each(0..5)], Tip.all[each(0..7)])
   for outlet in Outlet.all {
     in_line = aiming.swing_toward(outlet, exercise.target().center())
-    (port, starboard) = (max(in_line - 8, -max_swing), in_line + 8)
     for is_open in [false, true] {
       other = Monitor { is_open, tip: :four, swing: 90 }
-      var rig = Rig { bow: other, stern: other }, can_hit = false
-      for swing in port..=starboard {
-        rig.monitor(outlet) = Monitor { tip, swing }
-        can_hit = can_hit or not winning_tilts(exercise, rig, outlet).is_empty()
-      }
-
-      for swing in [port, starboard] {
-        rig.monitor(outlet) = Monitor { tip, swing }
+      var rig = Rig { bow: other, stern: other }
+      rig.monitor(outlet) = Monitor { tip }
+      can_hit = not winning_swings(exercise, rig, outlet).is_empty()
+      for swing in [max(in_line - 8, -max_swing), in_line + 8] {
+        rig.monitor(outlet).swing = swing
         expect is_coached_to_a_hit(exercise, rig, outlet) == can_hit
       }
     }
@@ -305,14 +321,13 @@ test "in still air, a recruit who does as the coach says comes to a hit if any a
 
 test "in a wind, the coach speaks of the bow whenever it's open, even if the stern lands nearer" {
   stern = Monitor { swing: -135 }
-  expect remark_in_wind(:into_the_wind, Rig { bow: Monitor { swing: 135 }, stern })
+  expect coached(:into_the_wind, Rig { bow: Monitor { swing: 135 }, stern })
     .ends_with("feet. No aim gets the bow’s 2\u{2033} tip there while the stern is open.")
-  expect remark_in_wind(:into_the_wind, alone(:stern, stern))
+  expect coached(:into_the_wind, alone(:stern, stern))
     .ends_with("feet. No aim gets the stern’s 2\u{2033} tip there.")
-  expect remark_in_wind(:into_the_wind, Rig { bow: Monitor { swing: -36 }, stern })
+  expect coached(:into_the_wind, Rig { bow: Monitor { swing: -36 }, stern })
     .ends_with("feet. No aim gets the bow’s 2\u{2033} tip there while the stern is open.")
-  expect remark_in_wind(:crosswind, alone(:bow, Monitor { is_open: false }))
-    == "No water. Open a valve."
+  expect coached(:crosswind, alone(:bow, Monitor { is_open: false })) == "No water. Open a valve."
 }
 
 test "in a wind, where the stern points makes no difference to what's said of an open bow" (
@@ -324,9 +339,9 @@ test "in a wind, where the stern points makes no difference to what's said of an
   exercise = if is_crosswind { Drill.crosswind } else { Drill.into_the_wind }
   rig = Rig { bow: Monitor { ..bow, is_open: true }, stern }
   leads = advice.leads_for(exercise, rig.unaimed())
-  said = remark(exercise, rig, leads: leads)
+  said = remark(exercise, rig, leads)
   expect said.starts_with("A hit") or said.contains("the bow")
-  expect said == remark(exercise, Rig { ..rig, stern: rig.unaimed().stern }, leads: leads)
+  expect said == remark(exercise, Rig { ..rig, stern: rig.unaimed().stern }, leads)
 }
 
 test "in liters, the coach says just the same, but for the flow" (
@@ -340,7 +355,6 @@ test "in liters, the coach says just the same, but for the flow" (
   rig.bow.swing += offset
   leads = advice.leads_for(exercise, rig.unaimed())
   (gpm, liters) = (exercise.flow_on_target(rig, :gallons), exercise.flow_on_target(rig, :liters))
-  expect remark(exercise, rig, leads: leads, unit: :liters)
-    == remark(exercise, rig, leads: leads)
-      .replace("{gpm.with_commas()} gpm", "{liters.with_commas()} L/min")
+  expect remark(exercise, rig, leads, unit: :liters) == remark(exercise, rig, leads)
+    .replace("{gpm.with_commas()} gpm", "{liters.with_commas()} L/min")
 }

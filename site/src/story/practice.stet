@@ -116,7 +116,7 @@ view Report() {
           "Fire out. {@brief.moral}"
           if @next_drill is none { " That’s all seven!" }
         } else {
-          {coaching.remark(@exercise, @setup, leads: @leads, unit: meters.unit)}
+          {coaching.remark(@exercise, @setup, @leads, unit: meters.unit)}
         }
       </p>
       <small>

@@ -58,7 +58,7 @@ test "the biggest tip falls short of the far target, however well it's aimed" {
   wait(3s)
 
   // The target's near end is 194 feet away, and the tip's best is 112.9.
-  expect report(tab) == "Short by 81 feet. No tilt gets the bow’s 4\u{2033} tip there."
+  expect report(tab) == "Short by 81 feet. No aim gets the bow’s 4\u{2033} tip there."
     and not is_drawn_on_target(tab)
   expect tab.count(css(".fire-burning")) == 1
 }
@@ -73,10 +73,10 @@ test "a stream that sails over the target is a miss" {
     and not is_drawn_on_target(tab)
 }
 
-test "in the long shot, the coach says which way to tilt, or that no tilt will do" {
+test "in the long shot, the coach says which way to tilt, or that no aim will do" {
   tab = open_at("drills")
   choose(tab, 2)
-  expect report(tab) == "Short by 82 feet. No tilt gets the bow’s 4\u{2033} tip there."
+  expect report(tab) == "Short by 82 feet. No aim gets the bow’s 4\u{2033} tip there."
 
   tab.click(control("Bow tip: 2 inch"))
   aim_by_sliders(tab, "Bow", -25, 15)
@@ -88,7 +88,7 @@ test "in the long shot, the coach says which way to tilt, or that no tilt will d
   tab.click(control("Stern valve"))
   tab.click(control("Stern tip: 4 inch"))
   expect report(tab)
-    == "Short by 73 feet. No tilt gets the bow’s 2\u{2033} tip there while the stern is open."
+    == "Short by 73 feet. No aim gets the bow’s 2\u{2033} tip there while the stern is open."
 }
 
 test "where only another swing can hit, the coach says which way to swing" {
@@ -170,7 +170,7 @@ test "the longest remark is all in sight, and doesn't resize the picture under a
     picture = tab.bounding_box(css(".aimable"))
     tab.type(control("Bow swing"), "-38")
     expect report(tab)
-      == "Blocked. The containers are taking all of it. No tilt gets the bow’s 2½\u{2033} tip there while the stern is open."
+      == "Blocked. The containers are taking all of it. No aim gets the bow’s 2½\u{2033} tip there while the stern is open."
     expect tab.bounding_box(css(".aimable")).height == picture.height
 
     (words, stage) = (tab.bounding_box(css(".report p")), tab.bounding_box(css("#stage")))
