@@ -6,6 +6,14 @@ pub fn open_at(chapter: Str) -> BrowserTab {
   tab
 }
 
+pub fn open_in_window(chapter: Str, width: Int, height: Int) -> BrowserTab {
+  tab = open_tab("/")
+  tab.resize(width, height)
+  tab.visit("/#chapter-{chapter}")
+  wait(100ms)
+  tab
+}
+
 pub fn open_in_liters(chapter: Str) -> BrowserTab {
   tab = open_tab("/")
   tab.click(css("header [role=switch]"))

@@ -1,6 +1,10 @@
 import test_tabs { BrowserTab, css, wait }
-import ../helpers { control, drawn, figures, number, open_at, report }
-import ../shapes { Place, Ray, commands, corners, middle_of, stream_ray, transformed }
+import ../helpers {
+  aim_by_sliders, control, drawn, figures, number, open_at, open_in_window, report,
+}
+import ../shapes {
+  Place, Ray, commands, corners, expect_labels_to_fit, middle_of, stream_ray, transformed,
+}
 
 with test_tabs
 
@@ -256,4 +260,32 @@ test "once she's let go, the outline is where she began, and isn't called her fu
   expect is_outline_in_sight(tab) and key(tab) == ["Turn"]
   tab.click("Bring her back")
   expect key(tab) == ["Turn", "In 15 seconds"]
+}
+
+test "where two arrows meet, their figures don't touch" {
+  set_time_limit(120s)
+  (width, height) = each((1280, 800), (360, 560))
+  tab = open_in_window("recoil", width, height)
+  tab.click(control("Stern valve"))
+  for swing in [-30, 30, 0] {
+    aim_by_sliders(tab, "Bow", swing, 30)
+    aim_by_sliders(tab, "Stern", swing, 30)
+    expect tab.texts(css("[data-outlet=bow] .recoil")) == ["479 lb"]
+    expect tab.texts(css("[data-outlet=stern] .recoil")) == ["470 lb"]
+    expect_labels_to_fit(tab, ".recoil text")
+  }
+}
+
+test "she doesn't carry an arrow's head or its figure under the box of figures" {
+  set_time_limit(120s)
+  (width, height, bore, tilt, push) =
+    each((390, 664, "2", 30, "772 lb"), (1366, 768, "2½", 0, "1,005 lb"))
+  tab = open_in_window("recoil", width, height)
+  tab.set_frame_rate(5)
+  tab.click(control("Bow tip: {bore} inch"))
+  aim_by_sliders(tab, "Bow", 90, tilt)
+  tab.click("Let her go")
+  wait(5s)
+  expect tab.texts(css(".recoil")) == [push]
+  expect_labels_to_fit(tab, ".recoil :is(text, .head)")
 }
