@@ -6,6 +6,11 @@ pub fn open_at(chapter: Str) -> BrowserTab {
   tab
 }
 
+// The tightest window of each layout from 360 × 550 up, by height and by width, and a laptop's.
+pub const tight_windows = [
+  (360, 550), (360, 740), (600, 600), (551, 550), (861, 550), (1051, 550), (1366, 768),
+]
+
 pub fn open_in_window(chapter: Str, width: Int, height: Int) -> BrowserTab {
   tab = open_tab("/")
   tab.resize(width, height)

@@ -116,6 +116,49 @@ pub fn expect_labels_to_fit(tab: BrowserTab, selector: Str) {
   }
 }
 
+// Each text that's picked fits, and no other text in the picture, nor the chapters' dots, is on it.
+pub fn expect_nothing_to_cover(tab: BrowserTab, selector: Str) {
+  expect_labels_to_fit(tab, selector)
+  others = tab.bounding_boxes(css("#stage svg text:not({selector}), #stage .report, nav"))
+  for label in tab.bounding_boxes(css(selector)) {
+    expect not others.any(other => other.overlaps(label))
+  }
+}
+
+// Each recoil figure is uncovered, is beside its own arrow, and is nearer to that than to another.
+pub fn expect_recoil_to_be_readable(tab: BrowserTab) {
+  expect_nothing_to_cover(tab, ".recoil text")
+  [labels, heads, pivots] = [".recoil text", ".recoil .head", "[data-barrel] circle"]
+      .map(selector => tab.bounding_boxes(css("#stage {selector}")))
+    else panic("there are three")
+  (picture, figures) = (tab.bounding_box(css(".picture")), tab.bounding_box(css(".figures")))
+  for own, label in labels {
+    expect not heads.any(head => head.overlaps(label)) and not heads[own].overlaps(figures)
+    expect picture.y < heads[own].y and heads[own].y + heads[own].height < picture.y + picture.height
+
+    // Only the bow's arrow is ever alone in these tests, and it comes first.
+    gaps = List.filled_by(labels.size, i => gap(label, center(pivots[i]), center(heads[i])))
+    expect gaps[own] < 3.0 * label.height and gaps.count(other => other <= gaps[own]) == 1
+  }
+}
+
+fn center(box: BoundingBox) -> Place {
+  Place { x: box.x + box.width / 2.0, y: box.y + box.height / 2.0 }
+}
+
+// How near a straight line comes to a box.
+fn gap(box: BoundingBox, from: Place, to: Place) -> F64 {
+  var least = F64.infinity()
+  for percent in 0..=100 {
+    part = F64(percent) / 100.0
+    (x, y) = (from.x + (to.x - from.x) * part, from.y + (to.y - from.y) * part)
+    nearest = Place { x: x.clamp(box.x, box.x + box.width), y: y.clamp(box.y, box.y + box.height) }
+    least = min(least, nearest.distance_to(Place { x, y }))
+  }
+
+  least
+}
+
 fn stretched(amounts: [F64], start: F64, length: F64) -> List<F64> {
   [low, .., high] = amounts.sorted() else panic("a line has two ends")
   amounts.map(amount => start + (amount - low) / (high - low) * length)

@@ -1,9 +1,10 @@
 import test_tabs { BrowserTab, css, wait }
 import ../helpers {
-  aim_by_sliders, control, drawn, figures, number, open_at, open_in_window, report,
+  aim_by_sliders, control, drawn, figures, number, open_at, open_in_window, report, tight_windows,
 }
 import ../shapes {
-  Place, Ray, commands, corners, expect_labels_to_fit, middle_of, stream_ray, transformed,
+  Place, Ray, commands, corners, expect_labels_to_fit, expect_recoil_to_be_readable, middle_of,
+  stream_ray, transformed,
 }
 
 with test_tabs
@@ -288,4 +289,29 @@ test "she doesn't carry an arrow's head or its figure under the box of figures" 
   wait(5s)
   expect tab.texts(css(".recoil")) == [push]
   expect_labels_to_fit(tab, ".recoil :is(text, .head)")
+}
+
+test "each figure is readable and by its own arrow, in any window, held or adrift" {
+  set_time_limit(5m)
+  (width, height) = tight_windows[each(0..tight_windows.size)]
+  tab = open_in_window("recoil", width, height)
+  tab.set_frame_rate(2)
+
+  // These make the longest arrows, and carry her the farthest.
+  for name in ["Bow tip: 2½ inch", "Stern tip: 2½ inch"] { tab.click(control(name)) }
+  for (is_stern_open, aims) in [
+    (false, [(-135, 0), (-90, 0), (-45, 0), (90, 0), (120, 0)]),
+    (true, [(0, 0), (-45, -20), (60, 60), (-110, 110), (135, -135)]),
+  ] {
+    if is_stern_open { tab.click(control("Stern valve")) }
+    for (bow, stern) in aims {
+      aim_by_sliders(tab, "Bow", bow, 0)
+      aim_by_sliders(tab, "Stern", stern, 0)
+      expect_recoil_to_be_readable(tab)
+      tab.click("Let her go")
+      wait(5s)
+      expect_recoil_to_be_readable(tab)
+      tab.click("Bring her back")
+    }
+  }
 }

@@ -1,9 +1,9 @@
 import test_tabs { BoundingBox, BrowserTab, css, wait }
 import ../helpers {
   aim_by_sliders, control, drawn, expect_figures_to_fit, figures, number, open_at, open_in_liters,
-  report,
+  open_in_window, report, tight_windows,
 }
-import ../shapes { Place, Ray, stream_ray, vane }
+import ../shapes { Place, Ray, expect_recoil_to_be_readable, stream_ray, vane }
 
 with test_tabs
 
@@ -198,6 +198,20 @@ test "the still-air stream's label keeps clear of the other words, at the very e
       label = tab.bounding_box(css(".still-air text"))
       others = tab.bounding_boxes(css("#stage :is(.figures, .vane > *, .side, .recoil text)"))
       expect not others.any(other => other.overlaps(label))
+    }
+  }
+}
+
+test "the recoil's figure is readable, in any window" {
+  set_time_limit(5m)
+  (width, height) = tight_windows[each(0..tight_windows.size)]
+  tab = open_in_window("wind", width, height)
+  set_wind(tab, 25, "ahead")
+  for (bore, tilt) in [("2½", 0), ("4", 75)] {
+    tab.click(control("Bow tip: {bore} inch"))
+    for swing in -135..=135 by 45 {
+      aim_by_sliders(tab, "Bow", swing, tilt)
+      expect_recoil_to_be_readable(tab)
     }
   }
 }
