@@ -63,6 +63,9 @@ The proofs cover the model's calculations, and not the page. **All that the page
 - Proved: each stream's recoil is exactly opposite to the way that it leaves the tip, and turns that end of the boat away from it. In still air, seen from above, the boat is never pulled after any part of the stream. A wind can blow the water back the way that she's pushed. The boat's push and turn are the totals over the streams, and the turn is rounded to the nearest hundred pound-feet.
 - Only tested: the size of the force, against the water's momentum. So are the push in whole pounds, the drift, whether a turn is called port or starboard, and the picture's arrows and key.
 
+**Each recoil figure can be read, and belongs plainly to its own arrow,** at any setting and after "Let her go". In any window of at least 360 × 550, no other label covers it, nor does the box of figures, and it isn't cut off. That goes for the wind's picture too.
+- Only tested: where the figures are put, over a sample of settings and moments of her drift, and how Chromium lays them out in seven of the tightest windows.
+
 **The wind carries a stream downwind, and changes no flow, pressure or recoil.** It's steady, level and the same at every height, at 0 to 25 knots from ahead, astern, port or starboard. It blows only in "The wind has a say" and the last two drills.
 - Proved: in any wind, a stream leaves its tip with the same speed, direction and recoil, and the boat's push and turn are what they'd be in still air. The wind is no input to the flows or the pressures. The first five drills are in still air.
 - Only tested: that in open water no stream comes down upwind of where it would in still air. slow/downwind.stet checks every stream that the page can put in a wind, and the gate checks a sample. A bent stream is also compared with a separate, plain flight, and has to come down within 1½ feet of it.
@@ -95,6 +98,8 @@ The proofs cover the model's calculations, and not the page. **All that the page
 - "Next drill" is on the stage, which follows the chapters in the document, so Tab gets to it from the stern's Tilt slider. Pressing it moves the focus to the new order, and scrolls there only if it was pressed from the keyboard.
 - No guide line crosses a label, so the lanes' reaches are in a column past the longest lane. On a phone, the lanes' words are a little smaller in liters, so that they fit.
 - The recoil picture's key says "Turn" while there's an arrow, and "In 15 seconds" while the outline's bow or stern is over a foot from the boat's. Once she's let go, the outline marks where she began, and has no label.
+- A recoil figure stays upright, just past its arrow's head if there's room, and otherwise beside the arrow. The stern's arrow and figure are green, since one arrow can lie along the other. Once she's let go, the picture pans by as much as keeps her arrows in view.
+- On a short phone the box of figures is tighter, and the pictures of the recoil and the wind shrink a little to keep their labels below it.
 - The wind's picture zooms out about the bow monitor until both streams fit, and its rings are 50 feet apart. A drag there sets only the swing, which points the barrel at the pointer. Its valve is always open.
 - The boat is no obstacle, so a stream that's blown back passes through her to the water.
 - At 0 knots the picture says "No wind", and has no arrow.

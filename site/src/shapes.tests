@@ -134,7 +134,7 @@ pub fn expect_recoil_to_be_readable(tab: BrowserTab) {
   (picture, figures) = (tab.bounding_box(css(".picture")), tab.bounding_box(css(".figures")))
   for own, label in labels {
     expect not heads.any(head => head.overlaps(label)) and not heads[own].overlaps(figures)
-    expect picture.y < heads[own].y and heads[own].y + heads[own].height < picture.y + picture.height
+    expect picture.y < heads[own].y < picture.y + picture.height - heads[own].height
 
     // Only the bow's arrow is ever alone in these tests, and it comes first.
     gaps = List.filled_by(labels.size, i => gap(label, center(pivots[i]), center(heads[i])))

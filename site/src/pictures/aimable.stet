@@ -9,7 +9,13 @@ pub data Drag { outlet: Outlet, to: Spot }
 data Grip { pointer: Int, outlet: Outlet }
 
 // A picture in which a press takes hold of the nearest stream, and drags it until it's let go.
-pub view Aimable(label: Str, lines: [Line], on.aim: Drag, children: view()) {
+pub view Aimable(
+  label: Str,
+  lines: [Line],
+  on.aim: Drag,
+  children: view(),
+  has_labels: Bool = false,
+) {
   var grip: Grip? = none
 
   fn take_hold(event: PointerEvent) {
@@ -31,6 +37,7 @@ pub view Aimable(label: Str, lines: [Line], on.aim: Drag, children: view()) {
 
   <svg
     class="picture aimable"
+    class.labeled={has_labels}
     viewBox="0 0 {sketch.width} {sketch.height}"
     role="img"
     aria-label={label}

@@ -5,7 +5,8 @@ import ../model/space { Point, feet, from_feet }
 import ../model/stream { Stream }
 import ../model/wind { Wind }
 import ./aimable { Aimable, Drag, Line }
-import ./overhead { Deck, RecoilArrow, from_above }
+import ./captions { Patch }
+import ./overhead { Deck, RecoilArrow, arrow_of, from_above }
 import ./plume { Plume }
 import ./sketch { Spot, points }
 import ./wind_vane { WindVane }
@@ -16,6 +17,9 @@ const closest_zoom = 2.0
 
 // The streams stay in an oval with these radii, which leaves the edges to the figures and labels.
 const room = Spot { x: 410.0, y: 205.0 }
+
+// The row that has the wind's words and the starboard side's name.
+const foot_row = Patch { middle: Spot { x: 500.0, y: 682.0 }, half: Spot { x: 500.0, y: 22.0 } }
 
 fn zoom_to_fit(places: [Point]) -> F64 {
   var zoom = closest_zoom
@@ -39,10 +43,15 @@ pub view DriftChart(rig: Rig, bent: Stream, still: Stream, on.aim: Drag) {
   live middle = monitor - from_above(jet.origin(:bow), @zoom)
   live line = bent.points.map(point => from_above(point, @zoom))
   live downwind = Spot { x: bent.wind.from.to_ahead, y: bent.wind.from.to_starboard }
+  live arrow = arrow_of(bent, @zoom)
+  live label = still_label_at(still, @zoom, @downwind)
+  live taken = [captions.around(still_label, @middle + @label), foot_row]
+  live figure = captions.place([@arrow.moved(@middle)], @taken)[0]
 
   <Aimable
     label="The fireboat from above, with her stream, its recoil, and a dashed stream for still air. {bent.wind.label()}."
     lines={[Line { outlet: :bow, spots: @line.map(spot => @middle + spot) }]}
+    has_labels={true}
     on.aim={on.aim(value)}
   >
     <Water zoom={@zoom}/>
@@ -50,11 +59,11 @@ pub view DriftChart(rig: Rig, bent: Stream, still: Stream, on.aim: Drag) {
     <g transform="translate({@middle.x} {@middle.y})">
       <Deck rig={rig} scale={@zoom}/>
       <g data-outlet="bow">
-        <RecoilArrow of={bent} scale={@zoom}/>
+        <RecoilArrow of={@arrow} figure_at={@figure - @middle}/>
         <Plume line={@line} tip={bent.jet.tip} foot={3.5}/>
         <circle class="landing" cx={@line[@line.size - 1].x} cy={@line[@line.size - 1].y} r="8"/>
       </g>
-      <StillAir of={still} zoom={@zoom} downwind={@downwind}/>
+      <StillAir of={still} zoom={@zoom} label={@label}/>
     </g>
     <WindVane wind={bent.wind} way={@downwind}/>
   </Aimable>
@@ -83,18 +92,24 @@ view Gusts(wind: Wind, way: Spot) {
   }
 }
 
-// Its label is on the upwind side, where the bent stream never is.
-view StillAir(of: Stream, zoom: F64, downwind: Spot) {
-  (tip, end) = (from_above(of.points[0], zoom), from_above(of.end(), zoom))
+const still_label = "Still air"
+
+// The label is on the upwind side, where the bent stream never is.
+fn still_label_at(still: Stream, zoom: F64, downwind: Spot) -> Spot {
+  (tip, end) = (from_above(still.points[0], zoom), from_above(still.end(), zoom))
   left = Spot { x: end.y - tip.y, y: tip.x - end.x } / (end - tip).length()
   aside = if left.x * downwind.x + left.y * downwind.y > 0.0 { left * -1.0 } else { left }
 
   // The words are wider than they're tall, so they stand farther off to the side than above.
-  label = end + aside * (32.0 + 56.0 * aside.x.abs())
+  end + aside * (32.0 + 56.0 * aside.x.abs())
+}
+
+view StillAir(of: Stream, zoom: F64, label: Spot) {
+  (tip, end) = (from_above(of.points[0], zoom), from_above(of.end(), zoom))
 
   <g class="still-air">
     <polyline points={points([tip, end])}/>
     <circle cx={end.x} cy={end.y} r="8"/>
-    <text x={label.x} y={label.y}>"Still air"</text>
+    <text x={label.x} y={label.y}>{still_label}</text>
   </g>
 }

@@ -10,6 +10,10 @@ text { font-size: var(--label); text-anchor: middle; }
 .funnel { fill: #1b2233; stroke: #d8392f; stroke-width: 0.6; }
 .cannon { fill: #dfe6ee; }
 .recoil { color: var(--brass); }
+
+/* One arrow can lie along the other, so each shares a color with its own figure. */
+[data-outlet="stern"] .recoil { color: #7ee6cf; }
+
 .turn, .turn-sample { color: #f2a3d6; }
 line, .arc { fill: none; stroke: currentColor; stroke-width: 9; stroke-linecap: round; }
 .head { fill: currentColor; }
@@ -22,6 +26,7 @@ line, .arc { fill: none; stroke: currentColor; stroke-width: 9; stroke-linecap: 
   paint-order: stroke;
   font-size: calc(var(--label) + 5px);
   font-weight: 700;
+  dominant-baseline: central;
 }
 
-.key text { font-weight: 400; text-anchor: start; dominant-baseline: central; }
+.key text { font-weight: 400; text-anchor: start; }

@@ -4,6 +4,7 @@ import ../model/rig { Outlet, Rig }
 import ../model/space { Point, feet, from_feet }
 import ../model/stream { Stream }
 import ./aimable { Aimable, Drag, Line }
+import ./captions { Arrow, Patch }
 import ./plume { Plume }
 import ./sketch { Spot }
 
@@ -21,12 +22,67 @@ pub fn place_under(spot: Spot) -> Point {
 
 fn center_of(pose: Pose) -> Spot { middle + Spot { x: pose.ahead, y: pose.starboard } * zoom }
 
+// Her arrows as they're drawn, before the picture pans.
+fn arrows_at(pose: Pose, streams: [Stream]) -> List<Arrow> {
+  streams.map(flying => arrow_of(flying, zoom).turned(pose.radians).moved(center_of(pose)))
+}
+
+// Once she's adrift, the picture pans up or down by as much as keeps her arrows in view.
+fn pan_for(pose: Pose, streams: [Stream]) -> Spot {
+  margin = captions.head_length + 8.0
+  var down = 0.0
+  for arrow in arrows_at(pose, streams) {
+    down += max(sketch.headroom + margin - down - arrow.head.y, 0.0)
+    down -= max(arrow.head.y + down + margin - sketch.height, 0.0)
+  }
+
+  Spot { y: down }
+}
+
+const port_label = middle + Spot { y: -200.0 }
+const starboard_label = middle + Spot { y: 320.0 }
+
+// The sides' names and the key, which stay put as the picture pans.
+const labels: List<Patch> = [
+  Patch { middle: port_label + Spot { y: -10.0 }, half: Spot { x: 62.0, y: 20.0 } },
+  Patch { middle: starboard_label + Spot { y: -10.0 }, half: Spot { x: 130.0, y: 20.0 } },
+  Patch { middle: Spot { x: 110.0, y: 628.0 }, half: Spot { x: 80.0, y: 22.0 } },
+  Patch { middle: Spot { x: 190.0, y: 674.0 }, half: Spot { x: 160.0, y: 22.0 } },
+]
+
+// Where each arrow's figure goes in the picture. It avoids the water, where it would be hard to
+// read, and the turn's arrow, whose figure it would seem to be.
+fn figures_at(pose: Pose, streams: [Stream]) -> List<Spot> {
+  var marks = List<(Spot, F64)>()
+  for flying in streams {
+    for i in 0..flying.points.size by 8 { marks.push((from_above(flying.points[i], zoom), 3.0)) }
+  }
+
+  if arrowed_turn(streams) is some(turn) {
+    for tenth in 0..10 { marks.push((along_arc(turn * F64(tenth) / 10.0), 12.0)) }
+    marks.push((along_arc(turn), 40.0))
+  }
+
+  pan = pan_for(pose, streams)
+  busy = marks.map(((spot, radius)) => Patch {
+    middle: pan + center_of(pose) + spot.turned(pose.radians),
+    half: Spot { x: radius, y: radius },
+  })
+
+  captions.place(arrows_at(pose, streams).map(arrow => arrow.moved(pan)), labels, busy: busy)
+}
+
 fn placement(pose: Pose) -> Text {
   "translate({center_of(pose).x} {center_of(pose).y}) rotate({pose.radians.to_degrees()})"
 }
 
 // A smaller turn, in pound-feet, has no arrow.
 const least_turn = 1_000.0
+
+fn arrowed_turn(streams: [Stream]) -> F64? {
+  turn = from_thousandths(recoil.shove(streams).turn)
+  if turn.abs() >= least_turn { turn } else { none }
+}
 
 // The boat is drawn at `pose`, and her outline at `ghost`.
 pub view Overhead(
@@ -37,37 +93,50 @@ pub view Overhead(
   ghost_label: Text?,
   on.aim: Drag,
 ) {
-  live turn = from_thousandths(recoil.shove(streams).turn)
-  live has_turn = @turn.abs() >= least_turn
+  live turn = arrowed_turn(streams)
+  live pan = pan_for(pose, streams)
   live lines = streams.map(flying => Line {
     outlet: flying.jet.outlet,
     spots: flying.points.map(
-      point => center_of(pose) + from_above(point, zoom).turned(pose.radians)
+      point => @pan + center_of(pose) + from_above(point, zoom).turned(pose.radians)
     ),
   })
 
   <Aimable
     label="The fireboat from above, with an arrow for each stream’s recoil"
     lines={@lines}
+    has_labels={true}
     on.aim={on.aim(value)}
   >
-    <Water/>
-    <path class="ghost" transform="{placement(ghost)} scale({zoom})" d={hull}/>
-    <g class="boat" transform={placement(pose)}>
-      <Deck rig={rig} scale={zoom}/>
-      for flying in streams key flying.jet.outlet {
-        <g data-outlet={flying.jet.outlet.name}>
+    <Water pan={@pan}/>
+    <g transform="translate(0 {@pan.y})">
+      <path class="ghost" transform="{placement(ghost)} scale({zoom})" d={hull}/>
+      <g class="boat" transform={placement(pose)}>
+        <Deck rig={rig} scale={zoom}/>
+        for flying in streams key flying.jet.outlet {
           <Plume
+            data-outlet={flying.jet.outlet.name}
             line={flying.points.map(point => from_above(point, zoom))}
             tip={flying.jet.tip}
             foot={zoom}
           />
-          <RecoilArrow of={flying} scale={zoom}/>
-        </g>
-      }
-      if @has_turn { <TurnArrow turn={@turn}/> }
+        }
+        if @turn is some(turn) { <TurnArrow turn={turn}/> }
+
+        // These come last, so that nothing is painted over a figure.
+        figures = figures_at(pose, streams)
+        for i, flying in streams key flying.jet.outlet {
+          <g data-outlet={flying.jet.outlet.name}>
+            <RecoilArrow
+              of={arrow_of(flying, zoom)}
+              figure_at={(figures[i] - @pan - center_of(pose)).turned(-pose.radians)}
+              heading={pose.radians}
+            />
+          </g>
+        }
+      </g>
     </g>
-    if @has_turn {
+    if @turn is not none {
       <KeyEntry y={628} label="Turn">
         <g class="turn-sample">
           <line x1="-22" x2="4"/><ArrowHead at={Spot { x: 4.0 }} way={Spot { x: 1.0 }}/>
@@ -96,13 +165,13 @@ view KeyEntry(y: Int, label: Str, children: view()) {
   <g class="key" transform="translate(60 {y})">children() <text x="42">{label}</text></g>
 }
 
-view Water() {
+view Water(pan: Spot) {
   <rect class="water" x="-2000" y="-2000" width="5000" height="5000"/>
   for radius in 25..=150 by 25 {
-    <circle class="ring" cx={middle.x} cy={middle.y} r={F64(radius) * zoom}/>
+    <circle class="ring" cx={middle.x} cy={middle.y + pan.y} r={F64(radius) * zoom}/>
   }
-  <text class="side" x={middle.x} y={middle.y - 200.0}>"PORT"</text>
-  <text class="side" x={middle.x} y={middle.y + 320.0}>"STARBOARD"</text>
+  <text class="side" x={port_label.x} y={port_label.y}>"PORT"</text>
+  <text class="side" x={starboard_label.x} y={starboard_label.y}>"STARBOARD"</text>
 }
 
 const hull = "M-33-9H10Q28-9 37 0Q28 9 10 9H-33Q-35.5 9-35.5 0T-33-9Z"
@@ -126,34 +195,37 @@ pub view Deck(rig: Rig, scale: F64) {
   </g>
 }
 
-// The arrow shows the level part of the recoil.
-pub view RecoilArrow(of: Stream, scale: F64) {
-  live push = recoil.shove([of])
-  live tail = from_above(of.points[0], scale)
-  live shaft =
-    Spot { x: from_thousandths(@push.ahead), y: from_thousandths(@push.starboard) } * 0.22
-  live head = @tail + @shaft
-  live label = @head + Spot { y: if @shaft.y < 0.0 { -44.0 } else { 60.0 } }
+// The arrow shows the level part of the recoil. It's measured from the middle of the boat.
+pub fn arrow_of(flying: Stream, scale: F64) -> Arrow {
+  (push, tail) = (recoil.shove([flying]), from_above(flying.points[0], scale))
+  shaft = Spot { x: from_thousandths(push.ahead), y: from_thousandths(push.starboard) } * 0.22
+  Arrow { tail, head: tail + shaft, figure: "{push.pounds().with_commas()} lb" }
+}
 
+// The figure stays upright, whatever the boat's heading in radians.
+pub view RecoilArrow(of: Arrow, figure_at: Spot, heading: F64 = 0.0) {
   <g class="recoil">
-    <line x1={@tail.x} y1={@tail.y} x2={@head.x} y2={@head.y}/>
-    <ArrowHead at={@head} way={@shaft}/>
-    <text x={@label.x} y={@label.y}>"{@push.pounds().with_commas()} lb"</text>
+    <line x1={of.tail.x} y1={of.tail.y} x2={of.head.x} y2={of.head.y}/>
+    <ArrowHead at={of.head} way={of.head - of.tail}/>
+    <text transform="translate({figure_at.x} {figure_at.y}) rotate({-heading.to_degrees()})">
+      {of.figure}
+    </text>
   </g>
 }
 
-// An arc off the bow, whose length goes by the turning moment.
+// The turn's arrow is an arc off the bow, whose length goes by the turning moment.
+fn along_arc(turn: F64) -> Spot { Spot { x: 50.0 * zoom }.turned(turn / 30_000.0) }
+
 view TurnArrow(turn: F64) {
-  live start = Spot { x: 50.0 * zoom }
-  live radians = turn / 30_000.0
-  live end = @start.turned(@radians)
+  live start = along_arc(0.0)
+  live end = along_arc(turn)
 
   <g class="turn">
     <path
       class="arc"
       d="M{@start.x} 0A{@start.x} {@start.x} 0 0 {Int(turn > 0.0)} {@end.x} {@end.y}"
     />
-    <ArrowHead at={@end} way={Spot { y: turn }.turned(@radians)}/>
+    <ArrowHead at={@end} way={Spot { x: -@end.y, y: @end.x } * turn}/>
   </g>
 }
 
@@ -161,6 +233,6 @@ view ArrowHead(at: Spot, way: Spot) {
   <path
     class="head"
     transform="translate({at.x} {at.y}) rotate({way.degrees()})"
-    d="M-2-13L22 0L-2 13Z"
+    d="M-2-13L{captions.head_length} 0L-2 13Z"
   />
 }

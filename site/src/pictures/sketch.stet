@@ -5,6 +5,9 @@ import ../model/space { Point, feet }
 pub const width = 1000.0
 pub const height = 720.0
 
+// In a picture that has labels, stage.css keeps the box of figures above this.
+pub const headroom = 110.0
+
 // A place in a picture, with y pointing down.
 pub data Spot { x: F64 = 0.0, y: F64 = 0.0 }
 pub Spot is vector

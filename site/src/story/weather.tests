@@ -186,7 +186,7 @@ test "a thin lob into a strong wind comes down astern of the boat" {
 
 test "the still-air stream's label keeps clear of the other words, at the very edge of its room" {
   set_time_limit(120s)
-  (width, height) = each((360, 740), (1100, 530))
+  (width, height) = each((360, 740), (360, 550), (360, 560), (1100, 530))
   tab = open_at("wind")
   tab.resize(width, height)
   tab.visit("/#chapter-wind")

@@ -1,0 +1,111 @@
+// Finds room beside each recoil arrow for its figure. All of this is in a picture's own frame.
+import ./sketch { Spot }
+
+// `head` is the end of the shaft, where the arrowhead starts.
+pub data Arrow { tail: Spot, head: Spot, figure: Text }
+
+pub fn Arrow.moved(self, by: Spot) -> Arrow { Arrow { ..self, tail: @tail + by, head: @head + by } }
+
+pub fn Arrow.turned(self, radians: F64) -> Arrow {
+  Arrow { ..self, tail: @tail.turned(radians), head: @head.turned(radians) }
+}
+
+pub const head_length = 22.0
+
+// A place along an arrowhead, from 0 at its base to 1 at its point.
+fn Arrow.on_head(self, part: F64) -> Spot {
+  @head + (@head - @tail) * (part * head_length / (@head - @tail).length())
+}
+
+// A figure keeps this far from the line of every arrow.
+const clearance = 7.0
+
+// An upright rectangle.
+pub data Patch { middle: Spot, half: Spot }
+
+// The most room that some words take up, which is at a phone's larger type.
+pub fn around(words: Str, middle: Spot) -> Patch {
+  Patch { middle, half: Spot { x: 9.5 * F64(words.char_count()), y: 22.0 } }
+}
+
+fn Patch.touches(self, others: [Patch]) -> Bool {
+  others.any(other => {
+    (apart, reach) = (other.middle - @middle, other.half + @half)
+    apart.x.abs() < reach.x and apart.y.abs() < reach.y
+  })
+}
+
+// The chapters' dots can lie over the picture's right edge.
+fn Patch.is_in_view(self) -> Bool {
+  (low, high) = (@middle - @half, @middle + @half)
+  low.x >= 0.0 and high.x <= 930.0 and low.y >= sketch.headroom and high.y <= sketch.height
+}
+
+fn Patch.gap_to(self, arrow: Arrow) -> F64 {
+  whole = arrow.on_head(1.0) - arrow.tail
+  var least = F64.infinity()
+  for step in 0..=30 {
+    apart = arrow.tail + whole * (F64(step) / 30.0) - @middle
+    least = min(least, max(apart.x.abs() - @half.x, 0.0).hypot(max(apart.y.abs() - @half.y, 0.0)))
+  }
+
+  least
+}
+
+// How much nearer a figure should be to its own arrow than to the other. An arrow that lies along a
+// longer one may have no such place, and then its color has to tell.
+const least_lead = 10
+const ample_lead = 40
+
+// The middle of each arrow's figure. It's kept off all that's `taken`, and off what's `busy` if it
+// can be.
+pub fn place(arrows: [Arrow], take taken: List<Patch>, busy: [Patch] = []) -> List<Spot> {
+  for arrow in arrows {
+    taken.push(Patch { middle: arrow.on_head(0.5), half: Spot { x: 18.0, y: 18.0 } })
+  }
+
+  var middles = List<Spot>()
+  for own in arrows {
+    best = choices_for(own).min_by(choice => {
+      lead = choice.lead(own, arrows)
+      (not choice.is_clear(arrows, taken), -min(lead, least_lead), choice.touches(busy), -lead)
+    })
+
+    chosen = best else panic("there are always choices")
+    taken.push(chosen)
+    middles.push(chosen.middle)
+  }
+
+  middles
+}
+
+fn Patch.is_clear(self, arrows: [Arrow], taken: [Patch]) -> Bool {
+  @is_in_view() and not @touches(taken) and arrows.all(arrow => @gap_to(arrow) >= clearance)
+}
+
+// How much nearer it is to one arrow than to the rest, up to what's ample. That goes for its middle
+// too, which is all that a laptop's smaller type fills.
+fn Patch.lead(self, own: Arrow, arrows: [Arrow]) -> Int {
+  var least = ample_lead
+  for patch in [self, Patch { ..self, half: Spot {} }] {
+    for other in arrows.filter(other => other != own) {
+      least = min(least, (patch.gap_to(other) - patch.gap_to(own)).to_int_clamped())
+    }
+  }
+
+  least
+}
+
+// The best is just past the head, and the rest are around it, and then back along the shaft.
+fn choices_for(arrow: Arrow) -> List<Patch> {
+  shaft = arrow.head - arrow.tail
+  aside = around(arrow.figure, Spot {}).half.x
+  (right, down) = (if shaft.x < 0.0 { -1.0 } else { 1.0 }, if shaft.y < 0.0 { -1.0 } else { 1.0 })
+  offsets = [(0.0, 52.0), (aside + 20.0, 0.0), (aside, 44.0)].flat_map(((x, y)) => {
+    [(x, y), (-x, y), (x, -y), (-x, -y)].map(way => Spot { x: way.0 * right, y: way.1 * down })
+  })
+
+  [1.0, 0.75, 0.5, 0.25, 0.0].flat_map(part => {
+    offsets.map(offset => around(arrow.figure, arrow.tail + shaft * part + offset))
+  })
+}
