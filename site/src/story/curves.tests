@@ -1,5 +1,7 @@
-import test_tabs { BrowserTab, css }
-import ../helpers { drawn, figures, number, open_at, open_in_liters, pressures, scroll_to }
+import test_tabs { BrowserTab, css, wait }
+import ../helpers {
+  drawn, figures, number, open_at, open_in_liters, open_in_window, pressures, scroll_to,
+}
 import ../model/rig { Tip }
 import ../shapes { corners, crosses_a_label, expect_labels_to_fit }
 
@@ -98,4 +100,26 @@ test "in liters, the crossing's words and the axis's marks fit on a phone" {
     tab.click("Charted tip: {tip.bore} inch")
     expect_labels_to_fit(tab, "#stage :is(.summary, text[y='654'], text[y='696'])")
   }
+}
+
+fn switch_to_liters(tab: BrowserTab) {
+  tab.click(css("header [role=switch]"))
+  tab.visit("/#chapter-curves")
+  wait(100ms)
+}
+
+test "on a phone, the plumbing's name, the crossing and its words are whole and apart" {
+  set_time_limit(120s)
+  (width, height, bore, words) = each(
+    (390, 664, "2", "1,415 gpm at 174 psi"),
+    (375, 553, "1", "409 gpm at 198 psi"),
+    (360, 560, "1", "409 gpm at 198 psi"),
+    (360, 740, "1", "409 gpm at 198 psi"),
+    (360, 740, "1", "1,548 L/min at 198 psi"),
+  )
+  tab = open_in_window("curves", width, height)
+  if words.contains("L/min") { switch_to_liters(tab) }
+  tab.click("Charted tip: {bore} inch")
+  expect tab.texts(css(".fitted text, .summary")) == ["Plumbing with a {bore}\u{2033} tip", words]
+  expect_labels_to_fit(tab, ".fitted text, .summary, .crossing")
 }
