@@ -1,9 +1,10 @@
 import test_tabs { BrowserTab, css, wait }
 import ../helpers {
   drawn, figures, number, open_at, open_in_liters, open_in_window, pressures, scroll_to,
+  tight_windows,
 }
 import ../model/rig { Tip }
-import ../shapes { corners, crosses_a_label, expect_labels_to_fit }
+import ../shapes { corners, crosses_a_label, expect_labels_to_fit, expect_nothing_to_cover }
 
 with test_tabs
 
@@ -122,4 +123,18 @@ test "on a phone, the plumbing's name, the crossing and its words are whole and 
   tab.click("Charted tip: {bore} inch")
   expect tab.texts(css(".fitted text, .summary")) == ["Plumbing with a {bore}\u{2033} tip", words]
   expect_labels_to_fit(tab, ".fitted text, .summary, .crossing")
+}
+
+test "nothing covers the crossing or any label, for any tip, throttle, unit and window" {
+  set_time_limit(5m)
+  (width, height) = tight_windows[each(0..tight_windows.size)]
+  tab = open_in_window("curves", width, height)
+  if each(false, true) { switch_to_liters(tab) }
+  for tip in Tip.all {
+    tab.click("Charted tip: {tip.bore} inch")
+    for throttle in [50, 75, 95, 100] {
+      tab.type("Throttle", "{throttle}")
+      expect_nothing_to_cover(tab, ".picture :is(text, .crossing)")
+    }
+  }
 }
