@@ -36,6 +36,9 @@ The proofs cover the model's calculations, and not the page. **All that the page
 - Proved: the pump has the pressure to drive each open outlet's flow, and wouldn't if each took one more gallon.
 - Only tested: that the pump's pressure, the climb and the resistances are the right size, against the fire service's formula.
 
+**The chart's labels and its crossing all show.** In any window of at least 360 × 550, no other label covers one, nor does the box of figures, and none is cut off.
+- Only tested: every tip at four throttles, in both units, as Chromium lays them out in seven of the tightest windows.
+
 **The pressure falls at every loss.**
 - Proved: before rounding, each gauge reads less than the one before it. After rounding, no loss on the bar is negative, and the losses and what's left add up to the pump's starting pressure.
 - Only tested: the size of each loss, the rounding, and that with the bow alone at full throttle, each loss is at least one whole psi for every tip.
@@ -99,7 +102,7 @@ The proofs cover the model's calculations, and not the page. **All that the page
 - No guide line crosses a label, so the lanes' reaches are in a column past the longest lane. On a phone, the lanes' words are a little smaller in liters, so that they fit.
 - The recoil picture's key says "Turn" while there's an arrow, and "In 15 seconds" while the outline's bow or stern is over a foot from the boat's. Once she's let go, the outline marks where she began, and has no label.
 - A recoil figure stays upright, just past its arrow's head if there's room, and otherwise beside the arrow. The stern's arrow and figure are green, since one arrow can lie along the other. Once she's let go, the picture pans by as much as keeps her arrows in view.
-- On a short phone the box of figures is tighter, and the pictures of the recoil and the wind shrink a little to keep their labels below it.
+- On a short phone the box of figures is tighter, and the chart and the pictures of the recoil and the wind shrink a little to keep their labels below it.
 - The wind's picture zooms out about the bow monitor until both streams fit, and its rings are 50 feet apart. A drag there sets only the swing, which points the barrel at the pointer. Its valve is always open.
 - The boat is no obstacle, so a stream that's blown back passes through her to the water.
 - At 0 knots the picture says "No wind", and has no arrow.

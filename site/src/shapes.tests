@@ -119,7 +119,7 @@ pub fn expect_labels_to_fit(tab: BrowserTab, selector: Str) {
 // Each text that's picked fits, and no other text in the picture, nor the chapters' dots, is on it.
 pub fn expect_nothing_to_cover(tab: BrowserTab, selector: Str) {
   expect_labels_to_fit(tab, selector)
-  others = tab.bounding_boxes(css("#stage svg text:not({selector}), #stage .report, nav"))
+  others = tab.bounding_boxes(css("#stage svg text:not({selector}), .instruments, nav"))
   for label in tab.bounding_boxes(css(selector)) {
     expect not others.any(other => other.overlaps(label))
   }

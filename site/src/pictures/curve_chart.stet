@@ -20,7 +20,7 @@ pub view CurveChart(throttle: Throttle, tip: Tip, unit: FlowUnit) {
   live summary = "{unit.show(unit.convert(@flow))} at {@pressure.to_fixed(0)} psi"
 
   <svg
-    class="picture"
+    class="picture labeled"
     viewBox="0 0 {sketch.width} {sketch.height}"
     role="img"
     aria-label="The pump’s curve and the plumbing’s cross at {@summary}"
@@ -31,7 +31,9 @@ pub view CurveChart(throttle: Throttle, tip: Tip, unit: FlowUnit) {
       end = line[line.size - 1]
       <g class="needs" class.fitted={other == tip}>
         <polyline points={points(line)}/>
-        <text x={end.x} y={end.y - 12.0}>"Plumbing with a {other.label()} tip"</text>
+
+        // At any size of type, this leaves a line for the words of a crossing at the very top.
+        <text x={end.x} y={end.y} dy="-1.35em">"Plumbing with a {other.label()} tip"</text>
       </g>
     }
     gives = pump_curve(throttle)
