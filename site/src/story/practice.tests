@@ -549,6 +549,32 @@ fn bow_aim(tab: BrowserTab) -> (Text, Text) {
   (tab.value(control("Bow swing")), tab.value(control("Bow tilt")))
 }
 
+test "clicking the tab of a fire that's out lights it again, and keeps its check mark" {
+  tab = open_at("drills")
+  press_on(tab, :first_water)
+  wait(2100ms)
+  expect report(tab).starts_with("Fire out.")
+  choose(tab, 1)
+  expect tab.count(css(".fire-burning")) == 1 and bow_aim(tab) == ("0", "6")
+  expect report(tab) == "Wide. Swing the bow monitor toward port."
+  expect tab.texts(css("[role=tab] .done")) == ["Passed Drill 1"]
+}
+
+test "Enter or Space on the showing drill's tab starts it afresh, and tabbing to it doesn't" {
+  tab = open_at("drills")
+  choose(tab, 2)
+  tab.click(control("Bow tip: 2 inch"))
+  tab.type(control("Bow tilt"), "10")
+  tab.focus(control("Bow valve"))
+  for _ in 0..2 { tab.press("shift+tab") }
+  expect tab.name_of(css(":focus")) == "Drill 2"
+  expect tab.is_checked(control("Bow tip: 2 inch")) and bow_aim(tab) == ("-25", "10")
+
+  tab.press(each("enter", "space"))
+  expect tab.is_checked(control("Bow tip: 4 inch")) and bow_aim(tab) == ("-25", "35")
+  expect tab.name_of(css(":focus")) == "Drill 2"
+}
+
 test "a press lays the monitor as it would in still air, and the crosswind makes that a miss" {
   tab = open_at("drills")
   choose(tab, 2)
