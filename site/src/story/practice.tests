@@ -575,6 +575,43 @@ test "Enter or Space on the showing drill's tab starts it afresh, and tabbing to
   expect tab.name_of(css(":focus")) == "Drill 2"
 }
 
+// The drill's controls and words, and all that's on the stage.
+fn everything_shown(tab: BrowserTab) -> List<Text> {
+  sliders = ["Bow swing", "Bow tilt", "Stern swing", "Stern tilt"]
+  sliders.map(name => tab.value(control(name)))
+    + tab.texts(css("#chapter-drills, #chapter-drills label:has(:checked), #stage"))
+}
+
+test "however a drill is chosen, and whatever was going on, it starts just as it first did" {
+  set_time_limit(5m)
+  number = each(1..=7)
+  tab = open_at("drills")
+  choose(tab, number)
+  (fresh, own_tab) = (everything_shown(tab), css("[role=tab]:nth-of-type({number})"))
+  for way in ["click", "tap", "enter", "space", "from another"] {
+    // In some drills this is a hit, and so a hold is under way.
+    for name in ["Bow tip: 2½ inch", "Stern tip: 1 inch", "Stern valve"] {
+      tab.click(control(name))
+    }
+
+    aim_by_sliders(tab, "Stern", 20, 50)
+    press_on(tab, Drill.all[number - 1])
+    wait(1s)
+    tab.focus(own_tab)
+    expect everything_shown(tab) != fresh
+
+    if way == "from another" { choose(tab, number % 7 + 1) }
+    match way {
+      "enter" | "space" => tab.press(way)
+      "tap" => tab.tap(own_tab)
+      else => tab.click(own_tab)
+    }
+
+    wait(1500ms)
+    expect everything_shown(tab) == fresh
+  }
+}
+
 test "a press lays the monitor as it would in still air, and the crosswind makes that a miss" {
   tab = open_at("drills")
   choose(tab, 2)
