@@ -94,7 +94,8 @@ The proofs cover the model's calculations, and not the page. **All that the page
 - With two streams, the coach speaks of the one that lands nearer to the target's center. In drills 6 and 7 it speaks of the bow whenever that's open, since no aim gets the stern there. Its advice on tilt keeps the swing as it's set, and any hit will do, even one with too little water for the drill.
 - The stern can swing far enough only for the fifth target. For the first four, the coach says that it can't.
 - "Push" is the level part of the recoil. The pocket card gives the whole force along the barrel.
-- Each experiment keeps its own settings, except that swapping the tip also retells the chapters before it. Choosing a drill starts it afresh, and the boat is held in place for the drills.
+- Each experiment keeps its own settings, except that swapping the tip also retells the chapters before it. The boat is held in place for the drills.
+- Choosing a drill starts it afresh, even the one that's showing, by a click, Enter or Space on its tab. Moving the focus to that tab doesn't, and a passed drill keeps its check mark.
 - Passed drills don't outlast a reload, since recruits may share a computer. Nothing is saved.
 - "Hold her steady" goes by the turn as it's shown, to the nearest hundred, so 1,049 lb·ft passes its limit of 1,000.
 - The drills' bars don't list their losses, but go to tenths for the same tips as in "One pump, two mouths".

@@ -53,6 +53,15 @@ fn begin(chosen: Drill) {
   reading.turn_to(:drills)
 }
 
+// The tabs report only a change of drill, and their clicks don't bubble. So this catches a click on
+// its way down to the selected tab. Enter and Space send one too.
+fn begin_again_on_press(row: HTMLElement) {
+  row.on_click(click => {
+    pressed = click.target?.as<Element>()?.closest("[aria-selected=true]")
+    if pressed is not none { begin(@exercise) }
+  }, capture: true)
+}
+
 // The button goes away once it's pressed, so the focus moves on to the new order. The page scrolls
 // to that only for a press from the keyboard, which has no clicks.
 fn go_on_to(next: Drill, press: PointerEvent) {
@@ -76,6 +85,7 @@ pub view Lesson() {
       items={Drill.all}
       selected={@exercise}
       on.select={begin(value)}
+      on.mount={begin_again_on_press(element)}
     >
       view label(item) {
         <span class="number" class.done={@passed.has(item)}>
