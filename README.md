@@ -37,7 +37,7 @@ The proofs cover the model's calculations, and not the page. **All that the page
 - Only tested: that the pump's pressure, the climb and the resistances are the right size, against the fire service's formula.
 
 **The chart's labels and its crossing all show.** In any window of at least 360 × 550, no other label covers one, nor does the box of figures, and none is cut off.
-- Only tested: every tip at four throttles, in both units, as Chromium lays them out in seven of the tightest windows.
+- Only tested: every tip at four throttles, in both units, as Chromium lays them out in seven windows, from 360 × 550 to a laptop's.
 
 **The pressure falls at every loss.**
 - Proved: before rounding, each gauge reads less than the one before it. After rounding, no loss on the bar is negative, and the losses and what's left add up to the pump's starting pressure.
@@ -67,7 +67,7 @@ The proofs cover the model's calculations, and not the page. **All that the page
 - Only tested: the size of the force, against the water's momentum. So are the push in whole pounds, the drift, whether a turn is called port or starboard, and the picture's arrows and key.
 
 **Each recoil figure can be read, and belongs plainly to its own arrow,** at any setting and after "Let her go". In any window of at least 360 × 550, no other label covers it, nor does the box of figures, and it isn't cut off. That goes for the wind's picture too.
-- Only tested: where the figures are put, over a sample of settings and moments of her drift, and how Chromium lays them out in seven of the tightest windows.
+- Only tested: where the figures are put, over a sample of settings and moments of her drift, and how Chromium lays them out in seven windows, from 360 × 550 to a laptop's.
 
 **The wind carries a stream downwind, and changes no flow, pressure or recoil.** It's steady, level and the same at every height, at 0 to 25 knots from ahead, astern, port or starboard. It blows only in "The wind has a say" and the last two drills.
 - Proved: in any wind, a stream leaves its tip with the same speed, direction and recoil, and the boat's push and turn are what they'd be in still air. The wind is no input to the flows or the pressures. The first five drills are in still air.
