@@ -128,9 +128,9 @@ pub fn expect_nothing_to_cover(tab: BrowserTab, selector: Str) {
 // Each recoil figure is uncovered, is beside its own arrow, and is nearer to that than to another.
 pub fn expect_recoil_to_be_readable(tab: BrowserTab) {
   expect_nothing_to_cover(tab, ".recoil text")
-  [labels, heads, pivots] = [".recoil text", ".recoil .head", "[data-barrel] circle"]
-      .map(selector => tab.bounding_boxes(css("#stage {selector}")))
-    else panic("there are three")
+  [labels, heads, pivots] = [".recoil text", ".recoil .head", "[data-barrel] circle"].map(
+    selector => tab.bounding_boxes(css("#stage {selector}"))
+  ) else panic("there are three")
   (picture, figures) = (tab.bounding_box(css(".picture")), tab.bounding_box(css(".figures")))
   for own, label in labels {
     expect not heads.any(head => head.overlaps(label)) and not heads[own].overlaps(figures)

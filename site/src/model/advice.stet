@@ -154,8 +154,7 @@ export fn for_miss(exercise: Drill, rig: Rig, outlet: Outlet, leads: [Aim]) -> A
   claim if has_every_lead and not can_hit(exercise, rig, outlet) {
     every best in -max_swing..=max_swing {
       if is_nearest_swing(exercise, rig, outlet, best) {
-        result
-          == if best < now.swing { Advice.swing_to_port } else { Advice.swing_to_starboard }
+        result == if best < now.swing { Advice.swing_to_port } else { Advice.swing_to_starboard }
       }
     }
   }
