@@ -1,10 +1,10 @@
 import test_tabs { css, open_tab, wait }
-import ./helpers { aim_by_sliders, control, open_at, scroll_to }
+import ./helpers { aim_by_sliders, control, open_page, scroll_to }
 
 with test_tabs
 
 test "the cover shows the boat throwing two streams, and leads into the story" {
-  tab = open_tab("/")
+  tab = open_page()
   expect tab.texts(css("h1")) == ["From Pump to Plume"]
   expect tab.count(css("header .plume")) == 2
   tab.click("Follow the water")
@@ -13,7 +13,7 @@ test "the cover shows the boat throwing two streams, and leads into the story" {
 
 test "each link in the contents turns to its chapter" {
   set_time_limit(120s)
-  tab = open_tab("/")
+  tab = open_page()
   for chapter in reading.Chapter.all {
     tab.click(css("nav [href='#chapter-{chapter.name}']"))
     wait(100ms)
@@ -26,7 +26,7 @@ const stop = ":is(button, input, [role=radiogroup], [tabindex]):not([type=radio]
 
 test "Tab stops at every control while its chapter is showing" {
   set_time_limit(120s)
-  tab = open_tab("/")
+  tab = open_page()
   var shown = List<Text>()
   for chapter in reading.Chapter.all {
     scroll_to(tab, chapter.name)
@@ -46,8 +46,7 @@ test "Tab stops at every control while its chapter is showing" {
 test "once a fire is out, Tab gets to each button in the drills, and none loses the focus" {
   set_time_limit(120s)
   (width, height) = each((1280, 800), (390, 800))
-  tab = open_at("drills")
-  tab.resize(width, height)
+  tab = open_page(window: (width, height))
   scroll_to(tab, "drills")
   aim_by_sliders(tab, "Bow", -46, 8)
   wait(2100ms)
@@ -79,22 +78,21 @@ test "a link to a chapter opens the page there" {
 }
 
 test "the pocket card lists every tip" {
-  tab = open_tab("/")
+  tab = open_page()
   rows = tab.texts(css("footer tbody tr"))
   expect rows.size == 7
   expect rows[2] == "2\u{2033} 1,415 142 210 891" and rows[6] == "4\u{2033} 2,524 28 109 710"
 }
 
 test "the summary says that the biggest tip has the least reach only of still air" {
-  expect open_tab("/")
+  expect open_page()
     .texts(css(".lessons p"))[1]
     .starts_with("In still air, the biggest tip gives the most water and the least reach.")
 }
 
 test "on a phone, each chapter starts below the stage, and nothing spills sideways" {
   set_time_limit(120s)
-  tab = open_tab("/")
-  tab.resize(360, 740)
+  tab = open_page(window: (360, 740))
   for chapter in reading.Chapter.all {
     tab.scroll_by(css("main"), 0.0, tab.bounding_box(css("#chapter-{chapter.name}")).y - 370.0)
     wait(100ms)
@@ -105,8 +103,7 @@ test "on a phone, each chapter starts below the stage, and nothing spills sidewa
 }
 
 test "in a narrow window, tabbing back doesn't leave the focus under the stage" {
-  tab = open_tab("/")
-  tab.resize(390, 800)
+  tab = open_page(window: (390, 800))
   valve = css("#chapter-recoil [aria-label='Stern valve']")
   tab.scroll_by(css("main"), 0.0, tab.bounding_box(valve).y - 410.0)
   tab.press_in(valve, "shift+tab")
@@ -116,8 +113,7 @@ test "in a narrow window, tabbing back doesn't leave the focus under the stage" 
 
 test "in a narrow window, each control is in sight when it's tabbed to, from either side" {
   set_time_limit(120s)
-  tab = open_tab("/")
-  tab.resize(390, 800)
+  tab = open_page(window: (390, 800))
   tab.focus("Your guess: 1 inch")
   for key in ["tab", "shift+tab"] {
     for _ in 1..tab.count(css("section {stop}")) {

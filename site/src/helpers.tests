@@ -1,29 +1,31 @@
 import test_tabs { BrowserTab, css, open_tab, wait }
+import ./model/metering { FlowUnit }
 
-pub fn open_at(chapter: Str) -> BrowserTab {
-  tab = open_tab("/")
-  scroll_to(tab, chapter)
-  tab
-}
+// The window that a tab opens in.
+const usual_window = (1280, 800)
 
 // The tightest window of each layout from 360 × 550 up, by height and by width, and a laptop's.
 pub const tight_windows = [
   (360, 550), (360, 740), (600, 600), (551, 550), (861, 550), (1051, 550), (1366, 768),
 ]
 
-pub fn open_in_window(chapter: Str, width: Int, height: Int) -> BrowserTab {
+// With no chapter, the page is left at its cover.
+pub fn open_page(
+  chapter: Str? = none,
+  window: (Int, Int) = usual_window,
+  unit: FlowUnit = :gallons,
+) -> BrowserTab {
   tab = open_tab("/")
-  tab.resize(width, height)
-  tab.visit("/#chapter-{chapter}")
-  wait(100ms)
+  if window != usual_window { tab.resize(window.0, window.1) }
+  if unit == :liters { tab.click(css("header [role=switch]")) }
+  if chapter is some(name) { jump_to(tab, name) }
   tab
 }
 
-pub fn open_in_liters(chapter: Str) -> BrowserTab {
-  tab = open_tab("/")
-  tab.click(css("header [role=switch]"))
-  scroll_to(tab, chapter)
-  tab
+// Follows a link to the chapter. On a phone, that puts its top just below the stage.
+pub fn jump_to(tab: BrowserTab, chapter: Str) {
+  tab.visit("/#chapter-{chapter}")
+  wait(100ms)
 }
 
 // Turns the wheel until the chapter is at the top of the window.

@@ -1,8 +1,6 @@
-import test_tabs { BrowserTab, css, wait }
-import ../helpers {
-  drawn, figures, number, open_at, open_in_liters, open_in_window, pressures, scroll_to,
-  tight_windows,
-}
+import test_tabs { BrowserTab, css }
+import ../helpers { drawn, figures, number, open_page, pressures, scroll_to, tight_windows }
+import ../model/metering { FlowUnit }
 import ../model/rig { Tip }
 import ../shapes { corners, crosses_a_label, expect_labels_to_fit, expect_nothing_to_cover }
 
@@ -20,7 +18,7 @@ fn expect_crossing(tab: BrowserTab, gpm: Int, psi: Int) {
 }
 
 test "the marked point is on both curves, whatever the tip and the throttle" {
-  tab = open_at("curves")
+  tab = open_page("curves")
   expect_crossing(tab, 1_415, 174)
   tab.click("Charted tip: 3 inch")
   expect_crossing(tab, 2_202, 137)
@@ -33,7 +31,7 @@ test "the marked point is on both curves, whatever the tip and the throttle" {
 }
 
 test "the bar gives tenths of a psi while a loss would read zero, and only then" {
-  tab = open_at("curves")
+  tab = open_page("curves")
   tab.click("Charted tip: 1 inch")
   tab.type("Throttle", "50")
   expect pressures(tab) == ["At the tip 43.0 psi Pump −0.5 Main −0.3 Climb −6.0 Bends −0.2"]
@@ -46,9 +44,7 @@ test "the bar gives tenths of a psi while a loss would read zero, and only then"
 
 test "the chart's guide lines cross no label, even at a phone's larger type" {
   set_time_limit(120s)
-  tab = if each(false, true) { open_in_liters("curves") } else { open_at("curves") }
-  tab.resize(360, 740)
-  tab.visit("/#chapter-curves")
+  tab = open_page("curves", window: (360, 740), unit: each(FlowUnit.gallons, FlowUnit.liters))
   for throttle in ["50", "100"] {
     tab.type("Throttle", throttle)
     for tip in Tip.all {
@@ -59,7 +55,7 @@ test "the chart's guide lines cross no label, even at a phone's larger type" {
 }
 
 test "in liters, the crossing is described in them, and the dot and the curves stay put" {
-  tab = open_at("curves")
+  tab = open_page("curves")
   geometry = drawing(tab)
   tab.click(css("header [role=switch]"))
   scroll_to(tab, "curves")
@@ -80,9 +76,9 @@ fn drawing(tab: BrowserTab) -> List<List<(F64, F64)>> {
 }
 
 test "each mark on the flow axis is where that flow is plotted" {
-  (is_in_liters, name, per_gallon, step, last) =
-    each((false, "gallons", 1.0, 1_000, 4), (true, "liters", 3.785, 3_000, 5))
-  tab = if is_in_liters { open_in_liters("curves") } else { open_at("curves") }
+  (unit, name, per_gallon, step, last) =
+    each((FlowUnit.gallons, "gallons", 1.0, 1_000, 4), (FlowUnit.liters, "liters", 3.785, 3_000, 5))
+  tab = open_page("curves", unit: unit)
   expect tab.is_visible("Flow, in {name} a minute")
   mark = "#stage text[y='654']"
   expect tab.texts(css(mark)) == List.filled_by(last + 1, i => (i * step).with_commas())
@@ -94,19 +90,11 @@ test "each mark on the flow axis is where that flow is plotted" {
 
 test "in liters, the crossing's words and the axis's marks fit on a phone" {
   set_time_limit(120s)
-  tab = open_in_liters("curves")
-  tab.resize(360, 740)
-  tab.visit("/#chapter-curves")
+  tab = open_page("curves", window: (360, 740), unit: :liters)
   for tip in Tip.all {
     tab.click("Charted tip: {tip.bore} inch")
     expect_labels_to_fit(tab, "#stage :is(.summary, text[y='654'], text[y='696'])")
   }
-}
-
-fn switch_to_liters(tab: BrowserTab) {
-  tab.click(css("header [role=switch]"))
-  tab.visit("/#chapter-curves")
-  wait(100ms)
 }
 
 test "on a phone, the plumbing's name, the crossing and its words are whole and apart" {
@@ -118,8 +106,8 @@ test "on a phone, the plumbing's name, the crossing and its words are whole and 
     (360, 740, "1", "409 gpm at 198 psi"),
     (360, 740, "1", "1,548 L/min at 198 psi"),
   )
-  tab = open_in_window("curves", width, height)
-  if words.contains("L/min") { switch_to_liters(tab) }
+  unit: FlowUnit = if words.contains("L/min") { :liters } else { :gallons }
+  tab = open_page("curves", window: (width, height), unit: unit)
   tab.click("Charted tip: {bore} inch")
   expect tab.texts(css(".fitted text, .summary")) == ["Plumbing with a {bore}\u{2033} tip", words]
   expect_labels_to_fit(tab, ".fitted text, .summary, .crossing")
@@ -127,9 +115,8 @@ test "on a phone, the plumbing's name, the crossing and its words are whole and 
 
 test "nothing covers the crossing or any label, for any tip, throttle, unit and window" {
   set_time_limit(5m)
-  (width, height) = tight_windows[each(0..tight_windows.size)]
-  tab = open_in_window("curves", width, height)
-  if each(false, true) { switch_to_liters(tab) }
+  window = tight_windows[each(0..tight_windows.size)]
+  tab = open_page("curves", window: window, unit: each(FlowUnit.gallons, FlowUnit.liters))
   for tip in Tip.all {
     tab.click("Charted tip: {tip.bore} inch")
     for throttle in [50, 75, 95, 100] {

@@ -1,6 +1,6 @@
 import test_tabs { BrowserTab, css, wait }
 import ../helpers {
-  aim_by_sliders, control, drawn, figures, number, open_at, open_in_window, report, tight_windows,
+  aim_by_sliders, control, drawn, figures, number, open_page, report, tight_windows,
 }
 import ../shapes {
   Place, Ray, commands, corners, expect_labels_to_fit, expect_recoil_to_be_readable, middle_of,
@@ -14,7 +14,7 @@ const at_rest = "translate(480 380) rotate(0)"
 fn boat(tab: BrowserTab) -> Text { tab.attribute(css(".boat"), "transform") else "" }
 
 test "the figures say how hard a stream pushes and turns the boat" {
-  tab = open_at("recoil")
+  tab = open_page("recoil")
   tab.type(control("Bow swing"), "90")
   expect figures(tab) == ["Push on the boat 772 lb", "Turn to port 18,500 lb·ft"]
   expect report(tab).ends_with("slides 13 feet and swings 36° to port.")
@@ -31,7 +31,7 @@ test "the figures say how hard a stream pushes and turns the boat" {
 }
 
 test "each drawn arrow is opposite to its drawn stream" {
-  tab = open_at("recoil")
+  tab = open_page("recoil")
   tab.click(control("Stern valve"))
   for (label, outlet) in [("Bow swing", "bow"), ("Stern swing", "stern")] {
     for degrees in [-135, -20, 0, 100] {
@@ -66,7 +66,7 @@ fn barrel(tab: BrowserTab, outlet: Str) -> Ray {
 
 test "a barrel and its stream point where the slider says, and the arrowhead points back" {
   set_time_limit(120s)
-  tab = open_at("recoil")
+  tab = open_page("recoil")
   tab.click(control("Stern valve"))
   for (label, outlet) in [("Bow swing", "bow"), ("Stern swing", "stern")] {
     for swing in [-135, -20, 0, 100] {
@@ -90,7 +90,7 @@ test "a barrel and its stream point where the slider says, and the arrowhead poi
 }
 
 test "each arrow is as long as its own stream's push" {
-  tab = open_at("recoil")
+  tab = open_page("recoil")
   tab.click(control("Stern valve"))
   tab.type(control("Stern tilt"), "60")
 
@@ -105,7 +105,7 @@ test "each arrow is as long as its own stream's push" {
 
 test "the turn's arrow swings the bow away from its own stream, and toward the stern's" {
   set_time_limit(120s)
-  tab = open_at("recoil")
+  tab = open_page("recoil")
   for (label, away) in [("Bow", -1), ("Stern", 1)] {
     for swing in [-90, 20] {
       tab.type(control("{label} swing"), "{swing}")
@@ -130,14 +130,14 @@ test "the turn's arrow swings the bow away from its own stream, and toward the s
 }
 
 test "port is labeled above the boat, and starboard below" {
-  tab = open_at("recoil")
+  tab = open_page("recoil")
   deck = tab.bounding_box(css(".deck")).y
   expect tab.bounding_box(css(".side", text: "PORT")).y < deck
   expect tab.bounding_box(css(".side", text: "STARBOARD")).y > deck
 }
 
 test "a drag keeps hold of the nearest stream, until it's let go" {
-  tab = open_at("recoil")
+  tab = open_page("recoil")
   tab.click(control("Stern valve"))
   tab.point_at(css(".aimable"), 380.0, 200.0)
   tab.pointer_down()
@@ -148,7 +148,7 @@ test "a drag keeps hold of the nearest stream, until it's let go" {
 }
 
 test "an interrupted touch lets go of the stream" {
-  tab = open_at("recoil")
+  tab = open_page("recoil")
   tab.finger_down(css(".aimable"), 790.0, 580.0)
   tab.cancel_touch()
   tab.point_at(css(".aimable"), 200.0, 600.0)
@@ -156,7 +156,7 @@ test "an interrupted touch lets go of the stream" {
 }
 
 test "a boat that's let go ends up in her outline, and can be brought back" {
-  tab = open_at("recoil")
+  tab = open_page("recoil")
   tab.set_frame_rate(5)
   outline = tab.attribute(css("path.ghost"), "transform") else ""
   tab.click("Let her go")
@@ -175,7 +175,7 @@ test "a boat that's let go ends up in her outline, and can be brought back" {
 }
 
 test "she can be let go from the keyboard, straight after aiming" {
-  tab = open_at("recoil")
+  tab = open_page("recoil")
   tab.set_frame_rate(5)
   tab.press_in(control("Stern tilt"), "tab")
   expect tab.name_of(css(":focus")) == "Let her go"
@@ -185,7 +185,7 @@ test "she can be let go from the keyboard, straight after aiming" {
 }
 
 test "letting her go brings her to the stage, even if the next chapter has begun" {
-  tab = open_at("recoil")
+  tab = open_page("recoil")
   tab.scroll_by(css("main"), 0.0, 500.0)
   wait(100ms)
   expect tab.count(css(".boat")) == 0
@@ -195,7 +195,7 @@ test "letting her go brings her to the stage, even if the next chapter has begun
 
 test "the outline lies away from the stream" {
   // The stream goes ahead and to port, which is to the right and up.
-  transform = open_at("recoil").attribute(css("path.ghost"), "transform") else ""
+  transform = open_page("recoil").attribute(css("path.ghost"), "transform") else ""
   numbers = transform
     .replace("(", " ")
     .replace(")", " ")
@@ -209,19 +209,14 @@ test "the outline lies away from the stream" {
 fn key(tab: BrowserTab) -> List<Text> { tab.texts(css("#stage .key text")) }
 
 test "the pink arrow and the dashed outline are labeled, on a phone too" {
-  tab = open_at("recoil")
-  for (width, height) in [(1280, 800), (360, 740)] {
-    tab.resize(width, height)
-    tab.visit("/#chapter-recoil")
-    wait(100ms)
-    expect key(tab) == ["Turn", "In 15 seconds"]
+  tab = open_page("recoil", window: each((1280, 800), (360, 740)))
+  expect key(tab) == ["Turn", "In 15 seconds"]
 
-    picture = tab.bounding_box(css(".aimable"))
-    for label in tab.bounding_boxes(css(".key text")) {
-      expect picture.x < label.x and label.y + label.height < picture.y + picture.height
-      expect label.height >= 10.0 and not label.overlaps(tab.bounding_box(css(".figures")))
-      expect tab.bounding_boxes(css(".side")).all(side => not side.overlaps(label))
-    }
+  picture = tab.bounding_box(css(".aimable"))
+  for label in tab.bounding_boxes(css(".key text")) {
+    expect picture.x < label.x and label.y + label.height < picture.y + picture.height
+    expect label.height >= 10.0 and not label.overlaps(tab.bounding_box(css(".figures")))
+    expect tab.bounding_boxes(css(".side")).all(side => not side.overlaps(label))
   }
 }
 
@@ -235,7 +230,7 @@ fn is_outline_in_sight(tab: BrowserTab) -> Bool {
 
 test "the key names the arrow and the outline just while each shows something" {
   set_time_limit(120s)
-  tab = open_at("recoil")
+  tab = open_page("recoil")
   var seen = Set<List<Text>>()
   for valve in ["Stern valve", "Stern valve", "Bow valve"] {
     tab.click(control(valve))
@@ -254,7 +249,7 @@ test "the key names the arrow and the outline just while each shows something" {
 }
 
 test "once she's let go, the outline is where she began, and isn't called her future" {
-  tab = open_at("recoil")
+  tab = open_page("recoil")
   tab.set_frame_rate(5)
   tab.click("Let her go")
   wait(2s)
@@ -265,8 +260,7 @@ test "once she's let go, the outline is where she began, and isn't called her fu
 
 test "where two arrows meet, their figures don't touch" {
   set_time_limit(120s)
-  (width, height) = each((1280, 800), (360, 560))
-  tab = open_in_window("recoil", width, height)
+  tab = open_page("recoil", window: each((1280, 800), (360, 560)))
   tab.click(control("Stern valve"))
   for swing in [-30, 30, 0] {
     aim_by_sliders(tab, "Bow", swing, 30)
@@ -281,7 +275,7 @@ test "she doesn't carry an arrow's head or its figure under the box of figures" 
   set_time_limit(120s)
   (width, height, bore, tilt, push) =
     each((390, 664, "2", 30, "772 lb"), (1366, 768, "2½", 0, "1,005 lb"))
-  tab = open_in_window("recoil", width, height)
+  tab = open_page("recoil", window: (width, height))
   tab.set_frame_rate(5)
   tab.click(control("Bow tip: {bore} inch"))
   aim_by_sliders(tab, "Bow", 90, tilt)
@@ -293,8 +287,7 @@ test "she doesn't carry an arrow's head or its figure under the box of figures" 
 
 test "each figure is readable and by its own arrow, in any window, held or adrift" {
   set_time_limit(5m)
-  (width, height) = tight_windows[each(0..tight_windows.size)]
-  tab = open_in_window("recoil", width, height)
+  tab = open_page("recoil", window: tight_windows[each(0..tight_windows.size)])
   tab.set_frame_rate(2)
 
   // These make the longest arrows, and carry her the farthest.

@@ -1,5 +1,5 @@
-import test_tabs { BrowserTab, css, open_tab }
-import ../helpers { control, scroll_to }
+import test_tabs { BrowserTab, css }
+import ../helpers { control, open_page, scroll_to }
 import ./reading { Chapter }
 
 with test_tabs
@@ -17,7 +17,7 @@ fn column(tab: BrowserTab, number: Int) -> List<Text> {
 }
 
 test "the two switches are one setting, which changes just the pocket card's flows" {
-  tab = open_tab("/")
+  tab = open_page()
   others = [1, 3, 4, 5].map(number => column(tab, number))
   expect switches(tab) == [false, false]
 
@@ -33,14 +33,14 @@ test "the two switches are one setting, which changes just the pocket card's flo
 }
 
 test "the switch is off after a reload" {
-  tab = open_tab("/")
+  tab = open_page()
   tab.click(css(on_cover))
   tab.reload()
   expect switches(tab) == [false, false] and column(tab, 2)[0] == "Flow, gpm"
 }
 
 test "Tab gets to each switch, and the space bar flips it" {
-  tab = open_tab("/")
+  tab = open_page()
   for (before, key, is_on) in [
     ("Follow the water", "tab", true), ("Pocket card", "shift+tab", false),
   ] {
@@ -52,14 +52,14 @@ test "Tab gets to each switch, and the space bar flips it" {
 }
 
 test "the pocket card keeps its order when the switch is flipped" {
-  tab = open_tab("/")
+  tab = open_page()
   for _ in 0..2 { tab.click("Flow, gpm") }
   tab.click(css(by_card))
   expect column(tab, 2)[1..] == ["9,553", "9,099", "8,335", "7,104", "5,356", "3,335", "1,548"]
 }
 
 test "the formula stays in gpm, and gains a line that gives the conversion" {
-  tab = open_tab("/")
+  tab = open_page()
   formulas = "gpm = 29.7 × d² × √psi pounds = 1.57 × d² × psi"
   expect tab.texts(css(".formula")) == [formulas]
   tab.click(css(by_card))
@@ -68,9 +68,7 @@ test "the formula stays in gpm, and gains a line that gives the conversion" {
 
 test "the cover's switch is wholly on the cover, and the card fits, in a window of any shape" {
   set_time_limit(120s)
-  (width, height) = each((320, 640), (360, 740), (740, 360), (1280, 800))
-  tab = open_tab("/")
-  tab.resize(width, height)
+  tab = open_page(window: each((320, 640), (360, 740), (740, 360), (1280, 800)))
   (cover, switch) = (tab.bounding_box(css("header")), tab.bounding_box(css("header label")))
   expect switch.y + switch.height <= cover.y + cover.height
   tab.click(css(on_cover))
@@ -109,7 +107,7 @@ fn without_flows(words: Str, symbol: Str, noun: Str) -> List<Text> {
 
 test "in every chapter, the switch changes all of the flows and nothing else, and changes them back" {
   set_time_limit(5m)
-  tab = open_tab("/")
+  tab = open_page()
   for (chapter, label) in [
     ("guess", "Your guess: 4 inch"), ("tips", "Tip: 3 inch"), ("curves", "Charted tip: 1½ inch"),
     ("sharing", "Stern valve"), ("recoil", "Stern valve"), ("wind", "Wind from ahead"),
@@ -138,9 +136,7 @@ test "in every chapter, the switch changes all of the flows and nothing else, an
 
 test "the card's switch stays under the pointer, though the words above it change their length" {
   set_time_limit(120s)
-  (width, height) = each((360, 740), (1280, 800))
-  tab = open_tab("/")
-  tab.resize(width, height)
+  tab = open_page(window: each((360, 740), (1280, 800)))
   tab.focus(css(by_card))
   before = tab.bounding_box(css(by_card)).y
   tab.click(css(by_card))

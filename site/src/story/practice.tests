@@ -1,6 +1,6 @@
-import test_tabs { BrowserTab, css, open_tab, wait }
+import test_tabs { BrowserTab, css, wait }
 import ../helpers {
-  aim_by_sliders, control, drawn, figures, open_at, open_in_liters, pressures, report, scroll_to,
+  aim_by_sliders, control, drawn, figures, open_page, pressures, report, scroll_to,
 }
 import ../model/rig { Monitor, Tip }
 import ../model/space { Block, Point, foot }
@@ -27,14 +27,14 @@ fn is_drawn_on_target(tab: BrowserTab) -> Bool {
 }
 
 test "a press on the target lays the stream on it" {
-  tab = open_at("drills")
+  tab = open_page("drills")
   expect not is_drawn_on_target(tab) and tab.count(css(".fire-burning")) == 1
   press_on(tab, :first_water)
   expect is_drawn_on_target(tab) and tab.count(css(".fire-dying")) == 1
 }
 
 test "the fire goes out after two unbroken seconds, and not before" {
-  tab = open_at("drills")
+  tab = open_page("drills")
   expect report(tab) == "Wide. Swing the bow monitor toward port."
   press_on(tab, :first_water)
   wait(1500ms)
@@ -52,7 +52,7 @@ test "the fire goes out after two unbroken seconds, and not before" {
 }
 
 test "the biggest tip falls short of the far target, however well it's aimed" {
-  tab = open_at("drills")
+  tab = open_page("drills")
   choose(tab, 2)
   press_on(tab, :long_shot)
   wait(3s)
@@ -64,7 +64,7 @@ test "the biggest tip falls short of the far target, however well it's aimed" {
 }
 
 test "a stream that sails over the target is a miss" {
-  tab = open_at("drills")
+  tab = open_page("drills")
   press_on(tab, :first_water)
   tab.type(control("Bow tilt"), "30")
 
@@ -74,7 +74,7 @@ test "a stream that sails over the target is a miss" {
 }
 
 test "in the long shot, the coach says which way to tilt, or that no aim will do" {
-  tab = open_at("drills")
+  tab = open_page("drills")
   choose(tab, 2)
   expect report(tab) == "Short by 82 feet. No aim gets the bow’s 4\u{2033} tip there."
 
@@ -92,7 +92,7 @@ test "in the long shot, the coach says which way to tilt, or that no aim will do
 }
 
 test "where only another swing can hit, the coach says which way to swing" {
-  tab = open_at("drills")
+  tab = open_page("drills")
   choose(tab, 2)
   tab.click(control("Bow tip: 2½ inch"))
   aim_by_sliders(tab, "Bow", -22, 30)
@@ -111,7 +111,7 @@ test "where only another swing can hit, the coach says which way to swing" {
 }
 
 test "the coach doesn't blame the stern when another swing would hit with it open" {
-  tab = open_at("drills")
+  tab = open_page("drills")
   choose(tab, 5)
   for name in ["Bow tip: 3 inch", "Stern tip: 4 inch", "Stern valve"] { tab.click(control(name)) }
   aim_by_sliders(tab, "Bow", -67, 38)
@@ -121,7 +121,7 @@ test "the coach doesn't blame the stern when another swing would hit with it ope
 }
 
 test "behind the containers, the coach says to tilt up, even for a stream that's over" {
-  tab = open_at("drills")
+  tab = open_page("drills")
   choose(tab, 4)
   expect report(tab) == "Blocked. The containers are taking all of it. Tilt the bow monitor up."
   tab.type(control("Bow tilt"), "30")
@@ -131,7 +131,7 @@ test "behind the containers, the coach says to tilt up, even for a stream that's
 }
 
 test "a drag alone can clear the containers, and the order doesn't say otherwise" {
-  tab = open_at("drills")
+  tab = open_page("drills")
   choose(tab, 4)
   tab.click(control("Bow tip: 3 inch"))
   tab.point_at(css(".aimable"), 720.0, 380.0)
@@ -144,7 +144,7 @@ test "a drag alone can clear the containers, and the order doesn't say otherwise
 }
 
 test "with two streams, the coach names the monitor to tilt" {
-  tab = open_at("drills")
+  tab = open_page("drills")
   choose(tab, 5)
   aim_by_sliders(tab, "Bow", 60, 30)
   tab.click(control("Stern valve"))
@@ -156,7 +156,7 @@ test "with two streams, the coach names the monitor to tilt" {
 
 test "the longest remark is all in sight, and doesn't resize the picture under a drag" {
   set_time_limit(120s)
-  tab = open_at("drills")
+  tab = open_page("drills")
   choose(tab, 4)
   tab.click(control("Bow tip: 2½ inch"))
   tab.type(control("Bow tilt"), "30")
@@ -186,7 +186,7 @@ fn is_in_front(tab: BrowserTab, outlet: Str = "bow") -> Bool {
 }
 
 test "a hit is drawn in front of the target, and a stream that lands beyond it is drawn behind" {
-  tab = open_at("drills")
+  tab = open_page("drills")
   choose(tab, 5)
   tab.click(control("Stern valve"))
   aim_by_sliders(tab, "Bow", -68, 10)
@@ -203,7 +203,7 @@ test "a hit is drawn in front of the target, and a stream that lands beyond it i
 }
 
 test "a lob that comes down behind the target's far end is hidden by it" {
-  tab = open_at("drills")
+  tab = open_page("drills")
   tab.click(control("Bow tip: 1 inch"))
   aim_by_sliders(tab, "Bow", -44, 51)
   expect report(tab).starts_with("Over") and is_drawn_on_target(tab) and not is_in_front(tab)
@@ -219,7 +219,7 @@ fn ends_behind_the_stack(tab: BrowserTab) -> Bool {
 }
 
 test "the stack hides a lob that has cleared it, and not one that strikes it or falls short" {
-  tab = open_at("drills")
+  tab = open_page("drills")
   choose(tab, 4)
   expect report(tab).starts_with("Blocked.") and not ends_behind_the_stack(tab)
   for (tilt, is_hidden) in [(61, true), (62, true), (74, false)] {
@@ -229,7 +229,7 @@ test "the stack hides a lob that has cleared it, and not one that strikes it or 
 }
 
 test "a hit on the part of the target that the stack hides is hidden too, and still counts" {
-  tab = open_at("drills")
+  tab = open_page("drills")
   choose(tab, 4)
   aim_by_sliders(tab, "Bow", -39, 60)
   (x, _) = drawn(tab, "#stage [data-outlet=bow] .core").last() else panic("a stream has points")
@@ -257,7 +257,7 @@ fn sight_meets_stack(point: Point, from: Int, to: Int) -> Bool {
 test "the stack hides just the water that's behind it, wherever a stream goes" {
   set_time_limit(5m)
   tip = each(Tip.one_and_a_half, Tip.two, Tip.three)
-  tab = open_at("drills")
+  tab = open_page("drills")
   choose(tab, 4)
   tab.click(control("Bow tip: {tip.bore} inch"))
   (foot_of_stack, top) = (Int(drill.containers.bottom) * foot, Int(drill.containers.top) * foot)
@@ -290,7 +290,7 @@ test "the stack hides just the water that's behind it, wherever a stream goes" {
 }
 
 test "each barrel points along its stream, which ends in its splash" {
-  tab = open_at("drills")
+  tab = open_page("drills")
   for (label, outlet) in [("Bow", "bow"), ("Stern", "stern")] {
     for (swing, tilt) in [(-46, 8), (30, 60)] {
       aim_by_sliders(tab, label, swing, tilt)
@@ -307,7 +307,7 @@ test "each barrel points along its stream, which ends in its splash" {
 }
 
 test "each target is drawn where it's judged, and the containers only where they're in the way" {
-  tab = open_at("drills")
+  tab = open_page("drills")
   for which in Drill.all {
     choose(tab, Int(which) + 1)
     expect_drawn_at(tab, ".target", which.target())
@@ -317,7 +317,7 @@ test "each target is drawn where it's judged, and the containers only where they
 }
 
 test "the pier is drawn where it stops the water, and each target stands on its deck" {
-  tab = open_at("drills")
+  tab = open_page("drills")
   pier = Block { aft: -400, fore: 232, port: -114, starboard: -75, bottom: 0, top: 6 }
   for which in Drill.all {
     choose(tab, Int(which) + 1)
@@ -377,13 +377,13 @@ fn expect_to_span(tab: BrowserTab, selector: Str, spots: [Spot]) {
 }
 
 test "a stream's shadow runs over the sea to where it comes down" {
-  tab = open_at("drills")
+  tab = open_page("drills")
   (water, shadow) = (drawn(tab, "#stage .core"), drawn(tab, ".shadow:not([points=''])"))
   expect shadow[0].0 == water[0].0 and shadow[0].1 > water[0].1 and shadow.last() == water.last()
 }
 
 test "leaving a drill in the middle of a hold passes nothing" {
-  tab = open_at("drills")
+  tab = open_page("drills")
   press_on(tab, :first_water)
   wait(1500ms)
   choose(tab, 3)
@@ -392,7 +392,7 @@ test "leaving a drill in the middle of a hold passes nothing" {
 }
 
 test "holding her steady allows the turn that the order gives, and no more" {
-  tab = open_at("drills")
+  tab = open_page("drills")
   choose(tab, 5)
   expect tab.has_text(css(".order"), "Land 1,000 gpm on the target, with no more than 1,000 lb·ft")
   tab.click(control("Stern valve"))
@@ -408,7 +408,7 @@ test "holding her steady allows the turn that the order gives, and no more" {
 }
 
 test "a stream may move about the target during a hold, and the fire stays out afterward" {
-  tab = open_at("drills")
+  tab = open_page("drills")
   aim_by_sliders(tab, "Bow", -46, 8)
   wait(1900ms)
   tab.type(control("Bow swing"), "-45")
@@ -420,7 +420,7 @@ test "a stream may move about the target during a hold, and the fire stays out a
 
 test "all seven drills can be passed, and then played again" {
   set_time_limit(120s)
-  tab = open_at("drills")
+  tab = open_page("drills")
   press_on(tab, :first_water)
   move_on(tab)
 
@@ -476,7 +476,7 @@ fn move_on(tab: BrowserTab) {
 }
 
 test "the stern's stream can be dragged without disturbing the bow's" {
-  tab = open_at("drills")
+  tab = open_page("drills")
   choose(tab, 5)
   tab.type(control("Bow swing"), "0")
   tab.click(control("Stern valve"))
@@ -491,7 +491,7 @@ test "the stern's stream can be dragged without disturbing the bow's" {
 }
 
 test "shutting a valve in the middle of a drag doesn't lose the aim" {
-  tab = open_at("drills")
+  tab = open_page("drills")
   spot = perspective.project(Drill.first_water.target().center())
   tab.point_at(css(".aimable"), spot.x, spot.y)
   tab.pointer_down()
@@ -502,10 +502,7 @@ test "shutting a valve in the middle of a drag doesn't lose the aim" {
 }
 
 test "on a phone, going on to the next drill doesn't move the page" {
-  tab = open_tab("/")
-  tab.resize(390, 800)
-  tab.visit("/#chapter-drills")
-  wait(100ms)
+  tab = open_page("drills", window: (390, 800))
   aim_by_sliders(tab, "Bow", -46, 8)
   wait(2100ms)
   before = tab.bounding_box(css("#chapter-drills")).y
@@ -515,7 +512,7 @@ test "on a phone, going on to the next drill doesn't move the page" {
 }
 
 test "Tab goes from the last slider to the next drill, and the focus stays in the drills" {
-  tab = open_at("drills")
+  tab = open_page("drills")
   aim_by_sliders(tab, "Bow", -46, 8)
   wait(2100ms)
   tab.press_in(control("Stern tilt"), "tab")
@@ -528,8 +525,7 @@ test "Tab goes from the last slider to the next drill, and the focus stays in th
 test "\"Next drill\" is in sight of a drag wherever the drills are scrolled, and a click moves nothing" {
   set_time_limit(120s)
   (width, height, scrolled) = each((1280, 800, -350.0), (390, 800, -550.0), (390, 800, 0.0))
-  tab = open_at("drills")
-  tab.resize(width, height)
+  tab = open_page(window: (width, height))
   scroll_to(tab, "drills")
   tab.scroll_by(css("main"), 0.0, scrolled)
   wait(100ms)
@@ -550,7 +546,7 @@ fn bow_aim(tab: BrowserTab) -> (Text, Text) {
 }
 
 test "clicking the tab of a fire that's out lights it again, and keeps its check mark" {
-  tab = open_at("drills")
+  tab = open_page("drills")
   press_on(tab, :first_water)
   wait(2100ms)
   expect report(tab).starts_with("Fire out.")
@@ -561,7 +557,7 @@ test "clicking the tab of a fire that's out lights it again, and keeps its check
 }
 
 test "Enter or Space on the showing drill's tab starts it afresh, and tabbing to it doesn't" {
-  tab = open_at("drills")
+  tab = open_page("drills")
   choose(tab, 2)
   tab.click(control("Bow tip: 2 inch"))
   tab.type(control("Bow tilt"), "10")
@@ -585,7 +581,7 @@ fn everything_shown(tab: BrowserTab) -> List<Text> {
 test "however a drill is chosen, and whatever was going on, it starts just as it first did" {
   set_time_limit(5m)
   number = each(1..=7)
-  tab = open_at("drills")
+  tab = open_page("drills")
   choose(tab, number)
   (fresh, own_tab) = (everything_shown(tab), css("[role=tab]:nth-of-type({number})"))
   for way in ["click", "tap", "enter", "space", "from another"] {
@@ -613,7 +609,7 @@ test "however a drill is chosen, and whatever was going on, it starts just as it
 }
 
 test "a press lays the monitor as it would in still air, and the crosswind makes that a miss" {
-  tab = open_at("drills")
+  tab = open_page("drills")
   choose(tab, 2)
   tab.click(control("Bow tip: 2 inch"))
   press_on(tab, :long_shot)
@@ -635,10 +631,7 @@ test "a press lays the monitor as it would in still air, and the crosswind makes
 test "all seven drills can be seen and chosen, however narrow their column is" {
   set_time_limit(120s)
   (width, height) = each((360, 740), (320, 640), (900, 700))
-  tab = open_tab("/")
-  tab.resize(width, height)
-  tab.visit("/#chapter-drills")
-  wait(100ms)
+  tab = open_page("drills", window: (width, height))
   (row, choices) = (tab.bounding_box(css("[role=tablist]")), tab.bounding_boxes(css("[role=tab]")))
   expect choices.size == 7 and not tab.overflows_horizontally(css("[role=tablist]"))
   expect row.x + row.width <= F64(width)
@@ -658,7 +651,7 @@ fn smoke_lean(tab: BrowserTab) -> F64 {
 }
 
 test "the stage gives a drill's wind in words and by an arrow, and the smoke leans with it" {
-  tab = open_at("drills")
+  tab = open_page("drills")
   choose(tab, 2)
   expect tab.count(css(".vane")) == 0 and smoke_lean(tab) > 0.0
 
@@ -683,7 +676,7 @@ fn expect_miss(tab: BrowserTab, feet: Int, remedy: Str) {
 }
 
 test "in the crosswind, the coach says to tilt if that will do, and otherwise to swing" {
-  tab = open_at("drills")
+  tab = open_page("drills")
   choose(tab, 6)
   expect_miss(tab, 37, "Swing the bow monitor toward starboard.")
   aim_by_sliders(tab, "Bow", -17, 10)
@@ -697,7 +690,7 @@ test "in the crosswind, the coach says to tilt if that will do, and otherwise to
 }
 
 test "in the crosswind, the coach blames the stern just while it's open" {
-  tab = open_at("drills")
+  tab = open_page("drills")
   choose(tab, 6)
   tab.click(control("Stern tip: 4 inch"))
   tab.click(control("Stern valve"))
@@ -709,7 +702,7 @@ test "in the crosswind, the coach blames the stern just while it's open" {
 }
 
 test "into the wind, the coach says which tips can't get there" {
-  tab = open_at("drills")
+  tab = open_page("drills")
   choose(tab, 7)
   expect_miss(tab, 21, "No aim gets the bow’s 1½\u{2033} tip there.")
   tab.click(control("Bow tip: 2½ inch"))
@@ -721,7 +714,7 @@ test "into the wind, the coach says which tips can't get there" {
 }
 
 test "into the wind, the coach speaks of a bow that's far off, and of the stern once that's shut" {
-  tab = open_at("drills")
+  tab = open_page("drills")
   choose(tab, 7)
   tab.click(control("Bow tip: 2½ inch"))
   aim_by_sliders(tab, "Bow", 90, 30)
@@ -733,7 +726,7 @@ test "into the wind, the coach speaks of a bow that's far off, and of the stern 
 }
 
 test "in liters, the orders and the coach's remarks give their flows in them" {
-  tab = open_in_liters("drills")
+  tab = open_page("drills", unit: :liters)
   choose(tab, 3)
   expect tab.texts(css(".order"))
     == ["The big one. This fire shrugs off anything less than 7,570 liters a minute."]
@@ -749,7 +742,7 @@ test "in liters, the orders and the coach's remarks give their flows in them" {
 }
 
 test "flipping the switch loses no passed drill, no setting and no advice" {
-  tab = open_at("drills")
+  tab = open_page("drills")
   press_on(tab, :first_water)
   wait(2100ms)
   choose(tab, 7)
@@ -765,7 +758,7 @@ test "flipping the switch loses no passed drill, no setting and no advice" {
 }
 
 test "flipping the switch doesn't break a hold" {
-  tab = open_at("drills")
+  tab = open_page("drills")
   press_on(tab, :first_water)
   wait(1500ms)
   tab.click(css("footer [role=switch]"))

@@ -1,13 +1,11 @@
-import test_tabs { becomes_true, css, wait }
-import ../helpers {
-  control, drawn, expect_figures_to_fit, figures, open_at, open_in_liters, pressures,
-}
+import test_tabs { becomes_true, css }
+import ../helpers { control, drawn, expect_figures_to_fit, figures, open_page, pressures }
 import ../shapes { Place, Ray, corners, middle_of, splash_error, stream_ray, transformed }
 
 with test_tabs
 
 test "opening the stern raises the pump's flow, and weakens the bow" {
-  tab = open_at("sharing")
+  tab = open_page("sharing")
   expect figures(tab) == ["Bow 1,415 gpm", "Stern 0 gpm", "Pump flow 1,415 gpm"]
   tab.click(control("Stern valve"))
   tab.click(control("Stern tip: 3 inch"))
@@ -22,7 +20,7 @@ test "opening the stern raises the pump's flow, and weakens the bow" {
 }
 
 test "if a loss on one bar would read zero, both give tenths of a psi" {
-  tab = open_at("sharing")
+  tab = open_page("sharing")
   tab.click(control("Bow tip: 1 inch"))
   tab.click(control("Stern valve"))
   tab.click(control("Stern tip: 4 inch"))
@@ -33,7 +31,7 @@ test "if a loss on one bar would read zero, both give tenths of a psi" {
 }
 
 test "a shut outlet has no flow and no stream, whatever its tip" {
-  tab = open_at("sharing")
+  tab = open_page("sharing")
   tab.click(control("Bow valve"))
   tab.click(control("Bow tip: 4 inch"))
   expect figures(tab) == ["Bow 0 gpm", "Stern 0 gpm", "Pump flow 0 gpm"]
@@ -47,7 +45,7 @@ test "a shut outlet has no flow and no stream, whatever its tip" {
 }
 
 test "from the side, each barrel points along its stream, which ends in its splash" {
-  tab = open_at("sharing")
+  tab = open_page("sharing")
   for (outlet, bearing) in [("bow", -30.0), ("stern", -150.0)] {
     mount = "#stage [data-barrel={outlet}]"
     ends = [Place { x: 0.0, y: 0.0 }, middle_of(corners(tab, "{mount} path.steel"))].map(
@@ -63,7 +61,7 @@ test "from the side, each barrel points along its stream, which ends in its spla
 }
 
 test "a control brings its own picture to the stage, even if the next chapter has begun" {
-  tab = open_at("sharing")
+  tab = open_page("sharing")
   tab.scroll_by(css("main"), 0.0, 330.0)
   expect becomes_true(1s, () => tab.is_visible("Push on the boat"))
   tab.click(css("#chapter-sharing [aria-label='Stern valve']"))
@@ -71,7 +69,7 @@ test "a control brings its own picture to the stage, even if the next chapter ha
 }
 
 test "in liters, a shut outlet has no flow, and the other has all of the pump's" {
-  tab = open_in_liters("sharing")
+  tab = open_page("sharing", unit: :liters)
   expect figures(tab) == ["Bow 5,356 L/min", "Stern 0 L/min", "Pump flow 5,356 L/min"]
   expect helpers.finding(tab)
     == "A shut outlet carries nothing, so the bow gets every liter. Open the stern."
@@ -84,7 +82,7 @@ test "in liters, a shut outlet has no flow, and the other has all of the pump's"
 
 // Converted from their own gallons, these would be 8,399, 3,043 more and 1,139 less.
 test "in liters, two outlets add up to the pump, and the words agree with the figures" {
-  tab = open_in_liters("sharing")
+  tab = open_page("sharing", unit: :liters)
   tab.click(control("Stern valve"))
   expect figures(tab) == ["Bow 4,216 L/min", "Stern 4,182 L/min", "Pump flow 8,398 L/min"]
   expect helpers.finding(tab).starts_with(
@@ -94,12 +92,9 @@ test "in liters, two outlets add up to the pump, and the words agree with the fi
 
 test "in liters, the widest sum fits on the stage, clear of the chapters' dots" {
   set_time_limit(120s)
-  (width, height) = each((320, 640), (360, 740), (740, 360), (1060, 700))
-  tab = open_in_liters("sharing")
+  window = each((320, 640), (360, 740), (740, 360), (1060, 700))
+  tab = open_page("sharing", window: window, unit: :liters)
   for label in ["Stern valve", "Bow tip: 4 inch", "Stern tip: 4 inch"] { tab.click(control(label)) }
-  tab.resize(width, height)
-  tab.visit("/#chapter-sharing")
-  wait(100ms)
   expect figures(tab) == ["Bow 5,753 L/min", "Stern 5,276 L/min", "Pump flow 11,029 L/min"]
   expect_figures_to_fit(tab)
 }

@@ -1,12 +1,13 @@
 import test_tabs { css, wait }
-import ../helpers { drawn, figures, number, open_at, open_in_liters, pressures, scroll_to }
+import ../helpers { drawn, figures, jump_to, number, open_page, pressures, scroll_to }
+import ../model/metering { FlowUnit }
 import ../model/rig { Tip }
 import ../shapes { Place, crosses_a_label, expect_labels_to_fit }
 
 with test_tabs
 
 test "the widest tip gives more water and less reach, and is drawn that way" {
-  tab = open_at("tips")
+  tab = open_page("tips")
   expect figures(tab) == ["Pump flow 1,415 gpm", "Reach 210 ft"]
   tab.click("Tip: 4 inch")
   expect figures(tab) == ["Pump flow 2,524 gpm", "Reach 109 ft"]
@@ -22,7 +23,7 @@ test "the widest tip gives more water and less reach, and is drawn that way" {
 }
 
 test "only the tips that were tried are compared, until the answer" {
-  tab = open_at("tips")
+  tab = open_page("tips")
   for bore in ["1", "4", "1"] { tab.click("Tip: {bore} inch") }
   expect tab.texts(css(".lane text")).chunks(3).map(row => row.join(" "))
     == ["1\u{2033} 409 gpm 151 ft", "2\u{2033} 1,415 gpm 210 ft", "4\u{2033} 2,524 gpm 109 ft"]
@@ -32,7 +33,7 @@ test "only the tips that were tried are compared, until the answer" {
 }
 
 test "the earlier chapters are retold for the tip that's fitted" {
-  tab = open_at("tips")
+  tab = open_page("tips")
   tab.click("Tip: 4 inch")
   scroll_to(tab, "pipe")
   expect tab.texts(css(".cost")) == ["83 psi", "45 psi", "6 psi", "38 psi"]
@@ -40,7 +41,7 @@ test "the earlier chapters are retold for the tip that's fitted" {
 }
 
 test "the answer speaks to the latest guess, or to none" {
-  tab = open_at("guess")
+  tab = open_page("guess")
   answer = "The 2-inch tip throws the farthest, at 210 feet."
   expect tab.is_visible(answer)
   tab.click("Your guess: 4 inch")
@@ -50,7 +51,7 @@ test "the answer speaks to the latest guess, or to none" {
 }
 
 test "the 2½-inch tip's guide line doesn't run through the 1½-inch tip's reach" {
-  tab = open_at("answer")
+  tab = open_page("answer")
   wait(2s)
   (guide, label) =
     (tab.bounding_boxes(css(".lane .arc"))[3], tab.bounding_box(css(".lane text", text: "191 ft")))
@@ -59,20 +60,17 @@ test "the 2½-inch tip's guide line doesn't run through the 1½-inch tip's reach
 
 test "no lane's guide line crosses any label, on a wide screen or a phone" {
   set_time_limit(120s)
-  tab = if each(false, true) { open_in_liters("answer") } else { open_at("answer") }
-  for (width, height) in [(1280, 800), (360, 740)] {
-    tab.resize(width, height)
-    tab.visit("/#chapter-answer")
-    wait(2s)
-    for lane in 1..=7 {
-      guide = ".lane:nth-of-type({lane}) .arc"
-      expect not crosses_a_label(tab, guide, drawn(tab, guide).map(((x, y)) => Place { x, y }))
-    }
+  (window, unit) = (each((1280, 800), (360, 740)), each(FlowUnit.gallons, FlowUnit.liters))
+  tab = open_page("answer", window: window, unit: unit)
+  wait(2s)
+  for lane in 1..=7 {
+    guide = ".lane:nth-of-type({lane}) .arc"
+    expect not crosses_a_label(tab, guide, drawn(tab, guide).map(((x, y)) => Place { x, y }))
   }
 }
 
 test "in liters, a tip's gain or loss is the difference between the flows that are shown" {
-  tab = open_in_liters("tips")
+  tab = open_page("tips", unit: :liters)
   expect helpers.finding(tab)
     .starts_with("The 2-inch tip puts 5,356 liters a minute on a spot 210 feet")
   tab.click("Tip: 3 inch")
@@ -88,23 +86,21 @@ test "in liters, a tip's gain or loss is the difference between the flows that a
 }
 
 test "in liters, the lanes have the pocket card's flows" {
-  tab = open_in_liters("answer")
+  tab = open_page("answer", unit: :liters)
   expect tab.texts(css(".lane text")).chunks(3).map(row => row[1])
     == ["1,548", "3,335", "5,356", "7,104", "8,335", "9,099", "9,553"].map(flow => "{flow} L/min")
 }
 
 test "in liters, no lane's words are cut off or overlap, whichever is in bold" {
   set_time_limit(120s)
-  (width, height) = each((360, 740), (320, 640), (1280, 800))
-  tab = open_in_liters("tips")
-  tab.resize(width, height)
+  tab = open_page("tips", window: each((360, 740), (320, 640), (1280, 800)), unit: :liters)
   for tip in Tip.all {
     tab.click("Tip: {tip.bore} inch")
     wait(2s)
     expect_labels_to_fit(tab, ".lane text")
   }
 
-  tab.visit("/#chapter-answer")
+  jump_to(tab, "answer")
   wait(2s)
   expect tab.count(css(".lane")) == 7
   expect_labels_to_fit(tab, ".lane text")

@@ -1,10 +1,10 @@
 import test_tabs { css, wait }
-import ../helpers { figures, open_at, open_in_liters, pressures, scroll_to }
+import ../helpers { figures, open_page, pressures, scroll_to }
 
 with test_tabs
 
 test "the pressure bar shrinks at every loss as the reader scrolls, and grows on the way back" {
-  tab = open_at("pump")
+  tab = open_page("pump")
   expect pressures(tab) == ["Valve shut 200 psi"] and figures(tab) == ["Pump flow 0 gpm"]
   expect tab.count(css("#stage .plume")) == 0
 
@@ -22,21 +22,21 @@ test "the pressure bar shrinks at every loss as the reader scrolls, and grows on
 }
 
 test "the text, the gauges and the bar tell the same story" {
-  tab = open_at("nozzle")
+  tab = open_page("nozzle")
   expect pressures(tab) == ["At the tip 142 psi Pump −26 Main −14 Climb −6 Bends −12"]
   expect tab.texts(css(".cost")) == ["26 psi", "14 psi", "6 psi", "12 psi"]
   expect tab.texts(css(".tag")) == ["174 psi", "160 psi", "154 psi", "142 psi", "99 mph"]
 }
 
 test "each loss is drawn to scale" {
-  tab = open_at("nozzle")
+  tab = open_page("nozzle")
   for (station, percent) in [("pump", 13), ("tee", 7), ("riser", 3), ("tip", 6)] {
     expect tab.attribute(css(".lost.to-{station}"), "style") == "width: {percent}%;"
   }
 }
 
 test "the cutaway shows no water moving toward a shut valve" {
-  tab = open_at("pump")
+  tab = open_page("pump")
   expect tab.count(css("#stage .flowing")) == 0 and tab.count(css("#stage .valve.open")) == 0
 
   // Of the five pipes, only the branch to the stern stays still. It's the one that runs farthest
@@ -51,7 +51,7 @@ test "the cutaway shows no water moving toward a shut valve" {
 }
 
 test "in liters, the words and the stage give the same flow, and the pressures are as before" {
-  tab = open_in_liters("flow")
+  tab = open_page("flow", unit: :liters)
   expect tab.has_text(css("section.current"), "and 5,356 liters a minute start to move.")
   expect figures(tab) == ["Pump flow 5,356 L/min"]
   expect pressures(tab) == ["Leaving the pump 174 psi Pump −26"]

@@ -1,7 +1,7 @@
-import test_tabs { BoundingBox, BrowserTab, css, wait }
+import test_tabs { BoundingBox, BrowserTab, css }
 import ../helpers {
-  aim_by_sliders, control, drawn, expect_figures_to_fit, figures, number, open_at, open_in_liters,
-  open_in_window, report, tight_windows,
+  aim_by_sliders, control, drawn, expect_figures_to_fit, figures, number, open_page, report,
+  tight_windows,
 }
 import ../shapes { Place, Ray, expect_recoil_to_be_readable, stream_ray, vane }
 
@@ -28,13 +28,13 @@ fn recoil_arrow(tab: BrowserTab) -> Ray {
 }
 
 test "the chapter comes just before the drills" {
-  titles = open_at("wind").texts(css("section h2"))
+  titles = open_page("wind").texts(css("section h2"))
   expect titles[titles.size - 2..] == ["The wind has a say", "Your turn on the nozzle"]
 }
 
 // The bow is to the right, and starboard is down.
 test "as it starts, the stream bends to starboard, and the recoil points dead astern" {
-  tab = open_at("wind")
+  tab = open_page("wind")
   expect tab.texts(css("section.current .slider b")) == ["15 knots", "dead ahead", "30° up"]
   expect tab.is_checked(control("Wind from port")) and tab.is_checked(control("Bow tip: 2 inch"))
   expect tab.texts(css(".vane")) == ["15 knots from port"] and vane(tab).degrees_off(90.0) < 0.1
@@ -50,7 +50,7 @@ test "as it starts, the stream bends to starboard, and the recoil points dead as
 }
 
 test "the arrow and the stream go the way that the wind blows, and the recoil takes no notice" {
-  tab = open_at("wind")
+  tab = open_page("wind")
   tab.type(control("Bow swing"), "-45")
   before = recoil_arrow(tab)
   for (from, degrees) in [("ahead", 180.0), ("astern", 0.0), ("starboard", -90.0), ("port", 90.0)] {
@@ -70,7 +70,7 @@ test "the arrow and the stream go the way that the wind blows, and the recoil ta
 }
 
 test "everything can be set from the keyboard" {
-  tab = open_at("wind")
+  tab = open_page("wind")
   tab.focus(control("Wind speed"))
   for key in ["right", "tab", "right", "tab", "left", "tab", "left", "tab", "right"] {
     tab.press(key)
@@ -82,7 +82,7 @@ test "everything can be set from the keyboard" {
 }
 
 test "a drag points the barrel at the pointer, however the picture zooms" {
-  tab = open_at("wind")
+  tab = open_page("wind")
   tab.point_at(css(".aimable"), 675.0, 200.0)
   tab.pointer_down()
   expect tab.value(control("Bow swing")) == "-45"
@@ -101,10 +101,7 @@ fn is_within(inner: BoundingBox, outer: BoundingBox) -> Bool {
 test "both streams and their labels are wholly in view, in a window of any shape" {
   set_time_limit(120s)
   (width, height) = each((360, 740), (320, 640), (740, 360), (1100, 530), (1280, 800))
-  tab = open_at("wind")
-  tab.resize(width, height)
-  tab.visit("/#chapter-wind")
-  wait(100ms)
+  tab = open_page("wind", window: (width, height))
   tab.type(control("Wind speed"), "25")
   for (from, bore, swing, tilt) in [
     ("astern", "2", 0, 35), ("starboard", "2", -90, 35), ("port", "2", 90, 35),
@@ -144,7 +141,7 @@ fn expect_distances(tab: BrowserTab, reach: Int, blown: Int) {
 }
 
 test "thin streams and lobs are blown the farthest" {
-  tab = open_at("wind")
+  tab = open_page("wind")
   expect figures(tab)[..2] == ["Pump flow 1,415 gpm", "Push 772 lb"]
   expect_distances(tab, 208, 47)
   tab.click(control("Bow tip: 1 inch"))
@@ -157,7 +154,7 @@ test "thin streams and lobs are blown the farthest" {
 }
 
 test "a head wind favors a wider tip, and no wind changes the flow or the push" {
-  tab = open_at("wind")
+  tab = open_page("wind")
   set_wind(tab, 20, "ahead")
   expect_distances(tab, 122, 88)
   expect report(tab) == "At this aim, the 2½-inch tip throws the farthest, at 129 feet."
@@ -174,7 +171,7 @@ test "a head wind favors a wider tip, and no wind changes the flow or the push" 
 }
 
 test "a thin lob into a strong wind comes down astern of the boat" {
-  tab = open_at("wind")
+  tab = open_page("wind")
   set_wind(tab, 25, "ahead")
   tab.click(control("Bow tip: 1 inch"))
   tab.type(control("Bow tilt"), "75")
@@ -186,11 +183,7 @@ test "a thin lob into a strong wind comes down astern of the boat" {
 
 test "the still-air stream's label keeps clear of the other words, at the very edge of its room" {
   set_time_limit(120s)
-  (width, height) = each((360, 740), (360, 550), (360, 560), (1100, 530))
-  tab = open_at("wind")
-  tab.resize(width, height)
-  tab.visit("/#chapter-wind")
-  wait(100ms)
+  tab = open_page("wind", window: each((360, 740), (360, 550), (360, 560), (1100, 530)))
   for (from, side) in [("starboard", 1), ("port", -1)] {
     set_wind(tab, 10, from)
     for swing in [30, 45, 60, 75, 105, 120, 135] {
@@ -204,8 +197,7 @@ test "the still-air stream's label keeps clear of the other words, at the very e
 
 test "the recoil's figure is readable, in any window" {
   set_time_limit(5m)
-  (width, height) = tight_windows[each(0..tight_windows.size)]
-  tab = open_in_window("wind", width, height)
+  tab = open_page("wind", window: tight_windows[each(0..tight_windows.size)])
   set_wind(tab, 25, "ahead")
   for (bore, tilt) in [("2½", 0), ("4", 75)] {
     tab.click(control("Bow tip: {bore} inch"))
@@ -217,24 +209,18 @@ test "the recoil's figure is readable, in any window" {
 }
 
 test "the chapters' dots cover none of the picture's words" {
-  tab = open_at("wind")
-  tab.resize(900, 700)
-  tab.visit("/#chapter-wind")
-  wait(100ms)
+  tab = open_page("wind", window: (900, 700))
   dots = tab.bounding_box(css("nav"))
   expect not tab.bounding_boxes(css("#stage svg text")).any(label => label.overlaps(dots))
 }
 
 test "in liters, only the flow changes its unit, and the widest figures still fit" {
   set_time_limit(120s)
-  (width, height) = each((320, 640), (360, 740), (740, 360), (1060, 700))
-  tab = open_in_liters("wind")
+  window = each((320, 640), (360, 740), (740, 360), (1060, 700))
+  tab = open_page("wind", window: window, unit: :liters)
   expect figures(tab)[..2] == ["Pump flow 5,356 L/min", "Push 772 lb"]
   expect_distances(tab, 208, 47)
 
-  tab.resize(width, height)
-  tab.visit("/#chapter-wind")
-  wait(100ms)
   set_wind(tab, 25, "ahead")
   for (bore, tilt) in [("1", 75), ("2½", 0)] {
     tab.click(control("Bow tip: {bore} inch"))
