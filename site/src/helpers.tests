@@ -45,19 +45,6 @@ pub fn expect_figures_to_fit(tab: BrowserTab) {
 
 pub fn pressures(tab: BrowserTab) -> List<Text> { tab.texts(css(".pressure")) }
 
-// The points of a polyline or a polygon, as it's drawn.
-pub fn drawn(tab: BrowserTab, selector: Str) -> List<(F64, F64)> {
-  points = tab.attribute(css(selector), "points") else panic("the shape has no points")
-  points.split(' ').list().map(pair => {
-    (x, y) = pair.cut(',')
-    (x.to_float() else panic("x is a number"), y?.to_float() else panic("y is a number"))
-  })
-}
-
-pub fn number(tab: BrowserTab, selector: Str, attribute: Str) -> F64 {
-  tab.attribute(css(selector), attribute)?.to_float() else panic("the attribute isn't a number")
-}
-
 // Several chapters have controls of the same name, so this finds the one in the current chapter.
 pub fn control(label: Str) -> Text { css("section.current [aria-label='{label}']") }
 

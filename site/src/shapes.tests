@@ -1,6 +1,5 @@
 // Reads shapes back from a picture's markup. None of this shares code with the pictures.
 import test_tabs { BoundingBox, BrowserTab, css }
-import ./helpers { drawn }
 
 pub data Place { x: F64, y: F64 }
 
@@ -18,10 +17,46 @@ pub fn Ray.degrees_off(self, degrees: F64) -> F64 {
   ((@degrees() - degrees + 180.0).floor_mod(360.0) - 180.0).abs()
 }
 
+pub fn number(tab: BrowserTab, selector: Str, attribute: Str) -> F64 {
+  tab.attribute(css(selector), attribute)?.to_float() else panic("the attribute isn't a number")
+}
+
+// The points of a polyline or a polygon, as it's drawn.
+pub fn drawn(tab: BrowserTab, selector: Str) -> List<Place> {
+  points = tab.attribute(css(selector), "points") else panic("the shape has no points")
+  points.split(' ').list().map(pair => {
+    (x, y) = pair.cut(',')
+    Place {
+      x: x.to_float() else panic("x is a number"),
+      y: y?.to_float() else panic("y is a number"),
+    }
+  })
+}
+
+// From a polyline's first point to its last.
+pub fn span_of(tab: BrowserTab, selector: Str) -> Ray {
+  [from, .., to] = drawn(tab, selector) else panic("a line has two ends")
+  Ray { from, to }
+}
+
 // From where a stream starts to where it is after so many steps.
 pub fn stream_ray(tab: BrowserTab, outlet: Str, steps: Int) -> Ray {
-  line = drawn(tab, "#stage [data-outlet={outlet}] .core").map(((x, y)) => Place { x, y })
+  line = drawn(tab, "#stage [data-outlet={outlet}] .core")
   Ray { from: line[0], to: line[steps] }
+}
+
+// Where an outlet's stream comes down.
+pub fn stream_end(tab: BrowserTab, outlet: Str) -> Place {
+  span_of(tab, "#stage [data-outlet={outlet}] .core").to
+}
+
+// The shaft of an outlet's recoil arrow, from its tail to where its head starts.
+pub fn recoil_arrow(tab: BrowserTab, outlet: Str) -> Ray {
+  shaft = "#stage [data-outlet={outlet}] .recoil line"
+  Ray {
+    from: Place { x: number(tab, shaft, "x1"), y: number(tab, shaft, "y1") },
+    to: Place { x: number(tab, shaft, "x2"), y: number(tab, shaft, "y2") },
+  }
 }
 
 // From the middle of the wind's arrow to the corner that's farthest from that, which is its point.
@@ -34,8 +69,8 @@ pub fn vane(tab: BrowserTab) -> Ray {
 
 // How far the only splash on the stage is from the end of the only stream.
 pub fn splash_error(tab: BrowserTab) -> F64 {
-  (x, y) = drawn(tab, "#stage .core").last() else panic("a stream has points")
-  transformed(tab, "#stage .splash", Place { x: 0.0, y: 0.0 }).distance_to(Place { x, y })
+  end = span_of(tab, "#stage .core").to
+  transformed(tab, "#stage .splash", Place { x: 0.0, y: 0.0 }).distance_to(end)
 }
 
 // Where the `transform` of an element puts a place.
@@ -84,6 +119,20 @@ pub fn corners(tab: BrowserTab, selector: Str) -> List<Place> {
   found
 }
 
+// Where a place in a picture is in the window. The picture is 1,000 by 720, and is centered in the
+// box that the browser has given it.
+pub fn on_screen(place: Place, picture: BoundingBox) -> Place {
+  (middle, scale) = (center(picture), min(picture.width / 1000.0, picture.height / 720.0))
+  Place { x: middle.x + (place.x - 500.0) * scale, y: middle.y + (place.y - 360.0) * scale }
+}
+
+pub fn is_within(inner: BoundingBox, outer: BoundingBox) -> Bool {
+  outer.x <= inner.x
+    and inner.x + inner.width <= outer.x + outer.width
+    and outer.y <= inner.y
+    and inner.y + inner.height <= outer.y + outer.height
+}
+
 // Whether a line comes within a pixel of any text on the stage. `line` is as the markup has it, and
 // is stretched to fit where the browser has put its element. Each piece is short or square-on.
 pub fn crosses_a_label(tab: BrowserTab, selector: Str, line: [Place]) -> Bool {
@@ -110,8 +159,7 @@ pub fn expect_labels_to_fit(tab: BrowserTab, selector: Str) {
   (picture, figures) = (tab.bounding_box(css(".picture")), tab.bounding_box(css(".figures")))
   labels = tab.bounding_boxes(css(selector))
   for i, label in labels {
-    expect picture.x <= label.x and label.x + label.width <= picture.x + picture.width
-    expect picture.y <= label.y and label.y + label.height <= picture.y + picture.height
+    expect is_within(label, picture)
     expect not label.overlaps(figures) and not labels[..i].any(other => other.overlaps(label))
   }
 }

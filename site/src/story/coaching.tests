@@ -217,7 +217,7 @@ fn winning_aims(exercise: Drill, rig: Rig) -> List<(Int, Int)> {
   found
 }
 
-// What the ticket has the coach say of the bow's stream, given the aims that hit.
+// What the coach should say of the bow's stream, given the aims that hit.
 fn expected_in_wind(bow: Monitor, as_set: [(Int, Int)], when_alone: [(Int, Int)]) -> Text {
   // The list runs upward and toward starboard, so of two that are as near, this finds the first.
   best = as_set.min_by(

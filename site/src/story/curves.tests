@@ -1,19 +1,29 @@
 import test_tabs { BrowserTab, css }
-import ../helpers { drawn, figures, number, open_page, pressures, scroll_to, tight_windows }
+import ../helpers { figures, open_page, pressures, scroll_to, tight_windows }
 import ../model/metering { FlowUnit }
 import ../model/rig { Tip }
-import ../shapes { corners, crosses_a_label, expect_labels_to_fit, expect_nothing_to_cover }
+import ../shapes {
+  Place, corners, crosses_a_label, drawn, expect_labels_to_fit, expect_nothing_to_cover, number,
+}
 
 with test_tabs
 
+fn crossing(tab: BrowserTab) -> Place {
+  Place { x: number(tab, ".crossing", "cx"), y: number(tab, ".crossing", "cy") }
+}
+
+fn drawing(tab: BrowserTab) -> List<List<Place>> {
+  [[crossing(tab)], drawn(tab, ".gives"), drawn(tab, ".needs.fitted polyline")]
+}
+
 // The chart's origin is at (120, 620), a gallon is 0.2 across, and a psi is 2.2 up.
 fn expect_crossing(tab: BrowserTab, gpm: Int, psi: Int) {
-  (x, y) = (number(tab, ".crossing", "cx"), number(tab, ".crossing", "cy"))
-  expect ((x - 120.0) / 0.2).round() == F64(gpm) and ((620.0 - y) / 2.2).round() == F64(psi)
+  dot = crossing(tab)
+  expect ((dot.x - 120.0) / 0.2).round() == F64(gpm) and ((620.0 - dot.y) / 2.2).round() == F64(psi)
   expect tab.texts(css(".summary")) == ["{gpm.with_commas()} gpm at {psi} psi"]
   expect figures(tab)[0] == "Pump flow {gpm.with_commas()} gpm"
   for curve in [".gives", ".needs.fitted polyline"] {
-    expect drawn(tab, curve).any(spot => (spot.0 - x).hypot(spot.1 - y) < 5.0)
+    expect drawn(tab, curve).any(spot => spot.distance_to(dot) < 5.0)
   }
 }
 
@@ -68,11 +78,6 @@ test "in liters, the crossing is described in them, and the dot and the curves s
   tab.click("Charted tip: 1 inch")
   tab.type("Throttle", "50")
   expect tab.texts(css(".summary")) == ["734 L/min at 50 psi"]
-}
-
-fn drawing(tab: BrowserTab) -> List<List<(F64, F64)>> {
-  dot = (number(tab, ".crossing", "cx"), number(tab, ".crossing", "cy"))
-  [[dot], drawn(tab, ".gives"), drawn(tab, ".needs.fitted polyline")]
 }
 
 test "each mark on the flow axis is where that flow is plotted" {

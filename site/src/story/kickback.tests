@@ -1,10 +1,8 @@
 import test_tabs { BrowserTab, css, wait }
-import ../helpers {
-  aim_by_sliders, control, drawn, figures, number, open_page, report, tight_windows,
-}
+import ../helpers { aim_by_sliders, control, figures, open_page, report, tight_windows }
 import ../shapes {
   Place, Ray, commands, corners, expect_labels_to_fit, expect_recoil_to_be_readable, middle_of,
-  stream_ray, transformed,
+  recoil_arrow, span_of, stream_ray, transformed,
 }
 
 with test_tabs
@@ -36,12 +34,9 @@ test "each drawn arrow is opposite to its drawn stream" {
   for (label, outlet) in [("Bow swing", "bow"), ("Stern swing", "stern")] {
     for degrees in [-135, -20, 0, 100] {
       tab.type(control(label), "{degrees}")
-      line = drawn(tab, "#stage [data-outlet={outlet}] .core")
-      (start, end) = (line[0], line[line.size - 1])
-      arrow = "[data-outlet={outlet}] .recoil line"
-      pushed = (number(tab, arrow, "y2") - start.1).atan2(number(tab, arrow, "x2") - start.0)
-      thrown = (end.1 - start.1).atan2(end.0 - start.0)
-      expect (pushed - thrown).cos() < -0.9999
+      thrown = span_of(tab, "#stage [data-outlet={outlet}] .core")
+      pushed = Ray { from: thrown.from, to: recoil_arrow(tab, outlet).to }
+      expect pushed.degrees_off(thrown.degrees() + 180.0) < 0.8
     }
   }
 }
@@ -78,13 +73,11 @@ test "a barrel and its stream point where the slider says, and the arrowhead poi
       expect water.degrees_off(bearing) < 0.2 and gun.degrees_off(bearing) < 0.2
       expect gun.from.distance_to(water.from) < 0.1
 
-      arrow = "[data-outlet={outlet}] .recoil"
-      [x1, y1, x2, y2] = ["x1", "y1", "x2", "y2"].map(name => number(tab, "{arrow} line", name))
-        else panic("there are four")
-      head = arrowhead(tab, "{arrow} .head")
+      shaft = recoil_arrow(tab, outlet)
+      head = arrowhead(tab, "[data-outlet={outlet}] .recoil .head")
       expect head.degrees_off(bearing + 180.0) < 0.2
-      expect water.from.distance_to(Place { x: x1, y: y1 }) < 0.1
-      expect head.from.distance_to(Place { x: x2, y: y2 }) < 3.0
+      expect water.from.distance_to(shaft.from) < 0.1
+      expect head.from.distance_to(shaft.to) < 3.0
     }
   }
 }
@@ -96,9 +89,8 @@ test "each arrow is as long as its own stream's push" {
 
   // These are 1.57 × 2² × 88 psi × cos 30°, and 1.57 × 2² × 86.6 psi × cos 60°.
   for (outlet, pounds) in [("bow", 479), ("stern", 272)] {
-    arrow = "[data-outlet={outlet}] .recoil"
-    end = Place { x: number(tab, "{arrow} line", "x2"), y: number(tab, "{arrow} line", "y2") }
-    expect tab.texts(css(arrow)) == ["{pounds} lb"]
+    end = recoil_arrow(tab, outlet).to
+    expect tab.texts(css("[data-outlet={outlet}] .recoil")) == ["{pounds} lb"]
     expect (stream_ray(tab, outlet, 1).from.distance_to(end) / 0.22).round() == F64(pounds)
   }
 }

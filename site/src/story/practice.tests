@@ -1,11 +1,10 @@
-import test_tabs { BrowserTab, css, wait }
-import ../helpers {
-  aim_by_sliders, control, drawn, figures, open_page, pressures, report, scroll_to,
-}
+import test_tabs { BoundingBox, BrowserTab, css, wait }
+import ../helpers { aim_by_sliders, control, figures, open_page, pressures, report, scroll_to }
 import ../model/rig { Monitor, Tip }
 import ../model/space { Block, Point, foot }
-import ../pictures/sketch { Spot }
-import ../shapes { Place, Ray, splash_error, stream_ray, vane }
+import ../shapes {
+  Place, Ray, drawn, is_within, on_screen, span_of, splash_error, stream_end, stream_ray, vane,
+}
 
 with test_tabs
 
@@ -18,12 +17,11 @@ fn press_on(tab: BrowserTab, which: Drill) {
 
 // This goes by where the browser has laid out the target, and not by the model.
 fn is_drawn_on_target(tab: BrowserTab) -> Bool {
-  (x, y) = drawn(tab, "#stage [data-outlet=bow] .core").last() else panic("a stream has points")
-  (picture, target) = (tab.bounding_box(css(".aimable")), tab.bounding_box(css(".target")))
-  scale = min(picture.width / 1000.0, picture.height / 720.0)
-  left = picture.x + picture.width / 2.0 + (x - 500.0) * scale
-  top = picture.y + picture.height / 2.0 + (y - 360.0) * scale
-  target.x <= left <= target.x + target.width and target.y <= top <= target.y + target.height
+  end = on_screen(stream_end(tab, "bow"), tab.bounding_box(css(".aimable")))
+  is_within(
+    BoundingBox { x: end.x, y: end.y, width: 0.0, height: 0.0 },
+    tab.bounding_box(css(".target")),
+  )
 }
 
 test "a press on the target lays the stream on it" {
@@ -232,9 +230,8 @@ test "a hit on the part of the target that the stack hides is hidden too, and st
   tab = open_page("drills")
   choose(tab, 4)
   aim_by_sliders(tab, "Bow", -39, 60)
-  (x, _) = drawn(tab, "#stage [data-outlet=bow] .core").last() else panic("a stream has points")
   stack = drill.containers
-  expect x > projected(stack.fore, stack.starboard, stack.top).x
+  expect stream_end(tab, "bow").x > projected(stack.fore, stack.starboard, stack.top).x
   expect report(tab).starts_with("A hit") and is_drawn_on_target(tab) and is_in_front(tab)
 
   aim_by_sliders(tab, "Bow", -41, 60)
@@ -274,7 +271,8 @@ test "the stack hides just the water that's behind it, wherever a stream goes" {
       is_splash_behind = ends_behind_the_stack(tab)
       for point in flying.points {
         spot = perspective.project(point)
-        shows = in_front.any(((x, y)) => x.is_near(spot.x, 0.01) and y.is_near(spot.y, 0.01))
+        shows =
+          in_front.any(place => place.x.is_near(spot.x, 0.01) and place.y.is_near(spot.y, 0.01))
         if sight_meets_stack(point, point.up, top) {
           expect not shows and is_splash_behind
           hidden += 1
@@ -294,10 +292,8 @@ test "each barrel points along its stream, which ends in its splash" {
   for (label, outlet) in [("Bow", "bow"), ("Stern", "stern")] {
     for (swing, tilt) in [(-46, 8), (30, 60)] {
       aim_by_sliders(tab, label, swing, tilt)
-      ends = drawn(tab, "#stage [data-barrel={outlet}]").map(((x, y)) => Place { x, y })
-      water = stream_ray(tab, outlet, 1)
-      expect water.from == ends[0]
-        and water.degrees_off(Ray { from: ends[0], to: ends[1] }.degrees()) < 0.5
+      (water, gun) = (stream_ray(tab, outlet, 1), span_of(tab, "#stage [data-barrel={outlet}]"))
+      expect water.from == gun.from and water.degrees_off(gun.degrees()) < 0.5
       expect splash_error(tab) < 0.01
     }
 
@@ -343,8 +339,8 @@ fn expect_corners(tab: BrowserTab, selector: Str, corners: [(i16, i16, i16)]) {
   spots = corners.map(((ahead, across, up)) => projected(ahead, across, up))
   found = drawn(tab, selector)
   expect found.size == spots.size
-  for i, (x, y) in found {
-    expect x.is_near(spots[i].x, 0.01) and y.is_near(spots[i].y, 0.01)
+  for i, place in found {
+    expect place.x.is_near(spots[i].x, 0.01) and place.y.is_near(spots[i].y, 0.01)
   }
 
   // Nothing around the shape has moved or stretched it.
@@ -360,26 +356,25 @@ fn expect_drawn_at(tab: BrowserTab, selector: Str, block: Block) {
   ])
 }
 
-fn projected(ahead: i16, starboard: i16, up: i16) -> Spot {
-  perspective.project(perspective.at(F64(ahead), F64(starboard), F64(up)))
+fn projected(ahead: i16, starboard: i16, up: i16) -> Place {
+  spot = perspective.project(perspective.at(F64(ahead), F64(starboard), F64(up)))
+  Place { x: spot.x, y: spot.y }
 }
 
 // The browser has laid a shape out in the smallest box that holds these spots.
-fn expect_to_span(tab: BrowserTab, selector: Str, spots: [Spot]) {
+fn expect_to_span(tab: BrowserTab, selector: Str, spots: [Place]) {
   (picture, shown) = (tab.bounding_box(css(".aimable")), tab.bounding_box(css(selector)))
-  scale = min(picture.width / 1000.0, picture.height / 720.0)
-  [left, .., right] = spots.map(spot => spot.x).sorted() else panic("it has corners")
-  [top, .., bottom] = spots.map(spot => spot.y).sorted() else panic("it has corners")
-  expect shown.x.is_near(picture.x + picture.width / 2.0 + (left - 500.0) * scale, 0.5)
-  expect shown.y.is_near(picture.y + picture.height / 2.0 + (top - 360.0) * scale, 0.5)
-  expect shown.width.is_near((right - left) * scale, 0.5)
-  expect shown.height.is_near((bottom - top) * scale, 0.5)
+  places = spots.map(spot => on_screen(spot, picture))
+  [left, .., right] = places.map(place => place.x).sorted() else panic("it has corners")
+  [top, .., bottom] = places.map(place => place.y).sorted() else panic("it has corners")
+  expect shown.x.is_near(left, 0.5) and shown.width.is_near(right - left, 0.5)
+  expect shown.y.is_near(top, 0.5) and shown.height.is_near(bottom - top, 0.5)
 }
 
 test "a stream's shadow runs over the sea to where it comes down" {
   tab = open_page("drills")
   (water, shadow) = (drawn(tab, "#stage .core"), drawn(tab, ".shadow:not([points=''])"))
-  expect shadow[0].0 == water[0].0 and shadow[0].1 > water[0].1 and shadow.last() == water.last()
+  expect shadow[0].x == water[0].x and shadow[0].y > water[0].y and shadow.last() == water.last()
 }
 
 test "leaving a drill in the middle of a hold passes nothing" {
@@ -480,8 +475,8 @@ test "the stern's stream can be dragged without disturbing the bow's" {
   choose(tab, 5)
   tab.type(control("Bow swing"), "0")
   tab.click(control("Stern valve"))
-  (x, y) = drawn(tab, "#stage [data-outlet=stern] .core").last() else panic("a stream has points")
-  tab.point_at(css(".aimable"), x, y)
+  end = stream_end(tab, "stern")
+  tab.point_at(css(".aimable"), end.x, end.y)
   tab.pointer_down()
   target = perspective.project(Drill.hold_steady.target().center())
   tab.point_at(css(".aimable"), target.x, target.y)
@@ -663,12 +658,12 @@ test "the stage gives a drill's wind in words and by an arrow, and the smoke lea
   ] {
     choose(tab, number)
     expect tab.texts(css(".vane")) == [words] and tab.name_of(css(".aimable")).ends_with(words)
-    expect vane(tab).degrees_off((to.y - from.y).atan2(to.x - from.x).to_degrees()) < 0.5
+    expect vane(tab).degrees_off(Ray { from, to }.degrees()) < 0.5
     expect to.x < from.x and smoke_lean(tab) < -0.25
   }
 }
 
-// The ticket's distances come from a finely stepped flight. It allows three feet, and this one.
+// `feet` was worked out by a separate flight in much finer steps, so the page may be a foot off it.
 fn expect_miss(tab: BrowserTab, feet: Int, remedy: Str) {
   expect [feet - 1, feet, feet + 1]
     .map(shown => "Missed by {shown} feet. {remedy}")

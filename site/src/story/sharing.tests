@@ -1,6 +1,8 @@
 import test_tabs { becomes_true, css }
-import ../helpers { control, drawn, expect_figures_to_fit, figures, open_page, pressures }
-import ../shapes { Place, Ray, corners, middle_of, splash_error, stream_ray, transformed }
+import ../helpers { control, expect_figures_to_fit, figures, open_page, pressures }
+import ../shapes {
+  Place, Ray, corners, middle_of, splash_error, stream_end, stream_ray, transformed,
+}
 
 with test_tabs
 
@@ -14,7 +16,7 @@ test "opening the stern raises the pump's flow, and weakens the bow" {
 
   // The exact reaches are 137.8 and 122.7 feet.
   expect tab.texts(css(".tag")) == ["138 ft", "123 ft"]
-  expect drawn(tab, "#stage [data-outlet=stern] .core").last()?.0.round() == -24.0 - 123.0
+  expect stream_end(tab, "stern").x.round() == -24.0 - 123.0
   expect helpers.finding(tab)
     == "With the stern open, the pump moves 1,152 gpm more. But the bow loses 517 gpm, and 72 feet of reach."
 }

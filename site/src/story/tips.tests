@@ -1,8 +1,8 @@
 import test_tabs { css, wait }
-import ../helpers { drawn, figures, jump_to, number, open_page, pressures, scroll_to }
+import ../helpers { figures, jump_to, open_page, pressures, scroll_to }
 import ../model/metering { FlowUnit }
 import ../model/rig { Tip }
-import ../shapes { Place, crosses_a_label, expect_labels_to_fit }
+import ../shapes { Place, crosses_a_label, drawn, expect_labels_to_fit, number, span_of }
 
 with test_tabs
 
@@ -16,8 +16,8 @@ test "the widest tip gives more water and less reach, and is drawn that way" {
     "The 4-inch tip delivers 1,109 gpm more than the 2-inch, and lands 101 feet short of it."
   )
 
-  line = drawn(tab, "#stage .core")
-  expect line[0] == (24.0, -14.0) and line[line.size - 1].0.round() == 24.0 + 109.0
+  water = span_of(tab, "#stage .core")
+  expect water.from == Place { x: 24.0, y: -14.0 } and water.to.x.round() == 24.0 + 109.0
   lane = number(tab, ".fitted line", "x2") - number(tab, ".fitted line", "x1")
   expect (lane / 3.2).round() == 109.0
 }
@@ -65,7 +65,7 @@ test "no lane's guide line crosses any label, on a wide screen or a phone" {
   wait(2s)
   for lane in 1..=7 {
     guide = ".lane:nth-of-type({lane}) .arc"
-    expect not crosses_a_label(tab, guide, drawn(tab, guide).map(((x, y)) => Place { x, y }))
+    expect not crosses_a_label(tab, guide, drawn(tab, guide))
   }
 }
 

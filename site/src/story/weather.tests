@@ -1,9 +1,10 @@
 import test_tabs { BoundingBox, BrowserTab, css }
 import ../helpers {
-  aim_by_sliders, control, drawn, expect_figures_to_fit, figures, number, open_page, report,
-  tight_windows,
+  aim_by_sliders, control, expect_figures_to_fit, figures, open_page, report, tight_windows,
 }
-import ../shapes { Place, Ray, expect_recoil_to_be_readable, stream_ray, vane }
+import ../shapes {
+  Ray, expect_recoil_to_be_readable, is_within, recoil_arrow, span_of, stream_ray, vane,
+}
 
 with test_tabs
 
@@ -12,19 +13,17 @@ fn set_wind(tab: BrowserTab, knots: Int, from: Str) {
   tab.click(control("Wind from {from}"))
 }
 
-fn line_of(tab: BrowserTab, selector: Str) -> List<Place> {
-  drawn(tab, selector).map(((x, y)) => Place { x, y })
-}
-
-fn span_of(tab: BrowserTab, selector: Str) -> Ray {
-  [from, .., to] = line_of(tab, selector) else panic("a line has two ends")
-  Ray { from, to }
-}
-
-fn recoil_arrow(tab: BrowserTab) -> Ray {
-  [x1, y1, x2, y2] = ["x1", "y1", "x2", "y2"].map(name => number(tab, ".recoil line", name))
-    else panic("there are four")
-  Ray { from: Place { x: x1, y: y1 }, to: Place { x: x2, y: y2 } }
+// The distances were worked out by a separate flight in much finer steps, so the page may be a foot
+// off them.
+fn expect_distances(tab: BrowserTab, reach: Int, blown: Int) {
+  for (figure, label, expected) in [
+    (figures(tab)[2], "Reach", reach),
+    (figures(tab)[3], "Blown", blown),
+  ] {
+    shown = figure.strip_prefix("{label} ")?.strip_suffix(" ft")?.replace("−", "-").to_int()
+      else panic("the figure has another form")
+    expect (shown - expected).abs() <= 1
+  }
 }
 
 test "the chapter comes just before the drills" {
@@ -45,14 +44,15 @@ test "as it starts, the stream bends to starboard, and the recoil points dead as
   expect curved.from == dashed.from and dashed.degrees() == 0.0
   expect ((curved.to.x - curved.from.x) / foot).is_near(208.0, 1.0)
   expect ((curved.to.y - curved.from.y) / foot).is_near(47.0, 1.0)
-  expect stream_ray(tab, "bow", 1).degrees() == 0.0 and recoil_arrow(tab).degrees_off(180.0) == 0.0
+  expect stream_ray(tab, "bow", 1).degrees() == 0.0
+    and recoil_arrow(tab, "bow").degrees_off(180.0) == 0.0
   expect tab.texts(css(".still-air")) == ["Still air"] and tab.texts(css(".recoil")) == ["772 lb"]
 }
 
 test "the arrow and the stream go the way that the wind blows, and the recoil takes no notice" {
   tab = open_page("wind")
   tab.type(control("Bow swing"), "-45")
-  before = recoil_arrow(tab)
+  before = recoil_arrow(tab, "bow")
   for (from, degrees) in [("ahead", 180.0), ("astern", 0.0), ("starboard", -90.0), ("port", 90.0)] {
     set_wind(tab, 20, from)
     expect tab.texts(css(".vane")) == ["20 knots from {from}"]
@@ -60,8 +60,8 @@ test "the arrow and the stream go the way that the wind blows, and the recoil ta
 
     ends = Ray { from: span_of(tab, ".still-air polyline").to, to: span_of(tab, "#stage .core").to }
     expect ends.degrees_off(degrees) < 25.0
-    expect recoil_arrow(tab).degrees_off(135.0) < 0.2
-    expect recoil_arrow(tab).length().is_near(before.length(), 0.01)
+    expect recoil_arrow(tab, "bow").degrees_off(135.0) < 0.2
+    expect recoil_arrow(tab, "bow").length().is_near(before.length(), 0.01)
   }
 
   tab.type(control("Wind speed"), "0")
@@ -91,13 +91,6 @@ test "a drag points the barrel at the pointer, however the picture zooms" {
   expect span_of(tab, ".still-air polyline").degrees_off(90.0) < 0.1
 }
 
-fn is_within(inner: BoundingBox, outer: BoundingBox) -> Bool {
-  outer.x <= inner.x
-    and inner.x + inner.width <= outer.x + outer.width
-    and outer.y <= inner.y
-    and inner.y + inner.height <= outer.y + outer.height
-}
-
 test "both streams and their labels are wholly in view, in a window of any shape" {
   set_time_limit(120s)
   (width, height) = each((360, 740), (320, 640), (740, 360), (1100, 530), (1280, 800))
@@ -125,18 +118,6 @@ test "both streams and their labels are wholly in view, in a window of any shape
     }
 
     expect tab.bounding_box(css(".still-air text")).height >= 10.0
-  }
-}
-
-// The ticket's distances come from a finely stepped flight. It allows three feet, and this one.
-fn expect_distances(tab: BrowserTab, reach: Int, blown: Int) {
-  for (figure, label, expected) in [
-    (figures(tab)[2], "Reach", reach),
-    (figures(tab)[3], "Blown", blown),
-  ] {
-    shown = figure.strip_prefix("{label} ")?.strip_suffix(" ft")?.replace("−", "-").to_int()
-      else panic("the figure has another form")
-    expect (shown - expected).abs() <= 1
   }
 }
 
@@ -178,7 +159,7 @@ test "a thin lob into a strong wind comes down astern of the boat" {
   expect_distances(tab, -102, 166)
   expect figures(tab)[2].starts_with("Reach −")
   expect tab.bounding_box(css(".landing")).x < tab.bounding_box(css("#stage .deck")).x - 50.0
-  expect recoil_arrow(tab).degrees_off(180.0) == 0.0
+  expect recoil_arrow(tab, "bow").degrees_off(180.0) == 0.0
 }
 
 test "the still-air stream's label keeps clear of the other words, at the very edge of its room" {
