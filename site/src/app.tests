@@ -1,5 +1,5 @@
 import test_tabs { css, open_tab, wait }
-import ./helpers { aim_by_sliders, control, open_page, scroll_to }
+import ./helpers { aim_by_sliders, control, figures, open_page, scroll_to }
 
 with test_tabs
 
@@ -77,11 +77,44 @@ test "a link to a chapter opens the page there" {
   expect tab.is_visible("Push on the boat")
 }
 
+test "each experiment keeps its own settings, but a new tip retells the chapters before it" {
+  tab = open_page("tips")
+  tab.click("Tip: 4 inch")
+  expect tab.texts(css("#chapter-nozzle strong")) == ["28 psi", "44 miles an hour"]
+  for chapter in ["curves", "wind", "sharing"] {
+    scroll_to(tab, chapter)
+    expect figures(tab).has("Pump flow 1,415 gpm")
+  }
+
+  tab.click(control("Stern valve"))
+  for (chapter, figure) in [
+    ("recoil", "Push on the boat 772 lb"),
+    ("sharing", "Pump flow 2,219 gpm"),
+    ("tips", "Pump flow 2,524 gpm"),
+  ] {
+    scroll_to(tab, chapter)
+    expect figures(tab).has(figure)
+  }
+}
+
 test "the pocket card lists every tip" {
   tab = open_page()
   rows = tab.texts(css("footer tbody tr"))
   expect rows.size == 7
   expect rows[2] == "2\u{2033} 1,415 142 210 891" and rows[6] == "4\u{2033} 2,524 28 109 710"
+}
+
+test "the pocket card sorts by reach and by recoil, as numbers" {
+  tab = open_page()
+  for (heading, bores) in [
+    ("Reach, ft", ["4", "3½", "1", "3", "1½", "2½", "2"]),
+    ("Recoil, lb", ["1", "1½", "4", "3½", "2", "3", "2½"]),
+  ] {
+    tab.click(heading)
+    expect tab.texts(css("footer tbody tr > :first-child")) == bores.map(bore => "{bore}\u{2033}")
+  }
+
+  expect tab.texts(css("footer tbody tr:last-child > :last-child")) == ["1,005"]
 }
 
 test "the summary says that the biggest tip has the least reach only of still air" {

@@ -11,6 +11,13 @@ const at_rest = "translate(480 380) rotate(0)"
 
 fn boat(tab: BrowserTab) -> Text { tab.attribute(css(".boat"), "transform") else "" }
 
+// In whole degrees to starboard.
+fn heading(tab: BrowserTab) -> F64 {
+  [from, to] =
+    [0.0, 1.0].map(x => transformed(tab, ".boat", Place { x, y: 0.0 })) else panic("there are two")
+  Ray { from, to }.degrees().round()
+}
+
 test "the figures say how hard a stream pushes and turns the boat" {
   tab = open_page("recoil")
   tab.type(control("Bow swing"), "90")
@@ -26,6 +33,21 @@ test "the figures say how hard a stream pushes and turns the boat" {
   tab.click(control("Bow valve"))
   expect figures(tab) == ["Push on the boat 0 lb", "Turn 0 lb·ft"]
     and tab.count(css(".recoil")) == 0
+}
+
+test "the forecast says whether she slides, swings, does neither, or has no recoil at all" {
+  tab = open_page("recoil")
+  start = "With nobody at the helm for 15 seconds, she"
+  tab.type(control("Bow swing"), "0")
+  expect report(tab) == "{start} slides 13 feet and holds her heading."
+  tab.click(control("Stern valve"))
+  tab.type(control("Stern swing"), "0")
+  expect report(tab) == "{start} stays put and holds her heading."
+  tab.type(control("Bow swing"), "-90")
+  tab.type(control("Stern swing"), "90")
+  expect report(tab) == "{start} stays put and swings 44° to starboard."
+  for valve in ["Bow valve", "Stern valve"] { tab.click(control(valve)) }
+  expect report(tab) == "With no stream there’s no recoil, and she lies still."
 }
 
 test "each drawn arrow is opposite to its drawn stream" {
@@ -164,6 +186,23 @@ test "a boat that's let go ends up in her outline, and can be brought back" {
   expect outline.starts_with(boat(tab))
   tab.click("Bring her back")
   expect boat(tab) == at_rest
+}
+
+test "once she's let go, a slider sets her off again, and a press in the picture brings her back" {
+  tab = open_page("recoil")
+  tab.set_frame_rate(2)
+  tab.click("Let her go")
+  wait(5s)
+  expect heading(tab) == 31.0
+
+  tab.type(control("Bow swing"), "90")
+  expect boat(tab) == at_rest
+  wait(5s)
+  expect heading(tab) == -36.0 and tab.is_visible("Bring her back")
+
+  tab.point_at(css(".aimable"), 700.0, 500.0)
+  tab.pointer_down()
+  expect boat(tab) == at_rest and tab.is_visible("Let her go")
 }
 
 test "she can be let go from the keyboard, straight after aiming" {

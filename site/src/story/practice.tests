@@ -1,6 +1,7 @@
 // Aiming, and putting a fire out. The chapter's other page tests are in practice/.
 import test_tabs { BrowserTab, css, wait }
 import ../helpers { aim_by_sliders, control, figures, open_page, pressures, report }
+import ../model/metering { FlowUnit }
 import ../shapes { stream_end }
 import ./practice/steps { choose, is_drawn_on_target, is_in_front, press_on }
 
@@ -134,6 +135,41 @@ test "all seven drills can be passed, and then played again" {
 
   choose(tab, 1)
   expect tab.count(css(".fire-burning")) == 1 and tab.count(css("[role=tab] .done")) == 7
+}
+
+test "the next drill goes round, and skips those that are passed, until a reload forgets them" {
+  tab = open_page("drills")
+  choose(tab, 7)
+  tab.click(control("Bow tip: 2½ inch"))
+  aim_by_sliders(tab, "Bow", -36, 20)
+  move_on(tab)
+  expect tab.texts(css(".order b")) == ["First water."]
+
+  choose(tab, 2)
+  tab.click(control("Bow tip: 2 inch"))
+  wait(2100ms)
+  choose(tab, 1)
+  aim_by_sliders(tab, "Bow", -46, 8)
+  move_on(tab)
+  expect tab.texts(css(".order b")) == ["The big one."]
+  expect tab.texts(css("[role=tab] .done"))
+    == ["Passed Drill 1", "Passed Drill 2", "Passed Drill 7"]
+
+  tab.reload()
+  expect tab.count(css("[role=tab] .done")) == 0 and tab.texts(css(".order b")) == ["First water."]
+}
+
+test "two lobs that both hit are added up, in either unit, and put the fire out" {
+  (unit, flow) = each((FlowUnit.gallons, "2,219 gpm"), (FlowUnit.liters, "8,398 L/min"))
+  tab = open_page("drills", unit: unit)
+  choose(tab, 5)
+  tab.click(control("Stern valve"))
+  aim_by_sliders(tab, "Bow", -69, 71)
+  aim_by_sliders(tab, "Stern", -133, 65)
+  expect report(tab) == "A hit, with {flow}. Hold it there!"
+  expect tab.texts(css(".report small")) == ["Recoil: 402 lb of push, 0 lb·ft of turn"]
+  wait(2100ms)
+  expect report(tab).starts_with("Fire out.")
 }
 
 test "the stern's stream can be dragged without disturbing the bow's" {

@@ -50,6 +50,16 @@ test "the answer speaks to the latest guess, or to none" {
   expect tab.is_visible("You called it. {answer}")
 }
 
+test "a guess is acknowledged, and fits no tip" {
+  tab = open_page("guess")
+  expect tab.texts(css("section.current .hint")) == ["Nobody’s keeping score."]
+  tab.click("Your guess: 1 inch")
+  expect tab.texts(css("section.current .hint"))
+    == ["The 1-inch it is. Scroll on, and see if you’re right."]
+  scroll_to(tab, "answer")
+  expect figures(tab) == ["Pump flow 1,415 gpm", "Reach 210 ft"]
+}
+
 test "the 2½-inch tip's guide line doesn't run through the 1½-inch tip's reach" {
   tab = open_page("answer")
   wait(2s)
