@@ -1,180 +1,36 @@
-// The boat from above, with her bow to the right, and the forces on her.
-import ../model/recoil { Pose, from_thousandths }
+// The parts that the recoil's picture and the wind's share. Both look straight down on the boat,
+// with her bow to the right.
+import ../model/recoil { from_thousandths }
 import ../model/rig { Outlet, Rig }
-import ../model/space { Point, feet, from_feet }
+import ../model/space { Point, feet }
 import ../model/stream { Stream }
-import ./aimable { Aimable, Drag, Line }
-import ./captions { Arrow, Patch }
-import ./plume { Plume }
+import ./captions { Arrow }
 import ./sketch { Spot }
-
-const zoom = 4.6
-const middle = Spot { x: 480.0, y: 380.0 }
 
 pub fn from_above(point: Point, scale: F64) -> Spot {
   Spot { x: feet(point.ahead), y: feet(point.starboard) } * scale
 }
 
-pub fn place_under(spot: Spot) -> Point {
-  offset = (spot - middle) / zoom
-  Point { ahead: from_feet(offset.x), starboard: from_feet(offset.y) }
-}
-
-fn center_of(pose: Pose) -> Spot { middle + Spot { x: pose.ahead, y: pose.starboard } * zoom }
-
-// Her arrows as they're drawn, before the picture pans.
-fn arrows_at(pose: Pose, streams: [Stream]) -> List<Arrow> {
-  streams.map(flying => arrow_of(flying, zoom).turned(pose.radians).moved(center_of(pose)))
-}
-
-// Once she's adrift, the picture pans up or down by as much as keeps her arrows in view.
-fn pan_for(pose: Pose, streams: [Stream]) -> Spot {
-  margin = captions.head_length + 8.0
-  var down = 0.0
-  for arrow in arrows_at(pose, streams) {
-    down += max(sketch.headroom + margin - down - arrow.head.y, 0.0)
-    down -= max(arrow.head.y + down + margin - sketch.height, 0.0)
-  }
-
-  Spot { y: down }
-}
-
-const port_label = middle + Spot { y: -200.0 }
-const starboard_label = middle + Spot { y: 320.0 }
-
-// The sides' names and the key, which stay put as the picture pans.
-const labels: List<Patch> = [
-  Patch { middle: port_label + Spot { y: -10.0 }, half: Spot { x: 62.0, y: 20.0 } },
-  Patch { middle: starboard_label + Spot { y: -10.0 }, half: Spot { x: 130.0, y: 20.0 } },
-  Patch { middle: Spot { x: 110.0, y: 628.0 }, half: Spot { x: 80.0, y: 22.0 } },
-  Patch { middle: Spot { x: 190.0, y: 674.0 }, half: Spot { x: 160.0, y: 22.0 } },
-]
-
-// Where each arrow's figure goes in the picture. It avoids the water, where it would be hard to
-// read, and the turn's arrow, whose figure it would seem to be.
-fn figures_at(pose: Pose, streams: [Stream]) -> List<Spot> {
-  var marks = List<(Spot, F64)>()
-  for flying in streams {
-    for i in 0..flying.points.size by 8 { marks.push((from_above(flying.points[i], zoom), 3.0)) }
-  }
-
-  if arrowed_turn(streams) is some(turn) {
-    for tenth in 0..10 { marks.push((along_arc(turn * F64(tenth) / 10.0), 12.0)) }
-    marks.push((along_arc(turn), 40.0))
-  }
-
-  pan = pan_for(pose, streams)
-  busy = marks.map(((spot, radius)) => Patch {
-    middle: pan + center_of(pose) + spot.turned(pose.radians),
-    half: Spot { x: radius, y: radius },
-  })
-
-  captions.place(arrows_at(pose, streams).map(arrow => arrow.moved(pan)), labels, busy: busy)
-}
-
-fn placement(pose: Pose) -> Text {
-  "translate({center_of(pose).x} {center_of(pose).y}) rotate({pose.radians.to_degrees()})"
-}
-
-// A smaller turn, in pound-feet, has no arrow.
-const least_turn = 1_000.0
-
-fn arrowed_turn(streams: [Stream]) -> F64? {
-  turn = from_thousandths(recoil.shove(streams).turn)
-  if turn.abs() >= least_turn { turn } else { none }
-}
-
-// The boat is drawn at `pose`, and her outline at `ghost`.
-pub view Overhead(
-  rig: Rig,
-  streams: [Stream],
-  pose: Pose,
-  ghost: Pose,
-  ghost_label: Text?,
-  on.aim: Drag,
-) {
-  live turn = arrowed_turn(streams)
-  live pan = pan_for(pose, streams)
-  live lines = streams.map(flying => Line {
-    outlet: flying.jet.outlet,
-    spots: flying.points.map(
-      point => @pan + center_of(pose) + from_above(point, zoom).turned(pose.radians)
-    ),
-  })
-
-  <Aimable
-    label="The fireboat from above, with an arrow for each stream’s recoil"
-    lines={@lines}
-    has_labels={true}
-    on.aim={on.aim(value)}
-  >
-    <Water pan={@pan}/>
-    <g transform="translate(0 {@pan.y})">
-      <path class="ghost" transform="{placement(ghost)} scale({zoom})" d={hull}/>
-      <g class="boat" transform={placement(pose)}>
-        <Deck rig={rig} scale={zoom}/>
-        for flying in streams key flying.jet.outlet {
-          <Plume
-            data-outlet={flying.jet.outlet.name}
-            line={flying.points.map(point => from_above(point, zoom))}
-            tip={flying.jet.tip}
-            foot={zoom}
-          />
-        }
-        if @turn is some(turn) { <TurnArrow turn={turn}/> }
-
-        // These come last, so that nothing is painted over a figure.
-        figures = figures_at(pose, streams)
-        for i, flying in streams key flying.jet.outlet {
-          <g data-outlet={flying.jet.outlet.name}>
-            <RecoilArrow
-              of={arrow_of(flying, zoom)}
-              figure_at={(figures[i] - @pan - center_of(pose)).turned(-pose.radians)}
-              heading={pose.radians}
-            />
-          </g>
-        }
-      </g>
-    </g>
-    if @turn is not none {
-      <KeyEntry y={628} label="Turn">
-        <g class="turn-sample">
-          <line x1="-22" x2="4"/><ArrowHead at={Spot { x: 4.0 }} way={Spot { x: 1.0 }}/>
-        </g>
-      </KeyEntry>
-    }
-    if ghost_label is some(label) and sticks_out(ghost, pose) {
-      <KeyEntry y={674} label={label}>
-        <path class="ghost-sample" transform="scale(0.75 1.1)" d={hull}/>
-      </KeyEntry>
-    }
-  </Aimable>
-}
-
-// The deck's red edge hides an outline whose stern and bow are both within a foot of hers.
-fn sticks_out(ghost: Pose, pose: Pose) -> Bool {
-  [-35.0, 37.0].any(ahead => {
-    end = Spot { x: ahead * zoom }
-    gap = center_of(ghost) + end.turned(ghost.radians) - center_of(pose) - end.turned(pose.radians)
-    gap.length() > zoom
-  })
-}
-
-// The children are a sample of the mark that's named.
-view KeyEntry(y: Int, label: Str, children: view()) {
-  <g class="key" transform="translate(60 {y})">children() <text x="42">{label}</text></g>
-}
-
-view Water(pan: Spot) {
+// The sea, with `count` rings around a spot to show the scale. They're `feet_apart` feet apart.
+pub view Water(around: Spot, scale: F64, feet_apart: Int, count: Int) {
   <rect class="water" x="-2000" y="-2000" width="5000" height="5000"/>
-  for radius in 25..=150 by 25 {
-    <circle class="ring" cx={middle.x} cy={middle.y + pan.y} r={F64(radius) * zoom}/>
+  for ring in 1..=count {
+    <circle class="ring" cx={around.x} cy={around.y} r={F64(ring * feet_apart) * scale}/>
   }
-  <text class="side" x={port_label.x} y={port_label.y}>"PORT"</text>
-  <text class="side" x={starboard_label.x} y={starboard_label.y}>"STARBOARD"</text>
 }
 
-const hull = "M-33-9H10Q28-9 37 0Q28 9 10 9H-33Q-35.5 9-35.5 0T-33-9Z"
+// Each name is centered on its spot, or else ends there.
+pub view SideNames(port: Spot, starboard: Spot, is_flush_right: Bool = false) {
+  for (name, spot) in [("PORT", port), ("STARBOARD", starboard)] key name {
+    <text class="side" class.flush-right={is_flush_right} x={spot.x} y={spot.y}>{name}</text>
+  }
+}
+
+// Words with a dark edge, so that they can be read over spray or an arrow.
+pub view Caption(children: view(), ...text) {<text class="caption" ...>children()</text>}
+
+// In feet, from her middle.
+pub const hull = "M-33-9H10Q28-9 37 0Q28 9 10 9H-33Q-35.5 9-35.5 0T-33-9Z"
 
 pub view Deck(rig: Rig, scale: F64) {
   <g transform="scale({scale})">
@@ -205,31 +61,19 @@ pub fn arrow_of(flying: Stream, scale: F64) -> Arrow {
 // The figure stays upright, whatever the boat's heading in radians.
 pub view RecoilArrow(of: Arrow, figure_at: Spot, heading: F64 = 0.0) {
   <g class="recoil">
-    <line x1={of.tail.x} y1={of.tail.y} x2={of.head.x} y2={of.head.y}/>
-    <ArrowHead at={of.head} way={of.head - of.tail}/>
-    <text transform="translate({figure_at.x} {figure_at.y}) rotate({-heading.to_degrees()})">
+    <StraightArrow tail={of.tail} head={of.head}/>
+    <Caption transform="translate({figure_at.x} {figure_at.y}) rotate({-heading.to_degrees()})">
       {of.figure}
-    </text>
+    </Caption>
   </g>
 }
 
-// The turn's arrow is an arc off the bow, whose length goes by the turning moment.
-fn along_arc(turn: F64) -> Spot { Spot { x: 50.0 * zoom }.turned(turn / 30_000.0) }
-
-view TurnArrow(turn: F64) {
-  live start = along_arc(0.0)
-  live end = along_arc(turn)
-
-  <g class="turn">
-    <path
-      class="arc"
-      d="M{@start.x} 0A{@start.x} {@start.x} 0 0 {Int(turn > 0.0)} {@end.x} {@end.y}"
-    />
-    <ArrowHead at={@end} way={Spot { x: -@end.y, y: @end.x } * turn}/>
-  </g>
+pub view StraightArrow(tail: Spot, head: Spot) {
+  <line x1={tail.x} y1={tail.y} x2={head.x} y2={head.y}/>
+  <ArrowHead at={head} way={head - tail}/>
 }
 
-view ArrowHead(at: Spot, way: Spot) {
+pub view ArrowHead(at: Spot, way: Spot) {
   <path
     class="head"
     transform="translate({at.x} {at.y}) rotate({way.degrees()})"

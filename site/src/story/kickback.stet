@@ -5,7 +5,7 @@ import ../model/recoil { Pose }
 import ../model/rig { Monitor, Rig }
 import ../model/stream
 import ../pictures/aimable { Drag }
-import ../pictures/overhead { Overhead }
+import ../pictures/recoil_view { RecoilView }
 import ./controls { MonitorControls }
 import ./reading { Section }
 import ./stage { Figure, Figures, Instruments }
@@ -36,7 +36,7 @@ task drift {
 fn swing(drag: Drag) {
   @is_cast_off = false
   @setup.monitor(drag.outlet).swing =
-    aiming.swing_toward(drag.outlet, overhead.place_under(drag.to))
+    aiming.swing_toward(drag.outlet, recoil_view.place_under(drag.to))
 }
 
 fn cast_off_or_return() {
@@ -63,7 +63,7 @@ pub view Lesson() {
 }
 
 pub view Scene() {
-  <Overhead
+  <RecoilView
     rig={@setup}
     streams={@streams}
     pose={if @is_cast_off { @shove.drift(@seconds_adrift) } else { Pose {} }}

@@ -5,7 +5,7 @@ import ../model/rig { Rig }
 import ../model/wind { Wind }
 import ../model/windage
 import ../pictures/aimable { Drag }
-import ../pictures/drift_chart { DriftChart }
+import ../pictures/wind_view { WindView }
 import ./controls { AimSliders, TipPicker, WindControls }
 import ./reading { Section }
 import ./stage { Figure, Figures, Instruments, PumpFlow }
@@ -17,7 +17,7 @@ live bent = windage.stream_in(@blowing, @setup.bow)
 live still = windage.stream_in(Wind {}, @setup.bow)
 
 fn swing(drag: Drag) {
-  @setup.bow.swing = aiming.swing_toward(:bow, drift_chart.place_toward(drag.to))
+  @setup.bow.swing = aiming.swing_toward(:bow, wind_view.place_toward(drag.to))
 }
 
 pub view Lesson() {
@@ -37,7 +37,7 @@ pub view Lesson() {
 }
 
 pub view Scene() {
-  <DriftChart rig={@setup} bent={@bent} still={@still} on.aim={swing(value)}/>
+  <WindView rig={@setup} bent={@bent} still={@still} on.aim={swing(value)}/>
   <Figures>
     <PumpFlow rig={@setup}/>
     <Figure label="Push" amount={recoil.shove([@bent]).pounds()} unit="lb"/>

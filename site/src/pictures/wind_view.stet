@@ -1,4 +1,4 @@
-// The bow's stream from above, as the wind bends it, and as it would be in still air.
+// The wind's picture: the bow's stream from above, as it's bent, and as it would be in still air.
 import ../model/jet
 import ../model/rig { Rig }
 import ../model/space { Point, feet, from_feet }
@@ -6,7 +6,7 @@ import ../model/stream { Stream }
 import ../model/wind { Wind }
 import ./aimable { Aimable, Drag, Line }
 import ./captions { Patch }
-import ./overhead { Deck, RecoilArrow, arrow_of, from_above }
+import ./overhead { Caption, Deck, RecoilArrow, SideNames, Water, arrow_of, from_above }
 import ./plume { Plume }
 import ./sketch { Spot, points }
 import ./wind_vane { WindVane }
@@ -38,7 +38,7 @@ pub fn place_toward(spot: Spot) -> Point {
   Point { ahead: jet.origin(:bow).ahead + from_feet(offset.x), starboard: from_feet(offset.y) }
 }
 
-pub view DriftChart(rig: Rig, bent: Stream, still: Stream, on.aim: Drag) {
+pub view WindView(rig: Rig, bent: Stream, still: Stream, on.aim: Drag) {
   live zoom = zoom_to_fit(bent.points + still.points)
   live middle = monitor - from_above(jet.origin(:bow), @zoom)
   live line = bent.points.map(point => from_above(point, @zoom))
@@ -54,7 +54,12 @@ pub view DriftChart(rig: Rig, bent: Stream, still: Stream, on.aim: Drag) {
     has_labels={true}
     on.aim={on.aim(value)}
   >
-    <Water zoom={@zoom}/>
+    <Water around={monitor} scale={@zoom} feet_apart={50} count={8}/>
+    <SideNames
+      port={Spot { x: 930.0, y: 150.0 }}
+      starboard={Spot { x: 930.0, y: 692.0 }}
+      is_flush_right={true}
+    />
     if not bent.wind.is_still() { <Gusts wind={bent.wind} way={@downwind}/> }
     <g transform="translate({@middle.x} {@middle.y})">
       <Deck rig={rig} scale={@zoom}/>
@@ -67,16 +72,6 @@ pub view DriftChart(rig: Rig, bent: Stream, still: Stream, on.aim: Drag) {
     </g>
     <WindVane wind={bent.wind} way={@downwind}/>
   </Aimable>
-}
-
-// The rings are 50 feet apart, and show how far the picture has zoomed out.
-view Water(zoom: F64) {
-  <rect class="water" x="-2000" y="-2000" width="5000" height="5000"/>
-  for radius in 50..=400 by 50 {
-    <circle class="ring" cx={monitor.x} cy={monitor.y} r={F64(radius) * zoom}/>
-  }
-  <text class="side" x="930" y="150">"PORT"</text>
-  <text class="side" x="930" y="692">"STARBOARD"</text>
 }
 
 // Faint arrows over the water, which are longer the harder it blows.
@@ -110,6 +105,6 @@ view StillAir(of: Stream, zoom: F64, label: Spot) {
   <g class="still-air">
     <polyline points={points([tip, end])}/>
     <circle cx={end.x} cy={end.y} r="8"/>
-    <text x={label.x} y={label.y}>{still_label}</text>
+    <Caption x={label.x} y={label.y}>{still_label}</Caption>
   </g>
 }
