@@ -23,9 +23,17 @@ const clearance = 7.0
 // An upright rectangle.
 pub data Patch { middle: Spot, half: Spot }
 
-// The most room that some words take up, which is at a phone's larger type.
+// Words take up the most room at a phone's larger type, so that's what these allow for.
+const half_line = 22.0
+const half_letter = 9.5
+
 pub fn around(words: Str, middle: Spot) -> Patch {
-  Patch { middle, half: Spot { x: 9.5 * F64(words.char_count()), y: 22.0 } }
+  Patch { middle, half: Spot { x: half_letter * F64(words.char_count()), y: half_line } }
+}
+
+// A line of words that runs to the right from `start`.
+pub fn row(start: Spot, width: F64) -> Patch {
+  Patch { middle: start + Spot { x: width / 2.0 }, half: Spot { x: width / 2.0, y: half_line } }
 }
 
 fn Patch.touches(self, others: [Patch]) -> Bool {
@@ -35,10 +43,12 @@ fn Patch.touches(self, others: [Patch]) -> Bool {
   })
 }
 
-// The chapters' dots can lie over the picture's right edge.
 fn Patch.is_in_view(self) -> Bool {
   (low, high) = (@middle - @half, @middle + @half)
-  low.x >= 0.0 and high.x <= 930.0 and low.y >= sketch.headroom and high.y <= sketch.height
+  low.x >= 0.0
+    and high.x <= sketch.right_margin
+    and low.y >= sketch.headroom
+    and high.y <= sketch.height
 }
 
 fn Patch.gap_to(self, arrow: Arrow) -> F64 {

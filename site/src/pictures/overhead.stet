@@ -19,10 +19,15 @@ pub view Water(around: Spot, scale: F64, feet_apart: Int, count: Int) {
   }
 }
 
-// Each name is centered on its spot, or else ends there.
+// How far a side's name has its baseline below its middle.
+const baseline_drop = 10.0
+
+// Each name is centered on its spot, or with `is_flush_right` ends there.
 pub view SideNames(port: Spot, starboard: Spot, is_flush_right: Bool = false) {
   for (name, spot) in [("PORT", port), ("STARBOARD", starboard)] key name {
-    <text class="side" class.flush-right={is_flush_right} x={spot.x} y={spot.y}>{name}</text>
+    <text class="side" class.flush-right={is_flush_right} x={spot.x} y={spot.y + baseline_drop}>
+      {name}
+    </text>
   }
 }
 

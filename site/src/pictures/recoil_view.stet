@@ -39,16 +39,25 @@ fn pan_for(pose: Pose, streams: [Stream]) -> Spot {
   Spot { y: down }
 }
 
-const port_label = middle + Spot { y: -200.0 }
-const starboard_label = middle + Spot { y: 320.0 }
+// The sides' names and the key stay put as the picture pans. An entry of the key is placed by the
+// middle of its sample.
+const port_name = middle + Spot { y: -210.0 }
+const starboard_name = middle + Spot { y: 310.0 }
+const turn_entry = Spot { x: 60.0, y: 628.0 }
+const ghost_entry = Spot { x: 60.0, y: 674.0 }
 
-// The sides' names and the key, which stay put as the picture pans.
+// The room that those take up, which the figures avoid.
 const labels: List<Patch> = [
-  Patch { middle: port_label + Spot { y: -10.0 }, half: Spot { x: 62.0, y: 20.0 } },
-  Patch { middle: starboard_label + Spot { y: -10.0 }, half: Spot { x: 130.0, y: 20.0 } },
-  Patch { middle: Spot { x: 110.0, y: 628.0 }, half: Spot { x: 80.0, y: 22.0 } },
-  Patch { middle: Spot { x: 190.0, y: 674.0 }, half: Spot { x: 160.0, y: 22.0 } },
+  Patch { middle: port_name, half: Spot { x: 62.0, y: 20.0 } },
+  Patch { middle: starboard_name, half: Spot { x: 130.0, y: 20.0 } },
+  room_for_entry(turn_entry, 160.0),
+  room_for_entry(ghost_entry, 320.0),
 ]
+
+fn room_for_entry(at: Spot, width: F64) -> Patch {
+  half_sample = 30.0
+  captions.row(at - Spot { x: half_sample }, width)
+}
 
 // Where each arrow's figure goes in the picture. It avoids the water, where it would be hard to
 // read, and the turn's arrow, whose figure it would seem to be.
@@ -109,7 +118,7 @@ pub view RecoilView(
     on.aim={on.aim(value)}
   >
     <Water around={middle + @pan} scale={zoom} feet_apart={25} count={6}/>
-    <SideNames port={port_label} starboard={starboard_label}/>
+    <SideNames port={port_name} starboard={starboard_name}/>
     <g transform="translate(0 {@pan.y})">
       <path class="ghost" transform="{placement(ghost)} scale({zoom})" d={hull}/>
       <g class="boat" transform={placement(pose)}>
@@ -138,14 +147,14 @@ pub view RecoilView(
       </g>
     </g>
     if @turn is not none {
-      <KeyEntry y={628} label="Turn">
+      <KeyEntry at={turn_entry} label="Turn">
         <g class="turn-sample">
           <StraightArrow tail={Spot { x: -22.0 }} head={Spot { x: 4.0 }}/>
         </g>
       </KeyEntry>
     }
     if ghost_label is some(label) and sticks_out(ghost, pose) {
-      <KeyEntry y={674} label={label}>
+      <KeyEntry at={ghost_entry} label={label}>
         <path class="ghost-sample" transform="scale(0.75 1.1)" d={hull}/>
       </KeyEntry>
     }
@@ -162,8 +171,10 @@ fn sticks_out(ghost: Pose, pose: Pose) -> Bool {
 }
 
 // The children are a sample of the mark that's named.
-view KeyEntry(y: Int, label: Str, children: view()) {
-  <g class="key" transform="translate(60 {y})">children() <Caption x="42">{label}</Caption></g>
+view KeyEntry(at: Spot, label: Str, children: view()) {
+  <g class="key" transform="translate({at.x} {at.y})">
+    children() <Caption x="42">{label}</Caption>
+  </g>
 }
 
 // The turn's arrow is an arc off the bow, whose length goes by the turning moment.

@@ -8,6 +8,9 @@ pub const height = 720.0
 // In a picture that has labels, stage.css keeps the box of figures above this.
 pub const headroom = 110.0
 
+// The chapters' dots can lie over whatever is to the right of this.
+pub const right_margin = 930.0
+
 // A place in a picture, with y pointing down.
 pub data Spot { x: F64 = 0.0, y: F64 = 0.0 }
 pub Spot is vector

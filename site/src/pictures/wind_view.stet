@@ -5,7 +5,7 @@ import ../model/space { Point, feet, from_feet }
 import ../model/stream { Stream }
 import ../model/wind { Wind }
 import ./aimable { Aimable, Drag, Line }
-import ./captions { Patch }
+import ./captions
 import ./overhead { Caption, Deck, RecoilArrow, SideNames, Water, arrow_of, from_above }
 import ./plume { Plume }
 import ./sketch { Spot, points }
@@ -18,8 +18,11 @@ const closest_zoom = 2.0
 // The streams stay in an oval with these radii, which leaves the edges to the figures and labels.
 const room = Spot { x: 410.0, y: 205.0 }
 
-// The row that has the wind's words and the starboard side's name.
-const foot_row = Patch { middle: Spot { x: 500.0, y: 682.0 }, half: Spot { x: 500.0, y: 22.0 } }
+// The recoil's figure keeps off the row that has the wind's words and the starboard side's name. It
+// never comes near the port side's.
+const foot_row = captions.row(Spot { y: wind_vane.place.y }, sketch.width)
+const starboard_name = Spot { x: sketch.right_margin, y: foot_row.middle.y }
+const port_name = Spot { x: sketch.right_margin, y: 140.0 }
 
 fn zoom_to_fit(places: [Point]) -> F64 {
   var zoom = closest_zoom
@@ -55,11 +58,7 @@ pub view WindView(rig: Rig, bent: Stream, still: Stream, on.aim: Drag) {
     on.aim={on.aim(value)}
   >
     <Water around={monitor} scale={@zoom} feet_apart={50} count={8}/>
-    <SideNames
-      port={Spot { x: 930.0, y: 150.0 }}
-      starboard={Spot { x: 930.0, y: 692.0 }}
-      is_flush_right={true}
-    />
+    <SideNames port={port_name} starboard={starboard_name} is_flush_right={true}/>
     if not bent.wind.is_still() { <Gusts wind={bent.wind} way={@downwind}/> }
     <g transform="translate({@middle.x} {@middle.y})">
       <Deck rig={rig} scale={@zoom}/>
