@@ -11,6 +11,7 @@ pub fn Arrow.turned(self, radians: F64) -> Arrow {
 }
 
 pub const head_length = 22.0
+pub const head_half_width = 13.0
 
 // A place along an arrowhead, from 0 at its base to 1 at its point.
 fn Arrow.on_head(self, part: F64) -> Spot {
@@ -64,8 +65,22 @@ fn Patch.gap_to(self, arrow: Arrow) -> F64 {
 
 // How much nearer a figure should be to its own arrow than to the other. An arrow that lies along a
 // longer one may have no such place, and then its color has to tell.
-const least_lead = 10
-const ample_lead = 40
+const nearer_at_least = 10
+const nearer_at_best = 40
+
+// What's wrong with a place for a figure. These are compared in order, so the worst comes first.
+data Faults {
+  // It's cut off, or is on an arrow or on other words.
+  is_obstructed: Bool,
+
+  // How far it is from being plainly its own arrow's.
+  short_of_least: Int,
+
+  is_on_something_busy: Bool,
+  short_of_best: Int,
+}
+
+Faults is Ordered
 
 // The middle of each arrow's figure. It's kept off all that's `taken`, and off what's `busy` if it
 // can be.
@@ -77,8 +92,13 @@ pub fn place(arrows: [Arrow], take taken: List<Patch>, busy: [Patch] = []) -> Li
   var middles = List<Spot>()
   for own in arrows {
     best = choices_for(own).min_by(choice => {
-      lead = choice.lead(own, arrows)
-      (not choice.is_clear(arrows, taken), -min(lead, least_lead), choice.touches(busy), -lead)
+      nearer = choice.nearer_to(own, arrows)
+      Faults {
+        is_obstructed: not choice.is_clear(arrows, taken),
+        short_of_least: max(nearer_at_least - nearer, 0),
+        is_on_something_busy: choice.touches(busy),
+        short_of_best: nearer_at_best - nearer,
+      }
     })
 
     chosen = best else panic("there are always choices")
@@ -93,10 +113,10 @@ fn Patch.is_clear(self, arrows: [Arrow], taken: [Patch]) -> Bool {
   @is_in_view() and not @touches(taken) and arrows.all(arrow => @gap_to(arrow) >= clearance)
 }
 
-// How much nearer it is to one arrow than to the rest, up to what's ample. That goes for its middle
-// too, which is all that a laptop's smaller type fills.
-fn Patch.lead(self, own: Arrow, arrows: [Arrow]) -> Int {
-  var least = ample_lead
+// How much nearer it is to one arrow than to the rest, up to `nearer_at_best`. That goes for its
+// middle too, which is all that a laptop's smaller type fills.
+fn Patch.nearer_to(self, own: Arrow, arrows: [Arrow]) -> Int {
+  var least = nearer_at_best
   for patch in [self, Patch { ..self, half: Spot {} }] {
     for other in arrows.filter(other => other != own) {
       least = min(least, (patch.gap_to(other) - patch.gap_to(own)).to_int_clamped())
@@ -106,12 +126,24 @@ fn Patch.lead(self, own: Arrow, arrows: [Arrow]) -> Int {
   least
 }
 
-// The best is just past the head, and the rest are around it, and then back along the shaft.
+// The places to try, of which the earlier wins a tie. They're around the head, and then around
+// places farther back along the shaft.
 fn choices_for(arrow: Arrow) -> List<Patch> {
+  half = around(arrow.figure, Spot {}).half
+
+  // This clears the point of an arrow that's aimed straight at the figure, with one to spare.
+  over_or_under = (0.0, half.y + head_length + clearance + 1.0)
+
+  // This clears the side of the head of an upright arrow.
+  beside = (half.x + head_half_width + clearance, 0.0)
+
+  // This puts the figure's nearest corner a head's length away, for an arrow that slants.
+  diagonal = (half.x, half.y + head_length)
+
+  // Each is tried first on the side that the arrow points to, and then on the others.
   shaft = arrow.head - arrow.tail
-  aside = around(arrow.figure, Spot {}).half.x
   (right, down) = (if shaft.x < 0.0 { -1.0 } else { 1.0 }, if shaft.y < 0.0 { -1.0 } else { 1.0 })
-  offsets = [(0.0, 52.0), (aside + 20.0, 0.0), (aside, 44.0)].flat_map(((x, y)) => {
+  offsets = [over_or_under, beside, diagonal].flat_map(((x, y)) => {
     [(x, y), (-x, y), (x, -y), (-x, -y)].map(way => Spot { x: way.0 * right, y: way.1 * down })
   })
 

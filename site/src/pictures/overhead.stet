@@ -4,7 +4,7 @@ import ../model/recoil { from_thousandths }
 import ../model/rig { Outlet, Rig }
 import ../model/space { Point, feet }
 import ../model/stream { Stream }
-import ./captions { Arrow }
+import ./captions { Arrow, head_half_width, head_length }
 import ./sketch { Spot }
 
 pub fn from_above(point: Point, scale: F64) -> Spot {
@@ -82,6 +82,6 @@ pub view ArrowHead(at: Spot, way: Spot) {
   <path
     class="head"
     transform="translate({at.x} {at.y}) rotate({way.degrees()})"
-    d="M-2-13L{captions.head_length} 0L-2 13Z"
+    d="M-2-{head_half_width}L{head_length} 0L-2 {head_half_width}Z"
   />
 }
