@@ -1,117 +1,24 @@
-// What tilting or swinging a monitor can do about a miss.
+// What tilting or swinging a monitor can do about a miss. The page's calls come first, then their
+// helpers, and last the words that their claims use.
 import ./drill { Drill }
-import ./rig { Elevation, Outlet, Rig, Swing, max_elevation, max_swing, min_elevation }
+import ./rig { Aim, Elevation, Outlet, Rig, Swing, max_elevation, max_swing, min_elevation }
 import ./stream
-import ./sweep { Aim }
+import ./sweep
 
 pub type Advice = tilt_up | tilt_down | swing_to_port | swing_to_starboard | only_if_alone | no_aim
 
-// Whether an outlet's stream would hit at another tilt, with all else as it's set.
-fn hits(exercise: Drill, rig: Rig, outlet: Outlet, tilt: Elevation) -> Bool {
-  // It goes by the streams that would be drawn, as a drill does. The bow's comes first.
-  claim if stream.all(tilted(rig, outlet, tilt), exercise.range()) returns streams {
-    own = if outlet == :bow { 0 } else { streams.size - 1 }
-    result == (rig.monitor(outlet).is_open and exercise.target().contains(streams[own].end()))
-  }
-
-  stream.from_outlet(tilted(rig, outlet, tilt), outlet, exercise.range())?.landing == :target
-}
-
-spec fn is_hit(exercise: Drill, rig: Rig, outlet: Outlet, tilt: Int) -> Bool {
-  opaque
-  min_elevation <= tilt <= max_elevation
-    and hits(exercise, rig, outlet, tilt) returns _
-    and hits(exercise, rig, outlet, tilt)
-}
-
-spec fn can_hit(exercise: Drill, rig: Rig, outlet: Outlet) -> Bool {
-  any tilt in min_elevation..=max_elevation { is_hit(exercise, rig, outlet, tilt) }
-}
-
-// No other tilt that hits is nearer to the one that's set, or is as near and lower.
-spec fn is_nearest_hit(exercise: Drill, rig: Rig, outlet: Outlet, best: Int) -> Bool {
-  now = rig.monitor(outlet).elevation
-  is_hit(exercise, rig, outlet, best) and every tilt in min_elevation..=max_elevation {
-    if is_hit(exercise, rig, outlet, tilt) {
-      ((best - now).abs(), best) <= ((tilt - now).abs(), tilt)
-    }
-  }
-}
-
-// This runs at each move of a drag, so it works outward from the tilt that's set, and stops early.
-fn nearest_hit(exercise: Drill, rig: Rig, outlet: Outlet) -> Elevation? {
-  claim (result is none) == not can_hit(exercise, rig, outlet)
-  claim if result is some(best) { is_nearest_hit(exercise, rig, outlet, best) }
-
-  now = rig.monitor(outlet).elevation
-  for degrees in 0..=max_elevation {
-    // No nearer tilt hits.
-    invariant every tilt in now - degrees + 1..now + degrees {
-      not is_hit(exercise, rig, outlet, tilt)
-    }
-
-    (lower, higher) = (now - degrees, now + degrees)
-    if lower >= min_elevation and hits(exercise, rig, outlet, lower) {
-      prove is_hit(exercise, rig, outlet, lower)
-      return lower
-    }
-
-    if higher <= max_elevation and hits(exercise, rig, outlet, higher) {
-      prove is_hit(exercise, rig, outlet, higher)
-      return higher
-    }
-  }
-
-  none
-}
-
-// The aims that are worth trying. They take hundreds of flights to find, but don't depend on where
-// either monitor points, so a caller can keep them until a tip or a valve changes.
+// A lead is an aim that's worth trying. Leads take hundreds of flights to find, but don't depend on
+// where either monitor points, so a caller can keep them until a tip or a valve changes.
 export fn leads_for(exercise: Drill, rig: Rig) -> List<Aim> {
   Outlet.all.flat_map(outlet => {
-    as_set = sweep.hits(exercise, rig, outlet)
+    as_set = sweep.aims_that_hit(exercise, rig, outlet)
     is_sharing = rig.monitor(outlet.other()).is_open
     if as_set.is_empty() and is_sharing {
-      sweep.hits(exercise, alone(rig, outlet), outlet)
+      sweep.aims_that_hit(exercise, rig.with_shut(outlet.other()), outlet)
     } else {
       as_set
     }
   })
-}
-
-spec fn can_hit_from(exercise: Drill, rig: Rig, outlet: Outlet, swing: Int) -> Bool {
-  opaque
-  -max_swing <= swing <= max_swing and can_hit(exercise, swung(rig, outlet, swing), outlet)
-}
-
-spec fn has_an_aim(exercise: Drill, rig: Rig, outlet: Outlet) -> Bool {
-  any swing in -max_swing..=max_swing { can_hit_from(exercise, rig, outlet, swing) }
-}
-
-// No other swing that can hit is nearer to the one that's set, or is as near and farther to port.
-spec fn is_nearest_swing(exercise: Drill, rig: Rig, outlet: Outlet, best: Int) -> Bool {
-  now = rig.monitor(outlet).swing
-  can_hit_from(exercise, rig, outlet, best) and every swing in -max_swing..=max_swing {
-    if can_hit_from(exercise, rig, outlet, swing) {
-      ((best - now).abs(), best) <= ((swing - now).abs(), swing)
-    }
-  }
-}
-
-// Each swing that can hit has a lead that does. That a sweep gives such leads is tested, not
-// proved.
-spec fn loses_no_swing(leads: [Aim], exercise: Drill, rig: Rig, outlet: Outlet) -> Bool {
-  every swing in -max_swing..=max_swing {
-    if can_hit_from(exercise, rig, outlet, swing) {
-      any lead in leads {
-        lead.swing == swing and is_good_lead(lead, exercise, rig, outlet)
-      }
-    }
-  }
-}
-
-spec fn is_good_lead(lead: Aim, exercise: Drill, rig: Rig, outlet: Outlet) -> Bool {
-  lead.outlet == outlet and is_hit(exercise, swung(rig, outlet, lead.swing), outlet, lead.tilt)
 }
 
 // No lead is taken on trust. Each is flown again, with the rig as it's set.
@@ -131,7 +38,7 @@ export fn for_miss(exercise: Drill, rig: Rig, outlet: Outlet, leads: [Aim]) -> A
   // It says to tilt just when some tilt hits, and then toward the nearest one.
   claim (result is :tilt_up | :tilt_down) == can_hit(exercise, rig, outlet)
   claim every best in min_elevation..=max_elevation {
-    if is_nearest_hit(exercise, rig, outlet, best) {
+    if is_nearest_tilt(exercise, rig, outlet, best) {
       (result == :tilt_up) == (best > now.elevation)
     }
   }
@@ -147,7 +54,8 @@ export fn for_miss(exercise: Drill, rig: Rig, outlet: Outlet, leads: [Aim]) -> A
   }
 
   claim if result == :only_if_alone {
-    rig.monitor(outlet.other()).is_open and has_an_aim(exercise, alone(rig, outlet), outlet)
+    rig.monitor(outlet.other()).is_open
+      and has_an_aim(exercise, rig.with_shut(outlet.other()), outlet)
   }
 
   // If the leads lose no swing, that's the way to the nearest, and it gives up only if no aim hits.
@@ -163,12 +71,13 @@ export fn for_miss(exercise: Drill, rig: Rig, outlet: Outlet, leads: [Aim]) -> A
     not has_an_aim(exercise, rig, outlet)
   }
 
-  claim if result == :no_aim and loses_no_swing(leads, exercise, alone(rig, outlet), outlet) {
-    not has_an_aim(exercise, alone(rig, outlet), outlet)
+  claim if result == :no_aim
+      and loses_no_swing(leads, exercise, rig.with_shut(outlet.other()), outlet) {
+    not has_an_aim(exercise, rig.with_shut(outlet.other()), outlet)
   }
 
   monitor = rig.monitor(outlet)
-  if nearest_hit(exercise, rig, outlet) is some(tilt) {
+  if nearest_tilt(exercise, rig, outlet) is some(tilt) {
     return if tilt > monitor.elevation { :tilt_up } else { :tilt_down }
   }
 
@@ -177,11 +86,38 @@ export fn for_miss(exercise: Drill, rig: Rig, outlet: Outlet, leads: [Aim]) -> A
   }
 
   if not rig.monitor(outlet.other()).is_open { return :no_aim }
-  if nearest_swing(exercise, alone(rig, outlet), outlet, leads) is none {
+  if nearest_swing(exercise, rig.with_shut(outlet.other()), outlet, leads) is none {
     :no_aim
   } else {
     :only_if_alone
   }
+}
+
+// This runs at each move of a drag, so it works outward from the tilt that's set, and stops early.
+fn nearest_tilt(exercise: Drill, rig: Rig, outlet: Outlet) -> Elevation? {
+  claim (result is none) == not can_hit(exercise, rig, outlet)
+  claim if result is some(best) { is_nearest_tilt(exercise, rig, outlet, best) }
+
+  (swing, now) = (rig.monitor(outlet).swing, rig.monitor(outlet).elevation)
+  for degrees in 0..=max_elevation {
+    // No nearer tilt hits.
+    invariant every tilt in now - degrees + 1..now + degrees {
+      not is_hit(exercise, rig, outlet, tilt)
+    }
+
+    (lower, higher) = (now - degrees, now + degrees)
+    if lower >= min_elevation and would_hit(exercise, rig, Aim { outlet, swing, tilt: lower }) {
+      prove is_hit(exercise, rig, outlet, lower)
+      return lower
+    }
+
+    if higher <= max_elevation and would_hit(exercise, rig, Aim { outlet, swing, tilt: higher }) {
+      prove is_hit(exercise, rig, outlet, higher)
+      return higher
+    }
+  }
+
+  none
 }
 
 // Of the leads that do hit, the swing that's nearest to the one that's set, and to port on a tie.
@@ -214,8 +150,8 @@ fn nearest_swing(exercise: Drill, rig: Rig, outlet: Outlet, leads: [Aim]) -> Swi
       continue
     }
 
-    if hits(exercise, swung(rig, outlet, lead.swing), outlet, lead.tilt) {
-      prove is_hit(exercise, swung(rig, outlet, lead.swing), outlet, lead.tilt)
+    if would_hit(exercise, rig, lead) {
+      prove is_hit_from(exercise, rig, outlet, lead.swing, lead.tilt)
       nearest = lead.swing
     }
   }
@@ -223,17 +159,75 @@ fn nearest_swing(exercise: Drill, rig: Rig, outlet: Outlet, leads: [Aim]) -> Swi
   nearest
 }
 
-fn swung(take rig: Rig, outlet: Outlet, swing: Swing) -> Rig {
-  rig.monitor(outlet).swing = swing
-  rig
+// Whether an outlet's stream would hit with another aim, and all else as it's set.
+fn would_hit(exercise: Drill, rig: Rig, aim: Aim) -> Bool {
+  // It goes by the streams that would be drawn, as a drill does. The bow's comes first.
+  claim if stream.all(rig.aimed(aim), exercise.range()) returns streams {
+    own = if aim.outlet == :bow { 0 } else { streams.size - 1 }
+    result == (rig.monitor(aim.outlet).is_open and exercise.target().contains(streams[own].end()))
+  }
+
+  stream.from_outlet(rig.aimed(aim), aim.outlet, exercise.range())?.landing == :target
 }
 
-fn tilted(take rig: Rig, outlet: Outlet, tilt: Elevation) -> Rig {
-  rig.monitor(outlet).elevation = tilt
-  rig
+spec fn is_hit_from(exercise: Drill, rig: Rig, outlet: Outlet, swing: Int, tilt: Int) -> Bool {
+  opaque
+  -max_swing <= swing <= max_swing
+    and min_elevation <= tilt <= max_elevation
+    and would_hit(exercise, rig, Aim { outlet, swing, tilt }) returns _
+    and would_hit(exercise, rig, Aim { outlet, swing, tilt })
 }
 
-fn alone(take rig: Rig, outlet: Outlet) -> Rig {
-  rig.monitor(outlet.other()).is_open = false
-  rig
+spec fn can_hit_from(exercise: Drill, rig: Rig, outlet: Outlet, swing: Int) -> Bool {
+  opaque
+  any tilt in min_elevation..=max_elevation { is_hit_from(exercise, rig, outlet, swing, tilt) }
+}
+
+// This and `can_hit` keep the swing as it's set.
+spec fn is_hit(exercise: Drill, rig: Rig, outlet: Outlet, tilt: Int) -> Bool {
+  is_hit_from(exercise, rig, outlet, rig.monitor(outlet).swing, tilt)
+}
+
+spec fn can_hit(exercise: Drill, rig: Rig, outlet: Outlet) -> Bool {
+  any tilt in min_elevation..=max_elevation { is_hit(exercise, rig, outlet, tilt) }
+}
+
+spec fn has_an_aim(exercise: Drill, rig: Rig, outlet: Outlet) -> Bool {
+  any swing in -max_swing..=max_swing { can_hit_from(exercise, rig, outlet, swing) }
+}
+
+// No other tilt that hits is nearer to the one that's set, or is as near and lower.
+spec fn is_nearest_tilt(exercise: Drill, rig: Rig, outlet: Outlet, best: Int) -> Bool {
+  now = rig.monitor(outlet).elevation
+  is_hit(exercise, rig, outlet, best) and every tilt in min_elevation..=max_elevation {
+    if is_hit(exercise, rig, outlet, tilt) {
+      ((best - now).abs(), best) <= ((tilt - now).abs(), tilt)
+    }
+  }
+}
+
+// No other swing that can hit is nearer to the one that's set, or is as near and farther to port.
+spec fn is_nearest_swing(exercise: Drill, rig: Rig, outlet: Outlet, best: Int) -> Bool {
+  now = rig.monitor(outlet).swing
+  can_hit_from(exercise, rig, outlet, best) and every swing in -max_swing..=max_swing {
+    if can_hit_from(exercise, rig, outlet, swing) {
+      ((best - now).abs(), best) <= ((swing - now).abs(), swing)
+    }
+  }
+}
+
+spec fn is_good_lead(lead: Aim, exercise: Drill, rig: Rig, outlet: Outlet) -> Bool {
+  lead.outlet == outlet and is_hit_from(exercise, rig, outlet, lead.swing, lead.tilt)
+}
+
+// Each swing that can hit has a lead that does. That a sweep gives such leads is tested, not
+// proved.
+spec fn loses_no_swing(leads: [Aim], exercise: Drill, rig: Rig, outlet: Outlet) -> Bool {
+  every swing in -max_swing..=max_swing {
+    if can_hit_from(exercise, rig, outlet, swing) {
+      any lead in leads {
+        lead.swing == swing and is_good_lead(lead, exercise, rig, outlet)
+      }
+    }
+  }
 }

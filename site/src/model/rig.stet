@@ -52,6 +52,20 @@ pub data Rig {
   stern: Monitor = Monitor { is_open: false },
 }
 
+// Where one outlet's monitor points.
+pub data Aim { outlet: Outlet, swing: Swing, tilt: Elevation }
+
+pub fn Rig.aimed(take self, aim: Aim) -> Rig {
+  @monitor(aim.outlet).swing = aim.swing
+  @monitor(aim.outlet).elevation = aim.tilt
+  self
+}
+
+pub fn Rig.with_shut(take self, outlet: Outlet) -> Rig {
+  @monitor(outlet).is_open = false
+  self
+}
+
 // The same tips and valves, whichever way the monitors point.
 pub fn Rig.unaimed(self) -> Rig {
   Rig {

@@ -1,24 +1,16 @@
 // Looks for the swings from which a monitor can hit a drill's target. Flying all 20,596 aims would
 // stall the page, so a stream that passes far from the target rules out the aims around its own.
 import ./drill { Drill }
-import ./rig { Elevation, Outlet, Rig, Swing, max_elevation, max_swing, min_elevation }
+import ./rig { Aim, Outlet, Rig, max_elevation, max_swing, min_elevation }
 import ./space { feet }
 import ./stream { Range }
-
-pub data Aim { outlet: Outlet, swing: Swing, tilt: Elevation }
-
-pub fn aimed(take rig: Rig, aim: Aim) -> Rig {
-  rig.monitor(aim.outlet).swing = aim.swing
-  rig.monitor(aim.outlet).elevation = aim.tilt
-  rig
-}
 
 // A degree of swing or tilt brings a stream no nearer to the target than this. The drills' longest
 // streams need 4.2, and sweep.tests flies every aim to show that no swing is lost.
 const feet_per_degree = 5.0
 
 // One aim that hits for each swing that has any.
-pub fn hits(exercise: Drill, rig: Rig, outlet: Outlet) -> List<Aim> {
+pub fn aims_that_hit(exercise: Drill, rig: Rig, outlet: Outlet) -> List<Aim> {
   var found = List<Aim>()
   if rig.monitor(outlet).is_open {
     low = Aim { outlet, swing: -max_swing, tilt: min_elevation }
@@ -33,7 +25,7 @@ fn search(edit found: List<Aim>, exercise: Drill, rig: Rig, low: Aim, high: Aim)
   (swings, tilts) = (high.swing - low.swing, high.tilt - low.tilt)
   if found.count(hit => low.swing <= hit.swing <= high.swing) > swings { return }
   if low == high {
-    flying = stream.from_outlet(aimed(rig, low), low.outlet, exercise.range())
+    flying = stream.from_outlet(rig.aimed(low), low.outlet, exercise.range())
     if flying?.landing == :target { found.push(low) }
     return
   }
@@ -54,6 +46,6 @@ fn search(edit found: List<Aim>, exercise: Drill, rig: Rig, low: Aim, high: Aim)
 // stream and not the next.
 fn clearance(exercise: Drill, rig: Rig, aim: Aim) -> F64 {
   (target, open_water) = (exercise.target(), Range { wind: exercise.wind() })
-  flying = stream.from_outlet(aimed(rig, aim), aim.outlet, open_water) else panic("it's open")
+  flying = stream.from_outlet(rig.aimed(aim), aim.outlet, open_water) else panic("it's open")
   feet(flying.points.map(point => target.gap_to(point)).min() else panic("a stream has points"))
 }

@@ -33,9 +33,9 @@ test "a sweep finds just the swings that flying every aim does, with any tips an
   // the stern can't swing that far.
   expect outlet == :bow or exercise == :hold_steady or winners.is_empty()
 
-  found = hits(exercise, rig, outlet)
+  found = aims_that_hit(exercise, rig, outlet)
   expect found.all(aim => winners.has(aim))
   expect winners.all(winner => found.count(aim => aim.swing == winner.swing) == 1)
 }
 
-expect hits(:crosswind, Rig {}, :stern).is_empty()
+expect aims_that_hit(:crosswind, Rig {}, :stern).is_empty()

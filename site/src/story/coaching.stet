@@ -4,10 +4,9 @@ import ../model/aiming
 import ../model/drill { Drill }
 import ../model/metering { FlowUnit }
 import ../model/recoil
-import ../model/rig { Outlet, Rig, max_swing }
+import ../model/rig { Aim, Outlet, Rig, max_swing }
 import ../model/space { Point }
 import ../model/stream { Stream }
-import ../model/sweep { Aim }
 
 pub data Briefing { name: Text, order: Text, moral: Text }
 

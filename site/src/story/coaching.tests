@@ -1,7 +1,8 @@
 import ../model/rig { Monitor, Outlet, Tip }
 import ../model/space { Block, Point, feet, foot }
 
-fn alone(outlet: Outlet, monitor: Monitor) -> Rig {
+// A rig whose other outlet is shut.
+fn rig_with_only(outlet: Outlet, monitor: Monitor) -> Rig {
   var rig = Rig { bow: Monitor { is_open: false } }
   rig.monitor(outlet) = monitor
   rig
@@ -14,20 +15,20 @@ fn coached(exercise: Drill, rig: Rig) -> Text {
 
 // The first target bears 46° to port of the bow monitor, and the last 134° to port of the stern's.
 test coached {
-  :first_water, alone(:bow, Monitor { swing: -60 })                   => "Wide. Swing the bow monitor toward starboard."
-  :first_water, alone(:bow, Monitor { swing: -30 })                   => "Wide. Swing the bow monitor toward port."
-  :hold_steady, alone(:stern, Monitor { swing: -100 })                => "Wide. Swing the stern monitor toward port."
-  :first_water, alone(:stern, Monitor { swing: -135, elevation: 61 }) => "Wide. The stern monitor can’t swing that far."
+  :first_water, rig_with_only(:bow, Monitor { swing: -60 })                   => "Wide. Swing the bow monitor toward starboard."
+  :first_water, rig_with_only(:bow, Monitor { swing: -30 })                   => "Wide. Swing the bow monitor toward port."
+  :hold_steady, rig_with_only(:stern, Monitor { swing: -100 })                => "Wide. Swing the stern monitor toward port."
+  :first_water, rig_with_only(:stern, Monitor { swing: -135, elevation: 61 }) => "Wide. The stern monitor can’t swing that far."
 }
 
 test "a stream that only needs tilting isn't called wide" {
-  expect coached(:hold_steady, alone(:bow, Monitor { swing: -71, elevation: 5 }))
+  expect coached(:hold_steady, rig_with_only(:bow, Monitor { swing: -71, elevation: 5 }))
     .starts_with("A hit")
-  expect coached(:hold_steady, alone(:bow, Monitor { swing: -71, elevation: 30 }))
+  expect coached(:hold_steady, rig_with_only(:bow, Monitor { swing: -71, elevation: 30 }))
     .starts_with("Over")
-  expect coached(:long_shot, alone(:bow, Monitor { swing: -26, elevation: 28 }))
+  expect coached(:long_shot, rig_with_only(:bow, Monitor { swing: -26, elevation: 28 }))
     .starts_with("A hit")
-  expect coached(:long_shot, alone(:bow, Monitor { swing: -26, elevation: 23 }))
+  expect coached(:long_shot, rig_with_only(:bow, Monitor { swing: -26, elevation: 23 }))
     .starts_with("Short")
 }
 
@@ -43,10 +44,14 @@ test "what the coach says of a miss is true of where the stream came down" {
   set_time_limit(120s)
   (exercise, outlet) = (Drill.all[each(0..5)], each(Outlet.bow, Outlet.stern))
   for tip in [Tip.one, :two, :four] {
-    leads = advice.leads_for(exercise, alone(outlet, Monitor { tip }))
+    leads = advice.leads_for(exercise, rig_with_only(outlet, Monitor { tip }))
     for swing in -135..=135 {
       for elevation in [4, 16, 27, 61] {
-        expect_true_remark(exercise, alone(outlet, Monitor { tip, swing, elevation }), leads)
+        expect_true_remark(
+          exercise,
+          rig_with_only(outlet, Monitor { tip, swing, elevation }),
+          leads,
+        )
       }
     }
   }
@@ -149,7 +154,7 @@ fn expect_helpful_remark(exercise: Drill, rig: Rig) {
   } else if winning_swings(exercise, rig, outlet).min_by(swing => (swing - monitor.swing).abs())
       is some(swing) {
     "Swing the {name} monitor toward {if swing < monitor.swing { "port" } else { "starboard" }}."
-  } else if winning_swings(exercise, alone(outlet, monitor), outlet).is_empty() {
+  } else if winning_swings(exercise, rig_with_only(outlet, monitor), outlet).is_empty() {
     "{no_aim}."
   } else {
     "{no_aim} while the {other} is open."
@@ -178,7 +183,7 @@ test "the coach's advice is what trying every aim shows, for each tip in each dr
 test "midway between a flat hit and a lob, the coach says down" {
   // The hits are at 4° to 12°, and at 68° to 71°.
   (elevation, way) = each((39, "down"), (40, "down"), (41, "up"))
-  expect coached(:first_water, alone(:bow, Monitor { swing: -46, elevation }))
+  expect coached(:first_water, rig_with_only(:bow, Monitor { swing: -46, elevation }))
     .ends_with("feet. Tilt the bow monitor {way}.")
 }
 
@@ -323,11 +328,12 @@ test "in a wind, the coach speaks of the bow whenever it's open, even if the ste
   stern = Monitor { swing: -135 }
   expect coached(:into_the_wind, Rig { bow: Monitor { swing: 135 }, stern })
     .ends_with("feet. No aim gets the bow’s 2\u{2033} tip there while the stern is open.")
-  expect coached(:into_the_wind, alone(:stern, stern))
+  expect coached(:into_the_wind, rig_with_only(:stern, stern))
     .ends_with("feet. No aim gets the stern’s 2\u{2033} tip there.")
   expect coached(:into_the_wind, Rig { bow: Monitor { swing: -36 }, stern })
     .ends_with("feet. No aim gets the bow’s 2\u{2033} tip there while the stern is open.")
-  expect coached(:crosswind, alone(:bow, Monitor { is_open: false })) == "No water. Open a valve."
+  expect coached(:crosswind, rig_with_only(:bow, Monitor { is_open: false }))
+    == "No water. Open a valve."
 }
 
 test "in a wind, where the stern points makes no difference to what's said of an open bow" (
