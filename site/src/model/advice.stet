@@ -1,11 +1,19 @@
-// What tilting or swinging a monitor can do about a miss. The page's calls come first, then their
-// helpers, and last the words that their claims use.
+// What tilting or swinging a monitor can do about a miss. What the page calls comes first, then
+// its helpers, and last the spec functions that the claims use.
+import ./aiming
 import ./drill { Drill }
 import ./rig { Aim, Elevation, Outlet, Rig, Swing, max_elevation, max_swing, min_elevation }
 import ./stream
 import ./sweep
 
-pub type Advice = tilt_up | tilt_down | swing_to_port | swing_to_starboard | only_if_alone | no_aim
+pub type Advice =
+  | tilt_up
+  | tilt_down
+  | swing_to_port
+  | swing_to_starboard
+  | too_far_to_swing
+  | only_if_alone
+  | no_aim
 
 // A lead is an aim that's worth trying. Leads take hundreds of flights to find, but don't depend on
 // where either monitor points, so a caller can keep them until a tip or a valve changes.
@@ -76,6 +84,9 @@ export fn for_miss(exercise: Drill, rig: Rig, outlet: Outlet, leads: [Aim]) -> A
     not has_an_aim(exercise, rig.with_shut(outlet.other()), outlet)
   }
 
+  // That's only ever said of a wide stream.
+  claim result != :too_far_to_swing
+
   monitor = rig.monitor(outlet)
   if nearest_tilt(exercise, rig, outlet) is some(tilt) {
     return if tilt > monitor.elevation { :tilt_up } else { :tilt_down }
@@ -91,6 +102,13 @@ export fn for_miss(exercise: Drill, rig: Rig, outlet: Outlet, leads: [Aim]) -> A
   } else {
     :only_if_alone
   }
+}
+
+// A wide stream is only sent toward the target, whether or not its tip could get there.
+pub fn for_wide(exercise: Drill, rig: Rig, outlet: Outlet) -> Advice {
+  bearing = aiming.bearing_of(outlet, exercise.target().center())
+  if bearing.abs() > max_swing { return :too_far_to_swing }
+  if bearing < rig.monitor(outlet).swing { :swing_to_port } else { :swing_to_starboard }
 }
 
 // This runs at each move of a drag, so it works outward from the tilt that's set, and stops early.

@@ -1,12 +1,11 @@
 // What the instructor says about each drill, and about each attempt at it.
-import ../model/advice
-import ../model/aiming
+import ../model/advice { Advice }
 import ../model/drill { Drill }
 import ../model/metering { FlowUnit }
+import ../model/miss { Miss }
 import ../model/recoil
-import ../model/rig { Aim, Outlet, Rig, max_swing }
-import ../model/space { Point }
-import ../model/stream { Stream }
+import ../model/rig { Aim, Outlet, Rig }
+import ../model/stream
 
 pub data Briefing { name: Text, order: Text, moral: Text }
 
@@ -63,55 +62,38 @@ pub fn remark(exercise: Drill, rig: Rig, leads: [Aim], unit: FlowUnit = :gallons
 }
 
 fn why_missed(exercise: Drill, rig: Rig, leads: [Aim]) -> Text {
-  center = exercise.target().center()
-  streams = stream.all(rig, exercise.range())
-  nearest =
-    streams.min_by(flying => flying.end().distance_to(center)) else return "No water. Open a valve."
-
-  // A bent stream has no line to be short, over or wide along.
-  if not exercise.wind().is_still() {
-    // No aim gets the stern to a target in a wind, so it's spoken of only when the bow is shut.
-    coached = streams.first_where(flying => flying.jet.outlet == :bow) else nearest
-    distance = rounded_up(exercise.target().level_feet_to(coached.end()))
-    return "Missed by {distance}. {how_to_aim(exercise, rig, coached.jet.outlet, leads)}"
+  flying = miss.stream_to_coach(exercise, rig) else return "No water. Open a valve."
+  (outlet, how) = (flying.jet.outlet, miss.measure(exercise, flying))
+  remedy = if how is :wide {
+    advice.for_wide(exercise, rig, outlet)
+  } else {
+    advice.for_miss(exercise, rig, outlet, leads)
   }
 
-  (near, far) = aiming.span_over(nearest, exercise.target())
-    else return how_to_swing(rig, nearest.jet.outlet, center)
-  remedy = how_to_aim(exercise, rig, nearest.jet.outlet, leads)
-  if is_blocked(exercise, nearest) {
-    return "Blocked. The containers are taking all of it. {remedy}"
-  }
+  "{miss_in_words(how)} {advice_in_words(remedy, rig, outlet)}"
+}
 
-  thrown = nearest.points[0].level_feet_to(nearest.end())
-  (word, gap) = if thrown < near { ("Short", near - thrown) } else { ("Over", thrown - far) }
-  "{word} by {rounded_up(gap)}. {remedy}"
+fn miss_in_words(how: Miss) -> Text {
+  match how {
+    :wide => "Wide."
+    :blocked => "Blocked. The containers are taking all of it."
+    :short(feet) => "Short by {rounded_up(feet)}."
+    :over(feet) => "Over by {rounded_up(feet)}."
+    :off(feet) => "Missed by {rounded_up(feet)}."
+  }
 }
 
 fn rounded_up(feet: F64) -> Text { feet.ceil().to_int_clamped().with_noun("foot", "feet") }
 
-fn how_to_aim(exercise: Drill, rig: Rig, outlet: Outlet, leads: [Aim]) -> Text {
+fn advice_in_words(remedy: Advice, rig: Rig, outlet: Outlet) -> Text {
   no_aim = "No aim gets the {outlet.name}’s {rig.monitor(outlet).tip.label()} tip there"
-  match advice.for_miss(exercise, rig, outlet, leads) {
+  match remedy {
     :tilt_up => "Tilt the {outlet.name} monitor up."
     :tilt_down => "Tilt the {outlet.name} monitor down."
     :swing_to_port => "Swing the {outlet.name} monitor toward port."
     :swing_to_starboard => "Swing the {outlet.name} monitor toward starboard."
+    :too_far_to_swing => "The {outlet.name} monitor can’t swing that far."
     :only_if_alone => "{no_aim} while the {outlet.other().name} is open."
     :no_aim => "{no_aim}."
   }
-}
-
-fn how_to_swing(rig: Rig, outlet: Outlet, toward: Point) -> Text {
-  bearing = aiming.bearing_of(outlet, toward)
-  if bearing.abs() > max_swing {
-    return "Wide. The {outlet.name} monitor can’t swing that far."
-  }
-
-  side = if bearing < rig.monitor(outlet).swing { "port" } else { "starboard" }
-  "Wide. Swing the {outlet.name} monitor toward {side}."
-}
-
-fn is_blocked(exercise: Drill, flying: Stream) -> Bool {
-  exercise.range().obstacles.has(drill.containers) and drill.containers.contains(flying.end())
 }

@@ -1,5 +1,7 @@
-import ../model/rig { Monitor, Outlet, Tip }
+import ../model/aiming
+import ../model/rig { Monitor, Tip, max_swing }
 import ../model/space { Block, Point, feet, foot }
+import ../model/stream { Stream }
 
 // A rig whose other outlet is shut.
 fn rig_with_only(outlet: Outlet, monitor: Monitor) -> Rig {
