@@ -8,14 +8,14 @@ import ./stream { Range, Stream }
 import ./wind { Wind }
 
 // A drill may ask for a least flow on the target, and may limit the turn in pound-feet.
-pub table Drill | least_gpm: Int | most_turn: Int? {
-  first_water   | 0              | none
-  long_shot     | 0              | none
-  big_fire      | 2_000          | none
-  over_the_top  | 0              | none
-  hold_steady   | 1_000          | 1_000
-  crosswind     | 0              | none
-  into_the_wind | 0              | none
+pub table Drill | least_gpm: Int | most_turn: Int? | has_containers: Bool {
+  first_water   | 0              | none            | false
+  long_shot     | 0              | none            | false
+  big_fire      | 2_000          | none            | false
+  over_the_top  | 0              | none            | true
+  hold_steady   | 1_000          | 1_000           | false
+  crosswind     | 0              | none            | false
+  into_the_wind | 0              | none            | false
 }
 
 pub const pier = Block { aft: -400, fore: 232, port: -114, starboard: -75, bottom: 0, top: 6 }
@@ -56,7 +56,7 @@ pub fn Drill.range(self) -> Range {
 
   Range {
     target: @target(),
-    obstacles: if self == :over_the_top { [pier, containers] } else { [pier] },
+    obstacles: if @has_containers { [pier, containers] } else { [pier] },
     wind: @wind(),
   }
 }

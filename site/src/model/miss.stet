@@ -30,11 +30,7 @@ pub fn measure(exercise: Drill, flying: Stream) -> Miss {
 
 fn along_its_line(exercise: Drill, flying: Stream) -> Miss {
   (near, far) = aiming.span_over(flying, exercise.target()) else return :wide
-  if is_blocked(exercise, flying) { return :blocked }
+  if exercise.has_containers and drill.containers.contains(flying.end()) { return :blocked }
   thrown = flying.points[0].level_feet_to(flying.end())
   if thrown < near { :short(near - thrown) } else { :over(thrown - far) }
-}
-
-fn is_blocked(exercise: Drill, flying: Stream) -> Bool {
-  exercise.range().obstacles.has(drill.containers) and drill.containers.contains(flying.end())
 }

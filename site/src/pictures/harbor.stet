@@ -1,17 +1,28 @@
 // The drill ground: the boat, her streams, and a target on the pier.
 import ../model/drill { Drill }
-import ../model/jet
-import ../model/rig { Outlet, Rig }
+import ../model/rig { Rig }
 import ../model/space { Block, Point, foot }
 import ../model/stream { Stream }
 import ./aimable { Aimable, Drag, Line }
 import ./backdrop { Backdrop }
-import ./perspective { Prism, Solid, at, carried_from, project, scale_at, silhouette, standing_on }
+import ./harbor_boat { Boat }
+import ./hiding { Layer }
+import ./perspective { carried_from, project, scale_at, silhouette }
 import ./pier { Containers, Fire, Pier, Target }
 import ./plume { Plume, Splash }
 import ./sketch { points }
 import ./wind_vane { WindVane }
 
+// Whatever is painted later covers what came before, so this goes from back to front:
+//
+// 1. The sea and the pier, each with the shadows that fall on it.
+// 2. The streams that end behind the target, and then the target, so that a miss can't look like a
+//    hit. The boat follows.
+// 3. The streams that end behind the containers, and then the containers, so that a lob that has
+//    cleared them can't look stopped by them.
+// 4. Any stretch of a stream that crosses in front of the containers on its way behind them. Each
+//    stream is painted whole, so they've covered that stretch too, and it has to be painted again.
+// 5. All other streams.
 pub view Harbor(exercise: Drill, fire: Fire, rig: Rig, streams: [Stream], on.aim: Drag) {
   live lines =
     streams.map(flying => Line { outlet: flying.jet.outlet, spots: flying.points.map(project) })
@@ -28,51 +39,21 @@ pub view Harbor(exercise: Drill, fire: Fire, rig: Rig, streams: [Stream], on.aim
     <Pier/>
     <Shadows streams={streams} deck={drill.pier}/>
 
-    <Waters streams={streams} exercise={exercise} layer={:behind_target}/>
+    <Streams streams={streams} exercise={exercise} layer={:behind_target}/>
     <Target key={exercise} block={exercise.target()} fire={fire} wind={@wind}/>
     <Boat rig={rig}/>
-    <Waters streams={streams} exercise={exercise} layer={:behind_stack}/>
-    if has_stack(exercise) {
+    <Streams streams={streams} exercise={exercise} layer={:behind_containers}/>
+    if exercise.has_containers {
       <Containers/>
-      <Approaches streams={streams}/>
+      <WaterBeforeContainers streams={streams}/>
     }
-    <Waters streams={streams} exercise={exercise} layer={:in_front}/>
+    <Streams streams={streams} exercise={exercise} layer={:in_front}/>
 
     // The arrow is drawn by the boat, so it points the way that the wind crosses her.
     if not @wind.is_still() {
       <WindVane wind={@wind} way={carried_from(Point {}, @wind)}/>
     }
   </Aimable>
-}
-
-// A stream is drawn behind whatever it lands beyond, so that a miss can't look like a hit, nor a
-// lob that has cleared the containers like one that they've stopped.
-type Layer = behind_target | behind_stack | in_front
-
-fn layer_of(flying: Stream, exercise: Drill) -> Layer {
-  if lands_beyond(flying, exercise.target()) { return :behind_target }
-  if has_stack(exercise) and is_past_stack(flying.end()) { :behind_stack } else { :in_front }
-}
-
-fn has_stack(exercise: Drill) -> Bool { exercise.range().obstacles.has(drill.containers) }
-
-// Whether a point is beyond one of the two sides of the stack that the camera can't see.
-fn is_past_stack(point: Point) -> Bool {
-  Block { fore, port, starboard, .. } = drill.containers
-  point.starboard < Int(port) * foot
-    or (point.ahead > Int(fore) * foot and point.starboard < Int(starboard) * foot)
-}
-
-fn lands_beyond(flying: Stream, target: Block) -> Bool {
-  end = flying.end()
-  if end.starboard < Int(target.port) * foot { return true }
-
-  // The target also hides a wedge of the deck past its forward end.
-  corner = Point { ahead: Int(target.fore) * foot, starboard: Int(target.starboard) * foot }
-  flying.landing != :target
-    and end.starboard <= corner.starboard
-    and end.ahead >= Int(target.aft) * foot
-    and project(end).x <= project(corner).x
 }
 
 // Shadows show where the streams are passing. They fall on the deck if there is one, or on the sea.
@@ -84,9 +65,9 @@ view Shadows(streams: [Stream], deck: Block? = none) {
   }
 }
 
-view Waters(streams: [Stream], exercise: Drill, layer: Layer) {
+view Streams(streams: [Stream], exercise: Drill, layer: Layer) {
   for flying in streams key flying.jet.outlet {
-    if layer_of(flying, exercise) == layer {
+    if hiding.layer_of(flying, exercise) == layer {
       (tip, scale) = (flying.jet.tip, spray_scale(flying))
       <Plume
         data-outlet={flying.jet.outlet.name}
@@ -99,18 +80,15 @@ view Waters(streams: [Stream], exercise: Drill, layer: Layer) {
   }
 }
 
-fn spray_scale(flying: Stream) -> F64 { min(scale_at(flying.end()), 6.0) }
-
-// A stream may cross in front of the stack before it goes behind. The stack has been painted over
-// that stretch too, so this paints it back.
-view Approaches(streams: [Stream]) {
-  <clipPath id="stack"><polygon points={points(silhouette(drill.containers))}/></clipPath>
+// Each stream as far as where it goes behind the containers, and only within their outline.
+view WaterBeforeContainers(streams: [Stream]) {
+  <clipPath id="containers"><polygon points={points(silhouette(drill.containers))}/></clipPath>
   for flying in streams key flying.jet.outlet {
-    if flying.points.find_where(is_past_stack) is some(first_past) {
+    if hiding.points_before_containers(flying) is some(count) {
       <Plume
-        clip-path="url(#stack)"
+        clip-path="url(#containers)"
         line={flying.points.map(project)}
-        until={first_past}
+        until={count}
         tip={flying.jet.tip}
         foot={spray_scale(flying)}
       />
@@ -118,73 +96,4 @@ view Approaches(streams: [Stream]) {
   }
 }
 
-const hull = [
-  (-35.0, 7.0), (-32.0, 9.0), (10.0, 9.0), (21.0, 7.8), (30.0, 4.6), (37.0, 0.0), (30.0, -4.6),
-  (21.0, -7.8), (10.0, -9.0), (-32.0, -9.0), (-35.0, -7.0),
-]
-
-view Boat(rig: Rig) {
-  <polygon
-    class="wash"
-    points={points(hull.map(corner => project(at(corner.0 * 1.05, corner.1 * 1.25, 0.0))))}
-  />
-  <Prism outline={hull} bottom={0.0} top={5.5} color="#ee4438"/>
-  <polygon
-    fill="#59616f"
-    points={points(hull.map(corner => project(at(corner.0 * 0.96, corner.1 * 0.82, 5.5))))}
-  />
-  <Cannon rig={rig} outlet={:bow}/>
-  <Solid
-    block={Block { aft: -17, fore: 14, port: -5, starboard: 5, bottom: 5, top: 12 }}
-    color="#fff4e6"
-  />
-  <Solid
-    block={Block { aft: -6, fore: 10, port: -4, starboard: 4, bottom: 12, top: 18 }}
-    color="#fff4e6"
-  />
-  <Solid
-    block={Block { aft: -7, fore: 11, port: -5, starboard: 5, bottom: 18, top: 19 }}
-    color="#ee4438"
-  />
-  <Solid
-    block={Block { aft: -14, fore: -10, port: -2, starboard: 2, bottom: 12, top: 17 }}
-    color="#ee4438"
-  />
-  for ahead in [-3, 2, 7] {
-    <path
-      fill="#ffbe55"
-      transform={standing_on(at(F64(ahead), 4.0, 15.0))}
-      d="M-2-1.2L2-1.6V1.2L-2 1.6Z"
-    />
-  }
-  for ahead in -13..=11 by 6 {
-    <circle fill="#ffbe55" transform={standing_on(at(F64(ahead), 5.0, 9.0))} r="0.9"/>
-  }
-  <g transform={standing_on(at(2.0, 0.0, 19.0))}>
-    <path class="mast" d="M0 0V-10M-3-6H3"/>
-    <circle cy="-10" r="3.4" fill="url(#glow)"/>
-  </g>
-  <Cannon rig={rig} outlet={:stern}/>
-}
-
-view Cannon(rig: Rig, outlet: Outlet) {
-  pivot = jet.origin(outlet)
-  way = jet.direction(rig.monitor(outlet), outlet)
-  mouth = Point {
-    ahead: pivot.ahead + 4 * way.ahead,
-    starboard: 4 * way.starboard,
-    up: pivot.up + 4 * way.up,
-  }
-
-  <polyline
-    class="cannon"
-    stroke="#b9c4d0"
-    points={points([project(Point { ..pivot, up: 6 * foot }), project(pivot)])}
-  />
-  <polyline
-    class="cannon"
-    data-barrel={outlet.name}
-    stroke="#f2bd5b"
-    points={points([project(pivot), project(mouth)])}
-  />
-}
+fn spray_scale(flying: Stream) -> F64 { min(scale_at(flying.end()), 6.0) }
