@@ -38,8 +38,8 @@ fn trials() -> List<Trial> {
 fn least_carried(trial: Trial, swing: Int) -> Int {
   var least = Int.max_value(), setup = copy trial.rig
   setup.monitor(trial.outlet).swing = swing
-  for elevation in 0..=75 {
-    setup.monitor(trial.outlet).elevation = elevation
+  for tilt in 0..=75 {
+    setup.monitor(trial.outlet).tilt = tilt
     still = stream.from_outlet(setup, trial.outlet)?.end() else panic("it's open")
     for blowing in trial.winds {
       blown = stream.from_outlet(setup, trial.outlet, Range { wind: blowing })?.end()

@@ -2,7 +2,7 @@
 // its helpers, and last the spec functions that the claims use.
 import ./aiming
 import ./drill { Drill }
-import ./rig { Aim, Elevation, Outlet, Rig, Swing, max_elevation, max_swing, min_elevation }
+import ./rig { Aim, Outlet, Rig, Swing, Tilt, max_swing, max_tilt, min_tilt }
 import ./stream
 import ./sweep
 
@@ -36,19 +36,17 @@ export fn for_miss(exercise: Drill, rig: Rig, outlet: Outlet, leads: [Aim]) -> A
 
   // Whoever tilts the way that it says comes to a hit.
   claim if result == :tilt_up {
-    any tilt in now.elevation + 1..=max_elevation { is_hit(exercise, rig, outlet, tilt) }
+    any tilt in now.tilt + 1..=max_tilt { is_hit(exercise, rig, outlet, tilt) }
   }
 
-  claim if result == :tilt_down and not is_hit(exercise, rig, outlet, now.elevation) {
-    any tilt in min_elevation..now.elevation { is_hit(exercise, rig, outlet, tilt) }
+  claim if result == :tilt_down and not is_hit(exercise, rig, outlet, now.tilt) {
+    any tilt in min_tilt..now.tilt { is_hit(exercise, rig, outlet, tilt) }
   }
 
   // It says to tilt just when some tilt hits, and then toward the nearest one.
   claim (result is :tilt_up | :tilt_down) == can_hit(exercise, rig, outlet)
-  claim every best in min_elevation..=max_elevation {
-    if is_nearest_tilt(exercise, rig, outlet, best) {
-      (result == :tilt_up) == (best > now.elevation)
-    }
+  claim every best in min_tilt..=max_tilt {
+    if is_nearest_tilt(exercise, rig, outlet, best) { (result == :tilt_up) == (best > now.tilt) }
   }
 
   // Whatever the leads are, whoever swings the way that it says comes to a swing that can hit, and
@@ -89,7 +87,7 @@ export fn for_miss(exercise: Drill, rig: Rig, outlet: Outlet, leads: [Aim]) -> A
 
   monitor = rig.monitor(outlet)
   if nearest_tilt(exercise, rig, outlet) is some(tilt) {
-    return if tilt > monitor.elevation { :tilt_up } else { :tilt_down }
+    return if tilt > monitor.tilt { :tilt_up } else { :tilt_down }
   }
 
   if nearest_swing(exercise, rig, outlet, leads) is some(swing) {
@@ -112,24 +110,24 @@ pub fn for_wide(exercise: Drill, rig: Rig, outlet: Outlet) -> Advice {
 }
 
 // This runs at each move of a drag, so it works outward from the tilt that's set, and stops early.
-fn nearest_tilt(exercise: Drill, rig: Rig, outlet: Outlet) -> Elevation? {
+fn nearest_tilt(exercise: Drill, rig: Rig, outlet: Outlet) -> Tilt? {
   claim (result is none) == not can_hit(exercise, rig, outlet)
   claim if result is some(best) { is_nearest_tilt(exercise, rig, outlet, best) }
 
-  (swing, now) = (rig.monitor(outlet).swing, rig.monitor(outlet).elevation)
-  for degrees in 0..=max_elevation {
+  (swing, now) = (rig.monitor(outlet).swing, rig.monitor(outlet).tilt)
+  for degrees in 0..=max_tilt {
     // No nearer tilt hits.
     invariant every tilt in now - degrees + 1..now + degrees {
       not is_hit(exercise, rig, outlet, tilt)
     }
 
     (lower, higher) = (now - degrees, now + degrees)
-    if lower >= min_elevation and would_hit(exercise, rig, Aim { outlet, swing, tilt: lower }) {
+    if lower >= min_tilt and would_hit(exercise, rig, Aim { outlet, swing, tilt: lower }) {
       prove is_hit(exercise, rig, outlet, lower)
       return lower
     }
 
-    if higher <= max_elevation and would_hit(exercise, rig, Aim { outlet, swing, tilt: higher }) {
+    if higher <= max_tilt and would_hit(exercise, rig, Aim { outlet, swing, tilt: higher }) {
       prove is_hit(exercise, rig, outlet, higher)
       return higher
     }
@@ -191,14 +189,14 @@ fn would_hit(exercise: Drill, rig: Rig, aim: Aim) -> Bool {
 spec fn is_hit_from(exercise: Drill, rig: Rig, outlet: Outlet, swing: Int, tilt: Int) -> Bool {
   opaque
   -max_swing <= swing <= max_swing
-    and min_elevation <= tilt <= max_elevation
+    and min_tilt <= tilt <= max_tilt
     and would_hit(exercise, rig, Aim { outlet, swing, tilt }) returns _
     and would_hit(exercise, rig, Aim { outlet, swing, tilt })
 }
 
 spec fn can_hit_from(exercise: Drill, rig: Rig, outlet: Outlet, swing: Int) -> Bool {
   opaque
-  any tilt in min_elevation..=max_elevation { is_hit_from(exercise, rig, outlet, swing, tilt) }
+  any tilt in min_tilt..=max_tilt { is_hit_from(exercise, rig, outlet, swing, tilt) }
 }
 
 // This and `can_hit` keep the swing as it's set.
@@ -207,7 +205,7 @@ spec fn is_hit(exercise: Drill, rig: Rig, outlet: Outlet, tilt: Int) -> Bool {
 }
 
 spec fn can_hit(exercise: Drill, rig: Rig, outlet: Outlet) -> Bool {
-  any tilt in min_elevation..=max_elevation { is_hit(exercise, rig, outlet, tilt) }
+  any tilt in min_tilt..=max_tilt { is_hit(exercise, rig, outlet, tilt) }
 }
 
 spec fn has_an_aim(exercise: Drill, rig: Rig, outlet: Outlet) -> Bool {
@@ -216,8 +214,8 @@ spec fn has_an_aim(exercise: Drill, rig: Rig, outlet: Outlet) -> Bool {
 
 // No other tilt that hits is nearer to the one that's set, or is as near and lower.
 spec fn is_nearest_tilt(exercise: Drill, rig: Rig, outlet: Outlet, best: Int) -> Bool {
-  now = rig.monitor(outlet).elevation
-  is_hit(exercise, rig, outlet, best) and every tilt in min_elevation..=max_elevation {
+  now = rig.monitor(outlet).tilt
+  is_hit(exercise, rig, outlet, best) and every tilt in min_tilt..=max_tilt {
     if is_hit(exercise, rig, outlet, tilt) {
       ((best - now).abs(), best) <= ((tilt - now).abs(), tilt)
     }

@@ -1,6 +1,6 @@
 // Turns a place that the reader points at into a monitor's settings.
 import ./jet
-import ./rig { Elevation, Monitor, Outlet, Rig, Swing, max_swing }
+import ./rig { Monitor, Outlet, Rig, Swing, Tilt, max_swing }
 import ./space { Block, Point, feet }
 import ./stream { Stream }
 
@@ -41,10 +41,7 @@ pub fn span_over(flying: Stream, block: Block) -> (F64, F64)? {
 // its valve is open.
 pub fn laid_on(rig: Rig, outlet: Outlet, place: Point) -> Monitor {
   swung = Monitor { ..rig.monitor(outlet), swing: swing_toward(outlet, place) }
-  choices = List.filled_by(steepest_direct + 1, degrees => Monitor {
-    ..swung,
-    elevation: Elevation(degrees),
-  })
+  choices = List.filled_by(steepest_direct + 1, degrees => Monitor { ..swung, tilt: Tilt(degrees) })
 
   choices.min_by(choice => nearest_approach(rig, outlet, choice, place)) else swung
 }
@@ -67,7 +64,7 @@ test "the Tilt slider goes steeper than a drag does" (
   starboard: i8,
 ) {
   place = Point { ahead: Int(ahead) * 2_000, starboard: Int(starboard) * 2_000, up: 13_000 }
-  expect laid_on(setup, outlet, place).elevation < rig.max_elevation
+  expect laid_on(setup, outlet, place).tilt < rig.max_tilt
 }
 
 test "a shut monitor is aimed just as an open one is" (

@@ -64,13 +64,13 @@ pub fn Drill.range(self) -> Range {
 // Each drill starts from the mistake that it's there to cure.
 pub fn Drill.starting_rig(self) -> Rig {
   bow = match self {
-    :first_water => Monitor { elevation: 6 }
-    :long_shot => Monitor { tip: :four, swing: -25, elevation: 35 }
-    :big_fire => Monitor { swing: -33, elevation: 15 }
-    :over_the_top => Monitor { swing: -38, elevation: 16 }
-    :hold_steady => Monitor { swing: -68, elevation: 6 }
-    :crosswind => Monitor { swing: -25, elevation: 25 }
-    :into_the_wind => Monitor { tip: :one_and_a_half, swing: -46, elevation: 6 }
+    :first_water => Monitor { tilt: 6 }
+    :long_shot => Monitor { tip: :four, swing: -25, tilt: 35 }
+    :big_fire => Monitor { swing: -33, tilt: 15 }
+    :over_the_top => Monitor { swing: -38, tilt: 16 }
+    :hold_steady => Monitor { swing: -68, tilt: 6 }
+    :crosswind => Monitor { swing: -25, tilt: 25 }
+    :into_the_wind => Monitor { tip: :one_and_a_half, swing: -46, tilt: 6 }
   }
 
   Rig { bow, stern: Monitor { is_open: false, swing: -100 } }

@@ -24,15 +24,13 @@ test "pointing at the target wins only with the right tip" {
 }
 
 test "a lob clears the containers" {
-  expect Drill.over_the_top.judge(Rig { bow: Monitor { swing: -38, elevation: 58 } }) == :dousing
+  expect Drill.over_the_top.judge(Rig { bow: Monitor { swing: -38, tilt: 58 } }) == :dousing
 }
 
 test "the stern cancels the turn from the same side, and doubles it from the other" {
-  bow = Monitor { swing: -68, elevation: 10 }
-  expect Drill.hold_steady.judge(Rig { bow, stern: Monitor { swing: -70, elevation: 10 } })
-    == :dousing
-  expect Drill.hold_steady.judge(Rig { bow, stern: Monitor { swing: 70, elevation: 10 } })
-    == :turning
+  bow = Monitor { swing: -68, tilt: 10 }
+  expect Drill.hold_steady.judge(Rig { bow, stern: Monitor { swing: -70, tilt: 10 } }) == :dousing
+  expect Drill.hold_steady.judge(Rig { bow, stern: Monitor { swing: 70, tilt: 10 } }) == :turning
 }
 
 test "only the water that lands on the target counts, from either outlet" {
@@ -47,13 +45,13 @@ test "only the water that lands on the target counts, from either outlet" {
 }
 
 test "a stream that clips an edge of the containers doesn't get through to the fire" {
-  (swing, elevation) = each((-38, 55), (-36, 36))
-  expect Drill.over_the_top.judge(Rig { bow: Monitor { tip: :three, swing, elevation } }) == :miss
+  (swing, tilt) = each((-38, 55), (-36, 36))
+  expect Drill.over_the_top.judge(Rig { bow: Monitor { tip: :three, swing, tilt } }) == :miss
 }
 
 test "a stream that clips an edge of the target, or strikes its very foot, is a hit" {
-  (swing, elevation) = each((-48, 65), (-45, 4))
-  bow = Monitor { tip: :one_and_a_half, swing, elevation }
+  (swing, tilt) = each((-48, 65), (-45, 4))
+  bow = Monitor { tip: :one_and_a_half, swing, tilt }
   expect Drill.first_water.judge(Rig { bow }) == :dousing
 }
 

@@ -37,7 +37,7 @@ pub fn from_outlet(rig: Rig, outlet: Outlet) -> Jet? {
 // A step goes to the side and the end that a monitor is swung to, and rises just if it's tilted.
 // Each of its parts is also what the two angles give, to the nearest thousandth of a foot.
 pub spec fn is_aimed_as(step: Point, monitor: Monitor, outlet: Outlet) -> Bool {
-  (swing, tilt) = (monitor.swing, monitor.elevation)
+  (swing, tilt) = (monitor.swing, monitor.tilt)
   outward = if outlet == :bow { step.ahead } else { -step.ahead }
   has_sign_of(step.starboard, swing)
     and has_sign_of(outward, 90 - swing.abs())
@@ -56,11 +56,11 @@ spec fn is_nearest(whole: Int, numerator: Int, denominator: Int) -> Bool {
 pub fn direction(monitor: Monitor, outlet: Outlet) -> Direction {
   claim is_aimed_as(result, monitor, outlet)
 
-  level = cosine(monitor.elevation)
+  level = cosine(monitor.tilt)
   Point {
     ahead: outlet.feet_ahead.sign() * part_of_foot(cosine(monitor.swing), level),
     starboard: part_of_foot(sine(monitor.swing), level),
-    up: part_of_foot(sine(monitor.elevation), one),
+    up: part_of_foot(sine(monitor.tilt), one),
   }
 }
 
@@ -77,17 +77,16 @@ expect direction(Monitor {}, :bow) == Point { ahead: 866, up: 500 }
 expect direction(Monitor {}, :stern) == Point { ahead: -866, up: 500 }
 expect direction(Monitor { swing: 90 }, :stern) == Point { starboard: 866, up: 500 }
 
-expect direction(Monitor { swing: -120, elevation: 0 }, :bow)
-  == Point { ahead: -500, starboard: -866 }
+expect direction(Monitor { swing: -120, tilt: 0 }, :bow) == Point { ahead: -500, starboard: -866 }
 
 test "a protractor reads back every swing and tilt" {
   (outlet, outward) = each((Outlet.bow, 1), (Outlet.stern, -1))
   for swing in -135..=135 {
-    for elevation in 0..=75 {
-      way = direction(Monitor { swing, elevation }, outlet)
+    for tilt in 0..=75 {
+      way = direction(Monitor { swing, tilt }, outlet)
       (along, across, up) = (F64(way.ahead * outward), F64(way.starboard), F64(way.up))
       expect across.atan2(along).to_degrees().is_near(F64(swing), 0.2)
-      expect up.atan2(along.hypot(across)).to_degrees().is_near(F64(elevation), 0.05)
+      expect up.atan2(along.hypot(across)).to_degrees().is_near(F64(tilt), 0.05)
     }
   }
 }

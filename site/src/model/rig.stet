@@ -32,19 +32,14 @@ pub type Throttle = Int where 50 <= it <= 100
 // A swing of zero points off the outlet's own end of the boat, and a positive one is toward
 // starboard. The limit keeps a stream off the wheelhouse. All of these are in degrees.
 pub const max_swing = 135
-pub const min_elevation = 0
-pub const max_elevation = 75
+pub const min_tilt = 0
+pub const max_tilt = 75
 
 pub type Swing = Int where -max_swing <= it <= max_swing
-pub type Elevation = Int where min_elevation <= it <= max_elevation
+pub type Tilt = Int where min_tilt <= it <= max_tilt
 
 // A monitor is the swiveling water cannon on an outlet.
-pub data Monitor {
-  is_open: Bool = true,
-  tip: Tip = :two,
-  swing: Swing = 0,
-  elevation: Elevation = 30,
-}
+pub data Monitor { is_open: Bool = true, tip: Tip = :two, swing: Swing = 0, tilt: Tilt = 30 }
 
 pub data Rig {
   throttle: Throttle = 100,
@@ -53,11 +48,11 @@ pub data Rig {
 }
 
 // Where one outlet's monitor points.
-pub data Aim { outlet: Outlet, swing: Swing, tilt: Elevation }
+pub data Aim { outlet: Outlet, swing: Swing, tilt: Tilt }
 
 pub fn Rig.aimed(take self, aim: Aim) -> Rig {
   @monitor(aim.outlet).swing = aim.swing
-  @monitor(aim.outlet).elevation = aim.tilt
+  @monitor(aim.outlet).tilt = aim.tilt
   self
 }
 

@@ -63,7 +63,7 @@ test "a stream only ever bends downward" (rig: Rig) {
 // Where one drop is once it has flown each distance, as feet out and feet up from the tip. It goes
 // by time and not by distance, and shares no code with `fly`.
 fn plain_flight(monitor: Monitor, gpm: Int, distances: [F64]) -> List<(F64, F64)> {
-  (inches, tilt, tick) = (monitor.tip.inches, F64(monitor.elevation).to_radians(), 0.0005)
+  (inches, tilt, tick) = (monitor.tip.inches, F64(monitor.tilt).to_radians(), 0.0005)
   launch = 0.4105 * F64(gpm) / (inches * inches)
   var out = 0.0, up = 0.0, flown = 0.0
   var out_speed = launch * tilt.cos(), up_speed = launch * tilt.sin()
@@ -119,7 +119,7 @@ fn plain_wind(blowing: Wind) -> (F64, F64) {
 // and not the barrel's, and shares no code with `fly`.
 fn plain_flight_in(blowing: Wind, rig: Rig, outlet: Outlet) -> List<(F64, F64, F64)> {
   (monitor, tick, (wind_x, wind_y)) = (rig.monitor(outlet), 0.0005, plain_wind(blowing))
-  (swing, tilt) = (F64(monitor.swing).to_radians(), F64(monitor.elevation).to_radians())
+  (swing, tilt) = (F64(monitor.swing).to_radians(), F64(monitor.tilt).to_radians())
   (outward, height) = if outlet == :bow { (1.0, 14.0) } else { (-1.0, 10.0) }
   inches = monitor.tip.inches
   launch = 0.4105 * F64(hydraulics.flows(rig).through(outlet)) / (inches * inches)
@@ -169,8 +169,8 @@ test "in any wind, a stream follows a plain flight, and comes down where that do
 test "a lob that a head wind brings to a standstill follows a plain flight too" {
   set_time_limit(120s)
   (tip, knots) = (Tip.all[each(0..7)], each(10, 16, 25))
-  for elevation in 50..=75 {
-    expect_plain_flight(Wind { knots, from: :ahead }, Rig { bow: Monitor { tip, elevation } })
+  for tilt in 50..=75 {
+    expect_plain_flight(Wind { knots, from: :ahead }, Rig { bow: Monitor { tip, tilt } })
   }
 }
 
@@ -202,9 +202,9 @@ test "no stream comes down upwind of where it would in still air" (blowing: Wind
 // One knot moves the weakest stream by less than an inch, so rounding could undo it.
 test "even the faintest wind carries the shortest streams downwind" {
   set_time_limit(120s)
-  (from, throttle, elevation) = (Quarter.all[each(0..4)], each(50, 100), each(0, 1, 75))
+  (from, throttle, tilt) = (Quarter.all[each(0..4)], each(50, 100), each(0, 1, 75))
   for swing in -135..=135 {
-    wide = Monitor { tip: :four, swing, elevation }
+    wide = Monitor { tip: :four, swing, tilt }
     for knots in 1..=3 {
       expect_downwind(Wind { knots, from }, Rig { throttle, bow: wide, stern: wide })
     }

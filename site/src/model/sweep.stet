@@ -1,7 +1,7 @@
 // Looks for the swings from which a monitor can hit a drill's target. Flying all 20,596 aims would
 // stall the page, so a stream that passes far from the target rules out the aims around its own.
 import ./drill { Drill }
-import ./rig { Aim, Outlet, Rig, max_elevation, max_swing, min_elevation }
+import ./rig { Aim, Outlet, Rig, max_swing, max_tilt, min_tilt }
 import ./space { feet }
 import ./stream { Range }
 
@@ -13,8 +13,8 @@ const feet_per_degree = 5.0
 pub fn aims_that_hit(exercise: Drill, rig: Rig, outlet: Outlet) -> List<Aim> {
   var found = List<Aim>()
   if rig.monitor(outlet).is_open {
-    low = Aim { outlet, swing: -max_swing, tilt: min_elevation }
-    search(edit found, exercise, rig, low, Aim { outlet, swing: max_swing, tilt: max_elevation })
+    low = Aim { outlet, swing: -max_swing, tilt: min_tilt }
+    search(edit found, exercise, rig, low, Aim { outlet, swing: max_swing, tilt: max_tilt })
   }
 
   found

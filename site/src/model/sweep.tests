@@ -20,10 +20,10 @@ test "a sweep finds just the swings that flying every aim does, with any tips an
   in_line = aiming.bearing_of(outlet, target.center())
   for swing in -135..=135 {
     if range.wind.is_still() and (swing - in_line).abs() > 12 { continue }
-    for elevation in 0..=75 {
-      rig.monitor(outlet) = Monitor { tip, swing, elevation }
+    for tilt in 0..=75 {
+      rig.monitor(outlet) = Monitor { tip, swing, tilt }
       flying = stream.from_outlet(rig, outlet, range) else panic("it's open")
-      if target.contains(flying.end()) { winners.push(Aim { outlet, swing, tilt: elevation }) }
+      if target.contains(flying.end()) { winners.push(Aim { outlet, swing, tilt }) }
     }
   }
 

@@ -48,7 +48,7 @@ view Cannon(outlet: Outlet, monitor: Monitor) {
   >
     <path class="standpipe" d="M0 {outlet.feet_up - 5}V3.4C0 2.2-1.7 2.6-1.7 1.2Q-1.7 0 0 0"/>
     <rect class="brass" x="-1" y="3.5" width="2" height="0.45" rx="0.15"/>
-    <g transform="rotate({-monitor.elevation})">
+    <g transform="rotate({-monitor.tilt})">
       <path class="steel" d="M0-.62H2.6V.62H0Z"/>
       <path
         class="brass"

@@ -29,9 +29,9 @@ test "a stream is seen to end on the target just when it's a hit" {
   spread = if exercise.wind().is_still() { 5 } else { 35 }
   for tip in Tip.all {
     for swing in max(toward - spread, -135)..=toward + spread {
-      for elevation in 0..=75 {
+      for tilt in 0..=75 {
         var alone = Rig { bow: Monitor { is_open: false } }
-        alone.monitor(outlet) = Monitor { tip, swing, elevation }
+        alone.monitor(outlet) = Monitor { tip, swing, tilt }
         flying = stream.all(alone, exercise.range())[0]
 
         // The containers hide a sliver of their target, and what lands on them is seen on them.
@@ -51,9 +51,9 @@ test "no stream is drawn ending on a container, unless it struck one or fell sho
   toward = aiming.swing_toward(outlet, containers.center())
   for other in Tip.all.map(fitted => Monitor { tip: fitted }) + [Monitor { is_open: false }] {
     for swing in max(toward - 15, -135)..=toward + 15 {
-      for elevation in 0..=75 {
+      for tilt in 0..=75 {
         var setup = Rig { bow: other, stern: other }
-        setup.monitor(outlet) = Monitor { tip, swing, elevation }
+        setup.monitor(outlet) = Monitor { tip, swing, tilt }
         flying = stream.from_outlet(setup, outlet, range) else panic("it's open")
         end = flying.end()
         if not is_drawn_within(end, containers) { continue }

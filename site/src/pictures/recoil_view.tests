@@ -49,10 +49,10 @@ test "each figure has room by its own arrow, at any setting and all through her 
 test "each figure has room by its own arrow, however the longest and the shortest arrows cross" {
   set_time_limit(5m)
   monitors = [
-    Monitor { tip: :two_and_a_half, elevation: 0 },
+    Monitor { tip: :two_and_a_half, tilt: 0 },
     Monitor {},
-    Monitor { tip: :one, elevation: 0 },
-    Monitor { tip: :one, elevation: 75 },
+    Monitor { tip: :one, tilt: 0 },
+    Monitor { tip: :one, tilt: 75 },
     Monitor { is_open: false },
   ]
   (bow, stern) = (monitors[each(0..5)], monitors[each(0..5)])
@@ -70,10 +70,7 @@ test "each figure has room by its own arrow, however the longest and the shortes
 
 test "a short arrow that lies along a long one still has its figure beside it" {
   expect_room_for_figures(
-    Rig {
-      bow: Monitor { tip: :three, swing: 1, elevation: 0 },
-      stern: Monitor { tip: :one, elevation: 0 },
-    },
+    Rig { bow: Monitor { tip: :three, swing: 1, tilt: 0 }, stern: Monitor { tip: :one, tilt: 0 } },
     1.0,
   )
 }

@@ -17,20 +17,20 @@ fn coached(exercise: Drill, rig: Rig) -> Text {
 
 // The first target bears 46° to port of the bow monitor, and the last 134° to port of the stern's.
 test coached {
-  :first_water, rig_with_only(:bow, Monitor { swing: -60 })                   => "Wide. Swing the bow monitor toward starboard."
-  :first_water, rig_with_only(:bow, Monitor { swing: -30 })                   => "Wide. Swing the bow monitor toward port."
-  :hold_steady, rig_with_only(:stern, Monitor { swing: -100 })                => "Wide. Swing the stern monitor toward port."
-  :first_water, rig_with_only(:stern, Monitor { swing: -135, elevation: 61 }) => "Wide. The stern monitor can’t swing that far."
+  :first_water, rig_with_only(:bow, Monitor { swing: -60 })              => "Wide. Swing the bow monitor toward starboard."
+  :first_water, rig_with_only(:bow, Monitor { swing: -30 })              => "Wide. Swing the bow monitor toward port."
+  :hold_steady, rig_with_only(:stern, Monitor { swing: -100 })           => "Wide. Swing the stern monitor toward port."
+  :first_water, rig_with_only(:stern, Monitor { swing: -135, tilt: 61 }) => "Wide. The stern monitor can’t swing that far."
 }
 
 test "a stream that only needs tilting isn't called wide" {
-  expect coached(:hold_steady, rig_with_only(:bow, Monitor { swing: -71, elevation: 5 }))
+  expect coached(:hold_steady, rig_with_only(:bow, Monitor { swing: -71, tilt: 5 }))
     .starts_with("A hit")
-  expect coached(:hold_steady, rig_with_only(:bow, Monitor { swing: -71, elevation: 30 }))
+  expect coached(:hold_steady, rig_with_only(:bow, Monitor { swing: -71, tilt: 30 }))
     .starts_with("Over")
-  expect coached(:long_shot, rig_with_only(:bow, Monitor { swing: -26, elevation: 28 }))
+  expect coached(:long_shot, rig_with_only(:bow, Monitor { swing: -26, tilt: 28 }))
     .starts_with("A hit")
-  expect coached(:long_shot, rig_with_only(:bow, Monitor { swing: -26, elevation: 23 }))
+  expect coached(:long_shot, rig_with_only(:bow, Monitor { swing: -26, tilt: 23 }))
     .starts_with("Short")
 }
 
@@ -38,7 +38,7 @@ test "with two streams, the coach speaks of the one that lands nearer" {
   stern = Monitor { swing: -120 }
   expect coached(:hold_steady, Rig { bow: Monitor { swing: 90 }, stern })
     == "Wide. Swing the stern monitor toward port."
-  expect coached(:hold_steady, Rig { bow: Monitor { swing: -75, elevation: 10 }, stern })
+  expect coached(:hold_steady, Rig { bow: Monitor { swing: -75, tilt: 10 }, stern })
     == "Wide. Swing the bow monitor toward starboard."
 }
 
@@ -48,12 +48,8 @@ test "what the coach says of a miss is true of where the stream came down" {
   for tip in [Tip.one, :two, :four] {
     leads = advice.leads_for(exercise, rig_with_only(outlet, Monitor { tip }))
     for swing in -135..=135 {
-      for elevation in [4, 16, 27, 61] {
-        expect_true_remark(
-          exercise,
-          rig_with_only(outlet, Monitor { tip, swing, elevation }),
-          leads,
-        )
+      for tilt in [4, 16, 27, 61] {
+        expect_true_remark(exercise, rig_with_only(outlet, Monitor { tip, swing, tilt }), leads)
       }
     }
   }
@@ -116,9 +112,9 @@ fn expect_true_remark(exercise: Drill, rig: Rig, leads: [Aim]) {
 // Moves one Tilt slider through all of its positions, and notes where the drill counts a hit.
 fn winning_tilts(exercise: Drill, rig: Rig, outlet: Outlet) -> List<Int> {
   var found = List<Int>(), trial = copy rig
-  for elevation in 0..=75 {
-    trial.monitor(outlet).elevation = elevation
-    if exercise.judge(trial) != :miss { found.push(elevation) }
+  for tilt in 0..=75 {
+    trial.monitor(outlet).tilt = tilt
+    if exercise.judge(trial) != :miss { found.push(tilt) }
   }
 
   found
@@ -150,9 +146,9 @@ fn expect_helpful_remark(exercise: Drill, rig: Rig) {
   no_aim = "No aim gets the {name}’s {monitor.tip.bore}\u{2033} tip there"
 
   // The list runs upward, so of two that are as near, this finds the lower.
-  best = winning_tilts(exercise, rig, outlet).min_by(tilt => (tilt - monitor.elevation).abs())
+  best = winning_tilts(exercise, rig, outlet).min_by(tilt => (tilt - monitor.tilt).abs())
   advice = if best is some(tilt) {
-    "Tilt the {name} monitor {if tilt > monitor.elevation { "up" } else { "down" }}."
+    "Tilt the {name} monitor {if tilt > monitor.tilt { "up" } else { "down" }}."
   } else if winning_swings(exercise, rig, outlet).min_by(swing => (swing - monitor.swing).abs())
       is some(swing) {
     "Swing the {name} monitor toward {if swing < monitor.swing { "port" } else { "starboard" }}."
@@ -174,8 +170,8 @@ test "the coach's advice is what trying every aim shows, for each tip in each dr
     for is_open in [false, true] {
       other = Monitor { is_open, tip: :four, swing: 90 }
       var rig = Rig { bow: other, stern: other }
-      for elevation in [0, 20, 45, 75] {
-        rig.monitor(outlet) = Monitor { tip, swing, elevation }
+      for tilt in [0, 20, 45, 75] {
+        rig.monitor(outlet) = Monitor { tip, swing, tilt }
         expect_helpful_remark(exercise, rig)
       }
     }
@@ -184,8 +180,8 @@ test "the coach's advice is what trying every aim shows, for each tip in each dr
 
 test "midway between a flat hit and a lob, the coach says down" {
   // The hits are at 4° to 12°, and at 68° to 71°.
-  (elevation, way) = each((39, "down"), (40, "down"), (41, "up"))
-  expect coached(:first_water, rig_with_only(:bow, Monitor { swing: -46, elevation }))
+  (tilt, way) = each((39, "down"), (40, "down"), (41, "up"))
+  expect coached(:first_water, rig_with_only(:bow, Monitor { swing: -46, tilt }))
     .ends_with("feet. Tilt the bow monitor {way}.")
 }
 
@@ -214,10 +210,10 @@ test "the coach's advice is what trying every aim shows, for any streams that ar
 fn winning_aims(exercise: Drill, rig: Rig) -> List<(Int, Int)> {
   var found = List<(Int, Int)>(), trial = copy rig
   for swing in -135..=135 {
-    for elevation in 0..=75 {
-      trial.bow = Monitor { ..rig.bow, swing, elevation }
+    for tilt in 0..=75 {
+      trial.bow = Monitor { ..rig.bow, swing, tilt }
       flying = stream.from_outlet(trial, :bow, exercise.range()) else panic("the bow is open")
-      if exercise.target().contains(flying.end()) { found.push((swing, elevation)) }
+      if exercise.target().contains(flying.end()) { found.push((swing, tilt)) }
     }
   }
 
@@ -227,16 +223,15 @@ fn winning_aims(exercise: Drill, rig: Rig) -> List<(Int, Int)> {
 // What the coach should say of the bow's stream, given the aims that hit.
 fn expected_in_wind(bow: Monitor, as_set: [(Int, Int)], when_alone: [(Int, Int)]) -> Text {
   // The list runs upward and toward starboard, so of two that are as near, this finds the first.
-  best = as_set.min_by(
-    ((swing, tilt)) => ((swing - bow.swing).abs(), swing, (tilt - bow.elevation).abs())
-  )
+  best =
+    as_set.min_by(((swing, tilt)) => ((swing - bow.swing).abs(), swing, (tilt - bow.tilt).abs()))
   (swing, tilt) = best else {
     blame = if when_alone.is_empty() { "" } else { " while the stern is open" }
     return "No aim gets the bow’s {bow.tip.bore}\u{2033} tip there{blame}."
   }
 
   if swing == bow.swing {
-    return "Tilt the bow monitor {if tilt > bow.elevation { "up" } else { "down" }}."
+    return "Tilt the bow monitor {if tilt > bow.tilt { "up" } else { "down" }}."
   }
 
   "Swing the bow monitor toward {if swing < bow.swing { "port" } else { "starboard" }}."
@@ -259,10 +254,10 @@ test "in a wind, the coach's remark is what trying every aim shows, for each tip
     as_set = if stern.is_open { winning_aims(exercise, rig) } else { when_alone }
     leads = advice.leads_for(exercise, rig.unaimed())
     for swing in -60..=10 {
-      for elevation in [0, 20, 45] {
-        rig.bow = Monitor { tip, swing, elevation }
+      for tilt in [0, 20, 45] {
+        rig.bow = Monitor { tip, swing, tilt }
         said = remark(exercise, rig, leads)
-        expect said.starts_with("A hit") == as_set.has((swing, elevation))
+        expect said.starts_with("A hit") == as_set.has((swing, tilt))
         if said.starts_with("A hit") { continue }
         off = feet_off(exercise.target(), stream.all(rig, exercise.range())[0].end())
         distance = if off == 1 { "1 foot" } else { "{off} feet" }
@@ -297,8 +292,8 @@ fn is_coached_to_a_hit(exercise: Drill, take rig: Rig, outlet: Outlet) -> Bool {
     edit monitor = rig.monitor(outlet)
     match said.words().list() {
       ["A", "hit,", ..] => return true
-      [.., "up."] => monitor.elevation += 1
-      [.., "down."] => monitor.elevation -= 1
+      [.., "up."] => monitor.tilt += 1
+      [.., "down."] => monitor.tilt -= 1
       [.., "starboard."] => monitor.swing += 1
       [.., "port."] => monitor.swing -= 1
       else => return false

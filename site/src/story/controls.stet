@@ -61,13 +61,13 @@ pub view AimSliders(outlet: Outlet, edit monitor: Monitor) {
       value={edit @monitor.swing}
     />
   </Slider>
-  <Slider label="Tilt" reading="{@monitor.elevation}° up">
+  <Slider label="Tilt" reading="{@monitor.tilt}° up">
     <input
       type="range"
       aria-label="{outlet.label} tilt"
-      min={rig.min_elevation}
-      max={rig.max_elevation}
-      value={edit @monitor.elevation}
+      min={rig.min_tilt}
+      max={rig.max_tilt}
+      value={edit @monitor.tilt}
     />
   </Slider>
 }

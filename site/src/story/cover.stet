@@ -5,10 +5,7 @@ import ../pictures/backdrop { Backdrop }
 import ../pictures/boat { Hull, Waterworks }
 import ./meters { LitersSwitch }
 
-const salute = Rig {
-  bow: Monitor { elevation: 70 },
-  stern: Monitor { tip: :two_and_a_half, elevation: 15 },
-}
+const salute = Rig { bow: Monitor { tilt: 70 }, stern: Monitor { tip: :two_and_a_half, tilt: 15 } }
 
 pub view Cover() {
   <header>

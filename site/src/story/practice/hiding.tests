@@ -88,9 +88,9 @@ test "the containers hide just the water that's behind them, wherever a stream g
   (bottom, top) = (Int(drill.containers.bottom) * foot, Int(drill.containers.top) * foot)
   var rig = Drill.over_the_top.starting_rig(), hidden = 0, seen = 0
   for swing in -54..=-27 by 3 {
-    for elevation in [10, 20, 25, 30, 37, 45, 55, 60, 63, 70] {
-      aim_by_sliders(tab, "Bow", swing, elevation)
-      rig.bow = Monitor { tip, swing, elevation }
+    for tilt in [10, 20, 25, 30, 37, 45, 55, 60, 63, 70] {
+      aim_by_sliders(tab, "Bow", swing, tilt)
+      rig.bow = Monitor { tip, swing, tilt }
       flying = stream.all(rig, Drill.over_the_top.range())[0]
 
       // Whatever is painted after the containers shows in front of them.
