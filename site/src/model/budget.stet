@@ -12,17 +12,17 @@ pub table Station | label: Str         | loss_label: Str {
 }
 
 // What a gauge is rounded to.
-pub table Unit | per_psi: Int | decimals: Int {
-  whole        | 1            | 0
-  tenth        | 10           | 1
+pub table Precision | per_psi: Int | decimals: Int {
+  whole             | 1            | 0
+  tenth             | 10           | 1
 }
 
-pub fn Unit.in_psi(self, amount: Int) -> F64 { F64(amount) / F64(@per_psi) }
+pub fn Precision.in_psi(self, amount: Int) -> F64 { F64(amount) / F64(@per_psi) }
 
-pub fn Unit.show(self, amount: Int) -> Text { @in_psi(amount).to_fixed(@decimals) }
+pub fn Precision.show(self, amount: Int) -> Text { @in_psi(amount).to_fixed(@decimals) }
 
-pub fn reading(gauges: Gauges, station: Station, unit: Unit = :whole) -> Int {
-  (pressure_at(gauges, station) * unit.per_psi + psi / 2) / psi
+pub fn reading(gauges: Gauges, station: Station, precision: Precision = :whole) -> Int {
+  (pressure_at(gauges, station) * precision.per_psi + psi / 2) / psi
 }
 
 fn pressure_at(gauges: Gauges, station: Station) -> Pressure {
@@ -38,23 +38,23 @@ fn pressure_at(gauges: Gauges, station: Station) -> Pressure {
 // What it cost to get to a station from the one before it.
 pub data Loss { key station: Station, amount: Int }
 
-pub data Budget { unit: Unit, left: Int, losses: List<Loss> }
+pub data Budget { precision: Precision, left: Int, losses: List<Loss> }
 
 // An outlet's account so far, for water that has got to `reached`. The losses still to come are
 // zero. A shut outlet has no account.
 pub fn so_far(rig: Rig, outlet: Outlet, reached: Station) -> Budget? {
   claim (result is none) == not rig.monitor(outlet).is_open
   claim if result is some(account) and hydraulics.gauges(rig, outlet) is some(gauges) {
-    account.left == reading(gauges, reached, unit: account.unit)
+    account.left == reading(gauges, reached, account.precision)
       // Rounding never makes pressure appear or go missing, and no part gives any back.
       and account.left + account.losses.sum(loss => loss.amount)
-        == reading(gauges, :shutoff, unit: account.unit)
+        == reading(gauges, :shutoff, account.precision)
       and every loss in account.losses { loss.amount >= 0 }
   }
 
   // Both outlets' bars are in tenths if either would show a zero in whole psi, and only then.
   claim if result is some(account) {
-    (account.unit == :tenth) == (hides_a_loss(rig, :bow) or hides_a_loss(rig, :stern))
+    (account.precision == :tenth) == (hides_a_loss(rig, :bow) or hides_a_loss(rig, :stern))
   }
 
   // No part that the water has passed is shown as costing nothing. The one chapter that has a
@@ -66,8 +66,17 @@ pub fn so_far(rig: Rig, outlet: Outlet, reached: Station) -> Budget? {
   }
 
   gauges = try hydraulics.gauges(rig, outlet)
-  unit: Unit = if hides_a_loss(rig, :bow) or hides_a_loss(rig, :stern) { :tenth } else { :whole }
-  Budget { unit, left: reading(gauges, reached, unit: unit), losses: losses(gauges, reached, unit) }
+  precision: Precision = if hides_a_loss(rig, :bow) or hides_a_loss(rig, :stern) {
+    :tenth
+  } else {
+    :whole
+  }
+
+  Budget {
+    precision,
+    left: reading(gauges, reached, precision),
+    losses: losses(gauges, reached, precision),
+  }
 }
 
 // In whole psi, one of this outlet's losses would read zero.
@@ -76,18 +85,24 @@ fn hides_a_loss(rig: Rig, outlet: Outlet) -> Bool {
   losses(gauges, :tip, :whole).any(loss => loss.amount == 0)
 }
 
-fn losses(gauges: Gauges, reached: Station, unit: Unit) -> List<Loss> {
+fn losses(gauges: Gauges, reached: Station, precision: Precision) -> List<Loss> {
   [
-    loss_between(gauges, :shutoff, :pump, reached, unit),
-    loss_between(gauges, :pump, :tee, reached, unit),
-    loss_between(gauges, :tee, :riser, reached, unit),
-    loss_between(gauges, :riser, :tip, reached, unit),
+    loss_between(gauges, :shutoff, :pump, reached, precision),
+    loss_between(gauges, :pump, :tee, reached, precision),
+    loss_between(gauges, :tee, :riser, reached, precision),
+    loss_between(gauges, :riser, :tip, reached, precision),
   ]
 }
 
-fn loss_between(gauges: Gauges, from: Station, to: Station, reached: Station, unit: Unit) -> Loss {
+fn loss_between(
+  gauges: Gauges,
+  from: Station,
+  to: Station,
+  reached: Station,
+  precision: Precision,
+) -> Loss {
   if not reached.has_passed(to) { return Loss { station: to, amount: 0 } }
-  Loss { station: to, amount: reading(gauges, from, unit: unit) - reading(gauges, to, unit: unit) }
+  Loss { station: to, amount: reading(gauges, from, precision) - reading(gauges, to, precision) }
 }
 
 pub fn Station.has_passed(self, other: Station) -> Bool { Int(self) >= Int(other) }

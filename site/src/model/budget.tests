@@ -25,7 +25,7 @@ test "no loss is written as zero, for any tips or throttle that the page offers"
     + [Rig { bow: Monitor { is_open: false }, stern: bow }]
   for rig in rigs {
     for account in Outlet.all.filter_map(outlet => so_far(rig, outlet, :tip)) {
-      written = account.losses.map(loss => account.unit.show(loss.amount))
+      written = account.losses.map(loss => account.precision.show(loss.amount))
       expect not written.has("0") and not written.has("0.0")
     }
   }

@@ -33,7 +33,7 @@ test "the bar shrinks by a whole psi or more at every loss, whichever tip is on"
   alone = Rig { bow: Monitor { tip: Tip.all[each(0..7)] } }
   gauges = hydraulics.gauges(alone, :bow) else panic("the bow is open")
   account = budget.so_far(alone, :bow, :tip) else panic("the bow is open")
-  expect account.unit == :whole and account.losses.all(loss => loss.amount > 0)
+  expect account.precision == :whole and account.losses.all(loss => loss.amount > 0)
 
   // The page says that the climb doesn't care about flow.
   expect budget.reading(gauges, :tee) - budget.reading(gauges, :riser) == 6

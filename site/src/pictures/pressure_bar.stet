@@ -5,23 +5,23 @@ import ../model/rig { Outlet, Rig }
 pub view PressureBar(label: Str, rig: Rig, outlet: Outlet, reached: Station = :tip) {
   <div class="pressure" role="group" aria-label={label}>
     if budget.so_far(rig, outlet, reached) is some(account) {
-      unit = account.unit
-      <p>"{label} " <strong>"{unit.show(account.left)} psi"</strong></p>
+      precision = account.precision
+      <p>"{label} " <strong>"{precision.show(account.left)} psi"</strong></p>
       <ul aria-label="Losses, in psi">
         for loss in account.losses {
           if reached.has_passed(loss.station) {
             <li class="to-{loss.station.name}">
-              "{loss.station.loss_label} " <b>"−{unit.show(loss.amount)}"</b>
+              "{loss.station.loss_label} " <b>"−{precision.show(loss.amount)}"</b>
             </li>
           }
         }
       </ul>
       <div class="track">
-        <div class="left" style.width="{unit.in_psi(account.left) / 2.0}%"></div>
+        <div class="left" style.width="{precision.in_psi(account.left) / 2.0}%"></div>
         for loss in account.losses.reversed() {
           <div
             class="lost to-{loss.station.name}"
-            style.width="{unit.in_psi(loss.amount) / 2.0}%"
+            style.width="{precision.in_psi(loss.amount) / 2.0}%"
           ></div>
         }
       </div>

@@ -3,7 +3,7 @@ import ../model/rig { Monitor, Rig }
 import ../model/stream
 import ../pictures/backdrop { Backdrop }
 import ../pictures/boat { Hull, Waterworks }
-import ./meters { LitersSwitch }
+import ./liters_switch { LitersSwitch }
 
 const salute = Rig { bow: Monitor { tilt: 70 }, stern: Monitor { tip: :two_and_a_half, tilt: 15 } }
 

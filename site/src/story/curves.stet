@@ -4,7 +4,7 @@ import ../model/stream
 import ../pictures/curve_chart { CurveChart }
 import ../pictures/pressure_bar { PressureBar }
 import ./controls { Slider, TipPicker }
-import ./meters
+import ./liters_switch
 import ./reading { Section }
 import ./stage { Figure, Figures, Instruments, PumpFlow }
 
@@ -23,7 +23,7 @@ pub view Lesson() {
       " more. The water settles at the one flow where they agree."
     </p>
     <p>
-      "A wider tip flattens the plumbing’s curve, so the crossing slides down the pump’s: more {meters.unit.plural}, fewer psi. Ease the throttle, and you lose both."
+      "A wider tip flattens the plumbing’s curve, so the crossing slides down the pump’s: more {liters_switch.unit.plural}, fewer psi. Ease the throttle, and you lose both."
     </p>
     <TipPicker label="Charted tip" chosen={@tip} on.pick={@tip = value}/>
     <Slider label="Throttle" reading="{@throttle}%">
@@ -33,7 +33,7 @@ pub view Lesson() {
 }
 
 pub view Scene() {
-  <CurveChart throttle={@throttle} tip={@tip} unit={meters.unit}/>
+  <CurveChart throttle={@throttle} tip={@tip} unit={liters_switch.unit}/>
   <Figures>
     <PumpFlow rig={@setup}/>
     <Figure label="Reach" amount={stream.all(@setup)[0].reach()} unit="ft"/>

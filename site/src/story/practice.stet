@@ -13,7 +13,7 @@ import ../pictures/perspective
 import ../pictures/pier { Fire }
 import ./coaching { briefing }
 import ./controls { MonitorControls }
-import ./meters
+import ./liters_switch
 import ./reading { Section }
 import ./stage { FlowSum, Instruments, OutletBars }
 
@@ -24,7 +24,7 @@ var setup = Drill.first_water.starting_rig()
 var is_out = false
 var passed = Set<Drill>()
 
-live brief = briefing(@exercise, meters.unit)
+live brief = briefing(@exercise, liters_switch.unit)
 live streams = stream.all(@setup, @exercise.range())
 live is_dousing = @exercise.judge(@setup) == :dousing
 live fire: Fire = if @is_out { :out } else if @is_dousing { :dying } else { :burning }
@@ -126,7 +126,7 @@ view Report() {
           "Fire out. {@brief.moral}"
           if @next_drill is none { " That’s all seven!" }
         } else {
-          {coaching.remark(@exercise, @setup, @leads, unit: meters.unit)}
+          {coaching.remark(@exercise, @setup, @leads, unit: liters_switch.unit)}
         }
       </p>
       <small>

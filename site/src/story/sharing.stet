@@ -5,7 +5,7 @@ import ../model/stream
 import ../pictures/side_view { Shot, SideView, Tag }
 import ../pictures/sketch { Spot, from_side }
 import ./controls { MonitorControls }
-import ./meters
+import ./liters_switch
 import ./reading { Section }
 import ./stage { FlowSum, Instruments, OutletBars }
 
@@ -29,16 +29,15 @@ pub view Lesson() {
 fn finding() -> Text {
   match (@setup.bow.is_open, @setup.stern.is_open) {
     (false, false) => "Both valves are shut. The pump churns, and no water moves."
-    (true, false) =>
-      "A shut outlet carries nothing, so the bow gets every {meters.unit.singular}. Open the stern."
-    (false, true) => "The bow is shut, so the stern gets every {meters.unit.singular}."
+    (true, false) => "A shut outlet carries nothing, so the bow gets every {liters_switch.unit.singular}. Open the stern."
+    (false, true) => "The bow is shut, so the stern gets every {liters_switch.unit.singular}."
     (true, true) => cost_of_sharing()
   }
 }
 
 fn cost_of_sharing() -> Text {
   alone = Rig { bow: @setup.bow }
-  unit = meters.unit
+  unit = liters_switch.unit
   (before, now) = (unit.read(hydraulics.flows(alone)), unit.read(hydraulics.flows(@setup)))
   reach_lost = stream.all(alone)[0].reach() - @streams[0].reach()
   "With the stern open, the pump moves {unit.show(now.pump - before.pump)} more. "

@@ -2,7 +2,7 @@
 import ../model/hydraulics
 import ../model/rig { Outlet, Rig }
 import ../pictures/pressure_bar { PressureBar }
-import ./meters
+import ./liters_switch
 
 pub view Figures(children: view()) {
   <dl class="figures">children()</dl>
@@ -16,9 +16,9 @@ pub view Figure(label: Str, amount: Int, unit: Str) {
 }
 
 pub view PumpFlow(rig: Rig) {
-  live flows = meters.unit.read(hydraulics.flows(rig))
+  live flows = liters_switch.unit.read(hydraulics.flows(rig))
 
-  <Figure label="Pump flow" amount={@flows.pump} unit={meters.unit.symbol}/>
+  <Figure label="Pump flow" amount={@flows.pump} unit={liters_switch.unit.symbol}/>
 }
 
 pub view Instruments(children: view()) {
@@ -27,12 +27,12 @@ pub view Instruments(children: view()) {
 
 // The outlets' flows, laid out as a sum that comes to the pump's.
 pub view FlowSum(rig: Rig) {
-  live flows = meters.unit.read(hydraulics.flows(rig))
+  live flows = liters_switch.unit.read(hydraulics.flows(rig))
 
   <dl class="figures sum">
-    <Figure label="Bow" amount={@flows.bow} unit={meters.unit.symbol}/>
-    <Figure label="Stern" amount={@flows.stern} unit={meters.unit.symbol}/>
-    <Figure label="Pump flow" amount={@flows.pump} unit={meters.unit.symbol}/>
+    <Figure label="Bow" amount={@flows.bow} unit={liters_switch.unit.symbol}/>
+    <Figure label="Stern" amount={@flows.stern} unit={liters_switch.unit.symbol}/>
+    <Figure label="Pump flow" amount={@flows.pump} unit={liters_switch.unit.symbol}/>
   </dl>
 }
 

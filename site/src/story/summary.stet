@@ -3,7 +3,7 @@ import extra/data_table
 import ../model/metering { FlowUnit }
 import ../model/rig { Tip }
 import ../model/trials
-import ./meters { LitersSwitch }
+import ./liters_switch { LitersSwitch }
 
 pub view Summary() {
   <footer>
@@ -40,7 +40,7 @@ pub view Summary() {
         </p>
         <p class="formula">
           "gpm = 29.7 × " <i>"d"</i> "² × √psi" <br/> "pounds = 1.57 × " <i>"d"</i> "² × psi"
-          if meters.unit == :liters { <br/> "L/min = 3.785 × gpm" }
+          if liters_switch.unit == :liters { <br/> "L/min = 3.785 × gpm" }
         </p>
         <p>
           "The air drags on a stream as it moves through it, and more so the thinner it is. The wind is steady, level and the same at every height, and doesn’t move the boat. It blows only in its own chapter and the last two drills, so the pocket card is for still air."
@@ -70,12 +70,12 @@ fn row_for(tip: Tip, unit: FlowUnit) -> Row {
 view PocketCard() {
   live columns = [
     data_table.column("tip", "Tip", sortable: false),
-    data_table.column("flow", "Flow, {meters.unit.symbol}", numeric: true),
+    data_table.column("flow", "Flow, {liters_switch.unit.symbol}", numeric: true),
     data_table.column("pressure", "At tip, psi", numeric: true),
     data_table.column("reach", "Reach, ft", numeric: true),
     data_table.column("recoil", "Recoil, lb", numeric: true),
   ]
-  live rows = Tip.all.map(tip => row_for(tip, meters.unit))
+  live rows = Tip.all.map(tip => row_for(tip, liters_switch.unit))
   live card = data_table.table(@rows, row => row.tip.name, @columns)
 
   <div>

@@ -2,7 +2,7 @@
 import ../model/rig { Tip }
 import ../model/trials
 import ./controls { TipPicker }
-import ./meters
+import ./liters_switch
 import ./reading { Section }
 
 var guess: Tip? = none
@@ -61,12 +61,12 @@ pub view Chapters() {
 
 fn comparison() -> Text {
   (now, first) = (trials.of(@fitted), trials.of(:two))
-  (flow, first_flow) = (meters.unit.convert(now.gpm), meters.unit.convert(first.gpm))
+  (flow, first_flow) = (liters_switch.unit.convert(now.gpm), liters_switch.unit.convert(first.gpm))
   if now.tip == first.tip {
-    return "The 2-inch tip puts {meters.unit.spell_out(flow)} on a spot {now.stream.reach()} feet away. Can you beat that?"
+    return "The 2-inch tip puts {liters_switch.unit.spell_out(flow)} on a spot {now.stream.reach()} feet away. Can you beat that?"
   }
 
-  water = "{meters.unit.show((flow - first_flow).abs())} {if flow > first_flow { "more" } else { "less" }}"
+  water = "{liters_switch.unit.show((flow - first_flow).abs())} {if flow > first_flow { "more" } else { "less" }}"
   "The {now.tip.bore}-inch tip delivers {water} than the 2-inch, and lands {first.stream.reach() - now.stream.reach()} feet short of it."
 }
 

@@ -8,7 +8,7 @@ import ../pictures/lanes { Lanes }
 import ../pictures/pressure_bar { PressureBar }
 import ../pictures/side_view { Shot, SideView, Tag }
 import ../pictures/sketch { Spot }
-import ./meters
+import ./liters_switch
 import ./reading { Chapter, Section }
 import ./stage { Figure, Figures, Instruments, PumpFlow }
 import ./tips
@@ -23,7 +23,7 @@ view Cost(from: Station, to: Station) {
 }
 
 pub view Chapters() {
-  live flow = meters.unit.read(hydraulics.flows(@flowing)).pump
+  live flow = liters_switch.unit.read(hydraulics.flows(@flowing)).pump
 
   <Section of={:pump}>
     <p>
@@ -37,7 +37,7 @@ pub view Chapters() {
   <Section of={:flow}>
     <p>
       "Open the bow valve, with a {@flowing.bow.tip.bore}-inch tip on the nozzle, and "
-      <strong>{meters.unit.spell_out(@flow)}</strong>
+      <strong>{liters_switch.unit.spell_out(@flow)}</strong>
       " start to move."
     </p>
     <p>
@@ -125,7 +125,12 @@ pub view Scene() {
     label="The fireboat from the side, with her pump, pipes and bow monitor"
   >
     if @is_outside {
-      <Lanes trials={tips.revealed} fitted={tips.fitted} zoom={@shot.zoom} unit={meters.unit}/>
+      <Lanes
+        trials={tips.revealed}
+        fitted={tips.fitted}
+        zoom={@shot.zoom}
+        unit={liters_switch.unit}
+      />
     } else if reading.chapter != :guess {
       <GaugeTags reached={@station} zoom={@shot.zoom}/>
     }
